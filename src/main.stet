@@ -1,0 +1,44 @@
+// tether [OPTIONS] COMMAND [ARGUMENT...]
+import cli
+import sockets
+import system
+import unix
+import ./job { Job }
+import ./outcome { Status }
+
+// Runs a command, and stops its whole process group when the script that launched it dies.
+data Options { program: cli.Setting, arguments: cli.Rest }
+
+Options is cli.Cli { program as "COMMAND", arguments as "ARGUMENT" }
+
+fn report(message: Str) { Log.line("tether: {system.unquoted_line(message)}") }
+
+// Returns main's exit code. For a signal, it also has this process die by that signal, since a
+// shell or Python can tell that apart from an exit code.
+fn end_with(status: Status) -> u8 {
+  match status {
+    :exited(code) => code
+    :killed(number) => {
+      // A core file of the tether's would overwrite the command's.
+      has_no_core = ProcessControl.set_resource_limit(:core, 0, 0) is :done
+      if has_no_core and unix.SignalKind.of_number(number) is some(signal) {
+        Signals.exit_with_signal(signal)
+      }
+
+      u8(128 + number)
+    }
+  }
+}
+
+fn main() -> u8 {
+  options = cli.read<Options>("tether") catch e {
+    return if cli.report(e) == 0 { 0 } else { outcome.own_failure_code }
+  }
+
+  started = Job.start(options.program.setting(), options.arguments.texts()) catch refusal {
+    report(refusal.message)
+    return refusal.code
+  }
+
+  end_with(started.finish())
+}

@@ -1,0 +1,66 @@
+#!/usr/bin/env python3
+"""On an ordinary run, everything passes straight through."""
+import os
+import resource
+import signal
+import subprocess
+import unittest
+
+from harness import Case, write
+
+
+class OrdinaryRun(Case):
+    def test_output_and_exit_code(self):
+        for code in (0, 1, 2, 124, 137, 255):
+            result = self.tether("sh", "-c", f"printf 'a\\0\\377'; echo b >&2; exit {code}")
+            self.assertEqual(result, (code, b"a\0\xff", b"b\n"))
+
+    def test_death_by_signal(self):
+        for name in ("HUP", "INT", "KILL", "SEGV", "PIPE", "TERM", "USR1"):
+            result = self.tether("sh", "-c", f"kill -{name} $$")
+            self.assertEqual(result, (-signal.Signals["SIG" + name], b"", b""))
+
+    def test_the_tether_leaves_no_core_file(self):
+        _, most = resource.getrlimit(resource.RLIMIT_CORE)
+        allow_cores = lambda: resource.setrlimit(resource.RLIMIT_CORE, (most, most))
+        result = self.tether("sh", "-c", "ulimit -c 0; kill -ABRT $$", preexec_fn=allow_cores)
+        self.assertEqual((result[0], os.listdir()), (-signal.SIGABRT, []))
+
+    def test_large_input(self):
+        data = os.urandom(20_000_000)
+        self.assertEqual(self.finish(self.start("cat", stdin=subprocess.PIPE), data), (0, data, b""))
+
+    def test_arguments_arrive_unchanged(self):
+        arguments = [b"", b"a b", b"--", b"--help", b"--fd", b"\xff\n", b"*"]
+        result = self.tether("printf", "[%s]", *arguments)
+        self.assertEqual(result, (0, b"".join(b"[%s]" % each for each in arguments), b""))
+
+    def test_variables_and_other_descriptors(self):
+        with open("extra", "w") as extra:
+            number = extra.fileno()
+            environment = {**os.environ, "SAMPLE": "a b"}
+            self.tether("bash", "-c", f"echo $SAMPLE >&{number}", pass_fds=[number], env=environment)
+        with open("extra") as extra:
+            self.assertEqual(extra.read(), "a b\n")
+
+    def test_the_command_leads_its_own_group(self):
+        _, output, _ = self.tether("cat", "/proc/self/stat")
+        fields = output.split()
+        self.assertEqual(fields[4], fields[0])
+
+    def test_a_command_that_cannot_run(self):
+        self.assertEqual(
+            self.tether("./absent"), (127, b"", b"tether: can't run ./absent: no such file or folder\n")
+        )
+        write("notes", "hello")
+        self.assertEqual(self.tether("./notes")[0], 126)
+        os.chmod("notes", 0o755)
+        self.assertEqual(self.tether("./notes")[0], 126)
+
+    def test_usage(self):
+        self.assertEqual(self.tether()[0], 125)
+        self.assertEqual(self.tether("--unknown", "true")[0], 125)
+        self.assertIn(b"usage", self.tether("--help")[1])
+
+
+unittest.main()
