@@ -1,0 +1,37 @@
+// What one look through /proc shows about a process group.
+import ./processes { Entry }
+
+// A scan of /proc can miss a member: one that's hidden from this user, or one that was forked after
+// the listing by a parent that then died. But the tether adopts its job's orphans, so every member
+// descends from one of its `children`, which are listed after the scan. If the scan didn't see one
+// of those, it isn't evidence that the group is empty.
+pub data Census { group: Int, entries: List<Entry>, children: List<Int> }
+
+pub fn Census.survivors(self) -> List<Entry> {
+  @entries.filter(entry => entry.group == @group and entry.is_living())
+}
+
+pub fn Census.unseen(self) -> List<Int> {
+  @children.filter(pid => not @entries.any(entry => entry.pid == pid))
+}
+
+// The rule in the spec's words, with none of the code's helpers.
+pub spec fn shows_nobody_alive(census: Census) -> Bool {
+  (every entry in census.entries {
+    if entry.group == census.group { entry.state is 'Z' | 'X' and entry.threads <= 1 }
+  })
+    and every pid in census.children {
+      any entry in census.entries { entry.pid == pid }
+    }
+}
+
+pub fn Census.is_clear(self) -> Bool {
+  claim result == shows_nobody_alive(self)
+
+  // A suspended member could be resumed, and write into the next run's results.
+  claim every entry in @entries {
+    if entry.group == @group and entry.state is 'T' | 't' { not result }
+  }
+
+  @survivors().is_empty() and @unseen().is_empty()
+}

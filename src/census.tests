@@ -1,0 +1,20 @@
+fn entry(pid: Int, state: u8, group: Int = 10, parent: Int = 5) -> Entry {
+  Entry { pid, name: "job", state, parent, group, threads: 1 }
+}
+
+fn is_clear(entries: [Entry], children: [Int] = []) -> Bool {
+  Census { group: 10, entries, children }.is_clear()
+}
+
+test "zombies and strangers don't count" {
+  expect is_clear([])
+  expect is_clear([entry(10, 'Z'), entry(11, 'Z'), entry(12, 'R', group: 12)], children: [11, 12])
+}
+
+test "a running, suspended or stuck member counts" {
+  expect not is_clear([entry(10, 'Z'), entry(11, each('R', 'S', 'T', 't', 'D'))])
+}
+
+test "a child that the scan missed leaves the question open" {
+  expect not is_clear([entry(10, 'Z')], children: [11])
+}

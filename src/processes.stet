@@ -1,0 +1,58 @@
+// Reads the process table from /proc.
+import io
+import system
+
+// What /proc/PID/stat says about one process.
+pub data Entry { pid: Int, name: Text, state: u8, parent: Int, group: Int, threads: Int }
+
+// A line in /proc that isn't laid out as proc(5) says.
+pub data Malformed { pid: Int }
+
+// A process whose main thread has exited shows as a zombie, though its other threads still run. A
+// state that we don't know counts as living.
+pub fn Entry.is_living(self) -> Bool {
+  claim if @state is 'R' | 'S' | 'D' | 'T' | 't' { result }
+  claim if @threads > 1 { result }
+  claim if @state == 'Z' and @threads == 1 { not result }
+
+  @state is not 'Z' | 'X' or @threads > 1
+}
+
+// A process chooses its own name, which may hold spaces, parentheses, line breaks or any other
+// bytes. So the name ends at the last parenthesis.
+pub fn parse_stat(line: [u8]) -> Entry? {
+  (pid, some(after_pid)) = line.cut_bytes(" (") else return none
+  (name, some(after_name)) = after_pid.cut_last(')') else return none
+  fields = after_name.words().list()
+  [[state], parent, group, ..] = fields else return none
+  threads = try fields.get(17)
+  Entry {
+    pid: try pid.to_int(),
+    name: name.utf8_lossy(),
+    state,
+    parent: try parent.to_int(),
+    group: try group.to_int(),
+    threads: try threads.to_int(),
+  }
+}
+
+// Returns none if the process is gone, or if /proc hides it from this user.
+fn read_entry(pid: Int) -> Entry? {
+  line = io.read("/proc/{pid}/stat") catch e {
+    // A process that's reaped in the middle of the read gives another error than `missing`.
+    if e.reason is :missing | :denied or not io.exists("/proc/{pid}") { return none }
+    fail e
+  }
+
+  parse_stat(line) else fail Malformed { pid }
+}
+
+// Returns every process that this user can see. They're read one by one, so it's no snapshot.
+pub fn read_all() -> List<Entry> {
+  var entries = List<Entry>()
+  for name in io.list_names("/proc") {
+    if name.to_int() is some(pid) and read_entry(pid) is some(entry) { entries.push(entry) }
+  }
+
+  entries
+}

@@ -1,0 +1,58 @@
+import system { FakeDisk }
+
+fn stat_line(name: [u8], state: Str = "S", threads: Int = 3) -> List<u8> {
+  concat(["41 (", name, ") {state} 7 40 39 0 -1 4194304 1 0 0 0 5 6 0 0 20 0 {threads} 0 99 8\n"])
+}
+
+fn is_living(state: Str, threads: Int) -> Bool? {
+  parse_stat(stat_line("job", state, threads))?.is_living()
+}
+
+test is_living {
+  "R", 1 => true
+  "T", 1 => true
+  "t", 1 => true
+  "D", 1 => true
+  "?", 1 => true
+  "Z", 2 => true
+  "Z", 1 => false
+  "X", 0 => false
+}
+
+test "no name changes how the other fields are read" (name: List<u8>) {
+  expect parse_stat(stat_line(name))
+    == Entry { pid: 41, name: name.utf8_lossy(), state: 'S', parent: 7, group: 40, threads: 3 }
+}
+
+test "a name can't pose as a zombie in another group" {
+  entry = parse_stat(stat_line("a) Z 1 2 (\n")) else panic("it parses")
+  expect entry.is_living() and entry.group == 40
+}
+
+test "a line that's cut short isn't read" {
+  expect parse_stat(each("", "41", "41 (a", "41 (a) ", "41 (a) S 7 40 39")) is none
+}
+
+fn proc_with(line: [u8]) -> FakeDisk {
+  var disk = FakeDisk.new()
+  disk.files["/proc/41/stat"] = line
+  disk.files["/proc/42/cmdline"] = []  // This one ended after it was listed.
+  disk.files["/proc/uptime"] = []
+  disk
+}
+
+test "the table leaves out what isn't a process, or has gone"
+    with Fs, Disk, FileInfo, FileControl = proc_with(stat_line("job")) {
+  expect read_all().map(entry => entry.pid) == [41]
+}
+
+test "a line that can't be understood isn't taken for a dead process"
+    with Fs, Disk, FileInfo, FileControl = proc_with("41 (job) S") {
+  expect read_all() fails Malformed { pid: 41 }
+}
+
+test "a read that fails isn't taken for a dead process"
+    with Fs, Disk, FileInfo, FileControl = proc_with(stat_line("job")) {
+  Fs.read.answer_next(:failed(each(:too_many, :other)))
+  expect read_all() fails io.Error { .. }
+}
