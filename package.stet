@@ -1,5 +1,8 @@
 stet 55 sha384:26ddffcae810c9e652173bd82c143449b901fbec22662ef3d37be99e9c436ea6b13803723d2f2c6d0cbd96cded67af8a
 
 limits src/main.stet
+  may read /proc
   may run anything
   only src/job may use exec.any_program
+  only src/job may use Exec.signal
+  nobody may use ProcessControl.signal, Exec.signal_adopted

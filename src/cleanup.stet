@@ -14,7 +14,7 @@ const longest_pause = 200ms
 // The job's process group.
 pub port Group {
   signal(kind: unix.SignalKind)
-  census() readonly within forever -> taken(Census) | unreadable
+  census() within forever -> taken(Census) | unreadable
 }
 
 pub data Report {

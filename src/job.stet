@@ -1,13 +1,23 @@
 // The command's process, and the process group that it leads.
 import exec
 import system
+import unix
+import ./census { Census }
+import ./cleanup { Group }
 import ./outcome { Refusal, Status }
+import ./processes
 
-pub type Job { leader: exec.Child }
+// The leader isn't reaped until `finish`, after the last signal. So its process ID, which is also
+// the group's, can't be given to an unrelated process meanwhile.
+pub type Job { leader: exec.Child, group: Int }
 
 // The command gets a session of its own, and not just a group. Only a process in the same session
 // can join a group, so no stranger can get into this one, and its leader can't get out.
 pub fn Job.start(program: Setting, arguments: [Text]) -> Job {
+  // A census relies on this, and on /proc numbering processes as this one does.
+  if Exec.adopt_orphans() is :failed(cause) { fail Refusal("can't adopt orphans: {cause}") }
+  if not processes.shows_this_process() { fail Refusal("/proc doesn't show this process") }
+
   options = exec.Start {
     input: :inherit,
     output: :inherit,
@@ -17,7 +27,7 @@ pub fn Job.start(program: Setting, arguments: [Text]) -> Job {
   }
 
   match exec.start(exec.any_program(program, arguments), options) {
-    :started(leader) => Job { leader }
+    :started(leader) => Job { group: Exec.pid(leader), leader }
     :not_runnable => fail Refusal {
       code: outcome.cannot_run_code,
       message: "can't run {program}: it isn't a program, and has no #! line",
@@ -29,8 +39,39 @@ pub fn Job.start(program: Setting, arguments: [Text]) -> Job {
   }
 }
 
-// Waits for the command to end, and reaps it.
-pub fn Job.finish(take self) -> Status { status_of(exec.wait_for_end(@leader)) }
+// Returns false if the task was canceled first.
+pub fn Job.wait_for_command(self) -> Bool { Exec.wait_without_reaping(@leader) is :exited }
+
+// Reaps the adopted processes that have exited, and never the leader.
+pub fn reap_orphans() {
+  // If they can't be listed now, the next call gets them.
+  :ok(pids) = Exec.unreaped() else return
+  for pid in pids {
+    if Exec.take_adopted(pid) is :ok(orphan) { _ = exec.wait_for_end(orphan) }
+  }
+}
+
+pub Job is Group {
+  // A signal fails if every member has become another user. The census then finds them alive.
+  fn signal(self, kind: unix.SignalKind) { _ = Exec.signal(@leader, kind, group: true) }
+
+  fn census(self) -> Group.census {
+    reap_orphans()
+    entries = processes.read_all() catch _ { return :unreadable }
+
+    // The order matters. A process that exits between two of these steps shows in the later one,
+    // and so do the orphans that it leaves.
+    leader: List<Int> = if Exec.has_ended(@leader) { [] } else { [@group] }
+    :ok(running) = Exec.adopted() else return :unreadable
+    :ok(exited) = Exec.unreaped() else return :unreadable
+    :taken(Census { group: @group, entries, children: leader + running + exited })
+  }
+}
+
+// Reaps the command, and returns how it ended, or none if it's still running.
+pub fn Job.finish(take self) -> Status? {
+  if Exec.has_ended(@leader) { status_of(exec.wait_for_end(@leader)) } else { none }
+}
 
 pub fn status_of(end: exec.StopResult) -> Status {
   match end {

@@ -3,13 +3,25 @@ import cli
 import sockets
 import system
 import unix
-import ./job { Job }
+import ./keeper
 import ./outcome { Status }
 
 // Runs a command, and stops its whole process group when the script that launched it dies.
-data Options { program: cli.Setting, arguments: cli.Rest }
+data Options {
+  grace: Period = 10s,  // how long the group has between SIGTERM and SIGKILL
+  linger: Period = 1s,  // how long the rest of the group may run on after the command exits
+  program: cli.Setting,
+  arguments: cli.Rest,
+}
 
-Options is cli.Cli { program as "COMMAND", arguments as "ARGUMENT" }
+Options is cli.Cli {
+  grace as "--grace TIME"
+  linger as "--linger TIME"
+  program as "COMMAND"
+  arguments as "ARGUMENT"
+}
+
+type Period = Duration where it >= 0s, "can't be negative"
 
 fn report(message: Str) { Log.line("tether: {system.unquoted_line(message)}") }
 
@@ -30,15 +42,25 @@ fn end_with(status: Status) -> u8 {
   }
 }
 
+fn run(options: Options) -> Status {
+  times = keeper.Times { grace: options.grace, linger: options.linger }
+  ended = keeper.run(options.program.setting(), options.arguments.texts(), times)
+
+  // Nothing is printed until now, since a full or closed standard error mustn't hold up the
+  // cleanup.
+  for message in ended.messages() { report(message) }
+  ended.status()
+}
+
 fn main() -> u8 {
   options = cli.read<Options>("tether") catch e {
     return if cli.report(e) == 0 { 0 } else { outcome.own_failure_code }
   }
 
-  started = Job.start(options.program.setting(), options.arguments.texts()) catch refusal {
+  status = run(options) catch refusal {
     report(refusal.message)
     return refusal.code
   }
 
-  end_with(started.finish())
+  end_with(status)
 }

@@ -1,6 +1,7 @@
 // Reads the process table from /proc.
 import io
 import system
+import unix
 
 // What /proc/PID/stat says about one process.
 pub data Entry { pid: Int, name: Text, state: u8, parent: Int, group: Int, threads: Int }
@@ -55,4 +56,10 @@ pub fn read_all() -> List<Entry> {
   }
 
   entries
+}
+
+// False if /proc isn't mounted, or belongs to another PID namespace.
+pub fn shows_this_process() -> Bool {
+  line = io.read("/proc/self/stat") catch _ { return false }
+  parse_stat(line)?.pid == Process.pid()
 }

@@ -1,7 +1,9 @@
 """What the test scripts share. They try the built program, $PROGRAM, on real processes."""
 import os
+import signal
 import subprocess
 import tempfile
+import time
 import unittest
 
 PROGRAM = os.environ["PROGRAM"]
@@ -14,6 +16,22 @@ class Case(unittest.TestCase):
     def setUp(self):
         os.chdir(tempfile.mkdtemp(dir="."))
         self.addCleanup(os.chdir, "..")
+
+    def wait_until(self, condition):
+        deadline = time.monotonic() + PATIENCE
+        while not condition():
+            self.assertLess(time.monotonic(), deadline, "it never happened")
+            time.sleep(0.005)
+
+    def pid_in(self, name):
+        """Waits for a job to write a process ID in a file. That process ends with the test."""
+        self.wait_until(lambda: os.path.exists(name) and read(name).endswith("\n"))
+        pid = int(read(name))
+        try:
+            self.addCleanup(kill_exactly, os.pidfd_open(pid))
+        except ProcessLookupError:
+            pass
+        return pid
 
     def start(self, *arguments, **options):
         options = {"stdout": subprocess.PIPE, "stderr": subprocess.PIPE, **options}
@@ -31,3 +49,29 @@ class Case(unittest.TestCase):
 def write(name, text):
     with open(name, "w") as file:
         file.write(text)
+
+
+def read(name):
+    with open(name, errors="replace") as file:
+        return file.read()
+
+
+def kill_exactly(pidfd):
+    try:
+        signal.pidfd_send_signal(pidfd, signal.SIGKILL)
+    except ProcessLookupError:
+        pass
+    os.close(pidfd)
+
+
+def status_field(pid, name):
+    """Returns a field of /proc/PID/status, or None if the process is gone."""
+    try:
+        lines = read(f"/proc/{pid}/status").split("\n")
+    except (FileNotFoundError, ProcessLookupError):
+        return None
+    return next(line.split()[1] for line in lines if line.startswith(name + ":"))
+
+
+def is_alive(pid):
+    return status_field(pid, "State") not in (None, "Z", "X")
