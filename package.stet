@@ -1,8 +1,11 @@
 stet 55 sha384:26ddffcae810c9e652173bd82c143449b901fbec22662ef3d37be99e9c436ea6b13803723d2f2c6d0cbd96cded67af8a
 
 limits src/main.stet
-  may read /proc
+  // It reads only /proc, but the links in /proc/self/fd can lead anywhere.
+  may read anything
   may run anything
   only src/job may use exec.any_program
   only src/job may use Exec.signal
   nobody may use ProcessControl.signal, Exec.signal_adopted
+  only src/lifeline may use system.any_setting
+  only src/processes, src/lifeline may use files

@@ -13,13 +13,13 @@ pub type Job { leader: exec.Child, group: Int }
 
 // The command gets a session of its own, and not just a group. Only a process in the same session
 // can join a group, so no stranger can get into this one, and its leader can't get out.
-pub fn Job.start(program: Setting, arguments: [Text]) -> Job {
+pub fn Job.start(program: Setting, arguments: [Text], shares_input: Bool) -> Job {
   // A census relies on this, and on /proc numbering processes as this one does.
   if Exec.adopt_orphans() is :failed(cause) { fail Refusal("can't adopt orphans: {cause}") }
   if not processes.shows_this_process() { fail Refusal("/proc doesn't show this process") }
 
   options = exec.Start {
-    input: :inherit,
+    input: if shares_input { :inherit } else { :discard },
     output: :inherit,
     error: :inherit,
     passes_inherited_fds: true,
@@ -39,8 +39,8 @@ pub fn Job.start(program: Setting, arguments: [Text]) -> Job {
   }
 }
 
-// Returns false if the task was canceled first.
-pub fn Job.wait_for_command(self) -> Bool { Exec.wait_without_reaping(@leader) is :exited }
+// Returns early if the task is canceled.
+pub fn Job.wait_for_command(self) { _ = Exec.wait_without_reaping(@leader) }
 
 // Reaps the adopted processes that have exited, and never the leader.
 pub fn reap_orphans() {

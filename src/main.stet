@@ -1,13 +1,15 @@
-// tether [OPTIONS] COMMAND [ARGUMENT...]
+// tether --fd N [OPTIONS] COMMAND [ARGUMENT...]
 import cli
 import sockets
 import system
 import unix
 import ./keeper
+import ./lifeline { Descriptor, Lifeline }
 import ./outcome { Status }
 
 // Runs a command, and stops its whole process group when the script that launched it dies.
 data Options {
+  fd: Descriptor,       // the read end of a pipe whose write end the script holds
   grace: Period = 10s,  // how long the group has between SIGTERM and SIGKILL
   linger: Period = 1s,  // how long the rest of the group may run on after the command exits
   program: cli.Setting,
@@ -15,6 +17,7 @@ data Options {
 }
 
 Options is cli.Cli {
+  fd as "--fd N"
   grace as "--grace TIME"
   linger as "--linger TIME"
   program as "COMMAND"
@@ -44,7 +47,11 @@ fn end_with(status: Status) -> u8 {
 
 fn run(options: Options) -> Status {
   times = keeper.Times { grace: options.grace, linger: options.linger }
-  ended = keeper.run(options.program.setting(), options.arguments.texts(), times)
+  pipe = Lifeline.take_over(options.fd)
+  ended = keeper.run(pipe, options.program.setting(), options.arguments.texts(), times) else {
+    report("the script's pipe had closed, so the command wasn't started")
+    return :exited(outcome.cut_short_code)
+  }
 
   // Nothing is printed until now, since a full or closed standard error mustn't hold up the
   // cleanup.

@@ -6,6 +6,7 @@ import ./processes { Entry }
 
 // The tether's own exit codes. They follow timeout(1) and the shells.
 pub const unfinished_code: u8 = 123
+pub const cut_short_code: u8 = 124
 pub const own_failure_code: u8 = 125
 pub const cannot_run_code: u8 = 126
 pub const not_found_code: u8 = 127
@@ -22,16 +23,36 @@ pub fn Refusal.new(take message: Text) -> Refusal { Refusal { code: own_failure_
 pub type Cause =
   | job_ended    // The command exited, and its group emptied.
   | left_behind  // The command exited, and others stayed in its group.
+  | pipe_closed  // The script died, or let go of the pipe.
 
 pub data Outcome { cause: Cause, command: Status?, cleanup: Report }
 
 pub fn Outcome.status(self) -> Status {
   claim if result != :exited(123) { @cleanup.evidence is some(seen) and shows_nobody_alive(seen) }
 
-  claim if @cleanup.is_finished() and @command is some(own) { result == own }
+  claim if @cleanup.is_finished() and @command is some(own) {
+    result == if @cause is :job_ended | :left_behind { own } else { :exited(124) }
+  }
 
-  some(own) = @command else return :exited(unfinished_code)
-  if @cleanup.is_finished() { own } else { :exited(unfinished_code) }
+  // A job may exit with 0 when it's asked to stop, though its results are incomplete.
+  claim if result == :exited(0) {
+    @command == :exited(0) and @cause is :job_ended | :left_behind
+  }
+
+  own = @command else return :exited(unfinished_code)
+  if not @cleanup.is_finished() { return :exited(unfinished_code) }
+  match @cause {
+    :job_ended | :left_behind => own
+    :pipe_closed => :exited(cut_short_code)
+  }
+}
+
+fn explain(cause: Cause) -> Text? {
+  match cause {
+    :job_ended => none
+    :left_behind => "the command left processes behind"
+    :pipe_closed => "the script's pipe closed"
+  }
 }
 
 fn label(entry: Entry) -> Text { "{entry.pid} ({entry.name})" }
@@ -45,12 +66,7 @@ fn Outcome.doubts(self) -> List<Text> {
 // The lines for standard error. An ordinary run has none.
 pub fn Outcome.messages(self) -> List<Text> {
   var lines = List<Text>()
-  match @cause {
-    :job_ended => {}
-    :left_behind =>
-      lines.push("the command left processes in its group, so they were asked to stop")
-  }
-
+  if explain(@cause) is some(reason) { lines.push("{reason}, so the group was asked to stop") }
   for entry in @cleanup.killed { lines.push("{label(entry)} outlasted the grace period") }
   if not @cleanup.is_finished() {
     for doubt in @doubts() { lines.push("cleanup NOT finished: {doubt}") }

@@ -11,11 +11,16 @@ PATIENCE = 30  # Seconds to wait for something that should happen at once.
 
 
 class Case(unittest.TestCase):
-    """Runs each test in an empty folder."""
+    """Runs each test in an empty folder, as a script that holds a pipe."""
 
     def setUp(self):
         os.chdir(tempfile.mkdtemp(dir="."))
         self.addCleanup(os.chdir, "..")
+        reader, writer = os.pipe()
+        self.reader = reader
+        self.writer = os.fdopen(writer, "wb", buffering=0)
+        self.addCleanup(os.close, reader)
+        self.addCleanup(self.writer.close)
 
     def wait_until(self, condition):
         deadline = time.monotonic() + PATIENCE
@@ -33,9 +38,15 @@ class Case(unittest.TestCase):
             pass
         return pid
 
-    def start(self, *arguments, **options):
+    def wait_for_child_of(self, pid, name):
+        """Until a shell's child has become the program, it has the shell's traps."""
+        children = lambda: read(f"/proc/{pid}/task/{pid}/children").split()
+        self.wait_until(lambda: any(status_field(child, "Name") == name for child in children()))
+
+    def start(self, *arguments, fd=None, pass_fds=(), **options):
         options = {"stdout": subprocess.PIPE, "stderr": subprocess.PIPE, **options}
-        return subprocess.Popen([PROGRAM, *arguments], **options)
+        command = [PROGRAM, "--fd", str(self.reader if fd is None else fd), *arguments]
+        return subprocess.Popen(command, pass_fds=[self.reader, *pass_fds], **options)
 
     def finish(self, tether, input=None):
         """Returns the tether's status, output and errors."""

@@ -13,7 +13,7 @@ class Leftovers(Case):
     def test_one_that_stays_is_stopped(self):
         result = self.tether("--linger", "50ms", "sh", "-c", "sleep 100 & echo $! > pid; exit 4")
         expected = (
-            b"tether: the command left processes in its group, so they were asked to stop\n"
+            b"tether: the command left processes behind, so the group was asked to stop\n"
             b"tether: cleanup finished: nothing is alive in the group\n"
         )
         self.assertEqual(result, (4, b"", expected))

@@ -1,0 +1,113 @@
+// The pipe whose closing means that the script has died.
+import exec
+import file_details
+import io
+import net
+import system
+import unix
+import ./outcome { Refusal }
+
+pub type Descriptor = Int where 0 <= it
+
+// The most that a pipe holds, unless root has raised the limit.
+const most_buffered = 1 << 20
+
+pub type Lifeline { reader: net.Conn, pub readonly is_standard_input: Bool }
+
+// The entries of /proc/self/fd are links, which a path follows only if the name is a Setting.
+fn setting_for(descriptor: Int) -> Setting { system.any_setting("{descriptor}") }
+
+fn file_at(descriptor: Int) -> unix.Metadata? {
+  file_details.metadata("/proc/self/fd/{setting_for(descriptor)}", true)
+}
+
+fn is_same_pipe(descriptor: Int, pipe: unix.Metadata) -> Bool {
+  file_at(descriptor) is some(file) and file.is_same_file(pipe)
+}
+
+// Reads the access mode from the text of /proc/self/fdinfo/N.
+fn allows_writing(fdinfo: Str) -> Bool? {
+  flags = try fdinfo.lines().filter_map(line => line.strip_prefix("flags:")).first()
+  ((try flags.trim().parse_digits(8)) & 3) != 0
+}
+
+test allows_writing {
+  "pos:\t0\nflags:\t00\n"       => false
+  "pos:\t0\nflags:\t02104000\n" => false
+  "pos:\t0\nflags:\t01\n"       => true
+  "pos:\t0\nflags:\t0100002\n"  => true
+  "pos:\t0\n"                   => none
+}
+
+fn is_writer(descriptor: Int) -> Bool {
+  allows_writing(io.read_text("/proc/self/fdinfo/{descriptor}"))
+    else fail Refusal("/proc doesn't say how descriptor {descriptor} was opened")
+}
+
+fn open(descriptor: Int) -> net.Conn {
+  cause = if descriptor == 0 {
+    match Exec.standard_stream(:input) {
+      :ok(id) => return id.into_owner()
+      :failed(error) => error
+    }
+  } else {
+    match take Exec.inherited(setting_for(descriptor)) {
+      :ok(conn) => return conn
+      :failed(error) => error
+    }
+  }
+
+  fail Refusal("can't use descriptor {descriptor}: {cause}")
+}
+
+// A shell leaks the script's end of the pipe to all that it starts. If the tether or the command
+// kept a copy, the pipe would never close.
+fn close_writers(pipe: unix.Metadata) {
+  for name in io.list_names("/proc/self/fd") {
+    if name.to_int() is some(other) and is_same_pipe(other, pipe) and is_writer(other) {
+      if other <= 2 {
+        fail Refusal("a standard stream can't be the pipe's write end")
+      }
+
+      Net.close(open(other))  // /dev/null takes its place.
+    }
+  }
+}
+
+// Takes the pipe's read end, and closes every write end of it that this process inherited.
+pub fn Lifeline.take_over(descriptor: Descriptor) -> Lifeline {
+  {
+    pipe = file_at(descriptor) else fail Refusal("descriptor {descriptor} isn't open")
+    if pipe.kind != :pipe or is_writer(descriptor) {
+      fail Refusal("descriptor {descriptor} isn't the read end of a pipe")
+    }
+
+    close_writers(pipe)
+    Lifeline { reader: open(descriptor), is_standard_input: is_same_pipe(0, pipe) }
+  } catch io.Error(e) {
+    fail Refusal("can't inspect the pipe: {e}")
+  }
+}
+
+// Doesn't wait. Bytes in the pipe mean nothing, but they hide its end until they've been read.
+pub fn Lifeline.is_closed(self) -> Bool {
+  var discarded = List<u8>()
+  while discarded.size <= most_buffered {
+    :ok(count) = Net.read_some(@reader, edit discarded, most_buffered) else return true
+    if count == 0 { break }
+  }
+
+  false
+}
+
+// Returns false if the task was canceled first. A pipe that can't be read counts as closed.
+pub fn Lifeline.wait_for_close(self) -> Bool {
+  var discarded = List<u8>()
+  loop {
+    match Net.read(@reader, edit discarded, 65_536) {
+      :ok(_) => discarded.clear()
+      :closed | :malformed => return true
+      :canceled | :timed_out => return false
+    }
+  }
+}
