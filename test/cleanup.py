@@ -1,0 +1,142 @@
+#!/usr/bin/env python3
+"""What the cleanup does to awkward jobs."""
+import os
+import signal
+import subprocess
+import sys
+import time
+import unittest
+
+from harness import Case, is_alive, read, status_field
+
+SAVES_SLOWLY = "trap 'sleep 0.3; echo saved > result; exit 0' TERM; echo $$ > pid; sleep 100 & wait"
+FINISHED = b"tether: cleanup finished: nothing is alive in the group\n"
+
+
+class Cleanup(Case):
+    def cut(self, tether):
+        """Closes the pipe, expects a finished cleanup, and returns what the tether said."""
+        self.writer.close()
+        code, _, errors = self.finish(tether)
+        self.assertEqual(code, 124, errors)
+        self.assertTrue(errors.endswith(FINISHED), errors)
+        return errors
+
+    def test_a_job_finishes_writing_and_is_not_kept_waiting(self):
+        tether = self.start("--grace", "1h", "sh", "-c", SAVES_SLOWLY)
+        self.wait_for_child_of(self.pid_in("pid"), "sleep")
+        self.cut(tether)
+        self.assertEqual(read("result"), "saved\n")
+
+    def test_a_worker_keeps_its_grace_after_the_leader_dies(self):
+        tether = self.start("--grace", "1h", "sh", "-c", 'sh -c "$0" & wait', SAVES_SLOWLY)
+        self.wait_for_child_of(self.pid_in("pid"), "sleep")
+        self.cut(tether)
+        self.assertEqual(read("result"), "saved\n")
+
+    def test_a_suspended_job_is_woken_to_finish_writing(self):
+        tether = self.start("--grace", "1h", "sh", "-c", SAVES_SLOWLY)
+        pid = self.pid_in("pid")
+        self.wait_for_child_of(pid, "sleep")
+        os.killpg(pid, signal.SIGSTOP)
+        self.wait_until(lambda: status_field(pid, "State") == "T")
+        self.cut(tether)
+        self.assertEqual(read("result"), "saved\n")
+
+    def check_killed_after_grace(self, *command, is_ready=lambda pid: True):
+        tether = self.start("--grace", "500ms", *command)
+        pid = self.pid_in("pid")
+        self.wait_until(lambda: is_ready(pid))
+        start = time.monotonic()
+        errors = self.cut(tether)
+        self.assertGreaterEqual(time.monotonic() - start, 0.5)
+        self.assertRegex(errors, rb"tether: %d \(.*\) outlasted the grace period\n" % pid)
+        self.assertIsNone(status_field(pid, "State"))
+        return errors
+
+    def test_a_job_that_ignores_the_request(self):
+        self.check_killed_after_grace("sh", "-c", "trap '' TERM; echo $$ > pid; exec sleep 100")
+
+    def test_a_job_that_suspends_itself_again(self):
+        job = "trap '' TERM; echo $$ > pid; while :; do kill -STOP $$; done"
+        self.check_killed_after_grace("sh", "-c", job)
+
+    def test_a_name_that_poses_as_a_zombie(self):
+        job = r"trap '' TERM; printf 'a) Z 1 1\n\033\377' > /proc/self/comm; echo $$ > pid; sleep 100; :"
+        errors = self.check_killed_after_grace("sh", "-c", job)
+        self.assertNotIn(b"\033", errors)
+        self.assertTrue(all(line.startswith(b"tether: ") for line in errors.splitlines()), errors)
+
+    def test_a_zombie_whose_threads_still_run(self):
+        job = """if True:
+            import ctypes, os, signal, threading, time
+            signal.signal(signal.SIGTERM, signal.SIG_IGN)
+            threading.Thread(target=time.sleep, args=[100]).start()
+            print(os.getpid(), file=open("pid", "w"), flush=True)
+            ctypes.CDLL(None).pthread_exit(None)
+        """
+        is_zombie = lambda pid: status_field(pid, "State") == "Z"
+        self.check_killed_after_grace(sys.executable, "-c", job, is_ready=is_zombie)
+
+    def test_a_job_that_keeps_changing_its_pid_gets_its_grace(self):
+        # Each process forks and exits at once, so a scan of /proc seldom finds one alive.
+        job = """if True:
+            import os, signal
+            signal.signal(signal.SIGTERM, signal.SIG_IGN)
+            print(os.getpid(), file=open("pid", "w"), flush=True)
+            for _ in range(400):
+                if os.fork():
+                    os._exit(0)
+            print("saved", file=open("result", "w"), flush=True)
+        """
+        self.assertEqual(self.tether("--linger", "0s", "--grace", "1h", sys.executable, "-c", job)[0], 0)
+        self.assertEqual(read("result"), "saved\n")
+
+    def test_a_large_group(self):
+        job = "trap '' TERM; for n in $(seq 300); do sleep 100 & echo $! >> all; done; echo $$ > pid; wait"
+        self.check_killed_after_grace("sh", "-c", job)
+        self.assertFalse(any(is_alive(pid) for pid in read("all").split()))
+
+    def test_strangers_get_no_signal(self):
+        # A signal that's blocked stays pending, where it can be seen.
+        block_all = lambda: signal.pthread_sigmask(signal.SIG_BLOCK, signal.valid_signals())
+        with subprocess.Popen(["sleep", "100"], preexec_fn=block_all) as stranger:
+            try:
+                self.check_killed_after_grace("sh", "-c", "trap '' TERM; echo $$ > pid; exec sleep 100")
+                self.assertTrue(is_alive(stranger.pid))
+                self.assertEqual(int(status_field(stranger.pid, "ShdPnd"), 16), 0)
+            finally:
+                stranger.kill()
+
+    def test_a_full_standard_error_does_not_delay_the_kill(self):
+        tether = self.start("--grace", "100ms", "sh", "-c", "trap '' TERM; echo $$ > pid; exec yes >&2")
+        pid = self.pid_in("pid")
+        self.wait_until(lambda: status_field(pid, "Name") == "yes" and status_field(pid, "State") == "S")
+        self.writer.close()
+        self.wait_until(lambda: not is_alive(pid))
+        self.cut(tether)
+
+    def test_a_closed_standard_error_does_not_either(self):
+        reader, writer = os.pipe()
+        os.close(reader)
+        job = "trap '' TERM; echo $$ > pid; exec sleep 100"
+        tether = self.start("--grace", "100ms", "sh", "-c", job, stderr=writer)
+        os.close(writer)
+        pid = self.pid_in("pid")
+        self.writer.close()
+        self.assertEqual(self.finish(tether)[0], 124)
+        self.assertFalse(is_alive(pid))
+
+    def test_the_pipe_is_watched_while_leftovers_linger(self):
+        tether = self.start("--linger", "1h", "sh", "-c", "sleep 100 & echo $! > worker; echo $$ > pid")
+        leader, worker = self.pid_in("pid"), self.pid_in("worker")
+
+        # The leader stays a zombie, so that its group's ID can't pass to a stranger.
+        self.wait_until(lambda: status_field(leader, "State") == "Z")
+        time.sleep(0.2)
+        self.assertEqual(status_field(leader, "State"), "Z")
+        self.cut(tether)
+        self.assertFalse(is_alive(worker))
+
+
+unittest.main()
