@@ -4,7 +4,7 @@ limits src/main.stet
   // It reads only /proc, but the links in /proc/self/fd can lead anywhere.
   may read anything
   may run anything
-  only src/job may use exec.any_program
+  only src/job, src/front may use exec.any_program
   only src/job may use Exec.signal
   nobody may use ProcessControl.signal, Exec.signal_adopted
   only src/lifeline may use system.any_setting

@@ -60,9 +60,19 @@ fn open(descriptor: Int) -> net.Conn {
   fail Refusal("can't use descriptor {descriptor}: {cause}")
 }
 
+fn find_pipe(descriptor: Descriptor) -> unix.Metadata {
+  pipe = file_at(descriptor) else fail Refusal("descriptor {descriptor} isn't open")
+  if pipe.kind != :pipe or is_writer(descriptor) {
+    fail Refusal("descriptor {descriptor} isn't the read end of a pipe")
+  }
+
+  pipe
+}
+
 // A shell leaks the script's end of the pipe to all that it starts. If the tether or the command
 // kept a copy, the pipe would never close.
-fn close_writers(pipe: unix.Metadata) {
+pub fn close_write_ends(descriptor: Descriptor) {
+  pipe = find_pipe(descriptor)
   for name in io.list_names("/proc/self/fd") {
     if name.to_int() is some(other) and is_same_pipe(other, pipe) and is_writer(other) {
       if other <= 2 {
@@ -74,19 +84,9 @@ fn close_writers(pipe: unix.Metadata) {
   }
 }
 
-// Takes the pipe's read end, and closes every write end of it that this process inherited.
-pub fn Lifeline.take_over(descriptor: Descriptor) -> Lifeline {
-  {
-    pipe = file_at(descriptor) else fail Refusal("descriptor {descriptor} isn't open")
-    if pipe.kind != :pipe or is_writer(descriptor) {
-      fail Refusal("descriptor {descriptor} isn't the read end of a pipe")
-    }
-
-    close_writers(pipe)
-    Lifeline { reader: open(descriptor), is_standard_input: is_same_pipe(0, pipe) }
-  } catch io.Error(e) {
-    fail Refusal("can't inspect the pipe: {e}")
-  }
+pub fn Lifeline.new(descriptor: Descriptor) -> Lifeline {
+  is_standard_input = is_same_pipe(0, find_pipe(descriptor))
+  Lifeline { reader: open(descriptor), is_standard_input }
 }
 
 // Doesn't wait. Bytes in the pipe mean nothing, but they hide its end until they've been read.

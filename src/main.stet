@@ -1,17 +1,20 @@
 // tether --fd N [OPTIONS] COMMAND [ARGUMENT...]
 import cli
+import io
 import sockets
 import system
 import unix
+import ./front { Front }
 import ./keeper
 import ./lifeline { Descriptor, Lifeline }
-import ./outcome { Status }
+import ./outcome { Refusal, Status }
 
 // Runs a command, and stops its whole process group when the script that launched it dies.
 data Options {
-  fd: Descriptor,       // the read end of a pipe whose write end the script holds
-  grace: Period = 10s,  // how long the group has between SIGTERM and SIGKILL
-  linger: Period = 1s,  // how long the rest of the group may run on after the command exits
+  fd: Descriptor,          // the read end of a pipe whose write end the script holds
+  grace: Period = 10s,     // how long the group has between SIGTERM and SIGKILL
+  linger: Period = 1s,     // how long the rest of the group may run on after the command exits
+  keeper_for: front.Pid?,  // used by the tether itself, to start its second process
   program: cli.Setting,
   arguments: cli.Rest,
 }
@@ -20,6 +23,7 @@ Options is cli.Cli {
   fd as "--fd N"
   grace as "--grace TIME"
   linger as "--linger TIME"
+  keeper_for as "--keeper-for PID"
   program as "COMMAND"
   arguments as "ARGUMENT"
 }
@@ -45,18 +49,37 @@ fn end_with(status: Status) -> u8 {
   }
 }
 
-fn run(options: Options) -> Status {
-  times = keeper.Times { grace: options.grace, linger: options.linger }
-  pipe = Lifeline.take_over(options.fd)
-  ended = keeper.run(pipe, options.program.setting(), options.arguments.texts(), times) else {
-    report("the script's pipe had closed, so the command wasn't started")
-    return :exited(outcome.cut_short_code)
+fn too_late(reason: Str) -> Status {
+  report("{reason}, so the command wasn't started")
+  :exited(outcome.cut_short_code)
+}
+
+fn run_keeper(options: Options, front_pid: front.Pid) -> Status {
+  plan = keeper.Plan {
+    program: options.program.setting(),
+    arguments: options.arguments.texts(),
+    grace: options.grace,
+    linger: options.linger,
   }
+
+  parent = Front.find(front_pid) else return too_late("the tether was killed")
+  ended = keeper.run(plan, Lifeline(options.fd), parent)
+    else return too_late("the script's pipe had closed")
 
   // Nothing is printed until now, since a full or closed standard error mustn't hold up the
   // cleanup.
   for message in ended.messages() { report(message) }
   ended.status()
+}
+
+fn run(options: Options) -> Status {
+  (if options.keeper_for is some(pid) {
+    run_keeper(options, pid)
+  } else {
+    front.run(options.fd)
+  }) catch io.Error(e) {
+    fail Refusal("can't inspect the pipe: {e}")
+  }
 }
 
 fn main() -> u8 {

@@ -24,6 +24,7 @@ pub type Cause =
   | job_ended    // The command exited, and its group emptied.
   | left_behind  // The command exited, and others stayed in its group.
   | pipe_closed  // The script died, or let go of the pipe.
+  | front_died   // The process that the script started was killed.
 
 pub data Outcome { cause: Cause, command: Status?, cleanup: Report }
 
@@ -43,7 +44,7 @@ pub fn Outcome.status(self) -> Status {
   if not @cleanup.is_finished() { return :exited(unfinished_code) }
   match @cause {
     :job_ended | :left_behind => own
-    :pipe_closed => :exited(cut_short_code)
+    :pipe_closed | :front_died => :exited(cut_short_code)
   }
 }
 
@@ -52,6 +53,7 @@ fn explain(cause: Cause) -> Text? {
     :job_ended => none
     :left_behind => "the command left processes behind"
     :pipe_closed => "the script's pipe closed"
+    :front_died => "the tether was killed"
   }
 }
 

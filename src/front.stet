@@ -1,0 +1,54 @@
+// The process that the script starts. It shares the script's process group, so whatever kills that
+// group kills it too. It therefore leaves the job to a second copy of this program, the keeper,
+// which has a session of its own.
+import exec
+import system
+import unix
+import ./job
+import ./lifeline { Descriptor }
+import ./outcome { Refusal, Status }
+
+fn start_keeper() -> exec.ChildId {
+  arguments: List<Text> = ["--keeper-for={Process.pid()}"] + Env.args().map(word => "{word}")
+  options = exec.Start {
+    input: :inherit,
+    output: :inherit,
+    error: :inherit,
+    passes_inherited_fds: true,
+    group: :new_session,
+    argv0: "tether-keeper",
+  }
+
+  match exec.start_detached(exec.any_program("/proc/self/exe", arguments), options) {
+    :started(keeper) => keeper
+    :not_runnable => fail Refusal("can't start the keeper")
+    :failed(cause) => fail Refusal("can't start the keeper: {cause}")
+  }
+}
+
+// Returns the keeper's status, which is the one for the script.
+pub fn run(pipe: Descriptor) -> Status {
+  // Neither this process nor any that it starts holds the script's end of the pipe.
+  claim before start_keeper() { lifeline.close_write_ends(pipe) returned _ }
+
+  lifeline.close_write_ends(pipe)
+  job.status_of(exec.wait_for_end(start_keeper()))
+}
+
+// The keeper's handle on the front. With its start time, a process ID can't be mistaken for a later
+// process's.
+pub type Front { pid: Pid, start_time: Int }
+pub type Pid = Int where 0 < it
+
+// Returns none if the front has died already.
+pub fn Front.find(pid: Pid) -> Front? {
+  found = Machine.process(pid)
+  if Process.identity().parent != pid { return none }
+  :ok(info) = found else return none
+  Front { pid, start_time: info.start_time else panic("Linux gives a start time") }
+}
+
+// Returns false if the task was canceled first. A front that can't be watched counts as dead.
+pub fn Front.wait_for_death(self) -> Bool {
+  ProcessControl.wait_for_exit(@pid, @start_time) is not :canceled | :timed_out
+}
