@@ -34,21 +34,3 @@ pub fn run(pipe: Descriptor) -> Status {
   lifeline.close_write_ends(pipe)
   job.status_of(exec.wait_for_end(start_keeper()))
 }
-
-// The keeper's handle on the front. With its start time, a process ID can't be mistaken for a later
-// process's.
-pub type Front { pid: Pid, start_time: Int }
-pub type Pid = Int where 0 < it
-
-// Returns none if the front has died already.
-pub fn Front.find(pid: Pid) -> Front? {
-  found = Machine.process(pid)
-  if Process.identity().parent != pid { return none }
-  :ok(info) = found else return none
-  Front { pid, start_time: info.start_time else panic("Linux gives a start time") }
-}
-
-// Returns false if the task was canceled first. A front that can't be watched counts as dead.
-pub fn Front.wait_for_death(self) -> Bool {
-  ProcessControl.wait_for_exit(@pid, @start_time) is not :canceled | :timed_out
-}

@@ -4,23 +4,26 @@ import io
 import sockets
 import system
 import unix
-import ./front { Front }
+import ./front
 import ./keeper
-import ./lifeline { Descriptor, Lifeline }
+import ./lifeline { Descriptor }
 import ./outcome { Refusal, Status }
+import ./watched { Pid }
 
 // Runs a command, and stops its whole process group when the script that launched it dies.
 data Options {
-  fd: Descriptor,          // the read end of a pipe whose write end the script holds
-  grace: Period = 10s,     // how long the group has between SIGTERM and SIGKILL
-  linger: Period = 1s,     // how long the rest of the group may run on after the command exits
-  keeper_for: front.Pid?,  // used by the tether itself, to start its second process
+  fd: Descriptor,  // the read end of a pipe whose write end the script holds
+  script: Pid?,  // also watch this process, in case its subshells or children keep the pipe open
+  grace: Period = 10s,  // how long the group has between SIGTERM and SIGKILL
+  linger: Period = 1s,  // how long the rest of the group may run on after the command exits
+  keeper_for: Pid?,  // used by the tether itself, to start its second process
   program: cli.Setting,
   arguments: cli.Rest,
 }
 
 Options is cli.Cli {
   fd as "--fd N"
+  script as "--script PID"
   grace as "--grace TIME"
   linger as "--linger TIME"
   keeper_for as "--keeper-for PID"
@@ -49,12 +52,12 @@ fn end_with(status: Status) -> u8 {
   }
 }
 
-fn too_late(reason: Str) -> Status {
-  report("{reason}, so the command wasn't started")
+fn too_late() -> Status {
+  report("the launcher was gone, so the command wasn't started")
   :exited(outcome.cut_short_code)
 }
 
-fn run_keeper(options: Options, front_pid: front.Pid) -> Status {
+fn run_keeper(options: Options, front_pid: Pid) -> Status {
   plan = keeper.Plan {
     program: options.program.setting(),
     arguments: options.arguments.texts(),
@@ -62,9 +65,8 @@ fn run_keeper(options: Options, front_pid: front.Pid) -> Status {
     linger: options.linger,
   }
 
-  parent = Front.find(front_pid) else return too_late("the tether was killed")
-  ended = keeper.run(plan, Lifeline(options.fd), parent)
-    else return too_late("the script's pipe had closed")
+  ties = keeper.Ties.find(options.fd, front_pid, options.script) else return too_late()
+  ended = keeper.run(plan, ties) else return too_late()
 
   // Nothing is printed until now, since a full or closed standard error mustn't hold up the
   // cleanup.

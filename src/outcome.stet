@@ -24,6 +24,7 @@ pub type Cause =
   | job_ended    // The command exited, and its group emptied.
   | left_behind  // The command exited, and others stayed in its group.
   | pipe_closed  // The script died, or let go of the pipe.
+  | script_died  // The script died, and something that it started still holds the pipe.
   | front_died   // The process that the script started was killed.
 
 pub data Outcome { cause: Cause, command: Status?, cleanup: Report }
@@ -44,7 +45,7 @@ pub fn Outcome.status(self) -> Status {
   if not @cleanup.is_finished() { return :exited(unfinished_code) }
   match @cause {
     :job_ended | :left_behind => own
-    :pipe_closed | :front_died => :exited(cut_short_code)
+    :pipe_closed | :script_died | :front_died => :exited(cut_short_code)
   }
 }
 
@@ -53,6 +54,7 @@ fn explain(cause: Cause) -> Text? {
     :job_ended => none
     :left_behind => "the command left processes behind"
     :pipe_closed => "the script's pipe closed"
+    :script_died => "the script died"
     :front_died => "the tether was killed"
   }
 }

@@ -24,6 +24,12 @@ sh -c 'echo $$ > stranger; exec sleep 100 > /dev/null 2>&1' 8>&-
 wait
 """
 
+# The subshell outlives the script, with its own copy of the pipe's write end.
+BASH_WITH_SUBSHELL = """
+exec 9< <(:) 8> /dev/fd/9
+output=$("$PROGRAM" --fd 9 --script $$ --grace 1s sh -c "$JOB" | cat)
+"""
+
 SH = """
 mkfifo lifeline; exec 8<> lifeline 9< lifeline; rm lifeline
 "$PROGRAM" --fd 9 --grace 1s sh -c "$JOB"
@@ -58,6 +64,15 @@ class Launcher(Case):
         stranger = self.pid_in("stranger")
         self.check_killed(script)
         self.assertTrue(is_alive(stranger))
+
+    def test_a_subshell_that_keeps_the_pipe_open(self):
+        self.check_killed(self.launch("bash", BASH_WITH_SUBSHELL))
+
+    def test_a_script_that_has_died_already(self):
+        expected = (124, b"", b"tether: the launcher was gone, so the command wasn't started\n")
+        with subprocess.Popen(["true"]) as script:
+            self.wait_until(lambda: not is_alive(script.pid))
+            self.assertEqual(self.tether("--script", str(script.pid), "echo", "ran"), expected)
 
     def test_sh(self):
         self.check_killed(self.launch("sh", SH))

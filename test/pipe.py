@@ -13,7 +13,7 @@ CUT_SHORT = (
     b"tether: the script's pipe closed, so the group was asked to stop\n"
     b"tether: cleanup finished: nothing is alive in the group\n",
 )
-NOT_STARTED = (124, b"", b"tether: the script's pipe had closed, so the command wasn't started\n")
+NOT_STARTED = (124, b"", b"tether: the launcher was gone, so the command wasn't started\n")
 
 
 class Pipe(Case):
