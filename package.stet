@@ -5,7 +5,7 @@ limits src/main.stet
   may read anything
   may run anything
   only src/job, src/front may use exec.any_program
-  only src/job may use Exec.signal
+  only src/job, src/front may use Exec.signal
   nobody may use ProcessControl.signal, Exec.signal_adopted
   only src/lifeline may use system.any_setting
   only src/processes, src/lifeline may use files

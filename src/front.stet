@@ -2,11 +2,15 @@
 // group kills it too. It therefore leaves the job to a second copy of this program, the keeper,
 // which has a session of its own.
 import exec
+import sockets
 import system
+import tasks
 import unix
 import ./job
+import ./keeper
 import ./lifeline { Descriptor }
 import ./outcome { Refusal, Status }
+import ./processes
 
 fn start_keeper() -> exec.ChildId {
   arguments: List<Text> = ["--keeper-for={Process.pid()}"] + Env.args().map(word => "{word}")
@@ -20,9 +24,18 @@ fn start_keeper() -> exec.ChildId {
   }
 
   match exec.start_detached(exec.any_program("/proc/self/exe", arguments), options) {
-    :started(keeper) => keeper
+    :started(child) => child
     :not_runnable => fail Refusal("can't start the keeper")
     :failed(cause) => fail Refusal("can't start the keeper: {cause}")
+  }
+}
+
+// A signal that the script has ignored for its jobs, as `nohup` and `&` do, stays ignored. It's
+// still caught, since the runtime would otherwise answer SIGQUIT with a dump of its tasks.
+fn relay(signals: sockets.SignalQueue, ignored: [unix.SignalKind], child: exec.ChildId) {
+  while signals.next() is some(kind) {
+    // This fails only if the keeper has just ended.
+    if not ignored.has(kind) { _ = Exec.signal(child, kind, group: false) }
   }
 }
 
@@ -32,5 +45,11 @@ pub fn run(pipe: Descriptor) -> Status {
   claim before start_keeper() { lifeline.close_write_ends(pipe) returned _ }
 
   lifeline.close_write_ends(pipe)
-  job.status_of(exec.wait_for_end(start_keeper()))
+
+  ignored = processes.ignored_signals()
+  sockets.receive_signals(keeper.stop_signals + keeper.passed_signals, signals => {
+    child = start_keeper()
+    (end, _) = tasks.race(() => exec.wait_for_end(child), () => relay(signals, ignored, child))
+    job.status_of(end)
+  })
 }

@@ -42,6 +42,11 @@ pub fn Job.start(program: Setting, arguments: [Text], shares_input: Bool) -> Job
 // Returns early if the task is canceled.
 pub fn Job.wait_for_command(self) { _ = Exec.wait_without_reaping(@leader) }
 
+// Signals the command alone, since its workers may not expect the signal.
+pub fn Job.signal_command(self, kind: unix.SignalKind) {
+  _ = Exec.signal(@leader, kind, group: false)
+}
+
 // Reaps the adopted processes that have exited, and never the leader.
 pub fn reap_orphans() {
   // If they can't be listed now, the next call gets them.

@@ -1,4 +1,5 @@
 // The process that starts the job, watches it, and cleans up after it.
+import sockets
 import system
 import tasks
 import unix
@@ -7,6 +8,12 @@ import ./job { Job }
 import ./lifeline { Descriptor, Lifeline }
 import ./outcome { Cause, Outcome }
 import ./watched { Pid, Watched }
+
+// These start the cleanup, so that a job has only SIGTERM to handle, however its script is stopped.
+pub const stop_signals: List<unix.SignalKind> = [:term, :int, :hup, :quit]
+
+// These go to the command. Schedulers use them to ask for a checkpoint.
+pub const passed_signals: List<unix.SignalKind> = [:usr1, :usr2]
 
 pub data Plan { program: Setting, arguments: List<Text>, grace: Duration, linger: Duration }
 
@@ -48,9 +55,23 @@ fn wait_for_job(running: Job, linger: Duration) -> Cause {
   }
 }
 
-fn watch(running: Job, ties: Ties, linger: Duration) -> Cause {
-  (ended, broken) = tasks.race(() => wait_for_job(running, linger), () => ties.wait_for_break())
-  broken else ended
+// Handles signals until one says to stop. Returns none if the task was canceled first.
+fn wait_for_stop_signal(running: Job, signals: sockets.SignalQueue) -> Cause? {
+  loop {
+    kind = try signals.next()
+    if stop_signals.has(kind) { return :told_to_stop(kind) }
+    if kind is :chld { job.reap_orphans() } else { running.signal_command(kind) }
+  }
+}
+
+fn watch(running: Job, ties: Ties, signals: sockets.SignalQueue, linger: Duration) -> Cause {
+  (ended, broken, told) = tasks.race(
+    () => wait_for_job(running, linger),
+    () => ties.wait_for_break(),
+    () => wait_for_stop_signal(running, signals),
+  )
+
+  told else broken else ended
 }
 
 // Returns none if the pipe had closed already, and then nothing is started.
@@ -60,9 +81,12 @@ pub fn run(plan: Plan, ties: Ties) -> Outcome? {
   // Once the job has started, there's no way out but through the cleanup.
   claim after Job.start(_, _, _) returned _ { cleanup.stop(plan.grace) returned _ }
 
-  if ties.pipe.is_closed() { return none }
-  running = Job.start(plan.program, plan.arguments, shares_input: not ties.pipe.is_standard_input)
-  cause = watch(running, ties, plan.linger)
-  report = with Group = running { cleanup.stop(plan.grace) }
-  Outcome { cause, command: running.finish(), cleanup: report }
+  // The signals are caught until the cleanup is over, so that a second one can't cut it short.
+  sockets.receive_signals(stop_signals + passed_signals + [:chld], signals => {
+    if ties.pipe.is_closed() { return none }
+    running = Job.start(plan.program, plan.arguments, shares_input: not ties.pipe.is_standard_input)
+    cause = watch(running, ties, signals, plan.linger)
+    report = with Group = running { cleanup.stop(plan.grace) }
+    Outcome { cause, command: running.finish(), cleanup: report }
+  })
 }

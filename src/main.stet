@@ -8,6 +8,7 @@ import ./front
 import ./keeper
 import ./lifeline { Descriptor }
 import ./outcome { Refusal, Status }
+import ./processes
 import ./watched { Pid }
 
 // Runs a command, and stops its whole process group when the script that launched it dies.
@@ -79,8 +80,12 @@ fn run(options: Options) -> Status {
     run_keeper(options, pid)
   } else {
     front.run(options.fd)
-  }) catch io.Error(e) {
-    fail Refusal("can't inspect the pipe: {e}")
+  }) catch e {
+    fail match e {
+      Refusal(refusal) => refusal
+      io.Error(error) => Refusal("can't read /proc: {error}")
+      processes.Malformed(_) => Refusal("can't make sense of /proc")
+    }
   }
 }
 

@@ -26,6 +26,7 @@ pub type Cause =
   | pipe_closed  // The script died, or let go of the pipe.
   | script_died  // The script died, and something that it started still holds the pipe.
   | front_died   // The process that the script started was killed.
+  | told_to_stop(unix.SignalKind)
 
 pub data Outcome { cause: Cause, command: Status?, cleanup: Report }
 
@@ -33,7 +34,11 @@ pub fn Outcome.status(self) -> Status {
   claim if result != :exited(123) { @cleanup.evidence is some(seen) and shows_nobody_alive(seen) }
 
   claim if @cleanup.is_finished() and @command is some(own) {
-    result == if @cause is :job_ended | :left_behind { own } else { :exited(124) }
+    result == match @cause {
+      :job_ended | :left_behind => own
+      :told_to_stop(signal) => :killed(signal.number)
+      else => :exited(124)
+    }
   }
 
   // A job may exit with 0 when it's asked to stop, though its results are incomplete.
@@ -46,6 +51,7 @@ pub fn Outcome.status(self) -> Status {
   match @cause {
     :job_ended | :left_behind => own
     :pipe_closed | :script_died | :front_died => :exited(cut_short_code)
+    :told_to_stop(signal) => :killed(signal.number)
   }
 }
 
@@ -56,6 +62,7 @@ fn explain(cause: Cause) -> Text? {
     :pipe_closed => "the script's pipe closed"
     :script_died => "the script died"
     :front_died => "the tether was killed"
+    :told_to_stop(signal) => "the tether got SIG{signal.name.upper_ascii()}"
   }
 }
 

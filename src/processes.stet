@@ -63,3 +63,11 @@ pub fn shows_this_process() -> Bool {
   line = io.read("/proc/self/stat") catch _ { return false }
   parse_stat(line)?.pid == Process.pid()
 }
+
+// The signals that this process ignores.
+pub fn ignored_signals() -> List<unix.SignalKind> {
+  status = io.read("/proc/self/status").utf8_lossy()
+  digits = status.lines().filter_map(line => line.strip_prefix("SigIgn:")).first()
+  mask = digits?.trim().parse_digits(16) else fail Malformed { pid: Process.pid() }
+  unix.SignalKind.all.filter(kind => ((mask >> (kind.number - 1)) & 1) == 1)
+}

@@ -1,0 +1,78 @@
+#!/usr/bin/env python3
+"""Signals that are sent to the tether."""
+import os
+import signal
+import subprocess
+import time
+import unittest
+
+from harness import Case, is_alive, read, status_field
+
+STOP_SIGNALS = (signal.SIGTERM, signal.SIGINT, signal.SIGHUP, signal.SIGQUIT)
+
+# It takes until the file `go` appears to save its work.
+JOB = """
+trap 'echo $$ > asked; until [ -e go ]; do sleep 0.01; done; echo saved; exit 0' TERM
+echo $$ > pid; sleep 100 & wait
+"""
+
+
+def handling(action):
+    return lambda: [signal.signal(number, action) for number in STOP_SIGNALS]
+
+
+class Signals(Case):
+    def test_a_stop_signal_cleans_up_and_a_second_does_not_cut_that_short(self):
+        for number in STOP_SIGNALS:
+            tether = self.start("--grace", "1h", "sh", "-c", JOB, preexec_fn=handling(signal.SIG_DFL))
+            self.wait_for_child_of(self.pid_in("pid"), "sleep")
+            tether.send_signal(number)
+            pid = self.pid_in("asked")
+            time.sleep(0.25)
+            for again in STOP_SIGNALS:
+                tether.send_signal(again)
+            time.sleep(0.05)
+            open("go", "w").close()
+            code, output, errors = self.finish(tether)
+            self.assertEqual((code, output), (-number, b"saved\n"))
+            self.assertIn(b"the tether got " + number.name.encode(), errors)
+            self.assertFalse(is_alive(pid))
+            for name in ("pid", "asked", "go"):
+                os.remove(name)
+
+    def test_ignored_signals_stay_ignored(self):
+        job = "echo $$ > pid; exec cat"
+        tether = self.start("sh", "-c", job, stdin=subprocess.PIPE, preexec_fn=handling(signal.SIG_IGN))
+        self.pid_in("pid")
+        for number in STOP_SIGNALS:
+            tether.send_signal(number)
+        time.sleep(0.2)
+        self.assertEqual(self.finish(tether, b"on"), (0, b"on", b""))
+
+    def test_user_signals_reach_the_command_alone(self):
+        job = "trap 'echo $$ > got' USR1; sleep 100 & echo $! > worker; wait; wait"
+        tether = self.start("sh", "-c", job)
+        worker = self.pid_in("worker")
+        tether.send_signal(signal.SIGUSR1)
+        self.pid_in("got")
+        self.assertTrue(is_alive(worker))
+        self.writer.close()
+        self.assertEqual(self.finish(tether)[0], 124)
+
+    def test_the_command_starts_with_no_signal_blocked_or_ignored(self):
+        _, output, _ = self.tether("grep", "^Sig[BI]", "/proc/self/status", preexec_fn=handling(signal.SIG_DFL))
+        self.assertEqual(output, b"SigBlk:\t0000000000000000\nSigIgn:\t0000000000000000\n")
+
+    def test_a_script_that_ignores_its_children_still_gets_the_status(self):
+        ignore = lambda: signal.signal(signal.SIGCHLD, signal.SIG_IGN)
+        self.assertEqual(self.tether("sh", "-c", "exit 7", preexec_fn=ignore), (7, b"", b""))
+
+    def test_orphans_are_reaped_while_the_job_runs(self):
+        job = "for n in $(seq 50); do (true & echo $! >> orphans); done; echo $$ > pid; exec cat"
+        tether = self.start("sh", "-c", job, stdin=subprocess.PIPE)
+        self.pid_in("pid")
+        self.wait_until(lambda: not any(status_field(pid, "State") for pid in read("orphans").split()))
+        self.assertEqual(self.finish(tether, b""), (0, b"", b""))
+
+
+unittest.main()
