@@ -15,6 +15,26 @@ pub fn Census.unseen(self) -> List<Int> {
   @children.filter(pid => not @entries.any(entry => entry.pid == pid))
 }
 
+// The living descendants that are outside the group.
+pub fn Census.escapees(self) -> List<Entry> {
+  claim every entry in result { entry.group != @group }
+
+  // A parent usually comes before its children, so this takes few passes.
+  var descendants = Set.of(@children)
+  loop {
+    known = descendants.size
+    for entry in @entries {
+      if descendants.has(entry.parent) { descendants.add(entry.pid) }
+    }
+
+    if descendants.size == known { break }
+  }
+
+  @entries.filter(
+    entry => entry.group != @group and entry.is_living() and descendants.has(entry.pid)
+  )
+}
+
 // The rule in the spec's words, with none of the code's helpers.
 pub spec fn shows_nobody_alive(census: Census) -> Bool {
   (every entry in census.entries {

@@ -18,3 +18,18 @@ test "a running, suspended or stuck member counts" {
 test "a child that the scan missed leaves the question open" {
   expect not is_clear([entry(10, 'Z')], children: [11])
 }
+
+test "escapees are the living descendants in other groups, in any order of IDs" {
+  entries = [
+    entry(7, 'S', group: 20, parent: 8),
+    entry(8, 'T', group: 20, parent: 20),
+    entry(10, 'Z'),
+    entry(20, 'S', group: 20),
+    entry(21, 'Z', group: 20, parent: 20),
+    entry(30, 'S', group: 30, parent: 1),
+    entry(31, 'S', group: 30, parent: 30),
+  ]
+
+  expect Census { group: 10, entries, children: [20] }.escapees().map(found => found.pid)
+    == [7, 8, 20]
+}

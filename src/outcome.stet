@@ -85,5 +85,9 @@ pub fn Outcome.messages(self) -> List<Text> {
     lines.push("cleanup finished: nothing is alive in the group")
   }
 
+  for entry in @cleanup.evidence?.escapees() else [] {
+    lines.push("{label(entry)} left the group, and is still running in group {entry.group}")
+  }
+
   lines
 }

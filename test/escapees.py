@@ -1,0 +1,49 @@
+#!/usr/bin/env python3
+"""Descendants that leave the group are reported, and never signaled."""
+import unittest
+
+from harness import Case, is_alive, status_field
+
+DETACHED = "< /dev/null > /dev/null 2>&1"
+
+
+def line_for(pid, group):
+    return b"tether: %d (sleep) left the group, and is still running in group %d\n" % (pid, group)
+
+
+class Escapees(Case):
+    def sleeper_in(self, name):
+        pid = self.pid_in(name)
+        self.wait_until(lambda: status_field(pid, "Name") == "sleep")
+        return pid
+
+    def test_one_whose_parent_is_in_the_group(self):
+        tether = self.start("sh", "-c", f"setsid sleep 100 {DETACHED} & echo $! > pid; wait")
+        pid = self.sleeper_in("pid")
+        self.writer.close()
+        code, _, errors = self.finish(tether)
+        self.assertEqual(code, 124)
+        self.assertTrue(errors.endswith(b"alive in the group\n" + line_for(pid, pid)), errors)
+        self.assertTrue(is_alive(pid))
+
+    def test_a_daemon_whose_own_leader_was_reaped(self):
+        daemon = f"setsid sh -c 'sleep 100 & echo $! > pid; echo $$ > group' {DETACHED}"
+        tether = self.start("sh", "-c", f"({daemon} &); until [ -e go ]; do sleep 0.01; done")
+        pid, group = self.sleeper_in("pid"), self.pid_in("group")
+        self.wait_until(lambda: status_field(group, "State") is None)
+        open("go", "w").close()
+        self.assertEqual(self.finish(tether), (0, b"", line_for(pid, group)))
+        self.assertTrue(is_alive(pid))
+
+    def test_a_zombie_member_that_an_escapee_never_reaps(self):
+        parent = "sleep 100 & echo $! > member; echo $$ > pid; exec setsid sleep 100"
+        tether = self.start("--grace", "1h", "sh", "-c", f'sh -c "$0" {DETACHED} & wait', parent)
+        pid, member = self.sleeper_in("pid"), self.sleeper_in("member")
+        self.writer.close()
+        code, _, errors = self.finish(tether)
+        self.assertEqual(code, 124)
+        self.assertTrue(errors.endswith(b"alive in the group\n" + line_for(pid, pid)), errors)
+        self.assertEqual(status_field(member, "State"), "Z")
+
+
+unittest.main()
