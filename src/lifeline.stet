@@ -25,23 +25,37 @@ fn is_same_pipe(descriptor: Int, pipe: unix.Metadata) -> Bool {
   file_at(descriptor) is some(file) and file.is_same_file(pipe)
 }
 
-// Reads the access mode from the text of /proc/self/fdinfo/N.
-fn allows_writing(fdinfo: Str) -> Bool? {
-  flags = try fdinfo.lines().filter_map(line => line.strip_prefix("flags:")).first()
-  ((try flags.trim().parse_digits(8)) & 3) != 0
+// How a descriptor was opened. One that's closed on exec can't have been inherited.
+type Origin = inherited_to_read | inherited_to_write | not_inherited
+
+const access_mode_bits = 3
+const close_on_exec_bit = 1 << 19
+
+// Reads the text of /proc/self/fdinfo/N.
+fn parse_origin(fdinfo: Str) -> Origin? {
+  digits = try fdinfo.lines().filter_map(line => line.strip_prefix("flags:")).first()
+  flags = try digits.trim().parse_digits(8)
+  if (flags & close_on_exec_bit) != 0 { return :not_inherited }
+  if (flags & access_mode_bits) == 0 { :inherited_to_read } else { :inherited_to_write }
 }
 
-test allows_writing {
-  "pos:\t0\nflags:\t00\n"       => false
-  "pos:\t0\nflags:\t02104000\n" => false
-  "pos:\t0\nflags:\t01\n"       => true
-  "pos:\t0\nflags:\t0100002\n"  => true
+test parse_origin {
+  "pos:\t0\nflags:\t00\n"       => :inherited_to_read
+  "pos:\t0\nflags:\t0104000\n"  => :inherited_to_read
+  "pos:\t0\nflags:\t01\n"       => :inherited_to_write
+  "pos:\t0\nflags:\t0100002\n"  => :inherited_to_write
+  "pos:\t0\nflags:\t02104000\n" => :not_inherited
   "pos:\t0\n"                   => none
 }
 
-fn is_writer(descriptor: Int) -> Bool {
-  allows_writing(io.read_text("/proc/self/fdinfo/{descriptor}"))
-    else fail Refusal("/proc doesn't say how descriptor {descriptor} was opened")
+// Ask this before `file_at`. The runtime's threads open and close descriptors at any time, and
+// `file_at` can fail on one that changes under it.
+fn origin_of(descriptor: Int) -> Origin {
+  fdinfo = io.read_text("/proc/self/fdinfo/{descriptor}") catch io.Error { reason: :missing, .. } {
+    return :not_inherited
+  }
+
+  parse_origin(fdinfo) else fail Refusal("/proc doesn't say how descriptor {descriptor} was opened")
 }
 
 fn open(descriptor: Int) -> net.Conn {
@@ -61,12 +75,13 @@ fn open(descriptor: Int) -> net.Conn {
 }
 
 fn find_pipe(descriptor: Descriptor) -> unix.Metadata {
-  pipe = file_at(descriptor) else fail Refusal("descriptor {descriptor} isn't open")
-  if pipe.kind != :pipe or is_writer(descriptor) {
-    fail Refusal("descriptor {descriptor} isn't the read end of a pipe")
+  origin = origin_of(descriptor)
+  if origin is :not_inherited { fail Refusal("descriptor {descriptor} isn't open") }
+  if origin is :inherited_to_read and file_at(descriptor) is some(file) and file.kind == :pipe {
+    return file
   }
 
-  pipe
+  fail Refusal("descriptor {descriptor} isn't the read end of a pipe")
 }
 
 // A shell leaks the script's end of the pipe to all that it starts. If the tether or the command
@@ -74,7 +89,8 @@ fn find_pipe(descriptor: Descriptor) -> unix.Metadata {
 pub fn close_write_ends(descriptor: Descriptor) {
   pipe = find_pipe(descriptor)
   for name in io.list_names("/proc/self/fd") {
-    if name.to_int() is some(other) and is_same_pipe(other, pipe) and is_writer(other) {
+    other = name.to_int() else panic("a descriptor's name is its number")
+    if origin_of(other) is :inherited_to_write and is_same_pipe(other, pipe) {
       if other <= 2 {
         fail Refusal("a standard stream can't be the pipe's write end")
       }

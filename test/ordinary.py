@@ -5,6 +5,7 @@ import resource
 import signal
 import subprocess
 import unittest
+from concurrent.futures import ThreadPoolExecutor
 
 from harness import Case, write
 
@@ -56,6 +57,12 @@ class OrdinaryRun(Case):
         self.assertEqual(self.tether("./notes")[0], 126)
         os.chmod("notes", 0o755)
         self.assertEqual(self.tether("./notes")[0], 126)
+
+    def test_many_runs_at_once(self):
+        # On a busy machine, the runtime's own descriptors change while the tether looks at them.
+        with ThreadPoolExecutor(8) as pool:
+            results = set(pool.map(lambda _: self.tether("echo", "a"), range(2000)))
+        self.assertEqual(results, {(0, b"a\n", b"")})
 
     def test_usage(self):
         self.assertEqual(self.tether()[0], 125)

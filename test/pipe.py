@@ -81,10 +81,10 @@ class Pipe(Case):
             for fd in (file.fileno(), self.writer.fileno()):
                 message = b"tether: descriptor %d isn't the read end of a pipe\n" % fd
                 self.assertEqual(self.tether("echo", fd=fd, pass_fds=[fd]), (125, b"", message))
-        message = b"tether: descriptor 99 isn't open\n"
-        self.assertEqual(self.tether("echo", fd=99), (125, b"", message))
-        for fd in (-1, 2**62, *(n for n in range(3, 14) if n != self.reader)):
-            self.assertEqual(self.tether("echo", fd=fd)[:2], (125, b""))
+        for fd in (99, 2**62, *(n for n in range(3, 14) if n != self.reader)):
+            message = b"tether: descriptor %d isn't open\n" % fd
+            self.assertEqual(self.tether("echo", fd=fd), (125, b"", message))
+        self.assertEqual(self.tether("echo", fd=-1)[:2], (125, b""))
 
     def test_output_cannot_be_the_write_end(self):
         message = b"tether: a standard stream can't be the pipe's write end\n"
