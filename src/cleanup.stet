@@ -60,7 +60,13 @@ pub fn stop(grace: Duration) -> Report {
     if kind == :kill { wait_until_clear(grace) returned _ }
   }
 
-  // The evidence is a real look, and the latest.
+  claim before wait_until_clear(_) { Group.signal(:cont) called }
+
+  // The evidence is a real look, the latest, and from after the kill.
+  claim after Group.signal(kind) returned _ {
+    if kind == :kill { Group.census called }
+  }
+
   claim if result.evidence is some(seen) {
     last Group.census returned :taken(taken) and taken == seen
   }

@@ -80,8 +80,8 @@ pub fn Job.finish(take self) -> Status? {
 
 pub fn status_of(end: exec.StopResult) -> Status {
   match end {
-    :exited(code) => :exited(u8(code))
-    :killed(signal) => :killed(signal)
+    :exited(code) => :exited(u8.of(code) else panic("an exit code is one byte"))
+    :killed(signal) => :killed(unix.SignalNumber.of(signal) else panic("Linux has 64 signals"))
     :gone | :timed_out => panic("a child is reaped once, with no time limit")
   }
 }

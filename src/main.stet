@@ -1,4 +1,6 @@
 // tether --fd N [OPTIONS] COMMAND [ARGUMENT...]
+must only panic explicitly
+
 import cli
 import io
 import sockets
