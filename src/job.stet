@@ -1,6 +1,7 @@
 // The command's process, and the process group that it leads.
 import exec
 import system
+import tasks
 import unix
 import ./census { Census }
 import ./cleanup { Group }
@@ -52,7 +53,10 @@ pub fn reap_orphans() {
   // If they can't be listed now, the next call gets them.
   :ok(pids) = Exec.unreaped() else return
   for pid in pids {
-    if Exec.take_adopted(pid) is :ok(orphan) { _ = exec.wait_for_end(orphan) }
+    // The wait mustn't be canceled. Dropping an unreaped child kills the group that it leads.
+    if Exec.take_adopted(pid) is :ok(orphan) {
+      _ = tasks.uncanceled(forever, () => exec.wait_for_end(orphan))
+    }
   }
 }
 

@@ -1,5 +1,7 @@
 #!/usr/bin/env python3
 """Descendants that leave the group are reported, and never signaled."""
+import os
+import signal
 import unittest
 
 from harness import Case, is_alive, status_field
@@ -33,6 +35,21 @@ class Escapees(Case):
         self.wait_until(lambda: status_field(group, "State") is None)
         open("go", "w").close()
         self.assertEqual(self.finish(tether), (0, b"", line_for(pid, group)))
+        self.assertTrue(is_alive(pid))
+
+    def test_a_daemon_whose_leader_exits_just_as_the_pipe_closes(self):
+        daemon = f"setsid sh -c 'sleep 100 & echo $! > pid; echo $$ > group; wait' {DETACHED}"
+        tether = self.start("sh", "-c", f"({daemon} &); echo $PPID > keeper; exec sleep 100")
+        pid, group, keeper = self.sleeper_in("pid"), self.pid_in("group"), self.pid_in("keeper")
+        os.kill(keeper, signal.SIGSTOP)
+        self.wait_until(lambda: status_field(keeper, "State") == "T")
+        self.writer.close()
+        os.kill(group, signal.SIGKILL)
+        self.wait_until(lambda: status_field(group, "State") == "Z")
+        os.kill(keeper, signal.SIGCONT)
+        code, _, errors = self.finish(tether)
+        self.assertEqual(code, 124)
+        self.assertTrue(errors.endswith(line_for(pid, group)), errors)
         self.assertTrue(is_alive(pid))
 
     def test_a_zombie_member_that_an_escapee_never_reaps(self):
