@@ -10,4 +10,17 @@
 3. I'm told that cleanup finished only when /proc shows no living member. A suspended process is living, and a zombie isn't.
 4. No process outside my job's group is ever signaled.
 5. The job never holds the end of the pipe that keeps it alive.
-6. On an ordinary run, I get the command's own output and exit status. A job that was cut short never looks like a success.
+6. On an ordinary run, I get the command's own output and exit status. A command that was cut short never looks like a success.
+
+## Other rules that a user would notice
+- The job has its own session, and so no controlling terminal. It can read and write an inherited terminal, but can't open /dev/tty, and Ctrl-Z doesn't suspend it.
+- SIGUSR1 and SIGUSR2 are passed to the command alone, and not to its group.
+- A signal that was ignored when the tether started, as under `nohup` or a script's `&`, doesn't cancel the job.
+- A second stop signal doesn't shorten the grace period.
+- Bytes in the pipe are read and thrown away. A named pipe will do, but a socket, or a descriptor that's open for writing, is refused.
+- Only the write ends of the pipe that `--fd` names are closed, and the command finds /dev/null in their place. So a script's jobs should share one pipe, or each may hold another's open.
+- The command inherits every other descriptor, including the read end, and every variable except those whose names begin with STET_.
+- If leftovers have to be stopped after the command exits, standard error says so, and the status is still the command's own.
+- The tether prints nothing until the cleanup is over.
+- A script with no #! line isn't run, and gives 126.
+- If /proc hides other users' processes, a hidden one holds up "finished" only if it's the keeper's own child. So a hidden member whose parent left the group is killed if it can be, but isn't counted.
