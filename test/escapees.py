@@ -4,7 +4,7 @@ import os
 import signal
 import unittest
 
-from harness import Case, is_alive, status_field
+from harness import TETHER, Case, is_alive, status_field
 
 DETACHED = "< /dev/null > /dev/null 2>&1"
 
@@ -26,6 +26,15 @@ class Escapees(Case):
         code, _, errors = self.finish(tether)
         self.assertEqual(code, 124)
         self.assertTrue(errors.endswith(b"alive in the group\n" + line_for(pid, pid)), errors)
+        self.assertTrue(is_alive(pid))
+
+    def test_one_does_not_change_the_status(self):
+        job = f"setsid sleep 100 {DETACHED} & echo $! > pid; exit 0"
+        code, _, errors = self.bash(f"{TETHER} sh -c '{job}'; exit $?")
+        pid = self.sleeper_in("pid")
+
+        # It may be reported in the moment between leaving the group and becoming `sleep`.
+        self.assertEqual((code, errors.replace(b"(setsid)", b"(sleep)")), (0, line_for(pid, pid)))
         self.assertTrue(is_alive(pid))
 
     def test_a_daemon_whose_own_leader_was_reaped(self):

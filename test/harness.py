@@ -9,6 +9,10 @@ import unittest
 PROGRAM = os.environ["PROGRAM"]
 PATIENCE = 30  # Seconds to wait for something that should happen at once.
 
+# README.md's lines for bash. Until `:` has exited it holds a write end too, so PIPE waits for it.
+PIPE = "exec 9< <(:) 8> /dev/fd/9; wait $!"
+TETHER = '"$PROGRAM" --fd 9 --script $$'
+
 
 class Case(unittest.TestCase):
     """Runs each test in an empty folder, as a script that holds a pipe."""
@@ -55,6 +59,14 @@ class Case(unittest.TestCase):
 
     def tether(self, *arguments, **options):
         return self.finish(self.start(*arguments, **options))
+
+    def start_bash(self, script):
+        """Starts a script that first makes a pipe of its own."""
+        command = ["bash", "-c", f"{PIPE}; {script}"]
+        return subprocess.Popen(command, stdout=subprocess.PIPE, stderr=subprocess.PIPE)
+
+    def bash(self, script):
+        return self.finish(self.start_bash(script))
 
 
 def write(name, text):

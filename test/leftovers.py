@@ -2,7 +2,12 @@
 """The command exits, and others are still in its group."""
 import unittest
 
-from harness import Case, is_alive
+from harness import TETHER, Case, is_alive
+
+STOPPED = (
+    b"tether: the command left processes behind, so the group was asked to stop\n"
+    b"tether: cleanup finished: nothing is alive in the group\n"
+)
 
 
 class Leftovers(Case):
@@ -12,12 +17,32 @@ class Leftovers(Case):
 
     def test_one_that_stays_is_stopped(self):
         result = self.tether("--linger", "50ms", "sh", "-c", "sleep 100 & echo $! > pid; exit 4")
-        expected = (
-            b"tether: the command left processes behind, so the group was asked to stop\n"
-            b"tether: cleanup finished: nothing is alive in the group\n"
-        )
-        self.assertEqual(result, (4, b"", expected))
+        self.assertEqual(result, (4, b"", STOPPED))
         self.assertFalse(is_alive(self.pid_in("pid")))
+
+    def test_a_writer_that_is_stopped_is_no_success(self):
+        job = "sh -c '(sleep 3; echo late) & echo early'"
+        self.assertEqual(self.bash(f"{TETHER} {job}; exit $?"), (122, b"early\n", STOPPED))
+        self.assertEqual(self.bash(f"{TETHER} --linger 5s {job}; exit $?"), (0, b"early\nlate\n", b""))
+
+    def test_nor_is_one_that_stops_politely(self):
+        helper = "trap 'echo saved; exit 0' TERM; touch ready; while :; do sleep 0.01 & wait; done"
+        job = 'sh -c "$0" & until [ -e ready ]; do sleep 0.01; done'
+        self.assertEqual(self.tether("--linger", "50ms", "sh", "-c", job, helper), (122, b"saved\n", STOPPED))
+
+    def test_a_command_that_failed_keeps_its_status(self):
+        for ending, status in (("exit 4", 4), ("kill -KILL $$", 137)):
+            code, _, errors = self.bash(f"{TETHER} sh -c 'sleep 100 & echo $! > pid; {ending}'; exit $?")
+            self.assertEqual(code, status)
+            self.assertTrue(errors.startswith(STOPPED), errors)
+            self.assertFalse(is_alive(self.pid_in("pid")))
+
+    def test_a_zombie_does_not_change_the_status(self):
+        parent = "true & echo $$ > pid; exec setsid sleep 100"
+        code, _, errors = self.tether("--linger", "1h", "sh", "-c", 'sh -c "$0" > /dev/null 2>&1 &', parent)
+        self.assertTrue(is_alive(self.pid_in("pid")))
+        self.assertEqual(code, 0)
+        self.assertNotIn(b"asked to stop", errors)
 
     def test_one_that_ignores_the_request_is_killed(self):
         job = "trap '' TERM; sleep 100 & echo $! > pid"
