@@ -3,6 +3,7 @@ import sockets
 import system
 import tasks
 import unix
+import ./census { shows_nobody_alive }
 import ./cleanup { Group }
 import ./job { Job }
 import ./lifeline { Descriptor, Lifeline }
@@ -48,6 +49,9 @@ fn Ties.wait_for_break(self) -> Cause? {
 // The rest of the group gets a moment after the command exits, since a filter such as `>(gzip)` may
 // still be writing the command's output.
 fn wait_for_job(running: Job, linger: Duration) -> Cause {
+  claim (result is :job_ended)
+    == (last cleanup.wait_until_clear(linger) returned some(seen) and shows_nobody_alive(seen))
+
   running.wait_for_command()
   with Group = running {
     is_clear = cleanup.wait_until_clear(linger) is some(seen) and seen.is_clear()

@@ -35,15 +35,16 @@ pub fn Outcome.status(self) -> Status {
 
   claim if @cleanup.is_finished() and @command is some(own) {
     result == match @cause {
-      :job_ended | :left_behind => own
+      :job_ended if @cleanup.killed.is_empty() => own
+      :job_ended | :left_behind => if own == :exited(0) { :exited(122) } else { own }
       :told_to_stop(signal) => :killed(signal.number)
       else => :exited(124)
     }
   }
 
-  // A job may exit with 0 when it's asked to stop, though its results are incomplete.
+  // Whatever had to be stopped may have left its results incomplete, even if it exited with 0.
   claim if result == :exited(0) {
-    @command == :exited(0) and @cause is :job_ended | :left_behind
+    @command == :exited(0) and @cause is :job_ended and @cleanup.killed.is_empty()
   }
 
   own = @command else return :exited(unfinished_code)
