@@ -1,8 +1,7 @@
 # Notes
 
 ## Open questions about the spec
-- **Should a descendant that left the group be stopped?** The spec asks only for a report, so it's named on standard error and never signaled. It can go on writing.
-- **What if the command exits, and leaves others in its group?** Nothing would tether them once the tether returned. So they get `--linger` to finish by themselves, and are then cleaned up.
+None.
 
 ## Rules that must always hold
 1. However my script dies, even while the job is starting, nothing in the job's group keeps running.
@@ -10,7 +9,7 @@
 3. I'm told that cleanup finished only when /proc shows no living member. A suspended process is living, and a zombie isn't.
 4. No process outside my job's group is ever signaled.
 5. The job never holds the end of the pipe that keeps it alive.
-6. On an ordinary run, I get the command's own output and exit status. A command that was cut short never looks like a success.
+6. On an ordinary run, I get the command's own output and exit status. Status 0 means that my command succeeded, and that the tether had to stop nothing in its group.
 
 ## Other rules that a user would notice
 - The job has its own session, and so no controlling terminal. It can read and write an inherited terminal, but can't open /dev/tty, and Ctrl-Z doesn't suspend it.
@@ -20,7 +19,7 @@
 - Bytes in the pipe are read and thrown away. A named pipe will do, but a socket, or a descriptor that's open for writing, is refused.
 - Only the write ends of the pipe that `--fd` names are closed, and the command finds /dev/null in their place. So a script's jobs should share one pipe, or each may hold another's open.
 - The command inherits every other descriptor, including the read end, and every variable except those whose names begin with STET_.
-- If leftovers have to be stopped after the command exits, standard error says so, and the status is still the command's own.
+- If /proc can't be read when `--linger` ends, the group is asked to stop, and that counts toward 122.
 - The tether prints nothing until the cleanup is over.
 - A script with no #! line isn't run, and gives 126.
 - If /proc hides other users' processes, a hidden one holds up "finished" only if it's the keeper's own child. So a hidden member whose parent left the group is killed if it can be, but isn't counted.

@@ -85,6 +85,8 @@ pub fn run(plan: Plan, ties: Ties) -> Outcome? {
   // Once the job has started, there's no way out but through the cleanup.
   claim after Job.start(_, _, _) returned _ { cleanup.stop(plan.grace) returned _ }
 
+  claim if succeeds and result?.cause == :job_ended { wait_for_job returned :job_ended }
+
   // The signals are caught until the cleanup is over, so that a second one can't cut it short.
   sockets.receive_signals(stop_signals + passed_signals + [:chld], signals => {
     if ties.pipe.is_closed() { return none }

@@ -5,6 +5,7 @@ import ./cleanup { Report }
 import ./processes { Entry }
 
 // The tether's own exit codes. They follow timeout(1) and the shells.
+pub const left_behind_code: u8 = 122
 pub const unfinished_code: u8 = 123
 pub const cut_short_code: u8 = 124
 pub const own_failure_code: u8 = 125
@@ -50,7 +51,8 @@ pub fn Outcome.status(self) -> Status {
   own = @command else return :exited(unfinished_code)
   if not @cleanup.is_finished() { return :exited(unfinished_code) }
   match @cause {
-    :job_ended | :left_behind => own
+    :job_ended if @cleanup.killed.is_empty() => own
+    :job_ended | :left_behind => if own == :exited(0) { :exited(left_behind_code) } else { own }
     :pipe_closed | :script_died | :front_died => :exited(cut_short_code)
     :told_to_stop(signal) => :killed(signal.number)
   }

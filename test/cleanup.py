@@ -89,7 +89,7 @@ class Cleanup(Case):
                     os._exit(0)
             print("saved", file=open("result", "w"), flush=True)
         """
-        self.assertEqual(self.tether("--linger", "0s", "--grace", "1h", sys.executable, "-c", job)[0], 0)
+        self.assertEqual(self.tether("--linger", "0s", "--grace", "1h", sys.executable, "-c", job)[0], 122)
         self.assertEqual(read("result"), "saved\n")
 
     def test_a_large_group(self):

@@ -48,7 +48,7 @@ class Leftovers(Case):
         job = "trap '' TERM; sleep 100 & echo $! > pid"
         code, _, errors = self.tether("--grace", "200ms", "sh", "-c", job)
         pid = self.pid_in("pid")
-        self.assertEqual(code, 0)
+        self.assertEqual(code, 122)
         self.assertIn(b"tether: %d (sleep) outlasted the grace period\n" % pid, errors)
         self.assertFalse(is_alive(pid))
 
