@@ -2,6 +2,7 @@
 """Descendants that leave the group are reported, and never signaled."""
 import os
 import signal
+import subprocess
 import unittest
 
 from harness import TETHER, Case, is_alive, status_field
@@ -36,6 +37,16 @@ class Escapees(Case):
         # It may be reported in the moment between leaving the group and becoming `sleep`.
         self.assertEqual((code, errors.replace(b"(setsid)", b"(sleep)")), (0, line_for(pid, pid)))
         self.assertTrue(is_alive(pid))
+
+    def test_nor_does_one_that_keeps_making_orphans(self):
+        for linger in ("1s", "0s"):
+            daemon = f"setsid sh -c 'echo $$ > $0; while :; do (true &); done' {linger} {DETACHED}"
+            tether = self.start("--linger", linger, "sh", "-c", f"{daemon} & exec cat", stdin=subprocess.PIPE)
+            pid = self.pid_in(linger)
+            code, _, errors = self.finish(tether, b"")
+            self.assertEqual(code, 0, errors)
+            self.assertIn(b"tether: %d (sh) left the group" % pid, errors)
+            os.kill(pid, signal.SIGKILL)
 
     def test_a_daemon_whose_own_leader_was_reaped(self):
         daemon = f"setsid sh -c 'sleep 100 & echo $! > pid; echo $$ > group' {DETACHED}"

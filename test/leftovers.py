@@ -1,5 +1,7 @@
 #!/usr/bin/env python3
 """The command exits, and others are still in its group."""
+import subprocess
+import sys
 import unittest
 
 from harness import TETHER, Case, is_alive
@@ -9,8 +11,27 @@ STOPPED = (
     b"tether: cleanup finished: nothing is alive in the group\n"
 )
 
+# The command exits at once. After a delay, its child takes the steps that the arguments name.
+STEPS = """
+import os, sys, time
+if os.fork(): os._exit(0)
+time.sleep(float(sys.argv[1]))
+for step in sys.argv[2:]:
+    if step == "spawn" and not os.fork():
+        time.sleep(100)
+        os._exit(0)
+    if step == "setsid": os.setsid()
+time.sleep(0.1)
+"""
+
 
 class Leftovers(Case):
+    def statuses_after(self, steps, linger):
+        """Has the steps taken at many moments of the tether's first scan of /proc."""
+        quiet = {"stdout": subprocess.DEVNULL, "stderr": subprocess.DEVNULL}
+        command = ("--linger", linger, sys.executable, "-Sc", STEPS)
+        return {self.tether(*command, str(n * 0.0002), *steps, **quiet)[0] for n in range(15)}
+
     def test_a_filter_finishes_writing(self):
         result = self.tether("--linger", "1h", "sh", "-c", "(sleep 0.3; echo late) & exit 4")
         self.assertEqual(result, (4, b"late\n", b""))
@@ -36,6 +57,9 @@ class Leftovers(Case):
             self.assertEqual(code, status)
             self.assertTrue(errors.startswith(STOPPED), errors)
             self.assertFalse(is_alive(self.pid_in("pid")))
+
+    def test_a_member_whose_parent_leaves_the_group_at_once(self):
+        self.assertEqual(self.statuses_after(["spawn", "setsid"], linger="10ms"), {122})
 
     def test_a_zombie_does_not_change_the_status(self):
         parent = "true & echo $$ > pid; exec setsid sleep 100"
