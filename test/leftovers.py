@@ -1,5 +1,6 @@
 #!/usr/bin/env python3
 """The command exits, and others are still in its group."""
+import itertools
 import subprocess
 import sys
 import unittest
@@ -12,16 +13,18 @@ STOPPED = (
 )
 
 # The command exits at once. After a delay, its child takes the steps that the arguments name.
+# Each process that ends up in the group stays there until it's stopped.
 STEPS = """
 import os, sys, time
+group = os.getpgrp()
 if os.fork(): os._exit(0)
 time.sleep(float(sys.argv[1]))
 for step in sys.argv[2:]:
-    if step == "spawn" and not os.fork():
-        time.sleep(100)
-        os._exit(0)
+    if step == "spawn" and not os.fork(): break
+    if step == "hop" and os.fork(): os._exit(0)
     if step == "setsid": os.setsid()
-time.sleep(0.1)
+    if step == "setpgid": os.setpgid(0, 0)
+time.sleep(100 if os.getpgrp() == group else 0.1)
 """
 
 
@@ -60,6 +63,15 @@ class Leftovers(Case):
 
     def test_a_member_whose_parent_leaves_the_group_at_once(self):
         self.assertEqual(self.statuses_after(["spawn", "setsid"], linger="10ms"), {122})
+
+    def test_the_status_is_0_just_if_nobody_stays_in_the_group(self):
+        for leave, count in itertools.product(("setsid", "setpgid"), (2, 3)):
+            for steps in itertools.permutations(["spawn", "hop", leave], count):
+                with self.subTest(steps):
+                    if leave not in steps or "spawn" in steps[: steps.index(leave)]:
+                        self.assertEqual(self.statuses_after(steps, linger="10ms"), {122})
+                    else:
+                        self.assertEqual(self.statuses_after(steps, linger="1h"), {0})
 
     def test_a_zombie_does_not_change_the_status(self):
         parent = "true & echo $$ > pid; exec setsid sleep 100"
