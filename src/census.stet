@@ -4,7 +4,8 @@ import ./processes { Entry }
 // A scan of /proc can miss a member: one that's hidden from this user, or one that was forked after
 // the listing by a parent that then died. But the tether adopts its job's orphans, so every member
 // descends from one of its `children`, which are listed after the scan. If the scan didn't see one
-// of those, it isn't evidence that the group is empty.
+// of those, it isn't evidence that the group is empty. Members that are found after the scan are
+// listed with them.
 pub data Census { group: Int, entries: List<Entry>, children: List<Int> }
 
 pub fn Census.survivors(self) -> List<Entry> {
@@ -13,6 +14,16 @@ pub fn Census.survivors(self) -> List<Entry> {
 
 pub fn Census.unseen(self) -> List<Int> {
   @children.filter(pid => not @entries.any(entry => entry.pid == pid))
+}
+
+// Adds a process that the scan missed. A member counts as unseen, even if it's a zombie by now,
+// since it may have forked in turn.
+pub fn Census.add_newcomer(edit self, take entry: Entry) {
+  claim if entry.group == @group and not (old @entries).any(seen => seen.pid == entry.pid) {
+    not shows_nobody_alive(self)
+  }
+
+  if entry.group == @group { @children.push_unique(entry.pid) } else { @entries.push(entry) }
 }
 
 // The living descendants that are outside the group.

@@ -19,6 +19,14 @@ test "a child that the scan missed leaves the question open" {
   expect not is_clear([entry(10, 'Z')], children: [11])
 }
 
+test "a newcomer outside the group settles it, and one inside doesn't, even as a zombie" {
+  var seen = Census { group: 10, entries: [entry(10, 'Z')], children: [11] }
+  seen.add_newcomer(entry(11, each('S', 'Z'), group: 20))
+  expect seen.is_clear()
+  seen.add_newcomer(entry(12, each('S', 'Z'), parent: 11))
+  expect not seen.is_clear()
+}
+
 test "escapees are the living descendants in other groups, in any order of IDs" {
   entries = [
     entry(7, 'S', group: 20, parent: 8),

@@ -60,6 +60,11 @@ pub fn reap_orphans() {
   }
 }
 
+// Once the command has ended, only a census reaps, so that no child vanishes before it's been read.
+pub fn Job.reap_while_running(self) {
+  if not Exec.has_ended(@leader) { reap_orphans() }
+}
+
 pub Job is Group {
   // A signal fails if every member has become another user. The census then finds them alive.
   fn signal(self, kind: unix.SignalKind) { _ = Exec.signal(@leader, kind, group: true) }
@@ -73,8 +78,27 @@ pub Job is Group {
     leader: List<Int> = if Exec.has_ended(@leader) { [] } else { [@group] }
     :ok(running) = Exec.adopted() else return :unreadable
     :ok(exited) = Exec.unreaped() else return :unreadable
-    :taken(Census { group: @group, entries, children: leader + running + exited })
+    var seen = Census { group: @group, entries, children: leader + running + exited }
+
+    // Without children, the keeper has no descendants that the scan could have missed.
+    if not seen.children.is_empty() {
+      add_newcomers(edit seen) catch _ { return :unreadable }
+    }
+
+    :taken(seen)
   }
+}
+
+// Looks at the processes that started during the scan. The new children may all be an escapee's
+// orphans, which mustn't count as members. And a process that was seen outside the group may have
+// forked a member just before it left, so /proc is listed again after those are read.
+fn add_newcomers(edit seen: Census) {
+  for pid in seen.unseen() {
+    if processes.read_entry(pid) is some(entry) { seen.add_newcomer(entry) }
+  }
+
+  known = Set.of(seen.entries.map(entry => entry.pid) + seen.children)
+  for entry in processes.read_all(known) { seen.add_newcomer(entry) }
 }
 
 // Reaps the command, and returns how it ended, or none if it's still running.

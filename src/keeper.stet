@@ -64,7 +64,7 @@ fn wait_for_stop_signal(running: Job, signals: sockets.SignalQueue) -> Cause? {
   loop {
     kind = try signals.next()
     if stop_signals.has(kind) { return :told_to_stop(kind) }
-    if kind is :chld { job.reap_orphans() } else { running.signal_command(kind) }
+    if kind is :chld { running.reap_while_running() } else { running.signal_command(kind) }
   }
 }
 

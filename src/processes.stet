@@ -38,7 +38,7 @@ pub fn parse_stat(line: [u8]) -> Entry? {
 }
 
 // Returns none if the process is gone, or if /proc hides it from this user.
-fn read_entry(pid: Int) -> Entry? {
+pub fn read_entry(pid: Int) -> Entry? {
   line = io.read("/proc/{pid}/stat") catch e {
     // A process that's reaped in the middle of the read gives another error than `missing`.
     if e.reason is :missing | :denied or not io.exists("/proc/{pid}") { return none }
@@ -48,11 +48,13 @@ fn read_entry(pid: Int) -> Entry? {
   parse_stat(line) else fail Malformed { pid }
 }
 
-// Returns every process that this user can see. They're read one by one, so it's no snapshot.
-pub fn read_all() -> List<Entry> {
+// Returns every process that this user can see, apart from those `known`. They're read one by one,
+// so it's no snapshot.
+pub fn read_all(known: Set<Int> = Set()) -> List<Entry> {
   var entries = List<Entry>()
   for name in io.list_names("/proc") {
-    if name.to_int() is some(pid) and read_entry(pid) is some(entry) { entries.push(entry) }
+    pid = name.to_int() else continue
+    if not known.has(pid) and read_entry(pid) is some(entry) { entries.push(entry) }
   }
 
   entries

@@ -1,11 +1,13 @@
 #!/usr/bin/env python3
 """The command exits, and others are still in its group."""
 import itertools
+import os
+import signal
 import subprocess
 import sys
 import unittest
 
-from harness import TETHER, Case, is_alive
+from harness import TETHER, Case, is_alive, status_field
 
 STOPPED = (
     b"tether: the command left processes behind, so the group was asked to stop\n"
@@ -87,6 +89,14 @@ class Leftovers(Case):
         self.assertEqual(code, 122)
         self.assertIn(b"tether: %d (sleep) outlasted the grace period\n" % pid, errors)
         self.assertFalse(is_alive(pid))
+
+    def test_orphans_are_reaped_while_others_linger(self):
+        job = "sleep 100 & echo $! > first; sleep 100 & echo $! > second"
+        tether = self.start("--linger", "1h", "sh", "-c", job)
+        for pid in (self.pid_in("first"), self.pid_in("second")):
+            os.kill(pid, signal.SIGKILL)
+            self.wait_until(lambda: status_field(pid, "State") is None)
+        self.assertEqual(self.finish(tether), (0, b"", b""))
 
     def test_negative_times_are_refused(self):
         self.assertEqual(self.tether("--grace=-1s", "true")[0], 125)
