@@ -1,0 +1,71 @@
+#!/usr/bin/env python3
+"""A shell may run a script's last job in the script's own process."""
+import os
+import signal
+import time
+import unittest
+
+from harness import TETHER, Case, is_alive, read, status_field
+
+NOT_STARTED = (124, b"", b"tether: the launcher was gone, so the command wasn't started\n")
+
+
+def write_ends(pid, pipe):
+    """Returns the descriptors by which a process can write to a pipe."""
+    held = [fd for fd in os.listdir(f"/proc/{pid}/fd") if os.readlink(f"/proc/{pid}/fd/{fd}") == pipe]
+    flags = lambda fd: int(read(f"/proc/{pid}/fdinfo/{fd}").split("flags:")[1].split()[0], 8)
+    return [fd for fd in held if flags(fd) & os.O_ACCMODE != os.O_RDONLY]
+
+
+class LastJob(Case):
+    def test_it_runs(self):
+        for prefix in ("", "exec"):
+            self.assertEqual(self.bash(f"{prefix} {TETHER} sh -c 'echo ran; exit 3'"), (3, b"ran\n", b""))
+
+    def test_earlier_jobs_run_on(self):
+        first, second = "sh -c 'sleep 0.6; echo first'", "sh -c 'sleep 1.5; echo second'"
+        result = self.bash(f"{TETHER} {first} & sleep 0.2; exec {TETHER} {second}")
+        self.assertEqual(result, (0, b"first\nsecond\n", b""))
+
+    def start_two_jobs(self):
+        job = TETHER + " sh -c 'echo $$ > $0; exec sleep 100'"
+        script = self.start_bash(f"{job} first & exec {job} second")
+        pids = [self.pid_in("first"), self.pid_in("second")]
+        is_asleep = lambda pid: (status_field(pid, "Name"), status_field(pid, "State")) == ("sleep", "S")
+        self.wait_until(lambda: all(map(is_asleep, pids)))
+        return script, pids
+
+    def test_killing_the_script_cleans_up_every_job(self):
+        script, pids = self.start_two_jobs()
+        pipe = os.readlink(f"/proc/{script.pid}/fd/9")
+        time.sleep(0.2)
+        self.assertEqual([write_ends(pid, pipe) for pid in pids], [[], []])
+        script.kill()
+        start = time.monotonic()
+        self.wait_until(lambda: not any(map(is_alive, pids)))
+        self.assertLess(time.monotonic() - start, 1)
+        self.assertEqual(self.finish(script)[2].count(b"cleanup finished"), 2)
+
+    def test_a_stop_signal_does_too(self):
+        script, pids = self.start_two_jobs()
+        script.terminate()
+        code, _, errors = self.finish(script)
+        self.assertEqual((code, errors.count(b"cleanup finished")), (-signal.SIGTERM, 2))
+        self.assertFalse(any(map(is_alive, pids)))
+
+    def test_earlier_jobs_are_cleaned_up_when_it_ends(self):
+        first = f"{TETHER} sh -c 'echo $$ > pid; exec sleep 100'"
+        second = f"{TETHER} sh -c 'until [ -s pid ]; do sleep 0.01; done; exit 3'"
+        code, _, errors = self.bash(f"{first} & exec {second}")
+        self.assertEqual((code, errors.count(b"cleanup finished")), (3, 1))
+        self.assertFalse(is_alive(self.pid_in("pid")))
+
+    def test_a_closed_pipe_starts_nothing(self):
+        self.assertEqual(self.bash(f"exec 8>&-; exec {TETHER} echo ran"), NOT_STARTED)
+
+    def test_it_is_refused_unless_it_is_named_as_the_script(self):
+        for option in ("", "--script $PPID"):
+            self.assertEqual(self.bash(f'exec "$PROGRAM" --fd 9 {option} echo ran'), NOT_STARTED)
+
+
+unittest.main()
