@@ -1,13 +1,40 @@
 #!/usr/bin/env python3
 """A shell may run a script's last job in the script's own process."""
+import itertools
 import os
 import signal
+import subprocess
 import time
 import unittest
 
-from harness import TETHER, Case, is_alive, read, status_field
+from harness import PATIENCE, PIPE, TETHER, Case, is_alive, read, status_field, write
 
 NOT_STARTED = (124, b"", b"tether: the launcher was gone, so the command wasn't started\n")
+
+NAMED_PIPE = "mkfifo fifo; exec 8<> fifo 9< fifo; rm fifo"
+
+# Each ends with the job's status.
+PLACES = (
+    "JOB",
+    "JOB; exit $?",
+    "exec JOB",
+    "exec env JOB",
+    "exec 7>&8 8>&-; JOB",
+    "true && JOB",
+    "false || JOB",
+    "if true; then JOB; fi",
+    "last() { JOB; }; last",
+    "last() { exec JOB; }; last",
+    "(JOB)",
+    "true | JOB",
+    "JOB & wait $!",
+)
+
+# It exits with 3, unless it was given one of the script's write ends.
+PROBE = """
+for fd in 7 8; do [ -p /dev/fd/$fd ] && exit 1; done
+sleep 0.05; echo ran; exit 3
+"""
 
 
 def write_ends(pid, pipe):
@@ -21,6 +48,17 @@ class LastJob(Case):
     def test_it_runs(self):
         for prefix in ("", "exec"):
             self.assertEqual(self.bash(f"{prefix} {TETHER} sh -c 'echo ran; exit 3'"), (3, b"ran\n", b""))
+
+    def test_a_job_runs_wherever_it_comes(self):
+        write("probe", PROBE)
+        shells = (("bash", PIPE), ("bash", NAMED_PIPE), ("sh", NAMED_PIPE))
+        for (shell, pipe), place in itertools.product(shells, PLACES):
+            script = f"{pipe}; " + place.replace("JOB", f"{TETHER} sh probe")
+            write("script", script + "\n")
+            for arguments in (["-c", script], ["script"]):
+                with self.subTest(shell=shell, script=script, how=arguments[0]):
+                    ran = subprocess.run([shell, *arguments], capture_output=True, timeout=PATIENCE)
+                    self.assertEqual((ran.returncode, ran.stdout, ran.stderr), (3, b"ran\n", b""))
 
     def test_earlier_jobs_run_on(self):
         first, second = "sh -c 'sleep 0.6; echo first'", "sh -c 'sleep 1.5; echo second'"
