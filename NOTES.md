@@ -10,11 +10,13 @@ None.
 4. No process outside my job's group is ever signaled.
 5. The job never holds the end of the pipe that keeps it alive.
 6. On an ordinary run, I get the command's own output and exit status. Status 0 means that my command succeeded, and that the tether had to stop nothing in its group.
+7. My job runs while my script is alive and holds the pipe, wherever in the script it comes. README.md gives the one limit.
 
 ## Other rules that a user would notice
 - The job has its own session, and so no controlling terminal. It can read and write an inherited terminal, but can't open /dev/tty, and Ctrl-Z doesn't suspend it.
 - SIGUSR1 and SIGUSR2 are passed to the command alone, and not to its group.
 - A signal that was ignored when the tether started, as under `nohup` or a script's `&`, doesn't cancel the job.
+- If the script has turned into the tether, a stop signal cleans up that tether's job first. The script's other jobs are cleaned up when the process then dies.
 - A second stop signal doesn't shorten the grace period.
 - Bytes in the pipe are read and thrown away. A named pipe will do, but a socket, or a descriptor that's open for writing, is refused.
 - Only the write ends of the pipe that `--fd` names are closed, and the command finds /dev/null in their place. So a script's jobs should share one pipe, or each may hold another's open.

@@ -39,12 +39,13 @@ fn relay(signals: sockets.SignalQueue, ignored: [unix.SignalKind], child: exec.C
   }
 }
 
-// Returns the keeper's status, which is the one for the script.
-pub fn run(pipe: Descriptor) -> Status {
-  // Neither this process nor any that it starts holds the script's end of the pipe.
-  claim before start_keeper() { lifeline.close_write_ends(pipe) returned _ }
+// Returns the keeper's status, which is the one for the script. If the script has turned into this
+// process, as by `exec`, this process holds the script's end of the pipe until it ends.
+pub fn run(pipe: Descriptor, is_script: Bool) -> Status {
+  claim if is_script { lifeline.close_write_ends never called }
+  claim before start_keeper() { is_script or lifeline.close_write_ends(pipe) returned _ }
 
-  lifeline.close_write_ends(pipe)
+  if not is_script { lifeline.close_write_ends(pipe) }
 
   ignored = processes.ignored_signals()
   sockets.receive_signals(keeper.stop_signals + keeper.passed_signals, signals => {

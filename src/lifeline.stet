@@ -85,7 +85,7 @@ fn find_pipe(descriptor: Descriptor) -> unix.Metadata {
 }
 
 // A shell leaks the script's end of the pipe to all that it starts. If the tether or the command
-// kept a copy, the pipe would never close.
+// kept a copy, the pipe would stay open after the script had let go.
 pub fn close_write_ends(descriptor: Descriptor) {
   pipe = find_pipe(descriptor)
   for name in io.list_names("/proc/self/fd") {
@@ -101,6 +101,7 @@ pub fn close_write_ends(descriptor: Descriptor) {
 }
 
 pub fn Lifeline.new(descriptor: Descriptor) -> Lifeline {
+  close_write_ends(descriptor)
   is_standard_input = is_same_pipe(0, find_pipe(descriptor))
   Lifeline { reader: open(descriptor), is_standard_input }
 }

@@ -61,6 +61,9 @@ fn too_late() -> Status {
 }
 
 fn run_keeper(options: Options, front_pid: Pid) -> Status {
+  // Whatever the front holds, neither the keeper nor the command keeps the pipe open.
+  claim before keeper.run(_, _) { lifeline.close_write_ends(options.fd) returned _ }
+
   plan = keeper.Plan {
     program: options.program.setting(),
     arguments: options.arguments.texts(),
@@ -81,7 +84,7 @@ fn run(options: Options) -> Status {
   (if options.keeper_for is some(pid) {
     run_keeper(options, pid)
   } else {
-    front.run(options.fd)
+    front.run(options.fd, is_script: options.script == Process.pid())
   }) catch e {
     fail match e {
       Refusal(refusal) => refusal

@@ -105,5 +105,9 @@ class LastJob(Case):
         for option in ("", "--script $PPID"):
             self.assertEqual(self.bash(f'exec "$PROGRAM" --fd 9 {option} echo ran'), NOT_STARTED)
 
+    def test_a_pipe_that_is_made_in_a_subshell(self):
+        self.assertEqual(self.bash(f"({PIPE}; exec {TETHER} echo ran); exit $?"), NOT_STARTED)
+        self.assertEqual(self.bash(f"({PIPE}; {TETHER} echo ran; exit $?); exit $?"), (0, b"ran\n", b""))
+
 
 unittest.main()

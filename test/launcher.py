@@ -36,6 +36,13 @@ mkfifo lifeline; exec 8<> lifeline 9< lifeline; rm lifeline
 :
 """
 
+# The script turns into the tether, and has an earlier job.
+BASH_WITH_EXEC = """
+exec 9< <(:) 8> /dev/fd/9
+"$PROGRAM" --fd 9 --grace 1s sh -c "$JOB" &
+exec "$PROGRAM" --fd 9 --script $$ --grace 1s sh -c "$JOB"
+"""
+
 PYTHON = """
 import os, subprocess
 reader, writer = os.pipe()
@@ -99,8 +106,14 @@ class Launcher(Case):
         self.check_killed(self.start("--grace", "1s", "sh", "-c", JOB))
 
     def test_a_death_at_any_moment_of_startup(self):
+        self.check_killed_during_startup("sh", SH)
+
+    def test_a_death_at_any_moment_of_turning_into_the_tether(self):
+        self.check_killed_during_startup("bash", BASH_WITH_EXEC)
+
+    def check_killed_during_startup(self, shell, text):
         for step in range(150):
-            script = self.launch("sh", SH, job="sleep 100 & exec sleep 100")
+            script = self.launch(shell, text, job="sleep 100 & exec sleep 100")
             time.sleep(step * 0.0002)
             (os.kill if step % 2 else os.killpg)(script.pid, signal.SIGKILL)
 
