@@ -30,12 +30,21 @@ fn start_keeper() -> exec.ChildId {
   }
 }
 
+// A script that turns into the tether leaves it its children. Unless they're reaped, as a waiting
+// shell would, they seem to be still running to `kill -0` and `tail --pid`.
+fn reap_earlier_jobs() {
+  while Exec.reap() is :exited(_, _) | :killed(_, _) {}
+}
+
 // A signal that the script has ignored for its jobs, as `nohup` and `&` do, stays ignored. It's
 // still caught, since the runtime would otherwise answer SIGQUIT with a dump of its tasks.
 fn relay(signals: sockets.SignalQueue, ignored: [unix.SignalKind], child: exec.ChildId) {
   while signals.next() is some(kind) {
-    // This fails only if the keeper has just ended.
-    if not ignored.has(kind) { _ = Exec.signal(child, kind, group: false) }
+    if kind is :chld {
+      reap_earlier_jobs()
+    } else if not ignored.has(kind) {
+      _ = Exec.signal(child, kind, group: false)  // This fails only if the keeper has just ended.
+    }
   }
 }
 
@@ -48,7 +57,8 @@ pub fn run(pipe: Descriptor, is_script: Bool) -> Status {
   if not is_script { lifeline.close_write_ends(pipe) }
 
   ignored = processes.ignored_signals()
-  sockets.receive_signals(keeper.stop_signals + keeper.passed_signals, signals => {
+  sockets.receive_signals(keeper.stop_signals + keeper.passed_signals + [:chld], signals => {
+    reap_earlier_jobs()
     child = start_keeper()
     (end, _) = tasks.race(() => exec.wait_for_end(child), () => relay(signals, ignored, child))
     job.status_of(end)

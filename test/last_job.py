@@ -65,6 +65,11 @@ class LastJob(Case):
         result = self.bash(f"{TETHER} {first} & sleep 0.2; exec {TETHER} {second}")
         self.assertEqual(result, (0, b"first\nsecond\n", b""))
 
+    def test_it_sees_earlier_jobs_end(self):
+        waiter = "sh -c 'while kill -0 $0 2> /dev/null; do sleep 0.01; done; exit 3'"
+        for earlier in ("true", "sleep 0.2", f"{TETHER} sleep 0.2"):
+            self.assertEqual(self.bash(f"{earlier} & exec {TETHER} {waiter} $!"), (3, b"", b""))
+
     def start_two_jobs(self):
         job = TETHER + " sh -c 'echo $$ > $0; exec sleep 100'"
         script = self.start_bash(f"{job} first & exec {job} second")
