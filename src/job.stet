@@ -49,7 +49,7 @@ pub fn Job.signal_command(self, kind: unix.SignalKind) {
 }
 
 // Reaps the adopted processes that have exited, and never the leader.
-pub fn reap_orphans() {
+fn reap_orphans() {
   // If they can't be listed now, the next call gets them.
   :ok(pids) = Exec.unreaped() else return
   for pid in pids {

@@ -52,6 +52,8 @@ fn wait_for_job(running: Job, linger: Duration) -> Cause {
   claim (result is :job_ended)
     == (last cleanup.wait_until_clear(linger) returned some(seen) and shows_nobody_alive(seen))
 
+  claim before cleanup.wait_until_clear(_) { Job.wait_for_command returned _ }
+
   running.wait_for_command()
   with Group = running {
     is_clear = cleanup.wait_until_clear(linger) is some(seen) and seen.is_clear()
@@ -85,6 +87,8 @@ pub fn run(plan: Plan, ties: Ties) -> Outcome? {
   // Once the job has started, there's no way out but through the cleanup.
   claim after Job.start(_, _, _) returned _ { cleanup.stop(plan.grace) returned _ }
 
+  // A run counts as ordinary only if the group emptied before it was asked to stop.
+  claim before cleanup.stop(_) { watch returned _ }
   claim if succeeds and result?.cause == :job_ended { wait_for_job returned :job_ended }
 
   // The signals are caught until the cleanup is over, so that a second one can't cut it short.
