@@ -9,7 +9,7 @@ import unix
 import ./job
 import ./keeper
 import ./lifeline { Descriptor }
-import ./outcome { Refusal, Status }
+import ./outcome { Ending, Refusal }
 import ./processes
 
 fn start_keeper() -> exec.ChildId {
@@ -50,7 +50,7 @@ fn relay(signals: sockets.SignalQueue, ignored: [unix.SignalKind], child: exec.C
 
 // Returns the keeper's status, which is the one for the script. If the script has turned into this
 // process, as by `exec`, this process holds the script's end of the pipe until it ends.
-pub fn run(pipe: Descriptor, is_script: Bool) -> Status {
+pub fn run(pipe: Descriptor, is_script: Bool) -> Ending {
   claim if is_script { lifeline.close_write_ends never called }
   claim before start_keeper() { is_script or lifeline.close_write_ends(pipe) returned _ }
 
@@ -61,6 +61,6 @@ pub fn run(pipe: Descriptor, is_script: Bool) -> Status {
     reap_earlier_jobs()
     child = start_keeper()
     (end, _) = tasks.race(() => exec.wait_for_end(child), () => relay(signals, ignored, child))
-    job.status_of(end)
+    Ending { status: job.status_of(end), messages: [] }
   })
 }

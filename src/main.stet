@@ -9,7 +9,7 @@ import unix
 import ./front
 import ./keeper
 import ./lifeline { Descriptor }
-import ./outcome { Refusal, Status }
+import ./outcome { Ending, Refusal, Status }
 import ./processes
 import ./watched { Pid }
 
@@ -55,12 +55,12 @@ fn end_with(status: Status) -> u8 {
   }
 }
 
-fn too_late() -> Status {
-  report("the launcher was gone, so the command wasn't started")
-  :exited(outcome.cut_short_code)
+const too_late = Ending {
+  status: :exited(outcome.cut_short_code),
+  messages: ["the launcher was gone, so the command wasn't started"],
 }
 
-fn run_keeper(options: Options, front_pid: Pid) -> Status {
+fn run_keeper(options: Options, front_pid: Pid) -> Ending {
   // Whatever the front holds, neither the keeper nor the command keeps the pipe open.
   claim before keeper.run(_, _) { lifeline.close_write_ends(options.fd) returned _ }
 
@@ -71,25 +71,20 @@ fn run_keeper(options: Options, front_pid: Pid) -> Status {
     linger: options.linger,
   }
 
-  ties = keeper.Ties.find(options.fd, front_pid, options.script) else return too_late()
-  ended = keeper.run(plan, ties) else return too_late()
-
-  // Nothing is printed until now, since a full or closed standard error mustn't hold up the
-  // cleanup.
-  for message in ended.messages() { report(message) }
-  ended.status()
+  ties = keeper.Ties.find(options.fd, front_pid, options.script) else return too_late
+  keeper.run(plan, ties)?.ending() else too_late
 }
 
-fn run(options: Options) -> Status {
+fn run(options: Options) -> Ending {
   (if options.keeper_for is some(pid) {
     run_keeper(options, pid)
   } else {
     front.run(options.fd, is_script: options.script == Process.pid())
   }) catch e {
-    fail match e {
-      Refusal(refusal) => refusal
-      io.Error(error) => Refusal("can't read /proc: {error}")
-      processes.Malformed(_) => Refusal("can't make sense of /proc")
+    match e {
+      Refusal(refusal) => refusal.ending()
+      io.Error(error) => Refusal("can't read /proc: {error}").ending()
+      processes.Malformed(_) => Refusal("can't make sense of /proc").ending()
     }
   }
 }
@@ -99,10 +94,10 @@ fn main() -> u8 {
     return if cli.report(e) == 0 { 0 } else { outcome.own_failure_code }
   }
 
-  status = run(options) catch refusal {
-    report(refusal.message)
-    return refusal.code
-  }
+  ending = run(options)
 
-  end_with(status)
+  // Nothing is printed until now, since a full or closed standard error mustn't hold up the
+  // cleanup.
+  for message in ending.messages { report(message) }
+  end_with(ending.status)
 }

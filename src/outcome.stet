@@ -15,10 +15,15 @@ pub const not_found_code: u8 = 127
 // How a process ended.
 pub type Status = exited(u8) | killed(unix.SignalNumber)
 
+// What a process of the tether's prints on standard error, and the status that it then ends with.
+pub data Ending { status: Status, messages: List<Text> }
+
 // The tether couldn't start the command.
 pub data Refusal { code: u8, message: Text }
 
 pub fn Refusal.new(take message: Text) -> Refusal { Refusal { code: own_failure_code, message } }
+
+pub fn Refusal.ending(self) -> Ending { Ending { status: :exited(@code), messages: [@message] } }
 
 // Why the cleanup began.
 pub type Cause =
@@ -94,3 +99,5 @@ pub fn Outcome.messages(self) -> List<Text> {
 
   lines
 }
+
+pub fn Outcome.ending(self) -> Ending { Ending { status: @status(), messages: @messages() } }
