@@ -9,3 +9,8 @@ limits src/main.stet
   nobody may use ProcessControl.signal, Exec.signal_adopted
   only src/lifeline may use system.any_setting
   only src/processes, src/lifeline may use files
+  // The only socket is a Unix one between the front and the keeper. Its name is new in each run,
+  // so it can't be listed.
+  may listen on anything:0
+  may connect to anything
+  only src/progress may use network, net.any_named_socket

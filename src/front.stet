@@ -9,11 +9,15 @@ import unix
 import ./job
 import ./keeper
 import ./lifeline { Descriptor }
-import ./outcome { Ending, Refusal }
+import ./outcome { Ending, Refusal, Status }
 import ./processes
+import ./progress
 
-fn start_keeper() -> exec.ChildId {
-  arguments: List<Text> = ["--keeper-for={Process.pid()}"] + Env.args().map(word => "{word}")
+const relayed_signals = keeper.stop_signals + keeper.passed_signals
+
+fn start_keeper(socket: Str) -> exec.ChildId {
+  own: List<Text> = ["--keeper-for={Process.pid()}", "--socket={socket}"]
+  arguments = own + Env.args().map(word => "{word}")
   options = exec.Start {
     input: :inherit,
     output: :inherit,
@@ -28,6 +32,14 @@ fn start_keeper() -> exec.ChildId {
     :not_runnable => fail Refusal("can't start the keeper")
     :failed(cause) => fail Refusal("can't start the keeper: {cause}")
   }
+}
+
+// Returns none if the keeper died first. The socket's name is then given up.
+fn greet(child: exec.ChildId, take listener: progress.Listener) -> progress.Receiver? {
+  (from_keeper, _) =
+    tasks.race(() => listener.accept(Exec.pid(child)), () => Exec.wait_without_reaping(child))
+
+  from_keeper
 }
 
 // A script that turns into the tether leaves it its children. Unless they're reaped, as a waiting
@@ -48,19 +60,41 @@ fn relay(signals: sockets.SignalQueue, ignored: [unix.SignalKind], child: exec.C
   }
 }
 
-// Returns the keeper's status, which is the one for the script. If the script has turned into this
-// process, as by `exec`, this process holds the script's end of the pipe until it ends.
+// Until the keeper is ready to catch signals, one that's relayed ends it, as it would the command.
+fn without_command(keeper_end: Status) -> Ending {
+  if relayed_signals.any(kind => keeper_end == :killed(kind.number)) {
+    return Ending { status: keeper_end, messages: [] }
+  }
+
+  Refusal("the keeper died, so the command wasn't started").ending()
+}
+
+const lost_job = Ending {
+  status: :exited(outcome.unfinished_code),
+  messages: ["cleanup NOT finished: the keeper died, and the job's group can't be found"],
+}
+
+// If the script has turned into this process, as by `exec`, this process holds the script's end of
+// the pipe until it ends.
 pub fn run(pipe: Descriptor, is_script: Bool) -> Ending {
   claim if is_script { lifeline.close_write_ends never called }
-  claim before start_keeper() { is_script or lifeline.close_write_ends(pipe) returned _ }
+  claim before start_keeper(_) { is_script or lifeline.close_write_ends(pipe) returned _ }
 
   if not is_script { lifeline.close_write_ends(pipe) }
 
   ignored = processes.ignored_signals()
-  sockets.receive_signals(keeper.stop_signals + keeper.passed_signals + [:chld], signals => {
+  sockets.receive_signals(relayed_signals + [:chld], signals => {
     reap_earlier_jobs()
-    child = start_keeper()
+    listener = progress.Listener()
+    child = start_keeper(listener.name)
+    var from_keeper =
+      greet(child, listener) else return without_command(job.status_of(exec.wait_for_end(child)))
+
     (end, _) = tasks.race(() => exec.wait_for_end(child), () => relay(signals, ignored, child))
-    Ending { status: job.status_of(end), messages: [] }
+    match from_keeper.latest() {
+      :ended(status) => Ending { status, messages: [] }
+      :not_started => without_command(job.status_of(end))
+      :in_transition | :running(_) => lost_job
+    }
   })
 }

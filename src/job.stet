@@ -10,7 +10,7 @@ import ./processes
 
 // The leader isn't reaped until `finish`, after the last signal. So its process ID, which is also
 // the group's, can't be given to an unrelated process meanwhile.
-pub type Job { leader: exec.Child, group: Int }
+pub type Job { leader: exec.Child, pub readonly group: Int }
 
 // The command gets a session of its own, and not just a group. Only a process in the same session
 // can join a group, so no stranger can get into this one, and its leader can't get out.

@@ -8,6 +8,7 @@ import ./cleanup { Group }
 import ./job { Job }
 import ./lifeline { Descriptor, Lifeline }
 import ./outcome { Cause, Outcome }
+import ./progress
 import ./watched { Pid, Watched }
 
 // These start the cleanup, so that a job has only SIGTERM to handle, however its script is stopped.
@@ -81,7 +82,7 @@ fn watch(running: Job, ties: Ties, signals: sockets.SignalQueue, linger: Duratio
 }
 
 // Returns none if the pipe had closed already, and then nothing is started.
-pub fn run(plan: Plan, ties: Ties) -> Outcome? {
+pub fn run(plan: Plan, ties: Ties, to_front: progress.Sender) -> Outcome? {
   claim before Job.start(_, _, _) { last Lifeline.is_closed returned false }
 
   // Once the job has started, there's no way out but through the cleanup.
@@ -94,9 +95,12 @@ pub fn run(plan: Plan, ties: Ties) -> Outcome? {
   // The signals are caught until the cleanup is over, so that a second one can't cut it short.
   sockets.receive_signals(stop_signals + passed_signals + [:chld], signals => {
     if ties.pipe.is_closed() { return none }
+    to_front.send(:in_transition)
     running = Job.start(plan.program, plan.arguments, shares_input: not ties.pipe.is_standard_input)
+    to_front.send(:running(running.group))
     cause = watch(running, ties, signals, plan.linger)
     report = with Group = running { cleanup.stop(plan.grace) }
+    to_front.send(:in_transition)
     Outcome { cause, command: running.finish(), cleanup: report }
   })
 }

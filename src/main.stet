@@ -11,6 +11,7 @@ import ./keeper
 import ./lifeline { Descriptor }
 import ./outcome { Ending, Refusal, Status }
 import ./processes
+import ./progress
 import ./watched { Pid }
 
 // Runs a command, and stops its whole process group when the script that launched it dies.
@@ -20,6 +21,7 @@ data Options {
   grace: Period = 10s,  // how long the group has between SIGTERM and SIGKILL
   linger: Period = 1s,  // how long the rest of the group may run on after the command exits
   keeper_for: Pid?,  // used by the tether itself, to start its second process
+  socket: Text = "",  // used by the tether itself, for that process to report its progress
   program: cli.Setting,
   arguments: cli.Rest,
 }
@@ -30,6 +32,7 @@ Options is cli.Cli {
   grace as "--grace TIME"
   linger as "--linger TIME"
   keeper_for as "--keeper-for PID"
+  socket as "--socket NAME"
   program as "COMMAND"
   arguments as "ARGUMENT"
 }
@@ -60,9 +63,9 @@ const too_late = Ending {
   messages: ["the launcher was gone, so the command wasn't started"],
 }
 
-fn run_keeper(options: Options, front_pid: Pid) -> Ending {
+fn keep_job(options: Options, front_pid: Pid, to_front: progress.Sender) -> Ending {
   // Whatever the front holds, neither the keeper nor the command keeps the pipe open.
-  claim before keeper.run(_, _) { lifeline.close_write_ends(options.fd) returned _ }
+  claim before keeper.run(_, _, _) { lifeline.close_write_ends(options.fd) returned _ }
 
   plan = keeper.Plan {
     program: options.program.setting(),
@@ -72,21 +75,32 @@ fn run_keeper(options: Options, front_pid: Pid) -> Ending {
   }
 
   ties = keeper.Ties.find(options.fd, front_pid, options.script) else return too_late
-  keeper.run(plan, ties)?.ending() else too_late
+  keeper.run(plan, ties, to_front)?.ending() else too_late
 }
 
-fn run(options: Options) -> Ending {
-  (if options.keeper_for is some(pid) {
-    run_keeper(options, pid)
-  } else {
-    front.run(options.fd, is_script: options.script == Process.pid())
-  }) catch e {
+fn run_keeper(options: Options, front_pid: Pid) -> Ending {
+  to_front = progress.Sender.connect(options.socket, front_pid) else return too_late
+  ending = or_refusal(() => keep_job(options, front_pid, to_front))
+  to_front.send(:ended(ending.status))
+  ending
+}
+
+fn or_refusal(work: fn() -> Ending fails Refusal | io.Error | processes.Malformed) -> Ending {
+  work() catch e {
     match e {
       Refusal(refusal) => refusal.ending()
       io.Error(error) => Refusal("can't read /proc: {error}").ending()
       processes.Malformed(_) => Refusal("can't make sense of /proc").ending()
     }
   }
+}
+
+fn run(options: Options) -> Ending {
+  or_refusal(() => if options.keeper_for is some(pid) {
+    run_keeper(options, pid)
+  } else {
+    front.run(options.fd, is_script: options.script == Process.pid())
+  })
 }
 
 fn main() -> u8 {

@@ -7,7 +7,7 @@ import subprocess
 import unittest
 from concurrent.futures import ThreadPoolExecutor
 
-from harness import Case, write
+from harness import Case, status_field, write
 
 
 class OrdinaryRun(Case):
@@ -43,6 +43,18 @@ class OrdinaryRun(Case):
             self.tether("bash", "-c", f"echo $SAMPLE >&{number}", pass_fds=[number], env=environment)
         with open("extra") as extra:
             self.assertEqual(extra.read(), "a b\n")
+
+    def test_the_command_gets_nothing_of_the_tether_s_own(self):
+        opened = [os.open(f"file{n}", os.O_CREAT | os.O_WRONLY) for n in range(12)]
+        for fd in opened:
+            self.addCleanup(os.close, fd)
+        tether = self.start("sh", "-c", "echo $$ > pid; exec cat", stdin=subprocess.PIPE, pass_fds=opened)
+        pid = self.pid_in("pid")
+        self.wait_until(lambda: (status_field(pid, "Name"), status_field(pid, "State")) == ("cat", "S"))
+        held = {int(fd): os.readlink(f"/proc/{pid}/fd/{fd}") for fd in os.listdir(f"/proc/{pid}/fd")}
+        passed = {fd: os.readlink(f"/proc/self/fd/{fd}") for fd in (self.reader, *opened)}
+        self.assertEqual({fd: held[fd] for fd in held if fd > 2}, passed)
+        self.assertEqual(self.finish(tether, b""), (0, b"", b""))
 
     def test_the_command_leads_its_own_group(self):
         _, output, _ = self.tether("cat", "/proc/self/stat")

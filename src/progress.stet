@@ -1,0 +1,90 @@
+// The keeper tells the front how far it has got. Its exit status wouldn't do, since a keeper that
+// was killed looks just like one that passes on the command's death.
+//
+// They use a Unix socket that has a name and no file. A descriptor that the keeper inherited would
+// pass on to the command, or take the place of one of the script's.
+import codec
+import json { Json }
+import net
+import sockets
+import ./outcome { Refusal, Status }
+
+pub type Stage =
+  | not_started    // There's no command yet.
+  | in_transition  // The command is being started or reaped, so there's no ID to rely on.
+  | running(Int)   // The command has this ID, and keeps it until the next stage.
+  | ended(Status)  // The run is over, and this is the status for the script.
+
+Stage is Json
+
+fn line_for(stage: Stage) -> Text { "{json.encode(stage)}\n" }
+
+// A line is written in one piece, so it's never cut short.
+fn latest_in(received: [u8]) -> Stage {
+  line = received.words().last() else return :not_started
+  json.try_decode<Stage>(line.utf8_lossy()) else :in_transition
+}
+
+fn address_of(name: Str) -> net.Host { net.any_named_socket("@tether-{name}") }
+
+fn open_socket() -> net.Conn {
+  match take Sockets.open(:local) {
+    :ok(socket) => socket
+    :failed(cause) => fail Refusal("can't open a Unix socket: {cause}")
+  }
+}
+
+// Anyone can connect to a named socket, or take the name once it's free.
+fn leads_to(conn: net.Conn, pid: Int) -> Bool {
+  Sockets.peer_credentials(conn) is :known(peer) and peer.process == pid
+}
+
+// The keeper's end.
+pub type Sender { conn: net.Conn }
+
+// Waits for the front to answer, so that no stage is sent unheard. Returns none if it has died.
+pub fn Sender.connect(name: Str, front_pid: Int) -> Sender? {
+  conn = open_socket()
+  if Sockets.connect(conn, address_of(name), 0) is not :connected { return none }
+  var answer = List<u8>()
+  if leads_to(conn, front_pid) and Net.read(conn, edit answer, 1) is :ok(_) {
+    Sender { conn }
+  } else {
+    none
+  }
+}
+
+// The socket has room for every stage, so this fails only if the front has died.
+pub fn Sender.send(self, stage: Stage) { _ = Net.write_some(@conn, line_for(stage)) }
+
+pub type Listener { socket: net.Conn, pub readonly name: Text }
+
+pub fn Listener.new() -> Listener {
+  socket = open_socket()
+  name = codec.hex(Random.bytes(16))
+  if Sockets.bind(socket, address_of(name), 0) is :done and Sockets.listen(socket, 128) is :done {
+    return Listener { socket, name }
+  }
+
+  fail Refusal("can't listen for the keeper")
+}
+
+// Returns none if the task was canceled first.
+pub fn Listener.accept(self, keeper_pid: Int) -> Receiver? {
+  loop {
+    :ok(conn) = take Net.accept(@socket) else return none
+    if leads_to(conn, keeper_pid) {
+      _ = Net.write_some(conn, "\n")
+      return Receiver { conn }
+    }
+  }
+}
+
+// The front's end.
+pub type Receiver { conn: net.Conn, received: List<u8> = [] }
+
+// Doesn't wait.
+pub fn Receiver.latest(edit self) -> Stage {
+  while Net.read_some(@conn, edit @received, 4096) is :ok(count) and count > 0 {}
+  latest_in(@received)
+}
