@@ -1,15 +1,16 @@
 // The process that the script starts. It shares the script's process group, so whatever kills that
 // group kills it too. It therefore leaves the job to a second copy of this program, the keeper,
-// which has a session of its own.
+// which has a session of its own. If the keeper is the one that's killed, the front cleans up.
 import exec
 import sockets
 import system
 import tasks
 import unix
-import ./job
+import ./cleanup { Group }
+import ./job { Job }
 import ./keeper
 import ./lifeline { Descriptor }
-import ./outcome { Ending, Refusal, Status }
+import ./outcome { Ending, Outcome, Refusal, Status }
 import ./processes
 import ./progress
 
@@ -44,16 +45,25 @@ fn greet(child: exec.ChildId, take listener: progress.Listener) -> progress.Rece
 
 // A script that turns into the tether leaves it its children. Unless they're reaped, as a waiting
 // shell would, they seem to be still running to `kill -0` and `tail --pid`.
-fn reap_earlier_jobs() {
-  while Exec.reap() is :exited(_, _) | :killed(_, _) {}
+fn reap_earlier_jobs(edit from_keeper: progress.Receiver) {
+  // If the keeper has just died, the job's leader is among these. The keeper named it before that,
+  // so the stage has to be read second.
+  exited = job.exited_orphans()
+  stage = from_keeper.latest()
+  job.reap_orphans(exited.filter(pid => stage != :running(pid)))
 }
 
 // A signal that the script has ignored for its jobs, as `nohup` and `&` do, stays ignored. It's
 // still caught, since the runtime would otherwise answer SIGQUIT with a dump of its tasks.
-fn relay(signals: sockets.SignalQueue, ignored: [unix.SignalKind], child: exec.ChildId) {
+fn relay(
+  signals: sockets.SignalQueue,
+  ignored: [unix.SignalKind],
+  child: exec.ChildId,
+  edit from_keeper: progress.Receiver,
+) {
   while signals.next() is some(kind) {
     if kind is :chld {
-      reap_earlier_jobs()
+      reap_earlier_jobs(edit from_keeper)
     } else if not ignored.has(kind) {
       _ = Exec.signal(child, kind, group: false)  // This fails only if the keeper has just ended.
     }
@@ -74,27 +84,39 @@ const lost_job = Ending {
   messages: ["cleanup NOT finished: the keeper died, and the job's group can't be found"],
 }
 
+fn clean_up_for_keeper(leader_pid: Int, grace: Duration) -> Ending {
+  running = Job.take_over(leader_pid) else return lost_job
+  report = with Group = running { cleanup.stop(grace) }
+  Outcome { cause: :keeper_died, command: running.finish(), cleanup: report }.ending()
+}
+
 // If the script has turned into this process, as by `exec`, this process holds the script's end of
 // the pipe until it ends.
-pub fn run(pipe: Descriptor, is_script: Bool) -> Ending {
+pub fn run(pipe: Descriptor, is_script: Bool, grace: Duration) -> Ending {
   claim if is_script { lifeline.close_write_ends never called }
   claim before start_keeper(_) { is_script or lifeline.close_write_ends(pipe) returned _ }
 
   if not is_script { lifeline.close_write_ends(pipe) }
 
+  job.adopt_orphans()  // If the keeper dies, the job passes to this process.
   ignored = processes.ignored_signals()
   sockets.receive_signals(relayed_signals + [:chld], signals => {
-    reap_earlier_jobs()
+    job.reap_orphans(job.exited_orphans())
     listener = progress.Listener()
     child = start_keeper(listener.name)
     var from_keeper =
       greet(child, listener) else return without_command(job.status_of(exec.wait_for_end(child)))
 
-    (end, _) = tasks.race(() => exec.wait_for_end(child), () => relay(signals, ignored, child))
+    (_, end) = tasks.race(
+      () => relay(signals, ignored, child, edit from_keeper),
+      () => exec.wait_for_end(child),
+    )
+
     match from_keeper.latest() {
       :ended(status) => Ending { status, messages: [] }
       :not_started => without_command(job.status_of(end))
-      :in_transition | :running(_) => lost_job
+      :in_transition => lost_job
+      :running(leader_pid) => clean_up_for_keeper(leader_pid, grace)
     }
   })
 }

@@ -12,11 +12,17 @@ import ./processes
 // the group's, can't be given to an unrelated process meanwhile.
 pub type Job { leader: exec.Child, pub readonly group: Int }
 
+// A census relies on this.
+pub fn adopt_orphans() {
+  if Exec.adopt_orphans() is :failed(cause) { fail Refusal("can't adopt orphans: {cause}") }
+}
+
 // The command gets a session of its own, and not just a group. Only a process in the same session
 // can join a group, so no stranger can get into this one, and its leader can't get out.
 pub fn Job.start(program: Setting, arguments: [Text], shares_input: Bool) -> Job {
-  // A census relies on this, and on /proc numbering processes as this one does.
-  if Exec.adopt_orphans() is :failed(cause) { fail Refusal("can't adopt orphans: {cause}") }
+  adopt_orphans()
+
+  // A census relies on /proc numbering processes as this one does.
   if not processes.shows_this_process() { fail Refusal("/proc doesn't show this process") }
 
   options = exec.Start {
@@ -40,6 +46,12 @@ pub fn Job.start(program: Setting, arguments: [Text], shares_input: Bool) -> Job
   }
 }
 
+// Takes on a job whose keeper has died. Returns none unless its leader is now this one's child.
+pub fn Job.take_over(leader_pid: Int) -> Job? {
+  :ok(leader) = take Exec.take_adopted(leader_pid) else return none
+  Job { group: leader_pid, leader }
+}
+
 // Returns early if the task is canceled.
 pub fn Job.wait_for_command(self) { _ = Exec.wait_without_reaping(@leader) }
 
@@ -48,10 +60,13 @@ pub fn Job.signal_command(self, kind: unix.SignalKind) {
   _ = Exec.signal(@leader, kind, group: false)
 }
 
-// Reaps the adopted processes that have exited, and never the leader.
-fn reap_orphans() {
-  // If they can't be listed now, the next call gets them.
-  :ok(pids) = Exec.unreaped() else return
+// The adopted processes that have exited. If they can't be listed now, the next call gets them.
+pub fn exited_orphans() -> List<Int> {
+  if Exec.unreaped() is :ok(pids) { pids } else { [] }
+}
+
+// Reaps adopted processes, and so never the leader of a Job.
+pub fn reap_orphans(pids: [Int]) {
   for pid in pids {
     // The wait mustn't be canceled. Dropping an unreaped child kills the group that it leads.
     if Exec.take_adopted(pid) is :ok(orphan) {
@@ -62,7 +77,7 @@ fn reap_orphans() {
 
 // Once the command has ended, only a census reaps, so that no child vanishes before it's been read.
 pub fn Job.reap_while_running(self) {
-  if not Exec.has_ended(@leader) { reap_orphans() }
+  if not Exec.has_ended(@leader) { reap_orphans(exited_orphans()) }
 }
 
 pub Job is Group {
@@ -70,7 +85,7 @@ pub Job is Group {
   fn signal(self, kind: unix.SignalKind) { _ = Exec.signal(@leader, kind, group: true) }
 
   fn census(self) -> Group.census {
-    reap_orphans()
+    reap_orphans(exited_orphans())
     entries = processes.read_all() catch _ { return :unreadable }
 
     // The order matters. A process that exits between two of these steps shows in the later one,

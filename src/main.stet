@@ -99,7 +99,7 @@ fn run(options: Options) -> Ending {
   or_refusal(() => if options.keeper_for is some(pid) {
     run_keeper(options, pid)
   } else {
-    front.run(options.fd, is_script: options.script == Process.pid())
+    front.run(options.fd, is_script: options.script == Process.pid(), grace: options.grace)
   })
 }
 

@@ -32,6 +32,7 @@ pub type Cause =
   | pipe_closed  // The script died, or let go of the pipe.
   | script_died  // The script died, and something that it started still holds the pipe.
   | front_died   // The process that the script started was killed.
+  | keeper_died  // The keeper was killed, and the front took over.
   | told_to_stop(unix.SignalKind)
 
 pub data Outcome { cause: Cause, command: Status?, cleanup: Report }
@@ -44,6 +45,7 @@ pub fn Outcome.status(self) -> Status {
       :job_ended if @cleanup.killed.is_empty() => own
       :job_ended | :left_behind => if own == :exited(0) { :exited(122) } else { own }
       :told_to_stop(signal) => :killed(signal.number)
+      :keeper_died => :exited(125)
       else => :exited(124)
     }
   }
@@ -59,6 +61,7 @@ pub fn Outcome.status(self) -> Status {
     :job_ended if @cleanup.killed.is_empty() => own
     :job_ended | :left_behind => if own == :exited(0) { :exited(left_behind_code) } else { own }
     :pipe_closed | :script_died | :front_died => :exited(cut_short_code)
+    :keeper_died => :exited(own_failure_code)
     :told_to_stop(signal) => :killed(signal.number)
   }
 }
@@ -70,6 +73,7 @@ fn explain(cause: Cause) -> Text? {
     :pipe_closed => "the script's pipe closed"
     :script_died => "the script died"
     :front_died => "the tether was killed"
+    :keeper_died => "the keeper died"
     :told_to_stop(signal) => "the tether got SIG{signal.name.upper_ascii()}"
   }
 }
@@ -93,6 +97,8 @@ pub fn Outcome.messages(self) -> List<Text> {
     lines.push("cleanup finished: nothing is alive in the group")
   }
 
+  // The front may have the script's other jobs for children, and can't tell those from escapees.
+  if @cause is :keeper_died { return lines }
   for entry in @cleanup.evidence?.escapees() else [] {
     lines.push("{label(entry)} left the group, and is still running in group {entry.group}")
   }

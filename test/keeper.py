@@ -1,13 +1,25 @@
 #!/usr/bin/env python3
 """The keeper itself is killed."""
 import os
+import select
 import signal
+import time
 import unittest
 
-from harness import Case, status_field
+from harness import PATIENCE, TETHER, Case, is_alive, read, status_field, write
 
 # Every job begins with this. The keeper reaps the orphan only once it's watching the job.
 START = "(sleep 100 & echo $! > orphan); echo $PPID > keeper; echo $$ > pid"
+
+SAVES_SLOWLY = "trap 'sleep 0.3; echo saved > result; exit 0' TERM; echo $$ > saver; sleep 100 & wait"
+STUBBORN = "trap '' TERM; echo $$ > stubborn; exec sleep 100"
+
+CLEANED_UP = (
+    b"tether: the keeper died, so the group was asked to stop\n"
+    b"tether: cleanup finished: nothing is alive in the group\n"
+)
+NOT_STARTED = b"tether: the keeper died, so the command wasn't started\n"
+LOST = b"tether: cleanup NOT finished: the keeper died, and the job's group can't be found\n"
 
 
 class Keeper(Case):
@@ -20,8 +32,71 @@ class Keeper(Case):
     def test_it_is_not_taken_for_the_command_s_death(self):
         tether = self.start("sh", "-c", f"{START}; exec sleep 100")
         os.kill(self.watching_keeper(), signal.SIGKILL)
-        message = b"tether: cleanup NOT finished: the keeper died, and the job's group can't be found\n"
-        self.assertEqual(self.finish(tether), (123, b"", message))
+        self.assertEqual(self.finish(tether), (125, b"", CLEANED_UP))
+
+    def test_without_the_leader_nothing_is_declared(self):
+        # For this signal, Stet's runtime kills the group and reaps its leader before the keeper dies.
+        tether = self.start("sh", "-c", f"{START}; sleep 100 & echo $! > worker; wait")
+        worker = self.pid_in("worker")
+        os.kill(self.watching_keeper(), signal.SIGALRM)
+        code, _, errors = self.finish(tether)
+        self.assertEqual(code, 123)
+        self.assertTrue(errors.endswith(LOST), errors)
+        self.wait_until(lambda: not is_alive(worker))
+
+    def test_a_worker_gets_its_grace_and_one_that_ignores_it_is_killed(self):
+        job = f'{START}; sh -c "$0" & sh -c "$1" & wait'
+        tether = self.start("--grace", "2s", "sh", "-c", job, SAVES_SLOWLY, STUBBORN)
+        saver, stubborn = self.pid_in("saver"), self.pid_in("stubborn")
+        self.wait_for_child_of(saver, "sleep")
+        os.kill(self.watching_keeper(), signal.SIGKILL)
+        code, _, errors = self.finish(tether)
+        self.assertEqual((code, read("result")), (125, "saved\n"))
+        self.assertIn(b"tether: %d (sleep) outlasted the grace period\n" % stubborn, errors)
+        self.assertFalse(is_alive(saver) or is_alive(stubborn))
+
+    def test_during_the_grace_period(self):
+        tether = self.start("--grace", "2s", "sh", "-c", f'{START}; sh -c "$0" & wait', STUBBORN)
+        keeper, leader, stubborn = self.watching_keeper(), self.pid_in("pid"), self.pid_in("stubborn")
+        self.writer.close()
+        self.wait_until(lambda: not is_alive(leader))
+        os.kill(keeper, signal.SIGKILL)
+        self.assertEqual(self.finish(tether)[0], 125)
+        self.assertFalse(is_alive(stubborn))
+
+    def test_escapees_and_the_script_s_other_jobs_get_no_signal(self):
+        stranger = "setsid sh -c 'echo $$ > $0; exec sleep 100' {} > /dev/null 2>&1 &".format
+        write("job", f"({stranger('escapee')}); {START}; sleep 100 & echo $! > worker; wait")
+        script = self.start_bash(f"{stranger('earlier')} exec {TETHER} sh job")
+        strangers, worker = [self.pid_in("escapee"), self.pid_in("earlier")], self.pid_in("worker")
+        keeper, leader = self.watching_keeper(), self.pid_in("pid")
+
+        # The front wakes to find the keeper and the leader both dead, and mustn't reap the leader.
+        script.send_signal(signal.SIGSTOP)
+        self.wait_until(lambda: status_field(script.pid, "State") == "T")
+        os.kill(keeper, signal.SIGKILL)
+        self.wait_until(lambda: status_field(leader, "State") == "Z")
+        script.send_signal(signal.SIGCONT)
+        self.assertEqual(self.finish(script), (125, b"", CLEANED_UP))
+        self.assertFalse(is_alive(worker))
+        self.assertTrue(all(map(is_alive, strangers)))
+
+    def test_at_any_moment_of_startup(self):
+        for step in range(150):
+            with open("errors", "wb") as errors:
+                tether = self.start("sh", "-c", "sleep 2 & exec sleep 100", stderr=errors)
+            children = ""
+            while not children:
+                children = read(f"/proc/{tether.pid}/task/{tether.pid}/children")
+            time.sleep(step * 0.00005)
+            os.kill(int(children), signal.SIGKILL)
+            result = (tether.wait(PATIENCE), read("errors").encode())
+            self.assertIn(result, [(125, NOT_STARTED), (125, CLEANED_UP), (123, LOST)])
+
+            # Each member holds standard output, so that's at its end unless the tether said 123.
+            if result[0] != 123:
+                self.assertTrue(select.select([tether.stdout], [], [], 1)[0])
+            self.finish(tether)
 
     def test_once_the_run_is_over_the_status_stands(self):
         # The job fills standard error, so the keeper is stuck at its first message.

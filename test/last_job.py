@@ -70,6 +70,17 @@ class LastJob(Case):
         for earlier in ("true", "sleep 0.2", f"{TETHER} sleep 0.2"):
             self.assertEqual(self.bash(f"{earlier} & exec {TETHER} {waiter} $!"), (3, b"", b""))
 
+    def test_reaping_an_earlier_job_spares_its_group(self):
+        write("daemon", "sleep 100 & echo $! > worker; echo $$ > leader; wait")
+        job = "sh -c 'echo $$ > pid; until [ -e go ]; do sleep 0.01; done'"
+        script = self.start_bash(f"setsid sh daemon > /dev/null 2>&1 & exec {TETHER} {job}")
+        worker, leader, _ = self.pid_in("worker"), self.pid_in("leader"), self.pid_in("pid")
+        os.kill(leader, signal.SIGKILL)
+        self.wait_until(lambda: status_field(leader, "State") is None)
+        write("go", "")
+        self.assertEqual(self.finish(script), (0, b"", b""))
+        self.assertTrue(is_alive(worker))
+
     def start_two_jobs(self):
         job = TETHER + " sh -c 'echo $$ > $0; exec sleep 100'"
         script = self.start_bash(f"{job} first & exec {job} second")
