@@ -37,8 +37,12 @@ pub type Cause =
 
 pub data Outcome { cause: Cause, command: Status?, cleanup: Report }
 
+pub spec fn has_evidence(report: Report) -> Bool {
+  report.evidence is some(seen) and shows_nobody_alive(seen)
+}
+
 pub fn Outcome.status(self) -> Status {
-  claim if result != :exited(123) { @cleanup.evidence is some(seen) and shows_nobody_alive(seen) }
+  claim if result != :exited(123) { has_evidence(@cleanup) }
 
   claim if @cleanup.is_finished() and @command is some(own) {
     result == match @cause {
@@ -66,9 +70,9 @@ pub fn Outcome.status(self) -> Status {
   }
 }
 
-fn explain(cause: Cause) -> Text? {
+fn explain(cause: Cause) -> Text {
   match cause {
-    :job_ended => none
+    :job_ended => "the command ended"
     :left_behind => "the command left processes behind"
     :pipe_closed => "the script's pipe closed"
     :script_died => "the script died"
@@ -80,30 +84,77 @@ fn explain(cause: Cause) -> Text? {
 
 fn label(entry: Entry) -> Text { "{entry.pid} ({entry.name})" }
 
+// What one line on standard error says.
+type Finding =
+  | asked_to_stop(Cause)
+  | outlasted(Entry)
+  | finished
+  | unfinished(Text)
+  | escaped(Entry)
+
+fn Finding.text(self) -> Text {
+  // No process can forge a verdict by the name that it takes.
+  claim result.starts_with("cleanup finished") == (self is :finished)
+  claim result.starts_with("cleanup NOT finished") == (self is :unfinished(_))
+
+  match self {
+    :asked_to_stop(cause) => "{explain(cause)}, so the group was asked to stop"
+    :outlasted(entry) => "{label(entry)} outlasted the grace period"
+    :finished => "cleanup finished: nothing is alive in the group"
+    :unfinished(doubt) => "cleanup NOT finished: {doubt}"
+    :escaped(entry) => "{label(entry)} left the group, and is still running in group {entry.group}"
+  }
+}
+
 fn Outcome.doubts(self) -> List<Text> {
+  claim result.is_empty() == has_evidence(@cleanup)
+
   seen = @cleanup.evidence else return ["/proc can't be read"]
   seen.survivors().map(entry => "{label(entry)} is still alive, in state {Char(entry.state)}")
     + seen.unseen().map(pid => "{pid} can't be seen in /proc")
 }
 
-// The lines for standard error. An ordinary run has none.
-pub fn Outcome.messages(self) -> List<Text> {
-  var lines = List<Text>()
-  if explain(@cause) is some(reason) { lines.push("{reason}, so the group was asked to stop") }
-  for entry in @cleanup.killed { lines.push("{label(entry)} outlasted the grace period") }
-  if not @cleanup.is_finished() {
-    for doubt in @doubts() { lines.push("cleanup NOT finished: {doubt}") }
-  } else if @cause is not :job_ended {
-    lines.push("cleanup finished: nothing is alive in the group")
+fn Outcome.findings(self) -> List<Finding> {
+  claim result.has(:finished) == (has_evidence(@cleanup) and @cause is not :job_ended)
+  claim (any finding in result { finding is :unfinished(_) }) == not has_evidence(@cleanup)
+  claim if @cause is not :job_ended { result.has(:asked_to_stop(@cause)) }
+  claim every entry in @cleanup.killed { result.has(:outlasted(entry)) }
+  claim if @cause is not :keeper_died and @cleanup.evidence is some(seen) {
+    every entry in seen.escapees() { result.has(:escaped(entry)) }
   }
+
+  is_ordinary = @cause is :job_ended
+  reason: List<Finding> = if is_ordinary { [] } else { [:asked_to_stop(@cause)] }
+  verdict: List<Finding> = if @cleanup.is_finished() and not is_ordinary { [:finished] } else { [] }
 
   // The front may have the script's other jobs for children, and can't tell those from escapees.
-  if @cause is :keeper_died { return lines }
-  for entry in @cleanup.evidence?.escapees() else [] {
-    lines.push("{label(entry)} left the group, and is still running in group {entry.group}")
+  escapees: List<Entry> = if @cause is :keeper_died {
+    []
+  } else {
+    @cleanup.evidence?.escapees() else []
   }
 
-  lines
+  reason
+    + @cleanup.killed.map(entry => Finding.outlasted(entry))
+    + verdict
+    + @doubts().map(doubt => Finding.unfinished(doubt))
+    + escapees.map(entry => Finding.escaped(entry))
+}
+
+// The lines for standard error.
+pub fn Outcome.messages(self) -> List<Text> {
+  claim (any line in result { line.starts_with("cleanup finished") })
+    == (has_evidence(@cleanup) and @cause is not :job_ended)
+
+  claim (any line in result { line.starts_with("cleanup NOT finished") })
+    == not has_evidence(@cleanup)
+
+  // An ordinary run adds nothing to the command's own errors.
+  claim if @cause is :job_ended and @cleanup.killed.is_empty() and @cleanup.evidence is some(seen) {
+    if shows_nobody_alive(seen) and seen.escapees().is_empty() { result.is_empty() }
+  }
+
+  @findings().map(finding => finding.text())
 }
 
 pub fn Outcome.ending(self) -> Ending { Ending { status: @status(), messages: @messages() } }

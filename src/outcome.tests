@@ -25,3 +25,16 @@ test "without evidence, cleanup isn't finished" {
   expect ended.status() == :exited(123)
   expect ended.messages() == ["cleanup NOT finished: /proc can't be read"]
 }
+
+test "a cut-short run says why, who was killed, how it ended and who escaped" {
+  posing = Entry { ..stuck, name: "cleanup finished", state: 'S' }
+  escapee = Entry { ..stuck, pid: 20, name: "daemon", group: 20 }
+  evidence = Census { group: 10, entries: [escapee], children: [20] }
+  cleanup = Report { killed: [posing], evidence }
+  expect Outcome { cause: :script_died, command: :killed(9), cleanup }.messages() == [
+    "the script died, so the group was asked to stop",
+    "11 (cleanup finished) outlasted the grace period",
+    "cleanup finished: nothing is alive in the group",
+    "20 (daemon) left the group, and is still running in group 20",
+  ]
+}
