@@ -46,10 +46,13 @@ pub fn Census.escapees(self) -> List<Entry> {
   )
 }
 
+// A zombie, unless its other threads still run.
+pub spec fn is_dead(entry: Entry) -> Bool { entry.state is 'Z' | 'X' and entry.threads <= 1 }
+
 // The rule in the spec's words, with none of the code's helpers.
 pub spec fn shows_nobody_alive(census: Census) -> Bool {
   (every entry in census.entries {
-    if entry.group == census.group { entry.state is 'Z' | 'X' and entry.threads <= 1 }
+    if entry.group == census.group { is_dead(entry) }
   })
     and every pid in census.children {
       any entry in census.entries { entry.pid == pid }

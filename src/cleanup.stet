@@ -1,7 +1,7 @@
 // Stops a job's process group, and gathers the evidence that it has stopped.
 import tasks
 import unix
-import ./census { Census, shows_nobody_alive }
+import ./census { Census, is_dead, shows_nobody_alive }
 import ./processes { Entry }
 
 // A killed process can take a while to free a large heap, or to return from a slow disk.
@@ -29,11 +29,18 @@ pub fn Report.is_finished(self) -> Bool {
 }
 
 // Returns false if the task was canceled.
-fn sleep_through(time: Duration) -> Bool { tasks.sleep(time) is :woke }
+fn sleep_through(time: Duration) -> Bool {
+  claim result == (last tasks.Tasks.sleep returned :woke)
+
+  tasks.sleep(time) is :woke
+}
 
 // Looks until the group is clear or `limit` has passed, and returns the last look.
 pub fn wait_until_clear(limit: Duration) -> Census? {
   claim if result is some(seen) { last Group.census returned :taken(taken) and taken == seen }
+
+  claim if result is none { not last Group.census returned :taken(_) }
+  claim Group.census called
 
   // It gives up early only if its task is canceled.
   claim (result is some(seen) and shows_nobody_alive(seen))
@@ -53,6 +60,11 @@ pub fn wait_until_clear(limit: Duration) -> Census? {
   }
 }
 
+spec fn is_living_members(members: [Entry], look: Census?) -> Bool {
+  seen = look else return members.size == 0
+  members == seen.entries.filter(entry => entry.group == seen.group and not is_dead(entry))
+}
+
 pub fn stop(grace: Duration) -> Report {
   // The group is always asked, woken and killed, in that order, whatever /proc shows.
   claim Group.signal.calls.map(call => call.args.kind) == [:term, :cont, :kill]
@@ -69,6 +81,22 @@ pub fn stop(grace: Duration) -> Report {
 
   claim if result.evidence is some(seen) {
     last Group.census returned :taken(taken) and taken == seen
+  }
+
+  // The members that are reported as killed are the living ones in the last look before the kill.
+  claim before Group.signal(kind) {
+    if kind == :kill { wait_until_clear.calls.size == 1 }
+  }
+
+  claim any wait_until_clear(limit) returned look {
+    limit == grace and is_living_members(result.killed, look)
+  }
+
+  // The killed get 30 s to go, before the cleanup gives up on them.
+  claim after Group.signal(kind) returned _ {
+    if kind == :kill {
+      last wait_until_clear(30s) returned look and look == result.evidence
+    }
   }
 
   Group.signal(:term)
