@@ -26,21 +26,53 @@ pub fn Census.add_newcomer(edit self, take entry: Entry) {
   if entry.group == @group { @children.push_unique(entry.pid) } else { @entries.push(entry) }
 }
 
-// The living descendants that are outside the group.
-pub fn Census.escapees(self) -> List<Entry> {
-  claim every entry in result { entry.group != @group }
+// True if `pids` has the children, and has every process whose parent it has.
+spec fn covers_descendants(pids: Set<Int>, census: Census) -> Bool {
+  (every pid in census.children { pids.has(pid) }) and every entry in census.entries {
+    if pids.has(entry.parent) { pids.has(entry.pid) }
+  }
+}
 
-  // A parent usually comes before its children, so this takes few passes.
-  var descendants = Set.of(@children)
-  loop {
-    known = descendants.size
-    for entry in @entries {
-      if descendants.has(entry.parent) { descendants.add(entry.pid) }
+fn Census.descendants(self) -> Set<Int> {
+  // It misses no descendant, and since it's the smallest such set, it has no stranger.
+  claim covers_descendants(result, self)
+  claim every other: Set<Int> {
+    if covers_descendants(other, self) {
+      every pid in result { other.has(pid) }
     }
-
-    if descendants.size == known { break }
   }
 
+  // A parent usually comes before its children, so this takes few passes.
+  var found = Set.of(@children)
+  loop {
+    invariant every pid in @children { found.has(pid) }
+
+    known = found.size
+    for at, entry in @entries {
+      invariant every pid in @children { found.has(pid) }
+      invariant found.size >= known
+      invariant if found.size == known {
+        every done in @entries[..at] {
+          if found.has(done.parent) { found.has(done.pid) }
+        }
+      }
+
+      if found.has(entry.parent) { found.add(entry.pid) }
+    }
+
+    if found.size == known { return found }
+  }
+}
+
+// The living descendants that are outside the group.
+pub fn Census.escapees(self) -> List<Entry> {
+  claim every entry in result { entry.group != @group and @entries.has(entry) }
+  claim every entry in @entries {
+    result.has(entry)
+      == (entry.group != @group and not is_dead(entry) and @descendants().has(entry.pid))
+  }
+
+  descendants = @descendants()
   @entries.filter(
     entry => entry.group != @group and entry.is_living() and descendants.has(entry.pid)
   )

@@ -19,9 +19,50 @@ pub fn Entry.is_living(self) -> Bool {
   @state is not 'Z' | 'X' or @threads > 1
 }
 
+spec fn number_in(word: [u8]) -> Int? {
+  number = try parsed_int(word)
+  if Int.min_value() <= number <= Int.max_value() { number } else { none }
+}
+
+// proc(5) counts the fields from 1, and `later` begins at the third.
+spec fn reads_as(entry: Entry?, pid: [u8], later: [[u8]]) -> Bool {
+  if later.size < 20 - 2 { return entry is none }
+  (state, parent, group, threads) = (later[3 - 3], later[4 - 3], later[5 - 3], later[20 - 3])
+  read = entry
+    else return state.size != 1
+      or number_in(pid) is none
+      or number_in(parent) is none
+      or number_in(group) is none
+      or number_in(threads) is none
+  state == [read.state]
+    and number_in(pid) == read.pid
+    and number_in(parent) == read.parent
+    and number_in(group) == read.group
+    and number_in(threads) == read.threads
+}
+
+// The name comes after the first " (", and before the last ")".
+spec fn is_name_between(line: [u8], open: Int, close: Int) -> Bool {
+  appears_at(line, " (", open)
+    and (every at in 0..open { not appears_at(line, " (", at) })
+    and line.get(close) == ')'
+    and every at in close + 1..line.size { line.get(at) != ')' }
+}
+
 // A process chooses its own name, which may hold spaces, parentheses, line breaks or any other
 // bytes. So the name ends at the last parenthesis.
 pub fn parse_stat(line: [u8]) -> Entry? {
+  // Whatever the name is, each field is read from its own place.
+  claim every open in 0..line.size {
+    every close in open + 2..line.size {
+      if is_name_between(line, open, close) {
+        reads_as(result, line[..open], line[close + 1..].word_list())
+      }
+    }
+  }
+
+  claim if result is not none { line.contains(" (") and line.has(')') }
+
   (pid, some(after_pid)) = line.cut_bytes(" (") else return none
   (name, some(after_name)) = after_pid.cut_last(')') else return none
   fields = after_name.words().list()
