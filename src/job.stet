@@ -85,6 +85,21 @@ pub Job is Group {
   fn signal(self, kind: unix.SignalKind) { _ = Exec.signal(@leader, kind, group: true) }
 
   fn census(self) -> Group.census {
+    // Nothing that the scan found is left out, and nor is any child, or a leader that's running.
+    claim if result is :taken(seen) {
+      seen.group == @group
+        and (any processes.read_all(known) returned entries {
+          known.is_empty() and entries.is_prefix_of(seen.entries)
+        })
+        and (any Exec.adopted returned :ok(pids) {
+          every pid in pids { seen.children.has(pid) }
+        })
+        and (last Exec.unreaped returned :ok(pids) and every pid in pids { seen.children.has(pid) })
+        and (seen.children.has(@group) or Exec.has_ended returned true)
+    }
+
+    claim before Exec.adopted { processes.read_all returned _ }
+
     reap_orphans(exited_orphans())
     entries = processes.read_all() catch _ { return :unreadable }
 
@@ -108,6 +123,9 @@ pub Job is Group {
 // orphans, which mustn't count as members. And a process that was seen outside the group may have
 // forked a member just before it left, so /proc is listed again after those are read.
 fn add_newcomers(edit seen: Census) {
+  claim seen.group == old seen.group and (old seen.entries).is_prefix_of(seen.entries)
+  claim every pid in old seen.children { seen.children.has(pid) }
+
   for pid in seen.unseen() {
     if processes.read_entry(pid) is some(entry) { seen.add_newcomer(entry) }
   }

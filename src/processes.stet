@@ -80,6 +80,13 @@ pub fn parse_stat(line: [u8]) -> Entry? {
 
 // Returns none if the process is gone, or if /proc hides it from this user.
 pub fn read_entry(pid: Int) -> Entry? {
+  // A line that was read is never taken for a process that's gone.
+  claim every io.read(_, _) returned line {
+    if succeeds { result is not none and result == parse_stat(line) }
+  }
+
+  claim io.read called
+
   line = io.read("/proc/{pid}/stat") catch e {
     // A process that's reaped in the middle of the read gives another error than `missing`.
     if e.reason is :missing | :denied or not io.exists("/proc/{pid}") { return none }
@@ -89,11 +96,29 @@ pub fn read_entry(pid: Int) -> Entry? {
   parse_stat(line) else fail Malformed { pid }
 }
 
+spec fn is_looked_at(name: Str, known: Set<Int>) -> Bool {
+  if name.to_int() is some(pid) { known.has(pid) or read_entry(pid) returned _ } else { true }
+}
+
 // Returns every process that this user can see, apart from those `known`. They're read one by one,
 // so it's no snapshot.
 pub fn read_all(known: Set<Int> = Set()) -> List<Entry> {
+  // Each process in the listing is read, and each one that's read is kept.
+  claim if succeeds {
+    any io.list_names(_) returned names {
+      every name in names { is_looked_at(name, known) }
+    }
+  }
+
+  claim every read_entry(_) returned found {
+    if succeeds and found is some(entry) { result.has(entry) }
+  }
+
   var entries = List<Entry>()
-  for name in io.list_names("/proc") {
+  listed = io.list_names("/proc")
+  for at, name in listed {
+    invariant every done in listed[..at] { is_looked_at(done, known) }
+
     pid = name.to_int() else continue
     if not known.has(pid) and read_entry(pid) is some(entry) { entries.push(entry) }
   }
