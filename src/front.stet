@@ -46,6 +46,11 @@ fn greet(child: exec.ChildId, take listener: progress.Listener) -> progress.Rece
 // A script that turns into the tether leaves it its children. Unless they're reaped, as a waiting
 // shell would, they seem to be still running to `kill -0` and `tail --pid`.
 fn reap_earlier_jobs(edit from_keeper: progress.Receiver) {
+  claim before progress.Receiver.latest(_) { job.exited_orphans returned _ }
+  claim before job.reap_orphans(pids) {
+    last progress.Receiver.latest returned stage and every pid in pids { stage != :running(pid) }
+  }
+
   // If the keeper has just died, the job's leader is among these. The keeper named it before that,
   // so the stage has to be read second.
   exited = job.exited_orphans()
@@ -61,6 +66,14 @@ fn relay(
   child: exec.ChildId,
   edit from_keeper: progress.Receiver,
 ) {
+  claim before Exec.signal(target, kind, group) {
+    target.id() == child
+      and not group
+      and not ignored.has(kind)
+      and last sockets.SignalQueue.next returned some(got)
+      and got == kind
+  }
+
   while signals.next() is some(kind) {
     if kind is :chld {
       reap_earlier_jobs(edit from_keeper)
@@ -69,6 +82,8 @@ fn relay(
     }
   }
 }
+
+fn wait_for_keeper(child: exec.ChildId) -> exec.StopResult { exec.wait_for_end(child) }
 
 // Until the keeper is ready to catch signals, one that's relayed ends it, as it would the command.
 fn without_command(keeper_end: Status) -> Ending {
@@ -85,6 +100,10 @@ const lost_job = Ending {
 }
 
 fn clean_up_for_keeper(leader_pid: Int, grace: Duration) -> Ending {
+  claim before Job.take_over(pid) { pid == leader_pid }
+  claim before Exec.signal(_, _, _) { Job.finish never called }
+  claim after Job.take_over(_) returned some(_) { cleanup.stop(grace) returned _ }
+
   running = Job.take_over(leader_pid) else return lost_job
   report = with Group = running { cleanup.stop(grace) }
   Outcome { cause: :keeper_died, command: running.finish(), cleanup: report }.ending()
@@ -96,6 +115,16 @@ pub fn run(pipe: Descriptor, is_script: Bool, grace: Duration) -> Ending {
   claim if is_script { lifeline.close_write_ends never called }
   claim before start_keeper(_) { is_script or lifeline.close_write_ends(pipe) returned _ }
 
+  // The front signals no process but its keeper, and no group but the one that the keeper named.
+  claim before relay(_, _, target, _) { start_keeper returned target }
+  claim before wait_for_keeper(target) { start_keeper returned target }
+  claim before clean_up_for_keeper(pid, time) {
+    time == grace
+      and wait_for_keeper returned _
+      and last progress.Receiver.latest returned :running(named)
+      and named == pid
+  }
+
   if not is_script { lifeline.close_write_ends(pipe) }
 
   job.adopt_orphans()  // If the keeper dies, the job passes to this process.
@@ -105,11 +134,11 @@ pub fn run(pipe: Descriptor, is_script: Bool, grace: Duration) -> Ending {
     listener = progress.Listener()
     child = start_keeper(listener.name)
     var from_keeper =
-      greet(child, listener) else return without_command(job.status_of(exec.wait_for_end(child)))
+      greet(child, listener) else return without_command(job.status_of(wait_for_keeper(child)))
 
     (_, end) = tasks.race(
       () => relay(signals, ignored, child, edit from_keeper),
-      () => exec.wait_for_end(child),
+      () => wait_for_keeper(child),
     )
 
     match from_keeper.latest() {

@@ -20,6 +20,14 @@ pub fn adopt_orphans() {
 // The command gets a session of its own, and not just a group. Only a process in the same session
 // can join a group, so no stranger can get into this one, and its leader can't get out.
 pub fn Job.start(program: Setting, arguments: [Text], shares_input: Bool) -> Job {
+  claim before exec.start(_, options) { options.group is :new_session and adopt_orphans returned _ }
+  claim if succeeds {
+    last exec.start returned :started(child)
+      and child.id() == result.leader.id()
+      and last Exec.pid(child) returned pid
+      and pid == result.group
+  }
+
   adopt_orphans()
 
   // A census relies on /proc numbering processes as this one does.
@@ -48,6 +56,12 @@ pub fn Job.start(program: Setting, arguments: [Text], shares_input: Bool) -> Job
 
 // Takes on a job whose keeper has died. Returns none unless its leader is now this one's child.
 pub fn Job.take_over(leader_pid: Int) -> Job? {
+  claim if result is some(taken) {
+    taken.group == leader_pid
+      and last Exec.take_adopted(leader_pid) returned :ok(child)
+      and child.id() == taken.leader.id()
+  }
+
   :ok(leader) = take Exec.take_adopted(leader_pid) else return none
   Job { group: leader_pid, leader }
 }
@@ -57,6 +71,10 @@ pub fn Job.wait_for_command(self) { _ = Exec.wait_without_reaping(@leader) }
 
 // Signals the command alone, since its workers may not expect the signal.
 pub fn Job.signal_command(self, kind: unix.SignalKind) {
+  claim before Exec.signal(child, sent, group) {
+    child.id() == @leader.id() and sent == kind and not group
+  }
+
   _ = Exec.signal(@leader, kind, group: false)
 }
 
@@ -67,6 +85,11 @@ pub fn exited_orphans() -> List<Int> {
 
 // Reaps adopted processes, and so never the leader of a Job.
 pub fn reap_orphans(pids: [Int]) {
+  claim before Exec.take_adopted(pid) { pids.has(pid) }
+  claim before exec.wait_for_end(child) {
+    last Exec.take_adopted returned :ok(orphan) and orphan.id() == child.id()
+  }
+
   for pid in pids {
     // The wait mustn't be canceled. Dropping an unreaped child kills the group that it leads.
     if Exec.take_adopted(pid) is :ok(orphan) {
@@ -82,7 +105,15 @@ pub fn Job.reap_while_running(self) {
 
 pub Job is Group {
   // A signal fails if every member has become another user. The census then finds them alive.
-  fn signal(self, kind: unix.SignalKind) { _ = Exec.signal(@leader, kind, group: true) }
+  fn signal(self, kind: unix.SignalKind) {
+    claim before Exec.signal(child, sent, group) {
+      child.id() == @leader.id() and sent == kind and group
+    }
+
+    claim Exec.signal called
+
+    _ = Exec.signal(@leader, kind, group: true)
+  }
 
   fn census(self) -> Group.census {
     // Nothing that the scan found is left out, and nor is any child, or a leader that's running.

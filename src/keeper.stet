@@ -1,4 +1,5 @@
 // The process that starts the job, watches it, and cleans up after it.
+import exec
 import sockets
 import system
 import tasks
@@ -87,6 +88,24 @@ pub fn run(plan: Plan, ties: Ties, to_front: progress.Sender) -> Outcome? {
 
   // Once the job has started, there's no way out but through the cleanup.
   claim after Job.start(_, _, _) returned _ { cleanup.stop(plan.grace) returned _ }
+
+  // The leader is reaped only after the last signal, and once the front has let go of its ID.
+  claim before Exec.signal(_, _, _) { Job.finish never called }
+  claim before Job.finish(_) {
+    cleanup.stop returned _ and last progress.Sender.send(_, :in_transition) returned _
+  }
+
+  // The front is told of no other ID than the job's, and knows that a command may be starting.
+  claim before Job.start(_, _, _) { last progress.Sender.send(_, :in_transition) returned _ }
+  claim before progress.Sender.send(_, stage) {
+    stage is :in_transition
+      or (Job.finish never called
+        and any Job.start returned started { stage == :running(started.group) })
+  }
+
+  claim before watch(_, _, _, _) {
+    last progress.Sender.send(_, stage) returned _ and stage is :running(_)
+  }
 
   // A run counts as ordinary only if the group emptied before it was asked to stop.
   claim before cleanup.stop(_) { watch returned _ }

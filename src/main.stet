@@ -2,11 +2,13 @@
 must only panic explicitly
 
 import cli
+import exec
 import io
 import sockets
 import system
 import unix
 import ./front
+import ./job { Job }
 import ./keeper
 import ./lifeline { Descriptor }
 import ./outcome { Ending, Refusal, Status }
@@ -38,6 +40,14 @@ Options is cli.Cli {
 }
 
 type Period = Duration where it >= 0s, "can't be negative"
+
+// These are the only ways to signal a process, to reap one, or to get hold of one. Each has claims
+// about which process that is.
+claim never uses Exec.signal except [Job.signal, Job.signal_command, front.relay]
+claim never uses Exec.wait except [Job.finish, job.reap_orphans, front.wait_for_keeper]
+claim never uses Exec.take_adopted except [Job.take_over, job.reap_orphans]
+claim never uses Exec.spawn except [Job.start, front.start_keeper]
+claim never uses Job.take_over except [front.clean_up_for_keeper]
 
 fn report(message: Str) { Log.line("tether: {system.unquoted_line(message)}") }
 

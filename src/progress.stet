@@ -71,6 +71,10 @@ pub fn Listener.new() -> Listener {
 
 // Returns none if the task was canceled first.
 pub fn Listener.accept(self, keeper_pid: Int) -> Receiver? {
+  claim if result is not none {
+    last Sockets.peer_credentials returned :known(peer) and peer.process == keeper_pid
+  }
+
   loop {
     :ok(conn) = take Net.accept(@socket) else return none
     if leads_to(conn, keeper_pid) {
