@@ -67,7 +67,11 @@ pub fn Job.take_over(leader_pid: Int) -> Job? {
 }
 
 // Returns early if the task is canceled.
-pub fn Job.wait_for_command(self) { _ = Exec.wait_without_reaping(@leader) }
+pub fn Job.wait_for_command(self) {
+  claim any Exec.wait_without_reaping(child) returned _ { child.id() == @leader.id() }
+
+  _ = Exec.wait_without_reaping(@leader)
+}
 
 // Signals the command alone, since its workers may not expect the signal.
 pub fn Job.signal_command(self, kind: unix.SignalKind) {

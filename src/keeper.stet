@@ -25,20 +25,48 @@ pub type Ties { pipe: Lifeline, front: Watched, script: Watched? }
 
 // Returns none if the front or the script has died already.
 pub fn Ties.find(pipe: Descriptor, front_pid: Pid, script_pid: Pid?) -> Ties? {
+  claim if succeeds and result is some(ties) {
+    ties.front.pid == front_pid and ties.script?.pid == script_pid
+  }
+
+  claim if succeeds and result is none {
+    Watched.find returned none or (last Process.identity returned own and own.parent != front_pid)
+  }
+
   front = try Watched.find(front_pid)
   if Process.identity().parent != front_pid { return none }  // A stranger has taken its ID.
   script: Watched? = if script_pid is some(pid) { try Watched.find(pid) } else { none }
   Ties { pipe: Lifeline(pipe), front, script }
 }
 
+// True if this is a tie that was seen to break.
+spec fn was_broken(ties: Ties, cause: Cause) -> Bool {
+  match cause {
+    :pipe_closed => Lifeline.wait_for_close returned true
+    :script_died => ties.script is some(script) and Watched.wait_for_death(script) returned true
+    :front_died => Watched.wait_for_death(ties.front) returned true
+    :job_ended | :left_behind | :keeper_died | :told_to_stop(_) => false
+  }
+}
+
 // Returns none if the task was canceled first.
 fn Ties.wait_for_break(self) -> Cause? {
+  claim if result is some(cause) { was_broken(self, cause) }
+
+  // Every tie is watched, and no break is overlooked.
+  claim Lifeline.wait_for_close called and Watched.wait_for_death(@front) called
+  claim if @script is some(script) { Watched.wait_for_death(script) called }
+  claim if result is none {
+    Lifeline.wait_for_close never returned true and Watched.wait_for_death never returned true
+  }
+
   (is_closed, is_script_dead, is_front_dead) = tasks.race(
     () => @pipe.wait_for_close(),
     () => if @script is some(script) {
       script.wait_for_death()
     } else {
-      tasks.sleep(forever) is :woke
+      _ = tasks.sleep(forever)
+      false
     },
     () => @front.wait_for_death(),
   )
@@ -51,6 +79,7 @@ fn Ties.wait_for_break(self) -> Cause? {
 // The rest of the group gets a moment after the command exits, since a filter such as `>(gzip)` may
 // still be writing the command's output.
 fn wait_for_job(running: Job, linger: Duration) -> Cause {
+  claim result is :job_ended | :left_behind
   claim (result is :job_ended)
     == (last cleanup.wait_until_clear(linger) returned some(seen) and shows_nobody_alive(seen))
 
@@ -65,6 +94,17 @@ fn wait_for_job(running: Job, linger: Duration) -> Cause {
 
 // Handles signals until one says to stop. Returns none if the task was canceled first.
 fn wait_for_stop_signal(running: Job, signals: sockets.SignalQueue) -> Cause? {
+  claim last sockets.SignalQueue.next returned got and match got {
+    some(kind) => kind is :term | :int | :hup | :quit and result == :told_to_stop(kind)
+    none => result is none
+  }
+
+  claim before Job.signal_command(_, kind) {
+    kind is not :term | :int | :hup | :quit | :chld
+      and last sockets.SignalQueue.next returned got
+      and got == kind
+  }
+
   loop {
     kind = try signals.next()
     if stop_signals.has(kind) { return :told_to_stop(kind) }
@@ -73,6 +113,16 @@ fn wait_for_stop_signal(running: Job, signals: sockets.SignalQueue) -> Cause? {
 }
 
 fn watch(running: Job, ties: Ties, signals: sockets.SignalQueue, linger: Duration) -> Cause {
+  // The cause that's named was seen, and a run that was cut short never passes for one that ended.
+  claim match result {
+    :told_to_stop(kind) => sockets.SignalQueue.next returned some(kind)
+    :pipe_closed | :script_died | :front_died => was_broken(ties, result)
+    :job_ended | :left_behind => wait_for_job(_, linger) returned result
+      and Ties.wait_for_break returned none
+      and wait_for_stop_signal returned none
+    :keeper_died => false
+  }
+
   (ended, broken, told) = tasks.race(
     () => wait_for_job(running, linger),
     () => ties.wait_for_break(),

@@ -108,6 +108,9 @@ pub fn Lifeline.new(descriptor: Descriptor) -> Lifeline {
 
 // Doesn't wait. Bytes in the pipe mean nothing, but they hide its end until they've been read.
 pub fn Lifeline.is_closed(self) -> Bool {
+  claim result == (last Net.read_some returned :closed | :broken)
+  claim Net.read_some called
+
   var discarded = List<u8>()
   while discarded.size <= most_buffered {
     :ok(count) = Net.read_some(@reader, edit discarded, most_buffered) else return true
@@ -119,6 +122,13 @@ pub fn Lifeline.is_closed(self) -> Bool {
 
 // Returns false if the task was canceled first. A pipe that can't be read counts as closed.
 pub fn Lifeline.wait_for_close(self) -> Bool {
+  claim before Net.read(conn, _, _) { conn.id() == @reader.id() }
+  claim if result {
+    last Net.read returned :closed | :malformed
+  } else {
+    last Net.read returned :canceled | :timed_out
+  }
+
   var discarded = List<u8>()
   loop {
     match Net.read(@reader, edit discarded, 65_536) {
