@@ -87,6 +87,12 @@ fn wait_for_keeper(child: exec.ChildId) -> exec.StopResult { exec.wait_for_end(c
 
 // Until the keeper is ready to catch signals, one that's relayed ends it, as it would the command.
 fn without_command(keeper_end: Status) -> Ending {
+  claim if result.messages.is_empty() {
+    result.status == keeper_end and keeper_end is :killed(1 | 2 | 3 | 10 | 12 | 15)
+  } else {
+    result.status == :exited(125)
+  }
+
   if relayed_signals.any(kind => keeper_end == :killed(kind.number)) {
     return Ending { status: keeper_end, messages: [] }
   }
@@ -103,6 +109,10 @@ fn clean_up_for_keeper(leader_pid: Int, grace: Duration) -> Ending {
   claim before Job.take_over(pid) { pid == leader_pid }
   claim before Exec.signal(_, _, _) { Job.finish never called }
   claim after Job.take_over(_) returned some(_) { cleanup.stop(grace) returned _ }
+  claim result.status is :exited(123 | 125) and not result.messages.is_empty()
+  claim if result.status == :exited(125) {
+    any cleanup.stop returned report { outcome.has_evidence(report) }
+  }
 
   running = Job.take_over(leader_pid) else return lost_job
   report = with Group = running { cleanup.stop(grace) }
@@ -123,6 +133,24 @@ pub fn run(pipe: Descriptor, is_script: Bool, grace: Duration) -> Ending {
       and wait_for_keeper returned _
       and last progress.Receiver.latest returned :running(named)
       and named == pid
+  }
+
+  // The keeper's status is passed on, and a keeper that died never passes for the command.
+  claim if succeeds {
+    if last progress.Receiver.latest returned :ended(status) {
+      result.status == status and result.messages.is_empty()
+    } else {
+      without_command returned result
+        or (result.status is :exited(123 | 125) and not result.messages.is_empty())
+    }
+  }
+
+  claim if succeeds {
+    clean_up_for_keeper returned result or not last progress.Receiver.latest returned :running(_)
+  }
+
+  claim before without_command(_) {
+    greet returned none or last progress.Receiver.latest returned :not_started
   }
 
   if not is_script { lifeline.close_write_ends(pipe) }

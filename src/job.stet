@@ -171,10 +171,25 @@ fn add_newcomers(edit seen: Census) {
 
 // Reaps the command, and returns how it ended, or none if it's still running.
 pub fn Job.finish(take self) -> Status? {
+  claim before exec.wait_for_end(child) { child.id() == @leader.id() }
+  claim match result {
+    some(status) => last exec.wait_for_end returned end and is_status_for(status, end)
+    none => Exec.has_ended returned false
+  }
+
   if Exec.has_ended(@leader) { status_of(exec.wait_for_end(@leader)) } else { none }
 }
 
+spec fn is_status_for(status: Status, end: exec.StopResult) -> Bool {
+  match status {
+    :exited(code) => end == :exited(code)
+    :killed(signal) => end == :killed(signal)
+  }
+}
+
 pub fn status_of(end: exec.StopResult) -> Status {
+  claim is_status_for(result, end)
+
   match end {
     :exited(code) => :exited(u8.of(code) else panic("an exit code is one byte"))
     :killed(signal) => :killed(unix.SignalNumber.of(signal) else panic("Linux has 64 signals"))

@@ -161,6 +161,22 @@ pub fn run(plan: Plan, ties: Ties, to_front: progress.Sender) -> Outcome? {
   claim before cleanup.stop(_) { watch returned _ }
   claim if succeeds and result?.cause == :job_ended { wait_for_job returned :job_ended }
 
+  // The job is started as planned unless the pipe had closed, and the outcome is what was found.
+  claim before Job.start(program, arguments, _) {
+    program == plan.program and arguments == plan.arguments
+  }
+
+  claim before watch(_, _, _, linger) { linger == plan.linger }
+  claim if fails { Job.start failed _ }
+  claim if succeeds {
+    match result {
+      some(ended) => watch returned ended.cause
+        and cleanup.stop returned ended.cleanup
+        and Job.finish returned ended.command
+      none => Lifeline.is_closed returned true and Job.start never called
+    }
+  }
+
   // The signals are caught until the cleanup is over, so that a second one can't cut it short.
   sockets.receive_signals(stop_signals + passed_signals + [:chld], signals => {
     if ties.pipe.is_closed() { return none }

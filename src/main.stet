@@ -49,11 +49,23 @@ claim never uses Exec.take_adopted except [Job.take_over, job.reap_orphans]
 claim never uses Exec.spawn except [Job.start, front.start_keeper]
 claim never uses Job.take_over except [front.clean_up_for_keeper]
 
+claim never uses Signals.exit_with_signal except [end_with]
+
 fn report(message: Str) { Log.line("tether: {system.unquoted_line(message)}") }
 
 // Returns main's exit code. For a signal, it also has this process die by that signal, since a
 // shell or Python can tell that apart from an exit code.
 fn end_with(status: Status) -> u8 {
+  claim match status {
+    :exited(code) => result == code and Signals.exit_with_signal never called
+    :killed(number) => result == 128 + number
+      and (Signals.exit_with_signal called
+        or unix.SignalKind.of_number(number) is none
+        or ProcessControl.set_resource_limit returned :failed(_))
+  }
+
+  claim before Signals.exit_with_signal(signal) { status == :killed(signal.number) }
+
   match status {
     :exited(code) => code
     :killed(number) => {
@@ -77,6 +89,22 @@ fn keep_job(options: Options, front_pid: Pid, to_front: progress.Sender) -> Endi
   // Whatever the front holds, neither the keeper nor the command keeps the pipe open.
   claim before keeper.run(_, _, _) { lifeline.close_write_ends(options.fd) returned _ }
 
+  claim before keeper.Ties.find(pipe, front, script) {
+    pipe == options.fd and front == front_pid and script == options.script
+  }
+
+  claim before keeper.run(planned, _, _) {
+    planned.grace == options.grace and planned.linger == options.linger
+  }
+
+  claim if succeeds {
+    if last keeper.run returned some(ended) {
+      result.status == ended.status() and result.messages == ended.messages()
+    } else {
+      result.status == :exited(124) and (keeper.Ties.find returned none or keeper.run returned none)
+    }
+  }
+
   plan = keeper.Plan {
     program: options.program.setting(),
     arguments: options.arguments.texts(),
@@ -88,7 +116,18 @@ fn keep_job(options: Options, front_pid: Pid, to_front: progress.Sender) -> Endi
   keeper.run(plan, ties, to_front)?.ending() else too_late
 }
 
+spec fn is_refusal(ending: Ending) -> Bool {
+  ending.status is :exited(125..=127) and ending.messages.size == 1
+}
+
 fn run_keeper(options: Options, front_pid: Pid) -> Ending {
+  // The front is sent the very status that was chosen.
+  claim if succeeds {
+    (progress.Sender.connect returned none and result.status == :exited(124))
+      or (last progress.Sender.send(_, :ended(result.status)) returned _
+        and (keep_job returned result or (keep_job failed _ and is_refusal(result))))
+  }
+
   to_front = progress.Sender.connect(options.socket, front_pid) else return too_late
   ending = or_refusal(() => keep_job(options, front_pid, to_front))
   to_front.send(:ended(ending.status))
@@ -106,6 +145,21 @@ fn or_refusal(work: fn() -> Ending fails Refusal | io.Error | processes.Malforme
 }
 
 fn run(options: Options) -> Ending {
+  // The front takes the script's place just if `--script` names it.
+  claim before front.run(pipe, is_script, grace) {
+    options.keeper_for is none
+      and pipe == options.fd
+      and grace == options.grace
+      and last Process.pid returned own
+      and is_script == (options.script == own)
+  }
+
+  claim if options.keeper_for is none {
+    front.run returned result or (front.run failed _ and is_refusal(result))
+  } else {
+    run_keeper returned result or (run_keeper failed _ and is_refusal(result))
+  }
+
   or_refusal(() => if options.keeper_for is some(pid) {
     run_keeper(options, pid)
   } else {
@@ -114,6 +168,16 @@ fn run(options: Options) -> Ending {
 }
 
 fn main() -> u8 {
+  // Every message is printed, and the process ends with the status that came with them.
+  claim end_with returned result or cli.read<Options> failed _
+  claim before end_with(_) {
+    last run returned ending and every message in ending.messages { report(message) called }
+  }
+
+  claim before end_with(status) { last run returned ending and status == ending.status }
+  claim before report(message) { last run returned ending and ending.messages.has(message) }
+  claim before run(given) { cli.read<Options> returned given }
+
   options = cli.read<Options>("tether") catch e {
     return if cli.report(e) == 0 { 0 } else { outcome.own_failure_code }
   }

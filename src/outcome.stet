@@ -19,7 +19,9 @@ pub type Status = exited(u8) | killed(unix.SignalNumber)
 pub data Ending { status: Status, messages: List<Text> }
 
 // The tether couldn't start the command.
-pub data Refusal { code: u8, message: Text }
+pub data Refusal { code: RefusalCode, message: Text }
+
+pub type RefusalCode = u8 where 125 <= it <= 127
 
 pub fn Refusal.new(take message: Text) -> Refusal { Refusal { code: own_failure_code, message } }
 
@@ -149,6 +151,8 @@ pub fn Outcome.messages(self) -> List<Text> {
   claim (any line in result { line.starts_with("cleanup NOT finished") })
     == not has_evidence(@cleanup)
 
+  claim if @cause is not :job_ended { not result.is_empty() }
+
   // An ordinary run adds nothing to the command's own errors.
   claim if @cause is :job_ended and @cleanup.killed.is_empty() and @cleanup.evidence is some(seen) {
     if shows_nobody_alive(seen) and seen.escapees().is_empty() { result.is_empty() }
@@ -157,4 +161,8 @@ pub fn Outcome.messages(self) -> List<Text> {
   @findings().map(finding => finding.text())
 }
 
-pub fn Outcome.ending(self) -> Ending { Ending { status: @status(), messages: @messages() } }
+pub fn Outcome.ending(self) -> Ending {
+  claim result.status == @status() and result.messages == @messages()
+
+  Ending { status: @status(), messages: @messages() }
+}
