@@ -84,11 +84,37 @@ fn find_pipe(descriptor: Descriptor) -> unix.Metadata {
   fail Refusal("descriptor {descriptor} isn't the read end of a pipe")
 }
 
+// True if this descriptor was found to be something else, or was opened in order to be closed.
+spec fn is_no_write_end(name: Str) -> Bool {
+  name.to_int() is some(number)
+    and (origin_of(number) returned :inherited_to_read | :not_inherited
+      or is_same_pipe(number) returned false
+      or open(number) returned _)
+}
+
 // A shell leaks the script's end of the pipe to all that it starts. If the tether or the command
 // kept a copy, the pipe would stay open after the script had let go.
 pub fn close_write_ends(descriptor: Descriptor) {
+  claim if succeeds {
+    any io.list_names(_) returned names {
+      every name in names { is_no_write_end(name) }
+    }
+  }
+
+  claim if succeeds { Net.close.calls.size == open.calls.size }
+
+  // The command keeps every other descriptor.
+  claim before open(number) {
+    last origin_of(number) returned :inherited_to_write
+      and last is_same_pipe(number, file) returned true
+      and find_pipe(descriptor) returned file
+  }
+
   pipe = find_pipe(descriptor)
-  for name in io.list_names("/proc/self/fd") {
+  listed = io.list_names("/proc/self/fd")
+  for at, name in listed {
+    invariant every done in listed[..at] { is_no_write_end(done) }
+
     other = name.to_int() else panic("a descriptor's name is its number")
     if origin_of(other) is :inherited_to_write and is_same_pipe(other, pipe) {
       if other <= 2 {
