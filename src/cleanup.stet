@@ -30,7 +30,7 @@ pub fn Report.is_finished(self) -> Bool {
 
 // Returns false if the task was canceled.
 fn sleep_through(time: Duration) -> Bool {
-  claim result == (last tasks.Tasks.sleep returned :woke)
+  claim last tasks.Tasks.sleep returned end and result == (end is :woke)
 
   tasks.sleep(time) is :woke
 }

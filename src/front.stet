@@ -135,6 +135,8 @@ pub fn run(pipe: Descriptor, is_script: Bool, grace: Duration) -> Ending {
       and named == pid
   }
 
+  claim if succeeds { wait_for_keeper called }
+
   // The keeper's status is passed on, and a keeper that died never passes for the command.
   claim if succeeds {
     if last progress.Receiver.latest returned :ended(status) {

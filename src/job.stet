@@ -56,6 +56,7 @@ pub fn Job.start(program: Setting, arguments: [Text], shares_input: Bool) -> Job
 
 // Takes on a job whose keeper has died. Returns none unless its leader is now this one's child.
 pub fn Job.take_over(leader_pid: Int) -> Job? {
+  claim (result is none) == (last Exec.take_adopted returned :failed(_))
   claim if result is some(taken) {
     taken.group == leader_pid
       and last Exec.take_adopted(leader_pid) returned :ok(child)
@@ -131,6 +132,13 @@ pub Job is Group {
         })
         and (last Exec.unreaped returned :ok(pids) and every pid in pids { seen.children.has(pid) })
         and (seen.children.has(@group) or Exec.has_ended returned true)
+    }
+
+    claim if result is :unreadable {
+      processes.read_all failed _
+        or add_newcomers failed _
+        or Exec.adopted returned :failed(_)
+        or Exec.unreaped returned :failed(_)
     }
 
     claim before Exec.adopted { processes.read_all returned _ }

@@ -79,7 +79,7 @@ fn Ties.wait_for_break(self) -> Cause? {
 // The rest of the group gets a moment after the command exits, since a filter such as `>(gzip)` may
 // still be writing the command's output.
 fn wait_for_job(running: Job, linger: Duration) -> Cause {
-  claim result is :job_ended | :left_behind
+  claim result is :job_ended | :left_behind and cleanup.wait_until_clear(linger) called
   claim (result is :job_ended)
     == (last cleanup.wait_until_clear(linger) returned some(seen) and shows_nobody_alive(seen))
 
