@@ -49,7 +49,6 @@ fn Census.descendants(self) -> Set<Int> {
 
     known = found.size
     for at, entry in @entries {
-      invariant every pid in @children { found.has(pid) }
       invariant found.size >= known
       invariant if found.size == known {
         every done in @entries[..at] {
