@@ -1,7 +1,7 @@
 # Notes
 
 ## Open questions about the spec
-None.
+- If the keeper gets SIGKILL, should the command get a grace period? Today it's killed at once, against rule 2, and only the rest of its group gets one. Sparing it would leave it running if the front were killed too, against rule 1, which seems the worse harm.
 
 ## Rules that must always hold
 1. However my script dies, even while the job is starting, nothing in the job's group keeps running.
@@ -23,5 +23,9 @@ None.
 - The command inherits every other descriptor, including the read end, and every variable except those whose names begin with STET_.
 - If /proc can't be read when `--linger` ends, the group is asked to stop, and that counts toward 122.
 - The tether prints nothing until the cleanup is over.
+- If the keeper dies, no escapees are named, since the front can't tell them from the script's other jobs. If it dies while printing, the status stands, and the rest of its lines are lost.
+- If the keeper is sent a fatal signal that it could catch but has no use for, such as SIGALRM, Stet's runtime kills the group within about 2 s, whatever `--grace` says. The status is 123, since nobody has checked /proc.
+- If the command dies by signal 16, 32 or 33, the tether exits with 128 plus that number.
+- The tether needs to open a Unix socket, and gives 125 if it can't.
 - A script with no #! line isn't run, and gives 126.
 - If /proc hides other users' processes, a hidden one holds up "finished" only if it's the keeper's own child. So a hidden member whose parent left the group is killed if it can be, but isn't counted.
