@@ -79,6 +79,13 @@ def read(name):
         return file.read()
 
 
+def keeper_of(tether):
+    """Returns the keeper's ID, the instant that it has one."""
+    while not (children := read(f"/proc/{tether.pid}/task/{tether.pid}/children")):
+        assert tether.poll() is None, "the tether has ended"
+    return int(children)
+
+
 def kill_exactly(pidfd):
     try:
         signal.pidfd_send_signal(pidfd, signal.SIGKILL)

@@ -6,7 +6,7 @@ import signal
 import time
 import unittest
 
-from harness import PATIENCE, TETHER, Case, is_alive, read, status_field, write
+from harness import PATIENCE, TETHER, Case, is_alive, keeper_of, read, status_field, write
 
 # Every job begins with this. The keeper reaps the orphan only once it's watching the job.
 START = "(sleep 100 & echo $! > orphan); echo $PPID > keeper; echo $$ > pid"
@@ -85,11 +85,9 @@ class Keeper(Case):
         for step in range(150):
             with open("errors", "wb") as errors:
                 tether = self.start("sh", "-c", "sleep 2 & exec sleep 100", stderr=errors)
-            children = ""
-            while not children:
-                children = read(f"/proc/{tether.pid}/task/{tether.pid}/children")
+            keeper = keeper_of(tether)
             time.sleep(step * 0.00005)
-            os.kill(int(children), signal.SIGKILL)
+            os.kill(keeper, signal.SIGKILL)
             result = (tether.wait(PATIENCE), read("errors").encode())
             self.assertIn(result, [(125, NOT_STARTED), (125, CLEANED_UP), (123, LOST)])
 

@@ -6,7 +6,7 @@ import subprocess
 import time
 import unittest
 
-from harness import Case, is_alive, read, status_field
+from harness import Case, is_alive, keeper_of, read, status_field
 
 STOP_SIGNALS = (signal.SIGTERM, signal.SIGINT, signal.SIGHUP, signal.SIGQUIT)
 
@@ -58,6 +58,27 @@ class Signals(Case):
         self.assertTrue(is_alive(worker))
         self.writer.close()
         self.assertEqual(self.finish(tether)[0], 124)
+
+    def test_a_user_signal_at_the_end_of_a_run_does_not_change_the_status(self):
+        results = set()
+        for _ in range(100):
+            tether = self.start("sh", "-c", "trap '' USR1; echo; sleep 0.01")
+            tether.stdout.readline()
+            while tether.poll() is None:
+                tether.send_signal(signal.SIGUSR1)
+                time.sleep(0.00001)
+            results.add(self.finish(tether))
+        self.assertEqual(results, {(0, b"", b"")})
+
+    def test_a_quit_that_reaches_a_starting_keeper(self):
+        results = set()
+        for step in range(150):
+            tether = self.start("sleep", "100", preexec_fn=handling(signal.SIG_DFL))
+            keeper_of(tether)
+            time.sleep(step * 0.00002)
+            tether.send_signal(signal.SIGQUIT)
+            results.add(self.finish(tether)[0])
+        self.assertEqual(results, {-signal.SIGQUIT})
 
     def test_the_command_starts_with_no_signal_blocked_or_ignored(self):
         _, output, _ = self.tether("grep", "^Sig[BI]", "/proc/self/status", preexec_fn=handling(signal.SIG_DFL))
