@@ -178,6 +178,10 @@ fn main() -> u8 {
   claim before report(message) { last run returned ending and ending.messages.has(message) }
   claim before run(given) { cli.read<Options> returned given }
 
+  // Signals are caught before anything is done, and still are when the status is given.
+  claim before run(_) { Signals.open_queue called }
+  claim before end_with(_) { Signals.release never called }
+
   options = cli.read<Options>("tether") catch e {
     return if cli.report(e) == 0 { 0 } else { outcome.own_failure_code }
   }
