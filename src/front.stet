@@ -85,7 +85,7 @@ fn relay(
 
 fn wait_for_keeper(child: exec.ChildId) -> exec.StopResult { exec.wait_for_end(child) }
 
-// Until the keeper is ready to catch signals, one that's relayed ends it, as it would the command.
+// A signal to the script's whole group ends a keeper that has yet to leave that group.
 fn without_command(keeper_end: Status) -> Ending {
   claim if result.messages.is_empty() {
     result.status == keeper_end and keeper_end is :killed(1 | 2 | 3 | 10 | 12 | 15)
@@ -121,7 +121,12 @@ fn clean_up_for_keeper(leader_pid: Int, grace: Duration) -> Ending {
 
 // If the script has turned into this process, as by `exec`, this process holds the script's end of
 // the pipe until it ends.
-pub fn run(pipe: Descriptor, is_script: Bool, grace: Duration) -> Ending {
+pub fn run(
+  pipe: Descriptor,
+  is_script: Bool,
+  grace: Duration,
+  signals: sockets.SignalQueue,
+) -> Ending {
   claim if is_script { lifeline.close_write_ends never called }
   claim before start_keeper(_) { is_script or lifeline.close_write_ends(pipe) returned _ }
 
@@ -159,23 +164,19 @@ pub fn run(pipe: Descriptor, is_script: Bool, grace: Duration) -> Ending {
 
   job.adopt_orphans()  // If the keeper dies, the job passes to this process.
   ignored = processes.ignored_signals()
-  sockets.receive_signals(relayed_signals + [:chld], signals => {
-    job.reap_orphans(job.exited_orphans())
-    listener = progress.Listener()
-    child = start_keeper(listener.name)
-    var from_keeper =
-      greet(child, listener) else return without_command(job.status_of(wait_for_keeper(child)))
+  job.reap_orphans(job.exited_orphans())
+  listener = progress.Listener()
+  child = start_keeper(listener.name)
+  var from_keeper =
+    greet(child, listener) else return without_command(job.status_of(wait_for_keeper(child)))
 
-    (_, end) = tasks.race(
-      () => relay(signals, ignored, child, edit from_keeper),
-      () => wait_for_keeper(child),
-    )
+  (_, end) =
+    tasks.race(() => relay(signals, ignored, child, edit from_keeper), () => wait_for_keeper(child))
 
-    match from_keeper.latest() {
-      :ended(status) => Ending { status, messages: [] }
-      :not_started => without_command(job.status_of(end))
-      :in_transition => lost_job
-      :running(leader_pid) => clean_up_for_keeper(leader_pid, grace)
-    }
-  })
+  match from_keeper.latest() {
+    :ended(status) => Ending { status, messages: [] }
+    :not_started => without_command(job.status_of(end))
+    :in_transition => lost_job
+    :running(leader_pid) => clean_up_for_keeper(leader_pid, grace)
+  }
 }

@@ -133,7 +133,12 @@ fn watch(running: Job, ties: Ties, signals: sockets.SignalQueue, linger: Duratio
 }
 
 // Returns none if the pipe had closed already, and then nothing is started.
-pub fn run(plan: Plan, ties: Ties, to_front: progress.Sender) -> Outcome? {
+pub fn run(
+  plan: Plan,
+  ties: Ties,
+  to_front: progress.Sender,
+  signals: sockets.SignalQueue,
+) -> Outcome? {
   claim before Job.start(_, _, _) { last Lifeline.is_closed returned false }
 
   // Once the job has started, there's no way out but through the cleanup.
@@ -177,15 +182,12 @@ pub fn run(plan: Plan, ties: Ties, to_front: progress.Sender) -> Outcome? {
     }
   }
 
-  // The signals are caught until the cleanup is over, so that a second one can't cut it short.
-  sockets.receive_signals(stop_signals + passed_signals + [:chld], signals => {
-    if ties.pipe.is_closed() { return none }
-    to_front.send(:in_transition)
-    running = Job.start(plan.program, plan.arguments, shares_input: not ties.pipe.is_standard_input)
-    to_front.send(:running(running.group))
-    cause = watch(running, ties, signals, plan.linger)
-    report = with Group = running { cleanup.stop(plan.grace) }
-    to_front.send(:in_transition)
-    Outcome { cause, command: running.finish(), cleanup: report }
-  })
+  if ties.pipe.is_closed() { return none }
+  to_front.send(:in_transition)
+  running = Job.start(plan.program, plan.arguments, shares_input: not ties.pipe.is_standard_input)
+  to_front.send(:running(running.group))
+  cause = watch(running, ties, signals, plan.linger)
+  report = with Group = running { cleanup.stop(plan.grace) }
+  to_front.send(:in_transition)
+  Outcome { cause, command: running.finish(), cleanup: report }
 }

@@ -6,6 +6,7 @@ import exec
 import io
 import sockets
 import system
+import tasks
 import unix
 import ./front
 import ./job { Job }
@@ -53,7 +54,7 @@ claim never uses Signals.exit_with_signal except [end_with]
 
 fn report(message: Str) { Log.line("tether: {system.unquoted_line(message)}") }
 
-// Returns main's exit code. For a signal, it also has this process die by that signal, since a
+// Returns the exit code. For a signal, it also has this process die by that signal, since a
 // shell or Python can tell that apart from an exit code.
 fn end_with(status: Status) -> u8 {
   claim match status {
@@ -85,15 +86,20 @@ const too_late = Ending {
   messages: ["the launcher was gone, so the command wasn't started"],
 }
 
-fn keep_job(options: Options, front_pid: Pid, to_front: progress.Sender) -> Ending {
+fn keep_job(
+  options: Options,
+  front_pid: Pid,
+  to_front: progress.Sender,
+  signals: sockets.SignalQueue,
+) -> Ending {
   // Whatever the front holds, neither the keeper nor the command keeps the pipe open.
-  claim before keeper.run(_, _, _) { lifeline.close_write_ends(options.fd) returned _ }
+  claim before keeper.run(_, _, _, _) { lifeline.close_write_ends(options.fd) returned _ }
 
   claim before keeper.Ties.find(pipe, front, script) {
     pipe == options.fd and front == front_pid and script == options.script
   }
 
-  claim before keeper.run(planned, _, _) {
+  claim before keeper.run(planned, _, _, _) {
     planned.grace == options.grace and planned.linger == options.linger
   }
 
@@ -113,14 +119,14 @@ fn keep_job(options: Options, front_pid: Pid, to_front: progress.Sender) -> Endi
   }
 
   ties = keeper.Ties.find(options.fd, front_pid, options.script) else return too_late
-  keeper.run(plan, ties, to_front)?.ending() else too_late
+  keeper.run(plan, ties, to_front, signals)?.ending() else too_late
 }
 
 spec fn is_refusal(ending: Ending) -> Bool {
   ending.status is :exited(125..=127) and ending.messages.size == 1
 }
 
-fn run_keeper(options: Options, front_pid: Pid) -> Ending {
+fn run_keeper(options: Options, front_pid: Pid, signals: sockets.SignalQueue) -> Ending {
   // The front is sent the very status that was chosen.
   claim if succeeds {
     (progress.Sender.connect returned none and result.status == :exited(124))
@@ -129,7 +135,7 @@ fn run_keeper(options: Options, front_pid: Pid) -> Ending {
   }
 
   to_front = progress.Sender.connect(options.socket, front_pid) else return too_late
-  ending = or_refusal(() => keep_job(options, front_pid, to_front))
+  ending = or_refusal(() => keep_job(options, front_pid, to_front, signals))
   to_front.send(:ended(ending.status))
   ending
 }
@@ -144,9 +150,9 @@ fn or_refusal(work: fn() -> Ending fails Refusal | io.Error | processes.Malforme
   }
 }
 
-fn run(options: Options) -> Ending {
+fn run(options: Options, signals: sockets.SignalQueue) -> Ending {
   // The front takes the script's place just if `--script` names it.
-  claim before front.run(pipe, is_script, grace) {
+  claim before front.run(pipe, is_script, grace, _) {
     options.keeper_for is none
       and pipe == options.fd
       and grace == options.grace
@@ -161,35 +167,44 @@ fn run(options: Options) -> Ending {
   }
 
   or_refusal(() => if options.keeper_for is some(pid) {
-    run_keeper(options, pid)
+    run_keeper(options, pid, signals)
   } else {
-    front.run(options.fd, is_script: options.script == Process.pid(), grace: options.grace)
+    is_script = options.script == Process.pid()
+    front.run(options.fd, is_script, options.grace, signals)
   })
 }
 
 fn main() -> u8 {
   // Every message is printed, and the process ends with the status that came with them.
   claim end_with returned result or cli.read<Options> failed _
+  claim before tasks.Exit.quit(code) {
+    end_with returned code or cli.read<Options> never returned _
+  }
+
   claim before end_with(_) {
     last run returned ending and every message in ending.messages { report(message) called }
   }
 
   claim before end_with(status) { last run returned ending and status == ending.status }
   claim before report(message) { last run returned ending and ending.messages.has(message) }
-  claim before run(given) { cli.read<Options> returned given }
+  claim before run(given, _) { cli.read<Options> returned given }
 
-  // Signals are caught before anything is done, and still are when the status is given.
-  claim before run(_) { Signals.open_queue called }
-  claim before end_with(_) { Signals.release never called }
+  // Signals are caught before anything is done, and until the process ends.
+  claim before run(_, _) { Signals.open_queue called }
+  claim before Signals.release(_, _) { false }
 
   options = cli.read<Options>("tether") catch e {
     return if cli.report(e) == 0 { 0 } else { outcome.own_failure_code }
   }
 
-  ending = run(options)
+  sockets.receive_signals(keeper.stop_signals + keeper.passed_signals + [:chld], signals => {
+    ending = run(options, signals)
 
-  // Nothing is printed until now, since a full or closed standard error mustn't hold up the
-  // cleanup.
-  for message in ending.messages { report(message) }
-  end_with(ending.status)
+    // Nothing is printed until now, since a full or closed standard error mustn't hold up the
+    // cleanup.
+    for message in ending.messages { report(message) }
+
+    // A return would stop catching signals, and a late one would take the status's place.
+    tasks.quit(end_with(ending.status))
+  })
 }
