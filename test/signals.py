@@ -6,7 +6,7 @@ import subprocess
 import time
 import unittest
 
-from harness import Case, is_alive, keeper_of, read, status_field
+from harness import Case, is_alive, keeper_of, read, status_field, write
 
 STOP_SIGNALS = (signal.SIGTERM, signal.SIGINT, signal.SIGHUP, signal.SIGQUIT)
 
@@ -15,6 +15,10 @@ JOB = """
 trap 'echo $$ > asked; until [ -e go ]; do sleep 0.01; done; echo saved; exit 0' TERM
 echo $$ > pid; sleep 100 & wait
 """
+
+# That job is the worker of a command that exits with the code in the file `exit`.
+LEADER = 'sh -c "$0" & until [ -s exit ]; do sleep 0.01; done; exit $(cat exit)'
+WITH_WORKER = ("--linger", "0s", "--grace", "1h", "sh", "-c", LEADER, JOB)
 
 
 def handling(action):
@@ -39,6 +43,15 @@ class Signals(Case):
             self.assertFalse(is_alive(pid))
             for name in ("pid", "asked", "go"):
                 os.remove(name)
+
+    def test_ctrl_c_while_leftovers_are_being_stopped(self):
+        tether = self.start(*WITH_WORKER, preexec_fn=handling(signal.SIG_DFL))
+        self.wait_for_child_of(self.pid_in("pid"), "sleep")
+        write("exit", "0\n")
+        self.pid_in("asked")
+        tether.send_signal(signal.SIGINT)
+        write("go", "")
+        self.assertEqual(self.finish(tether)[:2], (-signal.SIGINT, b"saved\n"))
 
     def test_ignored_signals_stay_ignored(self):
         job = "echo $$ > pid; exec cat"
