@@ -13,6 +13,9 @@ PATIENCE = 30  # Seconds to wait for something that should happen at once.
 PIPE = "exec 9< <(:) 8> /dev/fd/9; wait $!"
 TETHER = '"$PROGRAM" --fd 9 --script $$'
 
+# A job begins with this for `watching_keeper`.
+NAME_KEEPER = "(sleep 100 & echo $! > orphan); echo $PPID > keeper"
+
 
 class Case(unittest.TestCase):
     """Runs each test in an empty folder, as a script that holds a pipe."""
@@ -46,6 +49,13 @@ class Case(unittest.TestCase):
         """Until a shell's child has become the program, it has the shell's traps."""
         children = lambda: read(f"/proc/{pid}/task/{pid}/children").split()
         self.wait_until(lambda: any(status_field(child, "Name") == name for child in children()))
+
+    def watching_keeper(self):
+        """Returns the keeper's ID once it's watching the job. Only then does it reap an orphan."""
+        orphan, keeper = self.pid_in("orphan"), self.pid_in("keeper")
+        os.kill(orphan, signal.SIGKILL)
+        self.wait_until(lambda: status_field(orphan, "State") is None)
+        return keeper
 
     def start(self, *arguments, fd=None, pass_fds=(), **options):
         options = {"stdout": subprocess.PIPE, "stderr": subprocess.PIPE, **options}

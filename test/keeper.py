@@ -6,10 +6,9 @@ import signal
 import time
 import unittest
 
-from harness import PATIENCE, TETHER, Case, is_alive, keeper_of, read, status_field, write
+from harness import NAME_KEEPER, PATIENCE, TETHER, Case, is_alive, keeper_of, read, status_field, write
 
-# Every job begins with this. The keeper reaps the orphan only once it's watching the job.
-START = "(sleep 100 & echo $! > orphan); echo $PPID > keeper; echo $$ > pid"
+START = f"{NAME_KEEPER}; echo $$ > pid"
 
 SAVES_SLOWLY = "trap 'sleep 0.3; echo saved > result; exit 0' TERM; echo $$ > saver; sleep 100 & wait"
 STUBBORN = "trap '' TERM; echo $$ > stubborn; exec sleep 100"
@@ -23,12 +22,6 @@ LOST = b"tether: cleanup NOT finished: the keeper died, and the job's group can'
 
 
 class Keeper(Case):
-    def watching_keeper(self):
-        orphan, keeper = self.pid_in("orphan"), self.pid_in("keeper")
-        os.kill(orphan, signal.SIGKILL)
-        self.wait_until(lambda: status_field(orphan, "State") is None)
-        return keeper
-
     def test_it_is_not_taken_for_the_command_s_death(self):
         tether = self.start("sh", "-c", f"{START}; exec sleep 100")
         os.kill(self.watching_keeper(), signal.SIGKILL)

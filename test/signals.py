@@ -1,12 +1,13 @@
 #!/usr/bin/env python3
 """Signals that are sent to the tether."""
+import itertools
 import os
 import signal
 import subprocess
 import time
 import unittest
 
-from harness import Case, is_alive, keeper_of, read, status_field, write
+from harness import NAME_KEEPER, Case, is_alive, keeper_of, read, status_field, write
 
 STOP_SIGNALS = (signal.SIGTERM, signal.SIGINT, signal.SIGHUP, signal.SIGQUIT)
 
@@ -17,7 +18,7 @@ echo $$ > pid; sleep 100 & wait
 """
 
 # That job is the worker of a command that exits with the code in the file `exit`.
-LEADER = 'sh -c "$0" & until [ -s exit ]; do sleep 0.01; done; exit $(cat exit)'
+LEADER = f'{NAME_KEEPER}; sh -c "$0" & until [ -s exit ]; do sleep 0.01; done; exit $(cat exit)'
 WITH_WORKER = ("--linger", "0s", "--grace", "1h", "sh", "-c", LEADER, JOB)
 
 
@@ -52,6 +53,33 @@ class Signals(Case):
         tether.send_signal(signal.SIGINT)
         write("go", "")
         self.assertEqual(self.finish(tether)[:2], (-signal.SIGINT, b"saved\n"))
+
+    def test_a_stop_signal_counts_in_any_cleanup_unless_it_is_ignored(self):
+        causes = {
+            122: lambda: write("exit", "0\n"),
+            4: lambda: write("exit", "4\n"),
+            124: lambda: script.kill(),
+            125: lambda: os.kill(keeper, signal.SIGKILL),
+        }
+
+        # The worker would inherit an ignored SIGTERM, and so couldn't say that it had been asked.
+        settings = [(number, signal.SIG_DFL) for number in STOP_SIGNALS]
+        settings += [(number, signal.SIG_IGN) for number in STOP_SIGNALS if number != signal.SIGTERM]
+        for usual, (number, action) in itertools.product(causes, settings):
+            with subprocess.Popen(["cat"], stdin=subprocess.PIPE) as script:
+                set_action = lambda: signal.signal(number, action)
+                tether = self.start("--script", str(script.pid), *WITH_WORKER, preexec_fn=set_action)
+                self.wait_for_child_of(self.pid_in("pid"), "sleep")
+                keeper = self.watching_keeper()
+                causes[usual]()
+                self.pid_in("asked")
+                tether.send_signal(number)
+                write("go", "")
+                result = self.finish(tether)[:2]
+            for name in os.listdir():
+                os.remove(name)
+            with self.subTest(usual=usual, signal=number.name, action=action.name):
+                self.assertEqual(result, (usual if action == signal.SIG_IGN else -number, b"saved\n"))
 
     def test_ignored_signals_stay_ignored(self):
         job = "echo $$ > pid; exec cat"
