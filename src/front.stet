@@ -7,14 +7,12 @@ import system
 import tasks
 import unix
 import ./cleanup { Group }
+import ./inbox { Inbox }
 import ./job { Job }
-import ./keeper
 import ./lifeline { Descriptor }
 import ./outcome { Ending, Outcome, Refusal, Status }
 import ./processes
 import ./progress
-
-const relayed_signals = keeper.stop_signals + keeper.passed_signals
 
 fn start_keeper(socket: Str) -> exec.ChildId {
   own: List<Text> = ["--keeper-for={Process.pid()}", "--socket={socket}"]
@@ -58,47 +56,27 @@ fn reap_earlier_jobs(edit from_keeper: progress.Receiver) {
   job.reap_orphans(exited.filter(pid => stage != :running(pid)))
 }
 
-// A signal that the script has ignored for its jobs, as `nohup` and `&` do, stays ignored. It's
-// still caught, since the runtime would otherwise answer SIGQUIT with a dump of its tasks.
-fn relay(
-  signals: sockets.SignalQueue,
-  ignored: [unix.SignalKind],
-  child: exec.ChildId,
-  edit from_keeper: progress.Receiver,
-) {
+fn relay(edit signals: Inbox, child: exec.ChildId, edit from_keeper: progress.Receiver) {
   claim before Exec.signal(target, kind, group) {
     target.id() == child
       and not group
-      and not ignored.has(kind)
+      and not (old signals.ignored).has(kind)
       and last sockets.SignalQueue.next returned some(got)
       and got == kind
   }
 
-  while signals.next() is some(kind) {
+  while signals.next(forever) is some(kind) {
     if kind is :chld {
       reap_earlier_jobs(edit from_keeper)
-    } else if not ignored.has(kind) {
+    } else if not signals.ignored.has(kind) {
       _ = Exec.signal(child, kind, group: false)  // This fails only if the keeper has just ended.
     }
   }
 }
 
-fn wait_for_keeper(child: exec.ChildId) -> exec.StopResult { exec.wait_for_end(child) }
+fn wait_for_keeper(child: exec.ChildId) { _ = exec.wait_for_end(child) }
 
-// A signal to the script's whole group ends a keeper that has yet to leave that group.
-fn without_command(keeper_end: Status) -> Ending {
-  claim if result.messages.is_empty() {
-    result.status == keeper_end and keeper_end is :killed(1 | 2 | 3 | 10 | 12 | 15)
-  } else {
-    result.status == :exited(125)
-  }
-
-  if relayed_signals.any(kind => keeper_end == :killed(kind.number)) {
-    return Ending { status: keeper_end, messages: [] }
-  }
-
-  Refusal("the keeper died, so the command wasn't started").ending()
-}
+const never_started = Refusal("the keeper died, so the command wasn't started").ending()
 
 const lost_job = Ending {
   status: :exited(outcome.unfinished_code),
@@ -121,17 +99,17 @@ fn clean_up_for_keeper(leader_pid: Int, grace: Duration) -> Ending {
 
 // If the script has turned into this process, as by `exec`, this process holds the script's end of
 // the pipe until it ends.
-pub fn run(
+fn run_through_keeper(
   pipe: Descriptor,
   is_script: Bool,
   grace: Duration,
-  signals: sockets.SignalQueue,
+  edit signals: Inbox,
 ) -> Ending {
   claim if is_script { lifeline.close_write_ends never called }
   claim before start_keeper(_) { is_script or lifeline.close_write_ends(pipe) returned _ }
 
   // The front signals no process but its keeper, and no group but the one that the keeper named.
-  claim before relay(_, _, target, _) { start_keeper returned target }
+  claim before relay(_, target, _) { start_keeper returned target }
   claim before wait_for_keeper(target) { start_keeper returned target }
   claim before clean_up_for_keeper(pid, time) {
     time == grace
@@ -147,8 +125,7 @@ pub fn run(
     if last progress.Receiver.latest returned :ended(status) {
       result.status == status and result.messages.is_empty()
     } else {
-      without_command returned result
-        or (result.status is :exited(123 | 125) and not result.messages.is_empty())
+      result.status is :exited(123 | 125) and not result.messages.is_empty()
     }
   }
 
@@ -156,27 +133,58 @@ pub fn run(
     clean_up_for_keeper returned result or not last progress.Receiver.latest returned :running(_)
   }
 
-  claim before without_command(_) {
+  claim if succeeds and result == never_started and clean_up_for_keeper never called {
     greet returned none or last progress.Receiver.latest returned :not_started
   }
 
   if not is_script { lifeline.close_write_ends(pipe) }
 
   job.adopt_orphans()  // If the keeper dies, the job passes to this process.
-  ignored = processes.ignored_signals()
   job.reap_orphans(job.exited_orphans())
   listener = progress.Listener()
   child = start_keeper(listener.name)
-  var from_keeper =
-    greet(child, listener) else return without_command(job.status_of(wait_for_keeper(child)))
+  var from_keeper = greet(child, listener) else {
+    wait_for_keeper(child)
+    return never_started
+  }
 
-  (_, end) =
-    tasks.race(() => relay(signals, ignored, child, edit from_keeper), () => wait_for_keeper(child))
-
+  _ = tasks.race(() => relay(edit signals, child, edit from_keeper), () => wait_for_keeper(child))
   match from_keeper.latest() {
     :ended(status) => Ending { status, messages: [] }
-    :not_started => without_command(job.status_of(end))
+    :not_started => never_started
     :in_transition => lost_job
     :running(leader_pid) => clean_up_for_keeper(leader_pid, grace)
   }
+}
+
+// A shell goes on with its script if a job outlives Ctrl-C. So the front dies by a stop signal even
+// if that came too late for the keeper to act on. Only an unfinished cleanup matters more.
+pub fn run(
+  pipe: Descriptor,
+  is_script: Bool,
+  grace: Duration,
+  queue: sockets.SignalQueue,
+) -> Ending {
+  claim before run_through_keeper(given_pipe, as_script, given_grace, _) {
+    given_pipe == pipe and as_script == is_script and given_grace == grace
+  }
+
+  claim before Inbox.stop_request(_) { run_through_keeper returned _ }
+  claim if succeeds {
+    last run_through_keeper returned ended
+      and last Inbox.stop_request returned request
+      and result.messages == ended.messages
+      and result.status == match request {
+        some(kind) if ended.status != :exited(123) => :killed(kind.number)
+        else => ended.status
+      }
+  }
+
+  var signals = Inbox(queue, processes.ignored_signals())
+  var ending = run_through_keeper(pipe, is_script, grace, edit signals)
+  if signals.stop_request() is some(kind) and ending.status != :exited(outcome.unfinished_code) {
+    ending.status = :killed(kind.number)
+  }
+
+  ending
 }

@@ -195,7 +195,7 @@ spec fn is_status_for(status: Status, end: exec.StopResult) -> Bool {
   }
 }
 
-pub fn status_of(end: exec.StopResult) -> Status {
+fn status_of(end: exec.StopResult) -> Status {
   claim is_status_for(result, end)
 
   match end {

@@ -6,17 +6,12 @@ import tasks
 import unix
 import ./census { shows_nobody_alive }
 import ./cleanup { Group }
+import ./inbox { stop_signals }
 import ./job { Job }
 import ./lifeline { Descriptor, Lifeline }
 import ./outcome { Cause, Outcome }
 import ./progress
 import ./watched { Pid, Watched }
-
-// These start the cleanup, so that a job has only SIGTERM to handle, however its script is stopped.
-pub const stop_signals: List<unix.SignalKind> = [:term, :int, :hup, :quit]
-
-// These go to the command. Schedulers use them to ask for a checkpoint.
-pub const passed_signals: List<unix.SignalKind> = [:usr1, :usr2]
 
 pub data Plan { program: Setting, arguments: List<Text>, grace: Duration, linger: Duration }
 

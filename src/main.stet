@@ -9,6 +9,7 @@ import system
 import tasks
 import unix
 import ./front
+import ./inbox { Inbox }
 import ./job { Job }
 import ./keeper
 import ./lifeline { Descriptor }
@@ -50,6 +51,7 @@ claim never uses Exec.take_adopted except [Job.take_over, job.reap_orphans]
 claim never uses Exec.spawn except [Job.start, front.start_keeper]
 claim never uses Job.take_over except [front.clean_up_for_keeper]
 
+claim never uses Signals.received except [Inbox.next, keeper.wait_for_stop_signal]
 claim never uses Signals.exit_with_signal except [end_with]
 
 fn report(message: Str) { Log.line("tether: {system.unquoted_line(message)}") }
@@ -197,7 +199,7 @@ fn main() -> u8 {
     return if cli.report(e) == 0 { 0 } else { outcome.own_failure_code }
   }
 
-  sockets.receive_signals(keeper.stop_signals + keeper.passed_signals + [:chld], signals => {
+  sockets.receive_signals(inbox.caught_signals, signals => {
     ending = run(options, signals)
 
     // Nothing is printed until now, since a full or closed standard error mustn't hold up the
