@@ -37,6 +37,14 @@ class Keeper(Case):
         self.assertTrue(errors.endswith(LOST), errors)
         self.wait_until(lambda: not is_alive(worker))
 
+    def test_an_alarm_does_not_cost_the_job_its_grace(self):
+        tether = self.start("--grace", "1h", "sh", "-c", f"{START}; {SAVES_SLOWLY}")
+        self.wait_for_child_of(self.pid_in("saver"), "sleep")
+        os.kill(self.watching_keeper(), signal.SIGALRM)
+        code, _, errors = self.finish(tether)
+        self.assertEqual(code, -signal.SIGALRM, errors)
+        self.assertEqual(read("result"), "saved\n")
+
     def test_a_worker_gets_its_grace_and_one_that_ignores_it_is_killed(self):
         job = f'{START}; sh -c "$0" & sh -c "$1" & wait'
         tether = self.start("--grace", "2s", "sh", "-c", job, SAVES_SLOWLY, STUBBORN)
