@@ -8,6 +8,12 @@ pub const stop_signals: List<unix.SignalKind> = [:term, :int, :hup, :quit]
 // SIGUSR1 and SIGUSR2 go to the command. Schedulers use them to ask for a checkpoint.
 pub const caught_signals = stop_signals + [:usr1, :usr2, :chld]
 
+// If a signal ends a program, the runtime kills its children's groups with no SIGTERM. So every
+// signal that can be caught is, but for those that don't end a process.
+claim every kind: unix.SignalKind {
+  if kind.can_be_received { caught_signals.has(kind) or kind is :cont | :tstp | :winch }
+}
+
 // The front reads its signals through this, so that no request to stop is forgotten.
 pub type Inbox {
   queue: read sockets.SignalQueue,
