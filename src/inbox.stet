@@ -3,7 +3,13 @@ import sockets
 import unix
 
 // These start the cleanup, so that a job has only SIGTERM to handle, however its script is stopped.
-pub const stop_signals: List<unix.SignalKind> = [:term, :int, :hup, :quit]
+pub const stop_signals = unix.SignalKind.all.filter(
+  kind => kind.can_be_received and kind is not :usr1 | :usr2 | :chld | :cont | :tstp | :winch
+)
+
+claim every kind: unix.SignalKind {
+  if kind is :term | :int | :hup | :quit { stop_signals.has(kind) }
+}
 
 // SIGUSR1 and SIGUSR2 go to the command. Schedulers use them to ask for a checkpoint.
 pub const caught_signals = stop_signals + [:usr1, :usr2, :chld]

@@ -90,12 +90,14 @@ fn wait_for_job(running: Job, linger: Duration) -> Cause {
 // Handles signals until one says to stop. Returns none if the task was canceled first.
 fn wait_for_stop_signal(running: Job, signals: sockets.SignalQueue) -> Cause? {
   claim last sockets.SignalQueue.next returned got and match got {
-    some(kind) => kind is :term | :int | :hup | :quit and result == :told_to_stop(kind)
+    some(kind) =>
+      stop_signals.has(kind) and kind is not :usr1 | :usr2 | :chld and result == :told_to_stop(kind)
     none => result is none
   }
 
   claim before Job.signal_command(_, kind) {
-    kind is not :term | :int | :hup | :quit | :chld
+    not stop_signals.has(kind)
+      and kind is not :chld
       and last sockets.SignalQueue.next returned got
       and got == kind
   }

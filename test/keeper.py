@@ -27,16 +27,6 @@ class Keeper(Case):
         os.kill(self.watching_keeper(), signal.SIGKILL)
         self.assertEqual(self.finish(tether), (125, b"", CLEANED_UP))
 
-    def test_without_the_leader_nothing_is_declared(self):
-        # For this signal, Stet's runtime kills the group and reaps its leader before the keeper dies.
-        tether = self.start("sh", "-c", f"{START}; sleep 100 & echo $! > worker; wait")
-        worker = self.pid_in("worker")
-        os.kill(self.watching_keeper(), signal.SIGALRM)
-        code, _, errors = self.finish(tether)
-        self.assertEqual(code, 123)
-        self.assertTrue(errors.endswith(LOST), errors)
-        self.wait_until(lambda: not is_alive(worker))
-
     def test_an_alarm_does_not_cost_the_job_its_grace(self):
         tether = self.start("--grace", "1h", "sh", "-c", f"{START}; {SAVES_SLOWLY}")
         self.wait_for_child_of(self.pid_in("saver"), "sleep")
