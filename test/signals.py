@@ -9,7 +9,7 @@ import unittest
 
 from harness import NAME_KEEPER, Case, is_alive, keeper_of, read, status_field, write
 
-STOP_SIGNALS = (signal.SIGTERM, signal.SIGINT, signal.SIGHUP, signal.SIGQUIT)
+STOP_SIGNALS = (signal.SIGTERM, signal.SIGINT, signal.SIGHUP, signal.SIGQUIT, signal.SIGXCPU, signal.SIGRTMAX)
 
 # It takes until the file `go` appears to save its work.
 JOB = """
@@ -40,7 +40,7 @@ class Signals(Case):
             open("go", "w").close()
             code, output, errors = self.finish(tether)
             self.assertEqual((code, output), (-number, b"saved\n"))
-            self.assertIn(b"the tether got " + number.name.encode(), errors)
+            self.assertIn(b"the tether got " + number.name.replace("RTMAX", "RT30").encode(), errors)
             self.assertFalse(is_alive(pid))
             for name in ("pid", "asked", "go"):
                 os.remove(name)
