@@ -136,6 +136,6 @@ pub fn shows_this_process() -> Bool {
 pub fn ignored_signals() -> List<unix.SignalKind> {
   status = io.read("/proc/self/status").utf8_lossy()
   digits = status.lines().filter_map(line => line.strip_prefix("SigIgn:")).first()
-  mask = digits?.trim().parse_digits(16) else fail Malformed { pid: Process.pid() }
+  mask = digits?.trim().parse_digits_u64(16) else fail Malformed { pid: Process.pid() }
   unix.SignalKind.all.filter(kind => ((mask >> (kind.number - 1)) & 1) == 1)
 }
