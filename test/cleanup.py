@@ -1,5 +1,6 @@
 #!/usr/bin/env python3
 """What the cleanup does to awkward jobs."""
+import ctypes
 import os
 import signal
 import subprocess
@@ -77,6 +78,17 @@ class Cleanup(Case):
         """
         is_zombie = lambda pid: status_field(pid, "State") == "Z"
         self.check_killed_after_grace(sys.executable, "-c", job, is_ready=is_zombie)
+
+    def test_a_zombie_that_a_debugger_has_yet_to_let_go(self):
+        # Until its tracer has waited for it, a dead process can't be reaped by its parent.
+        tether = self.start("--grace", "100ms", "sh", "-c", "echo $$ > pid; exec sleep 100")
+        pid = self.pid_in("pid")
+        ptrace_seize = 0x4206
+        if ctypes.CDLL(None).ptrace(ptrace_seize, pid, None, None) != 0:
+            self.cut(tether)
+            self.skipTest("this system allows no debuggers")
+        self.addCleanup(os.waitpid, pid, os.WNOHANG)
+        self.cut(tether)
 
     def test_a_job_that_keeps_changing_its_pid_gets_its_grace(self):
         # Each process forks and exits at once, so a scan of /proc seldom finds one alive.
