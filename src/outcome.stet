@@ -45,6 +45,7 @@ pub spec fn has_evidence(report: Report) -> Bool {
 
 pub fn Outcome.status(self) -> Status {
   claim if result != :exited(123) { has_evidence(@cleanup) }
+  claim if result == :exited(123) { not has_evidence(@cleanup) or @command == :exited(123) }
 
   claim if @cleanup.is_finished() and @command is some(own) {
     result == match @cause {
