@@ -177,7 +177,7 @@ fn add_newcomers(edit seen: Census) {
   for entry in processes.read_all(known) { seen.add_newcomer(entry) }
 }
 
-// Reaps the command, and returns how it ended, or none if it's still running.
+// Reaps the command, and returns how it ended, or none if it can't be reaped yet.
 pub fn Job.finish(take self) -> Status? {
   claim before exec.wait_for_end(child) { child.id() == @leader.id() }
   claim match result {

@@ -37,6 +37,7 @@ pub type Cause =
   | keeper_died  // The keeper was killed, and the front took over.
   | told_to_stop(unix.SignalKind)
 
+// A command that was cut short has no status if it survived, or if a debugger still holds it.
 pub data Outcome { cause: Cause, command: Status?, cleanup: Report }
 
 pub spec fn has_evidence(report: Report) -> Bool {
@@ -47,10 +48,10 @@ pub fn Outcome.status(self) -> Status {
   claim if result != :exited(123) { has_evidence(@cleanup) }
   claim if result == :exited(123) { not has_evidence(@cleanup) or @command == :exited(123) }
 
-  claim if @cleanup.is_finished() and @command is some(own) {
+  claim if @cleanup.is_finished() {
     result == match @cause {
-      :job_ended if @cleanup.killed.is_empty() => own
-      :job_ended | :left_behind => if own == :exited(0) { :exited(122) } else { own }
+      :job_ended if @cleanup.killed.is_empty() => @command
+      :job_ended | :left_behind => if @command == :exited(0) { :exited(122) } else { @command }
       :told_to_stop(signal) => :killed(signal.number)
       :keeper_died => :exited(125)
       else => :exited(124)
@@ -62,11 +63,13 @@ pub fn Outcome.status(self) -> Status {
     @command == :exited(0) and @cause is :job_ended and @cleanup.killed.is_empty()
   }
 
-  own = @command else return :exited(unfinished_code)
   if not @cleanup.is_finished() { return :exited(unfinished_code) }
   match @cause {
-    :job_ended if @cleanup.killed.is_empty() => own
-    :job_ended | :left_behind => if own == :exited(0) { :exited(left_behind_code) } else { own }
+    :job_ended | :left_behind => {
+      own = @command else panic("these causes follow the wait for the command")
+      had_to_stop = @cause is :left_behind or not @cleanup.killed.is_empty()
+      if had_to_stop and own == :exited(0) { :exited(left_behind_code) } else { own }
+    }
     :pipe_closed | :script_died | :front_died => :exited(cut_short_code)
     :keeper_died => :exited(own_failure_code)
     :told_to_stop(signal) => :killed(signal.number)
