@@ -76,6 +76,15 @@ class OrdinaryRun(Case):
             results = set(pool.map(lambda _: self.tether("echo", "a"), range(2000)))
         self.assertEqual(results, {(0, b"a\n", b"")})
 
+    def run_with_open_files(self, limit):
+        set_limit = lambda: resource.setrlimit(resource.RLIMIT_NOFILE, (limit, limit))
+        tether = self.start("echo", "ran", preexec_fn=set_limit)
+        self.addCleanup(tether.kill)
+        return self.finish(tether)
+
+    def test_no_descriptor_is_left_for_the_keeper_s_call(self):
+        self.assertEqual(self.run_with_open_files(11)[:2], (125, b""))
+
     def test_usage(self):
         self.assertEqual(self.tether()[0], 125)
         self.assertEqual(self.tether("--unknown", "true")[0], 125)
