@@ -85,6 +85,18 @@ class OrdinaryRun(Case):
     def test_no_descriptor_is_left_for_the_keeper_s_call(self):
         self.assertEqual(self.run_with_open_files(11)[:2], (125, b""))
 
+    def test_at_any_limit_on_open_files_the_job_runs_or_is_refused(self):
+        for limit in range(5, 60):
+            with self.subTest(limit):
+                code, output, errors = self.run_with_open_files(limit)
+                if output or limit >= 50:
+                    self.assertEqual((code, output, errors), (0, b"ran\n", b""))
+                elif errors.startswith(b"stopped: the file descriptor for reading signals"):
+                    self.assertEqual(code, 102)  # Stet's runtime couldn't set itself up.
+                else:
+                    self.assertEqual(code, 125, errors)
+                    self.assertIn(b"tether: ", errors)
+
     def test_usage(self):
         self.assertEqual(self.tether()[0], 125)
         self.assertEqual(self.tether("--unknown", "true")[0], 125)
