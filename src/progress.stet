@@ -59,7 +59,13 @@ pub fn Sender.send(self, stage: Stage) { _ = Net.write_some(@conn, line_for(stag
 
 pub type Listener { socket: net.Conn, pub readonly name: Text }
 
+// Enough for the keeper's call, and for those that the runtime opens to wait for it.
+const descriptors_to_accept = 8
+
 pub fn Listener.new() -> Listener {
+  // Without a free descriptor, `Net.accept` would wait forever. So fail now if there may be none.
+  _room = List.filled_by(descriptors_to_accept, _ => open_socket())
+
   socket = open_socket()
   name = codec.hex(Random.bytes(16))
   if Sockets.bind(socket, address_of(name), 0) is :done and Sockets.listen(socket, 128) is :done {
