@@ -65,6 +65,13 @@ fn relay(edit signals: Inbox, child: exec.ChildId, edit from_keeper: progress.Re
       and got == kind
   }
 
+  // No signal that's read is dropped, or a canceled job would run on.
+  claim after Inbox.next(_, _) returned some(kind) {
+    kind is :chld or (old signals.ignored).has(kind) or Exec.signal(_, kind, false) called
+  }
+
+  claim last Inbox.next(_, forever) returned none
+
   while signals.next(forever) is some(kind) {
     if kind is :chld {
       reap_earlier_jobs(edit from_keeper)

@@ -28,6 +28,8 @@ pub fn Ties.find(pipe: Descriptor, front_pid: Pid, script_pid: Pid?) -> Ties? {
     Watched.find returned none or (last Process.identity returned own and own.parent != front_pid)
   }
 
+  claim before Lifeline.new(descriptor) { descriptor == pipe }
+
   front = try Watched.find(front_pid)
   if Process.identity().parent != front_pid { return none }  // A stranger has taken its ID.
   script: Watched? = if script_pid is some(pid) { try Watched.find(pid) } else { none }

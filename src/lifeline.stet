@@ -127,6 +127,10 @@ pub fn close_write_ends(descriptor: Descriptor) {
 }
 
 pub fn Lifeline.new(descriptor: Descriptor) -> Lifeline {
+  claim if succeeds {
+    last open(descriptor) returned conn and conn.id() == result.reader.id()
+  }
+
   close_write_ends(descriptor)
   is_standard_input = is_same_pipe(0, find_pipe(descriptor))
   Lifeline { reader: open(descriptor), is_standard_input }
@@ -136,6 +140,7 @@ pub fn Lifeline.new(descriptor: Descriptor) -> Lifeline {
 pub fn Lifeline.is_closed(self) -> Bool {
   claim result == (last Net.read_some returned :closed | :broken)
   claim Net.read_some called
+  claim before Net.read_some(conn, _, _) { conn.id() == @reader.id() }
 
   var discarded = List<u8>()
   while discarded.size <= most_buffered {
