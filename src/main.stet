@@ -191,9 +191,11 @@ fn main() -> u8 {
   claim before report(message) { last run returned ending and ending.messages.has(message) }
   claim before run(given, _) { cli.read<Options> returned given }
 
-  // Signals are caught before anything is done, and until the process ends.
+  // Signals are caught before anything is done, and until the process ends, or is about to die.
   claim before run(_, _) { Signals.open_queue called }
-  claim before Signals.release(_, _) { false }
+  claim before Signals.release(_, _) {
+    last end_with(status) returned _ and status is :killed(3 | 24)
+  }
 
   options = cli.read<Options>("tether") catch e {
     return if cli.report(e) == 0 { 0 } else { outcome.own_failure_code }
@@ -206,7 +208,11 @@ fn main() -> u8 {
     // cleanup.
     for message in ending.messages { report(message) }
 
-    // A return would stop catching signals, and a late one would take the status's place.
-    tasks.quit(end_with(ending.status))
+    code = end_with(ending.status)
+
+    // A return stops catching signals, so a late one could take the status's place. But to die by
+    // SIGQUIT or SIGXCPU it has to return, or the runtime may put that signal in the queue.
+    if ending.status is not :killed(3 | 24) { tasks.quit(code) }
+    code
   })
 }
