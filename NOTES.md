@@ -1,24 +1,24 @@
 # Notes
 
 ## Open questions about the spec
-- If the keeper gets SIGKILL, should the command get a grace period? Today it's killed at once, against rule 2, and only the rest of its group gets one. Sparing it would leave it running if the front were killed too, against rule 1, which seems the worse harm.
-- Must workers be stopped even if both of the tether's processes are killed, or the keeper is suspended, or killed in the instant of starting the command? Today they run on. The alternative is a control group for each job, which needs rights that a lab user may not have.
-- Should `--script` default to the tether's parent? Without it, two jobs with a pipe each can hold each other's open, and both outlive a killed shell, against rule 1. With that default, a job that's started by way of a short-lived subshell or wrapper would be stopped, against rule 7.
-- If the script ignores SIGTERM, as after `trap '' TERM`, should the job be refused? Today it inherits that, so unless it sets a handler, which a shell can't, it's killed without hearing the request, against rule 2. Stet has no option to reset a child's signal.
-- Should the command get variables whose names begin with STET_? Today Stet holds them back, since some are its own secrets, so a job that reads one gives other output, against rule 6. Passing them on needs more opt-outs in package.stet.
-- Should a job be able to open /dev/tty, as a password prompt does? That needs the script's session, where a stranger could join the job's group, against rule 4.
+None.
 
 ## Rules that must always hold
-1. However my script dies, even while the job is starting, nothing in the job's group keeps running.
-2. My job is asked to stop, and gets its grace period to finish writing, before it's killed.
+README.md explains each limit that's named here.
+
+1. However my script dies, even while the job is starting, nothing in the job's group keeps running. The limits are a shell script that doesn't pass `--script`, SIGKILL to both of the tether's processes, a suspended keeper, and a keeper that's killed in the instant of starting or reaping the command.
+2. My job is asked to stop, and gets its grace period to finish writing, before it's killed. But if the keeper gets SIGKILL, the command itself is killed at once, since rule 1 comes first. And a job that inherits an ignored SIGTERM may not hear the request.
 3. I'm told that cleanup finished only when /proc shows no living member. A suspended process is living, and a zombie isn't.
 4. No process outside my job's group is ever signaled.
 5. The job never holds the end of the pipe that keeps it alive.
-6. On an ordinary run, I get the command's own output and exit status. Status 0 means that my command succeeded, and that the tether had to stop nothing in its group.
+6. On an ordinary run, I get the command's own output and exit status. Status 0 means that my command succeeded, and that the tether had to stop nothing in its group. But the command gets no STET_ variables, and it can't open /dev/tty, since rule 4 comes first.
 7. My job runs while my script is alive and holds the pipe, wherever in the script it comes. README.md gives the one limit.
+8. Killing my job by its command's name or arguments leaves nothing in its group running. The limit is a pattern that also matches the keeper.
+9. My command gets exactly the arguments that I gave, and the same ending always gives me the same status.
+10. The tether itself never listens on a network, or connects to one.
 
 ## Other rules that a user would notice
-- The job has its own session, and so no controlling terminal. It can read and write an inherited terminal, but can't open /dev/tty, and Ctrl-Z doesn't suspend it.
+- The job has its own session, and so no controlling terminal. It can read and write an inherited terminal, but Ctrl-Z doesn't suspend it.
 - SIGUSR1 and SIGUSR2 are passed to the command alone, and not to its group.
 - A signal that was ignored when the tether started, as under `nohup` or a script's `&`, doesn't cancel the job, unless it's sent straight to the keeper.
 - The command doesn't inherit the ignoring of SIGHUP, SIGINT, SIGQUIT, SIGPIPE, SIGXFSZ, SIGTSTP or SIGTTOU.

@@ -7,7 +7,7 @@ import subprocess
 import time
 import unittest
 
-from harness import NAME_KEEPER, Case, is_alive, keeper_of, read, status_field, write
+from harness import NAME_KEEPER, TETHER, Case, is_alive, keeper_of, read, status_field, write
 
 STOP_SIGNALS = (signal.SIGTERM, signal.SIGINT, signal.SIGHUP, signal.SIGQUIT, signal.SIGXCPU, signal.SIGRTMAX)
 
@@ -89,6 +89,14 @@ class Signals(Case):
             tether.send_signal(number)
         time.sleep(0.2)
         self.assertEqual(self.finish(tether, b"on"), (0, b"on", b""))
+
+    def test_env_lets_a_job_hear_a_sigterm_that_its_script_ignores(self):
+        write("saver", "trap 'echo saved; exit' TERM; echo $$ > pid; sleep 100 & wait")
+        job = f"{TETHER} --grace 1s env --default-signal=TERM sh saver"
+        script = self.start_bash(f"trap '' TERM; {job} & until [ -e go ]; do sleep 0.01; done; exec 8>&-; wait $!")
+        self.wait_for_child_of(self.pid_in("pid"), "sleep")
+        write("go", "")
+        self.assertEqual(self.finish(script)[:2], (124, b"saved\n"))
 
     def test_user_signals_reach_the_command_alone(self):
         job = "trap 'echo $$ > got' USR1; sleep 100 & echo $! > worker; wait; wait"
