@@ -1,13 +1,14 @@
 #!/usr/bin/env python3
 """On an ordinary run, everything passes straight through."""
 import os
+import random
 import resource
 import signal
 import subprocess
 import unittest
 from concurrent.futures import ThreadPoolExecutor
 
-from harness import Case, status_field, write
+from harness import TETHER, Case, status_field, write
 
 
 class OrdinaryRun(Case):
@@ -42,6 +43,26 @@ class OrdinaryRun(Case):
         arguments = [b"", b"a b", b"--", b"--help", b"--fd", b"\xff\n", b"*"]
         result = self.tether("printf", "[%s]", *arguments)
         self.assertEqual(result, (0, b"".join(b"[%s]" % each for each in arguments), b""))
+
+    def test_odd_and_large_arguments_from_a_script(self):
+        outputs = {
+            r"printf '[%s]' '' 'a b' $'x\ny' --grace $'\xff'": b"[][a b][x\ny][--grace][\xff]",
+            "sh -c 'echo $#' sh sample{1..50000}.dat": b"50000\n",
+            "sh -c 'echo ${#1}' sh " + "w" * 100_000: b"100000\n",
+        }
+        for command, output in outputs.items():
+            self.assertEqual(self.bash(f"{TETHER} {command}"), (0, output, b""))
+
+    def test_any_bytes_arrive_unchanged(self):
+        # U+10FEFF is how Stet holds the byte 0xFF in a text.
+        pieces = [bytes([byte]) for byte in range(1, 256)] + [char.encode() for char in "é\ufeff\U0010feff"]
+        draw = random.Random(1)
+        arguments = [b"".join(draw.choices(pieces, k=draw.randrange(300))) for _ in range(10_000)]
+        program = b"./print\xff \n"
+        os.symlink("/bin/sh", program)
+        code, output, errors = self.tether(program, "-c", r'printf "%s\0" "$@"', "sh", *arguments)
+        self.assertEqual((code, errors), (0, b""))
+        self.assertTrue(output.split(b"\0") == [*arguments, b""])
 
     def test_variables_and_other_descriptors(self):
         with open("extra", "w") as extra:
