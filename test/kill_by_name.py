@@ -1,0 +1,100 @@
+#!/usr/bin/env python3
+"""A job is killed by a word in its command line, as `pkill -9 -f` does."""
+import os
+import signal
+import time
+import unittest
+
+from harness import TETHER, Case, is_alive, read, write
+
+APPENDS = "echo $$ > $0; while :; do echo line >> results; sleep 0.1; done"
+SAVES_SLOWLY = "trap 'sleep 1; echo saved > result; exit' TERM; echo $$ > $0; sleep 100 & wait"
+STUBBORN = "trap '' TERM; echo $$ > $0; exec sleep 100"
+
+
+def write_analysis(worker, *names):
+    """Writes ./analysis, which waits for a worker of each name. They don't get its arguments."""
+    write("worker", worker)
+    starts = "".join(f'sh -c "$(cat worker)" {name} & ' for name in names)
+    write("analysis", f"#!/bin/sh\n{starts}wait\n")
+    os.chmod("analysis", 0o755)
+
+
+def read_unless_gone(path):
+    try:
+        return read(path)
+    except (FileNotFoundError, ProcessLookupError):
+        return ""
+
+
+def descendants(pid):
+    for child in read_unless_gone(f"/proc/{pid}/task/{pid}/children").split():
+        yield int(child)
+        yield from descendants(child)
+
+
+def kill_by(word, script, order=list, pause=0):
+    pids = [pid for pid in descendants(script.pid) if word in read_unless_gone(f"/proc/{pid}/cmdline")]
+    for pid in order(pids):
+        try:
+            os.kill(pid, signal.SIGKILL)
+        except ProcessLookupError:
+            pass
+        time.sleep(pause)
+
+
+class KillByName(Case):
+    def check_dead_within(self, seconds, pids):
+        deadline = time.monotonic() + seconds
+        self.wait_until(lambda: not any(map(is_alive, pids)) or time.monotonic() > deadline)
+        self.assertEqual(list(filter(is_alive, pids)), [])
+
+    def test_the_workers_stop_whichever_process_is_killed_first(self):
+        write_analysis(APPENDS, "first", "second")
+        for order, pause in ((list, 0), (list, 0.05), (reversed, 0), (reversed, 0.05)):
+            script = self.start_bash(f"{TETHER} ./analysis; exit $?")
+            workers = [self.pid_in("first"), self.pid_in("second")]
+            time.sleep(0.5)
+            kill_by("analysis", script, order, pause)
+            self.check_dead_within(2, workers)
+            written = read("results")
+            code, _, errors = self.finish(script)
+            self.assertEqual((code, errors.count(b"tether: cleanup finished")), (137, 1))
+            self.assertEqual(read("results"), written)
+            os.remove("first")
+            os.remove("second")
+
+    def test_a_kill_by_an_argument_leaves_a_worker_its_grace(self):
+        write_analysis(SAVES_SLOWLY, "saver")
+        script = self.start_bash(f"{TETHER} --grace 5s ./analysis sample42; exit $?")
+        saver = self.pid_in("saver")
+        self.wait_for_child_of(saver, "sleep")
+        kill_by("sample42", script)
+        self.check_dead_within(5, [saver])
+        self.assertNotIn(b"outlasted", self.finish(script)[2])
+        self.assertEqual(read("result"), "saved\n")
+
+    def test_a_worker_that_ignores_the_request_is_killed_and_named(self):
+        write_analysis(STUBBORN, "stubborn")
+        script = self.start_bash(f"{TETHER} --grace 1s ./analysis; exit $?")
+        stubborn = self.pid_in("stubborn")
+        kill_by("analysis", script)
+        time.sleep(0.5)
+        self.assertTrue(is_alive(stubborn))
+        self.check_dead_within(3.5, [stubborn])
+        report = b"tether: %d (sleep) outlasted the grace period\ntether: cleanup finished" % stubborn
+        self.assertIn(report, self.finish(script)[2])
+
+    def test_the_script_s_other_job_runs_on(self):
+        write_analysis(APPENDS, "first", "second")
+        other = "sh -c 'echo $$ > pid; until [ -e go ]; do sleep 0.01; done; echo other'"
+        script = self.start_bash(f"{TETHER} ./analysis & {TETHER} {other}; exit $?")
+        workers = [self.pid_in("first"), self.pid_in("second")]
+        self.pid_in("pid")
+        kill_by("analysis", script)
+        self.check_dead_within(2, workers)
+        write("go", "")
+        self.assertEqual(self.finish(script)[:2], (0, b"other\n"))
+
+
+unittest.main()
