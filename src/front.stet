@@ -15,6 +15,11 @@ import ./processes
 import ./progress
 
 fn start_keeper(socket: Str) -> exec.ChildId {
+  // The keeper's command line is just its name, so `pkill -f` can't take it for a part of the job.
+  claim before exec.start_detached(command, given) {
+    given.argv0 == "tether-keeper" and command.equals(exec.any_program("/proc/self/exe", []))
+  }
+
   own: List<Text> = ["--keeper-for={Process.pid()}", "--socket={socket}"]
   arguments = own + Env.args().map(word => "{word}")
   options = exec.Start {

@@ -2,10 +2,12 @@
 """A job is killed by a word in its command line, as `pkill -9 -f` does."""
 import os
 import signal
+import string
+import subprocess
 import time
 import unittest
 
-from harness import TETHER, Case, is_alive, read, write
+from harness import PIPE, TETHER, Case, is_alive, read, write
 
 APPENDS = "echo $$ > $0; while :; do echo line >> results; sleep 0.1; done"
 SAVES_SLOWLY = "trap 'sleep 1; echo saved > result; exit' TERM; echo $$ > $0; sleep 100 & wait"
@@ -95,6 +97,20 @@ class KillByName(Case):
         self.check_dead_within(2, workers)
         write("go", "")
         self.assertEqual(self.finish(script)[:2], (0, b"other\n"))
+
+    def test_any_pattern_that_does_not_fit_the_keeper_s_name(self):
+        # Where a pattern matches, so does each of its characters. None of these is in `tee`.
+        job = f"{TETHER} sh -c 'exec 3<&0; tee <&3 & echo $! > worker; echo $$ > pid; wait'"
+        pipes = {"stdin": subprocess.PIPE, "stderr": subprocess.PIPE}
+        for word in sorted(set(string.printable) - set("tether-keeper")):
+            script = subprocess.Popen(["bash", "-c", f'{PIPE}; {job} "$0"; exit $?', word], **pipes)
+            worker = self.pid_in("worker")
+            self.wait_for_child_of(self.pid_in("pid"), "tee")
+            kill_by(word, script)
+            self.check_dead_within(5, [worker])
+            self.assertIn(b"tether: cleanup finished", self.finish(script)[2])
+            os.remove("worker")
+            os.remove("pid")
 
 
 unittest.main()
