@@ -3,16 +3,14 @@
 // which has a session of its own. If the keeper is the one that's killed, the front cleans up.
 import exec
 import sockets
-import system
 import tasks
-import unix
 import ./cleanup { Group }
 import ./inbox { Inbox }
 import ./job { Job }
-import ./lifeline { Descriptor }
+import ./lifeline
 import ./outcome { Ending, Outcome, Refusal, Status }
 import ./processes
-import ./progress
+import ./progress { Plan }
 
 fn start_keeper(socket: Str) -> exec.ChildId {
   // The keeper's command line is just its name, so `pkill -f` can't take it for a part of the job.
@@ -20,8 +18,6 @@ fn start_keeper(socket: Str) -> exec.ChildId {
     given.argv0 == "tether-keeper" and command.equals(exec.any_program("/proc/self/exe", []))
   }
 
-  own: List<Text> = ["--keeper-for={Process.pid()}", "--socket={socket}"]
-  arguments = own + Env.args().map(word => "{word}")
   options = exec.Start {
     input: :inherit,
     output: :inherit,
@@ -29,9 +25,10 @@ fn start_keeper(socket: Str) -> exec.ChildId {
     passes_inherited_fds: true,
     group: :new_session,
     argv0: "tether-keeper",
+    env: [exec.Variable { name: "{progress.socket_variable}", value: socket }],
   }
 
-  match exec.start_detached(exec.any_program("/proc/self/exe", arguments), options) {
+  match exec.start_detached(exec.any_program("/proc/self/exe"), options) {
     :started(child) => child
     :not_runnable => fail Refusal("can't start the keeper")
     :failed(cause) => fail Refusal("can't start the keeper: {cause}")
@@ -39,9 +36,9 @@ fn start_keeper(socket: Str) -> exec.ChildId {
 }
 
 // Returns none if the keeper died first. The socket's name is then given up.
-fn greet(child: exec.ChildId, take listener: progress.Listener) -> progress.Receiver? {
+fn greet(child: exec.ChildId, take listener: progress.Listener, plan: Plan) -> progress.Receiver? {
   (from_keeper, _) =
-    tasks.race(() => listener.accept(Exec.pid(child)), () => Exec.wait_without_reaping(child))
+    tasks.race(() => listener.accept(Exec.pid(child), plan), () => Exec.wait_without_reaping(child))
 
   from_keeper
 }
@@ -111,20 +108,16 @@ fn clean_up_for_keeper(leader_pid: Int, grace: Duration) -> Ending {
 
 // If the script has turned into this process, as by `exec`, this process holds the script's end of
 // the pipe until it ends.
-fn run_through_keeper(
-  pipe: Descriptor,
-  is_script: Bool,
-  grace: Duration,
-  edit signals: Inbox,
-) -> Ending {
+fn run_through_keeper(plan: Plan, is_script: Bool, edit signals: Inbox) -> Ending {
   claim if is_script { lifeline.close_write_ends never called }
-  claim before start_keeper(_) { is_script or lifeline.close_write_ends(pipe) returned _ }
+  claim before start_keeper(_) { is_script or lifeline.close_write_ends(plan.pipe) returned _ }
+  claim before progress.Listener.accept(_, _, sent) { sent == plan }
 
   // The front signals no process but its keeper, and no group but the one that the keeper named.
   claim before relay(_, target, _) { start_keeper returned target }
   claim before wait_for_keeper(target) { start_keeper returned target }
   claim before clean_up_for_keeper(pid, time) {
-    time == grace
+    time == plan.grace
       and wait_for_keeper returned _
       and last progress.Receiver.latest returned :running(named)
       and named == pid
@@ -149,13 +142,13 @@ fn run_through_keeper(
     greet returned none or last progress.Receiver.latest returned :not_started
   }
 
-  if not is_script { lifeline.close_write_ends(pipe) }
+  if not is_script { lifeline.close_write_ends(plan.pipe) }
 
   job.adopt_orphans()  // If the keeper dies, the job passes to this process.
   job.reap_orphans(job.exited_orphans())
   listener = progress.Listener()
   child = start_keeper(listener.name)
-  var from_keeper = greet(child, listener) else {
+  var from_keeper = greet(child, listener, plan) else {
     wait_for_keeper(child)
     return never_started
   }
@@ -165,22 +158,14 @@ fn run_through_keeper(
     :ended(status) => Ending { status, messages: [] }
     :not_started => never_started
     :in_transition => lost_job
-    :running(leader_pid) => clean_up_for_keeper(leader_pid, grace)
+    :running(leader_pid) => clean_up_for_keeper(leader_pid, plan.grace)
   }
 }
 
 // A shell goes on with its script if a job outlives Ctrl-C. So the front dies by a stop signal even
 // if that came too late for the keeper to act on. Only an unfinished cleanup matters more.
-pub fn run(
-  pipe: Descriptor,
-  is_script: Bool,
-  grace: Duration,
-  queue: sockets.SignalQueue,
-) -> Ending {
-  claim before run_through_keeper(given_pipe, as_script, given_grace, _) {
-    given_pipe == pipe and as_script == is_script and given_grace == grace
-  }
-
+pub fn run(plan: Plan, is_script: Bool, queue: sockets.SignalQueue) -> Ending {
+  claim before run_through_keeper(given, as_script, _) { given == plan and as_script == is_script }
   claim before Inbox.stop_request(_) { run_through_keeper returned _ }
   claim if succeeds {
     last run_through_keeper returned ended
@@ -193,7 +178,7 @@ pub fn run(
   }
 
   var signals = Inbox(queue, processes.ignored_signals())
-  var ending = run_through_keeper(pipe, is_script, grace, edit signals)
+  var ending = run_through_keeper(plan, is_script, edit signals)
   if signals.stop_request() is some(kind) and ending.status != :exited(outcome.unfinished_code) {
     ending.status = :killed(kind.number)
   }

@@ -1,12 +1,12 @@
 // The command's process, and the process group that it leads.
 import exec
-import system
 import tasks
 import unix
 import ./census { Census }
 import ./cleanup { Group }
 import ./outcome { Refusal, Status }
 import ./processes
+import ./progress
 
 // The leader isn't reaped until `finish`, after the last signal. So its process ID, which is also
 // the group's, can't be given to an unrelated process meanwhile.
@@ -19,7 +19,7 @@ pub fn adopt_orphans() {
 
 // The command gets a session of its own, and not just a group. Only a process in the same session
 // can join a group, so no stranger can get into this one, and its leader can't get out.
-pub fn Job.start(program: Setting, arguments: [Text], shares_input: Bool) -> Job {
+pub fn Job.start(program: Str, arguments: [Text], shares_input: Bool) -> Job {
   claim before exec.start(_, options) { options.group is :new_session and adopt_orphans returned _ }
   claim if succeeds {
     last exec.start returned :started(child)
@@ -39,6 +39,7 @@ pub fn Job.start(program: Setting, arguments: [Text], shares_input: Bool) -> Job
     error: :inherit,
     passes_inherited_fds: true,
     group: :new_session,
+    settings: [exec.unset(progress.socket_variable)],
   }
 
   match exec.start(exec.any_program(program, arguments), options) {

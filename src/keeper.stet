@@ -1,7 +1,6 @@
 // The process that starts the job, watches it, and cleans up after it.
 import exec
 import sockets
-import system
 import tasks
 import unix
 import ./census { shows_nobody_alive }
@@ -10,10 +9,8 @@ import ./inbox { stop_signals }
 import ./job { Job }
 import ./lifeline { Descriptor, Lifeline }
 import ./outcome { Cause, Outcome }
-import ./progress
+import ./progress { Plan }
 import ./watched { Pid, Watched }
-
-pub data Plan { program: Setting, arguments: List<Text>, grace: Duration, linger: Duration }
 
 // The job may run only while all of these last.
 pub type Ties { pipe: Lifeline, front: Watched, script: Watched? }

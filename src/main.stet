@@ -15,7 +15,7 @@ import ./keeper
 import ./lifeline { Descriptor }
 import ./outcome { Ending, Refusal, Status }
 import ./processes
-import ./progress
+import ./progress { Plan }
 import ./watched { Pid }
 
 // Runs a command, and stops its whole process group when the script that launched it dies.
@@ -24,8 +24,6 @@ data Options {
   script: Pid?,  // also watch this process, in case its subshells or children keep the pipe open
   grace: Period = 10s,  // how long the group has between SIGTERM and SIGKILL
   linger: Period = 1s,  // how long the rest of the group may run on after the command exits
-  keeper_for: Pid?,  // used by the tether itself, to start its second process
-  socket: Text = "",  // used by the tether itself, for that process to report its progress
   program: cli.Setting,
   arguments: cli.Rest,
 }
@@ -35,13 +33,14 @@ Options is cli.Cli {
   script as "--script PID"
   grace as "--grace TIME"
   linger as "--linger TIME"
-  keeper_for as "--keeper-for PID"
-  socket as "--socket NAME"
   program as "COMMAND"
   arguments as "ARGUMENT"
 }
 
 type Period = Duration where it >= 0s, "can't be negative"
+
+// Which of the tether's two processes this is.
+type Role = front(Plan) | keeper(socket: Text)
 
 // These are the only ways to signal a process, to reap one, or to get hold of one. Each has claims
 // about which process that is.
@@ -89,22 +88,19 @@ const too_late = Ending {
 }
 
 fn keep_job(
-  options: Options,
+  plan: Plan,
   front_pid: Pid,
   to_front: progress.Sender,
   signals: sockets.SignalQueue,
 ) -> Ending {
   // Whatever the front holds, neither the keeper nor the command keeps the pipe open.
-  claim before keeper.run(_, _, _, _) { lifeline.close_write_ends(options.fd) returned _ }
+  claim before keeper.run(_, _, _, _) { lifeline.close_write_ends(plan.pipe) returned _ }
 
   claim before keeper.Ties.find(pipe, front, script) {
-    pipe == options.fd and front == front_pid and script == options.script
+    pipe == plan.pipe and front == front_pid and script == plan.script
   }
 
-  claim before keeper.run(planned, _, _, _) {
-    planned.grace == options.grace and planned.linger == options.linger
-  }
-
+  claim before keeper.run(planned, _, _, _) { planned == plan }
   claim if succeeds {
     if last keeper.run returned some(ended) {
       result.status == ended.status() and result.messages == ended.messages()
@@ -113,14 +109,7 @@ fn keep_job(
     }
   }
 
-  plan = keeper.Plan {
-    program: options.program.setting(),
-    arguments: options.arguments.texts(),
-    grace: options.grace,
-    linger: options.linger,
-  }
-
-  ties = keeper.Ties.find(options.fd, front_pid, options.script) else return too_late
+  ties = keeper.Ties.find(plan.pipe, front_pid, plan.script) else return too_late
   keeper.run(plan, ties, to_front, signals)?.ending() else too_late
 }
 
@@ -128,16 +117,30 @@ spec fn is_refusal(ending: Ending) -> Bool {
   ending.status is :exited(125..=127) and ending.messages.size == 1
 }
 
-fn run_keeper(options: Options, front_pid: Pid, signals: sockets.SignalQueue) -> Ending {
+spec fn found_no_front() -> Bool {
+  progress.Sender.connect returned none or (last Process.identity returned own and own.parent <= 0)
+}
+
+fn run_keeper(socket: Str, signals: sockets.SignalQueue) -> Ending {
+  claim before keep_job(plan, front_pid, _, _) {
+    last Process.identity returned own
+      and own.parent == front_pid
+      and any progress.Sender.connect(_, peer) returned some(sender) {
+        peer == front_pid and sender.plan == plan
+      }
+  }
+
   // The front is sent the very status that was chosen.
   claim if succeeds {
-    (progress.Sender.connect returned none and result.status == :exited(124))
+    (found_no_front() and result.status == :exited(124))
       or (last progress.Sender.send(_, :ended(result.status)) returned _
         and (keep_job returned result or (keep_job failed _ and is_refusal(result))))
   }
 
-  to_front = progress.Sender.connect(options.socket, front_pid) else return too_late
-  ending = or_refusal(() => keep_job(options, front_pid, to_front, signals))
+  // If the front has died, this is some other process, which isn't at the socket.
+  parent = Pid.of(Process.identity().parent) else return too_late
+  to_front = progress.Sender.connect(socket, parent) else return too_late
+  ending = or_refusal(() => keep_job(to_front.plan, parent, to_front, signals))
   to_front.send(:ended(ending.status))
   ending
 }
@@ -152,27 +155,45 @@ fn or_refusal(work: fn() -> Ending fails Refusal | io.Error | processes.Malforme
   }
 }
 
-fn run(options: Options, signals: sockets.SignalQueue) -> Ending {
+fn run(role: Role, signals: sockets.SignalQueue) -> Ending {
   // The front takes the script's place just if `--script` names it.
-  claim before front.run(pipe, is_script, grace, _) {
-    options.keeper_for is none
-      and pipe == options.fd
-      and grace == options.grace
-      and last Process.pid returned own
-      and is_script == (options.script == own)
+  claim before front.run(given, as_script, _) {
+    role == :front(given) and last Process.pid returned own and as_script == (given.script == own)
   }
 
-  claim if options.keeper_for is none {
+  claim if role is :front(_) {
     front.run returned result or (front.run failed _ and is_refusal(result))
   } else {
     run_keeper returned result or (run_keeper failed _ and is_refusal(result))
   }
 
-  or_refusal(() => if options.keeper_for is some(pid) {
-    run_keeper(options, pid, signals)
-  } else {
-    is_script = options.script == Process.pid()
-    front.run(options.fd, is_script, options.grace, signals)
+  or_refusal(() => match role {
+    :front(plan) => front.run(plan, is_script: plan.script == Process.pid(), signals)
+    :keeper(socket) => run_keeper(socket, signals)
+  })
+}
+
+fn read_role() -> Role {
+  claim if succeeds and result is :front(plan) {
+    last cli.read<Options> returned given
+      and (plan.pipe, plan.script) == (given.fd, given.script)
+      and (plan.grace, plan.linger) == (given.grace, given.linger)
+      and plan.program == given.program.text()
+      and plan.arguments == given.arguments.texts()
+  }
+
+  if Env.args().is_empty() and Env.get(progress.socket_variable) is some(socket) {
+    return :keeper("{socket}")
+  }
+
+  options = cli.read<Options>("tether")
+  :front(Plan {
+    pipe: options.fd,
+    script: options.script,
+    grace: options.grace,
+    linger: options.linger,
+    program: options.program.text(),
+    arguments: options.arguments.texts(),
   })
 }
 
@@ -189,7 +210,7 @@ fn main() -> u8 {
 
   claim before end_with(status) { last run returned ending and status == ending.status }
   claim before report(message) { last run returned ending and ending.messages.has(message) }
-  claim before run(given, _) { cli.read<Options> returned given }
+  claim before run(given, _) { read_role returned given }
 
   // Signals are caught before anything is done, and until the process ends, or is about to die.
   claim before run(_, _) { Signals.open_queue called }
@@ -197,12 +218,12 @@ fn main() -> u8 {
     last end_with(status) returned _ and status is :killed(3 | 24)
   }
 
-  options = cli.read<Options>("tether") catch e {
+  role = read_role() catch e {
     return if cli.report(e) == 0 { 0 } else { outcome.own_failure_code }
   }
 
   sockets.receive_signals(inbox.caught_signals, signals => {
-    ending = run(options, signals)
+    ending = run(role, signals)
 
     // Nothing is printed until now, since a full or closed standard error mustn't hold up the
     // cleanup.

@@ -1,3 +1,6 @@
+// The front tells the keeper what to run. The keeper's command line wouldn't do for that, since
+// whoever killed the job by its name would then kill the keeper too.
+//
 // The keeper tells the front how far it has got. Its exit status wouldn't do, since a keeper that
 // was killed looks just like one that passes on the command's death.
 //
@@ -7,7 +10,27 @@ import codec
 import json { Json }
 import net
 import sockets
+import time
+import ./lifeline { Descriptor }
 import ./outcome { Refusal, Status }
+import ./watched { Pid }
+
+// This variable gives the keeper the socket's name.
+pub const socket_variable: Literal = "TETHER_KEEPER_SOCKET"
+
+// What the script asked for.
+pub data Plan {
+  pipe: Descriptor,
+  script: Pid?,
+  grace: time.Seconds,
+  linger: time.Seconds,
+  program: Text,
+  arguments: List<Text>,
+}
+
+Plan is Json
+
+claim every plan: Plan { json.try_decode<Plan>(json.encode(plan)) == plan }
 
 pub type Stage =
   | not_started    // There's no command yet.
@@ -40,18 +63,24 @@ fn leads_to(conn: net.Conn, pid: Int) -> Bool {
 }
 
 // The keeper's end.
-pub type Sender { conn: net.Conn }
+pub type Sender { conn: net.Conn, pub readonly plan: Plan }
 
-// Waits for the front to answer, so that no stage is sent unheard. Returns none if it has died.
+// Waits for the front's plan, so no stage is sent unheard. Returns none if the front has died.
 pub fn Sender.connect(name: Str, front_pid: Int) -> Sender? {
+  // Nobody but the front can have the keeper run a command.
+  claim if succeeds and result is not none {
+    last Sockets.peer_credentials returned :known(peer) and peer.process == front_pid
+  }
+
+  claim if succeeds and result is some(sender) { json.try_decode<Plan> returned some(sender.plan) }
+
   conn = open_socket()
   if Sockets.connect(conn, address_of(name), 0) is not :connected { return none }
-  var answer = List<u8>()
-  if leads_to(conn, front_pid) and Net.read(conn, edit answer, 1) is :ok(_) {
-    Sender { conn }
-  } else {
-    none
-  }
+  if not leads_to(conn, front_pid) { return none }
+  var received = List<u8>()
+  while Net.read(conn, edit received, 65_536) is :ok(_) {}
+  plan = try json.try_decode<Plan>(try received.utf8())  // A part of a plan doesn't decode.
+  Sender { conn, plan }
 }
 
 // The socket has room for every stage, so this fails only if the front has died.
@@ -75,16 +104,20 @@ pub fn Listener.new() -> Listener {
   fail Refusal("can't listen for the keeper")
 }
 
-// Returns none if the task was canceled first.
-pub fn Listener.accept(self, keeper_pid: Int) -> Receiver? {
+// Waits for the keeper's call, and sends it the plan. Returns none if the task was canceled first.
+pub fn Listener.accept(self, keeper_pid: Int, plan: Plan) -> Receiver? {
   claim if result is not none {
     last Sockets.peer_credentials returned :known(peer) and peer.process == keeper_pid
   }
 
+  claim before net.write_counted(_, sent, _) { json.spells(sent, plan) }
+
   loop {
     :ok(conn) = take Net.accept(@socket) else return none
     if leads_to(conn, keeper_pid) {
-      _ = Net.write_some(conn, "\n")
+      // This fails only if the keeper has died, and it then reports no stage.
+      _ = net.write_counted(conn, json.encode(plan), idle: forever)
+      Net.shutdown(conn)
       return Receiver { conn }
     }
   }

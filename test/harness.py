@@ -85,7 +85,7 @@ def write(name, text):
 
 
 def read(name):
-    with open(name, errors="replace") as file:
+    with open(name, errors="replace", newline="") as file:
         return file.read()
 
 

@@ -37,6 +37,7 @@ def descendants(pid):
 
 def kill_by(word, script, order=list, pause=0):
     pids = [pid for pid in descendants(script.pid) if word in read_unless_gone(f"/proc/{pid}/cmdline")]
+    assert pids, f"nothing matches {word!r}"
     for pid in order(pids):
         try:
             os.kill(pid, signal.SIGKILL)

@@ -84,6 +84,10 @@ class OrdinaryRun(Case):
         self.assertEqual({fd: held[fd] for fd in held if fd > 2}, passed)
         self.assertEqual(self.finish(tether, b""), (0, b"", b""))
 
+    def test_the_command_gets_no_variable_of_the_tether_s_own(self):
+        _, output, _ = self.tether("env", env={"PATH": os.defpath, "SAMPLE": "a"})
+        self.assertEqual(sorted(output.decode().split()), [f"PATH={os.defpath}", "SAMPLE=a"])
+
     def test_the_command_leads_its_own_group(self):
         _, output, _ = self.tether("cat", "/proc/self/stat")
         fields = output.split()

@@ -8,24 +8,36 @@ import unittest
 
 from harness import PROGRAM, Case, read, status_field
 
+PLAN = b'{"pipe":0,"grace":0,"linger":0,"program":"echo","arguments":["ran"]}'
+
 
 class SocketPeers(Case):
-    def test_the_keeper_starts_nothing_for_a_stranger(self):
+    def send_to_keeper(self, command, plan):
+        """Listens as a front does, for a keeper that `command` starts. Returns its status and output."""
         name = os.urandom(16).hex()
         with socket.socket(socket.AF_UNIX) as listener:
             listener.bind(f"\0tether-{name}")
             listener.listen()
-
-            # The shell is in the front's place, but the socket is this process's.
-            script = f'"$0" --keeper-for=$$ --socket={name} --fd={self.reader} echo ran; exit $?'
-            pipes = {"stdout": subprocess.PIPE, "stderr": subprocess.PIPE}
-            keeper = subprocess.Popen(["sh", "-c", script, PROGRAM], pass_fds=[self.reader], **pipes)
+            streams = {"stdin": self.reader, "stdout": subprocess.PIPE, "stderr": subprocess.PIPE}
+            keeper = subprocess.Popen(command, env={**os.environ, "TETHER_KEEPER_SOCKET": name}, **streams)
             with listener.accept()[0] as conn:
                 try:
-                    conn.send(b"\n")
+                    conn.send(plan)
+                    conn.shutdown(socket.SHUT_WR)
                 except BrokenPipeError:
                     pass
-                self.assertEqual(self.finish(keeper)[:2], (124, b""))
+                return self.finish(keeper)[:2]
+
+    def test_the_keeper_runs_its_parent_s_plan(self):
+        self.assertEqual(self.send_to_keeper([PROGRAM], PLAN), (0, b"ran\n"))
+
+    def test_the_keeper_starts_nothing_for_a_stranger(self):
+        # The shell is in the front's place, but the socket is this process's.
+        self.assertEqual(self.send_to_keeper(["sh", "-c", '"$PROGRAM"; exit $?'], PLAN), (124, b""))
+
+    def test_the_keeper_starts_nothing_for_a_part_of_a_plan(self):
+        for size in range(len(PLAN)):
+            self.assertEqual(self.send_to_keeper([PROGRAM], PLAN[:size]), (124, b""))
 
     def connect_first(self, tether):
         """Suspends the keeper, and connects. Returns False if the keeper got there first."""
@@ -33,13 +45,14 @@ class SocketPeers(Case):
         while not children:
             children = read(f"/proc/{tether.pid}/task/{tether.pid}/children")
         keeper = int(children)
-        while not (command := read(f"/proc/{keeper}/cmdline")).startswith("tether-keeper"):
+        while not read(f"/proc/{keeper}/cmdline").startswith("tether-keeper"):
             self.assertIsNone(tether.poll())
         os.kill(keeper, signal.SIGSTOP)
         self.wait_until(lambda: status_field(keeper, "State") == "T")
+        name = read(f"/proc/{keeper}/environ").split("TETHER_KEEPER_SOCKET=")[1].split("\0")[0]
         with socket.socket(socket.AF_UNIX) as conn:
             try:
-                conn.connect("\0tether-" + command.split("--socket=")[1].split("\0")[0])
+                conn.connect(f"\0tether-{name}")
                 conn.send(b'{"ended":{"exited":0}}\n')
                 return True
             except BrokenPipeError:
