@@ -22,12 +22,12 @@ class OrdinaryRun(Case):
             result = self.tether("sh", "-c", f"kill -{name} $$")
             self.assertEqual(result, (-signal.Signals["SIG" + name], b"", b""))
 
-    def test_the_tether_does_not_catch_the_signal_that_it_dies_by(self):
-        for number in (signal.SIGQUIT, signal.SIGXCPU):
-            job = f"ulimit -c 0; kill -{int(number)} $$"
-            with ThreadPoolExecutor(8) as pool:
-                results = set(pool.map(lambda _: self.tether("sh", "-c", job), range(200)))
-            self.assertEqual(results, {(-number, b"", b"")})
+    def test_sigquit_and_sigxcpu_always_give_an_exit_code(self):
+        for name, code in (("QUIT", 131), ("XCPU", 152)):
+            script = f"exec {TETHER} sh -c 'ulimit -c 0; kill -{name} $$'"
+            with ThreadPoolExecutor(32) as pool:
+                results = set(pool.map(lambda _: self.bash(script), range(500)))
+            self.assertEqual(results, {(code, b"", b"")})
 
     def test_the_tether_leaves_no_core_file(self):
         _, most = resource.getrlimit(resource.RLIMIT_CORE)
