@@ -55,6 +55,11 @@ claim never uses Signals.exit_with_signal except [end_with]
 
 fn report(message: Str) { Log.line("tether: {system.unquoted_line(message)}") }
 
+// The signals whose action is "Core" in signal(7).
+spec fn dumps_core(signal: unix.SignalKind) -> Bool {
+  signal is :abrt | :bus | :fpe | :ill | :quit | :segv | :sys | :trap | :xcpu | :xfsz
+}
+
 // Returns the exit code. For a signal, it also has this process die by that signal, since a
 // shell or Python can tell that apart from an exit code.
 fn end_with(status: Status) -> u8 {
@@ -67,6 +72,12 @@ fn end_with(status: Status) -> u8 {
   }
 
   claim before Signals.exit_with_signal(signal) { status == :killed(signal.number) }
+
+  // The status is never left to a race. A signal that dumps core doesn't end a process at once, so
+  // the runtime's other thread may receive it first, and the process then exits instead.
+  claim before Signals.exit_with_signal(signal) {
+    not (dumps_core(signal) and signal.can_be_received)
+  }
 
   match status {
     :exited(code) => code

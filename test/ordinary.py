@@ -22,6 +22,15 @@ class OrdinaryRun(Case):
             result = self.tether("sh", "-c", f"kill -{name} $$")
             self.assertEqual(result, (-signal.Signals["SIG" + name], b"", b""))
 
+    def test_each_fatal_signal_has_one_status(self):
+        harmless = ("CHLD", "CONT", "STOP", "TSTP", "TTIN", "TTOU", "URG", "WINCH")
+        fatal = signal.valid_signals() - {signal.Signals["SIG" + name] for name in harmless}
+        ending = lambda number: (number, self.tether("sh", "-c", f"ulimit -c 0; kill -{number:d} $$"))
+        with ThreadPoolExecutor(8) as pool:
+            results = set(pool.map(ending, list(fatal) * 10))
+        status = lambda number: 128 + number if number in (3, 16, 24) else -number
+        self.assertEqual(results, {(number, (status(number), b"", b"")) for number in fatal})
+
     def test_sigquit_and_sigxcpu_always_give_an_exit_code(self):
         for name, code in (("QUIT", 131), ("XCPU", 152)):
             script = f"exec {TETHER} sh -c 'ulimit -c 0; kill -{name} $$'"
