@@ -30,6 +30,7 @@ README.md explains each limit that's named here.
 - If /proc can't be read when `--linger` ends, the group is asked to stop, and that counts toward 122.
 - The tether prints nothing until the cleanup is over. If standard error is then full, it waits, until about 7 s after a stop signal such as SIGTERM.
 - If the keeper dies, no escapees are named, since the front can't tell them from the script's other jobs. If it dies while printing, the status stands, and the rest of its lines are lost.
+- A SIGQUIT or SIGXCPU that comes in the tether's first instant, before it catches signals, doesn't give 131 or 152.
 - If the command dies by signal 16, 32 or 33, the tether exits with 128 plus that number.
 - The tether needs a Unix socket and about 25 free descriptors, and gives 125 without them. If Stet's runtime can't set itself up, the status is its own: 102 for lack of memory or descriptors, and 2 for a bad STET_ variable.
 - A script with no #! line isn't run, and gives 126.

@@ -61,13 +61,13 @@ spec fn dumps_core(signal: unix.SignalKind) -> Bool {
 }
 
 // Returns the exit code. For a signal, it also has this process die by that signal, since a
-// shell or Python can tell that apart from an exit code.
+// shell or Python can tell that apart from an exit code. SIGQUIT and SIGXCPU only get the code.
 fn end_with(status: Status) -> u8 {
   claim match status {
     :exited(code) => result == code and Signals.exit_with_signal never called
     :killed(number) => result == 128 + number
       and (Signals.exit_with_signal called
-        or unix.SignalKind.of_number(number) is none
+        or unix.SignalKind.of_number(number) is none | some(:quit | :xcpu)
         or ProcessControl.set_resource_limit returned :failed(_))
   }
 
@@ -84,7 +84,9 @@ fn end_with(status: Status) -> u8 {
     :killed(number) => {
       // A core file of the tether's would overwrite the command's.
       has_no_core = ProcessControl.set_resource_limit(:core, 0, 0) is :done
-      if has_no_core and unix.SignalKind.of_number(number) is some(signal) {
+      if has_no_core
+          and unix.SignalKind.of_number(number) is some(signal)
+          and signal is not :quit | :xcpu {
         Signals.exit_with_signal(signal)
       }
 
@@ -223,11 +225,9 @@ fn main() -> u8 {
   claim before report(message) { last run returned ending and ending.messages.has(message) }
   claim before run(given, _) { read_role returned given }
 
-  // Signals are caught before anything is done, and until the process ends, or is about to die.
+  // Signals are caught before anything is done, and until the process ends.
   claim before run(_, _) { Signals.open_queue called }
-  claim before Signals.release(_, _) {
-    last end_with(status) returned _ and status is :killed(3 | 24)
-  }
+  claim before Signals.release(_, _) { false }
 
   role = read_role() catch e {
     return if cli.report(e) == 0 { 0 } else { outcome.own_failure_code }
@@ -240,11 +240,7 @@ fn main() -> u8 {
     // cleanup.
     for message in ending.messages { report(message) }
 
-    code = end_with(ending.status)
-
-    // A return stops catching signals, so a late one could take the status's place. But to die by
-    // SIGQUIT or SIGXCPU it has to return, or the runtime may put that signal in the queue.
-    if ending.status is not :killed(3 | 24) { tasks.quit(code) }
-    code
+    // A return would stop catching signals, and a late one would take the status's place.
+    tasks.quit(end_with(ending.status))
   })
 }

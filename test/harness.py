@@ -89,6 +89,11 @@ def read(name):
         return file.read()
 
 
+def status_for(number):
+    """Returns the tether's status for a signal, as README.md gives it and Python reports it."""
+    return 128 + number if number in (signal.SIGQUIT, signal.SIGXCPU, 16) else -number
+
+
 def keeper_of(tether):
     """Returns the keeper's ID, the instant that it has one."""
     while not (children := read(f"/proc/{tether.pid}/task/{tether.pid}/children")):

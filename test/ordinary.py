@@ -8,7 +8,7 @@ import subprocess
 import unittest
 from concurrent.futures import ThreadPoolExecutor
 
-from harness import TETHER, Case, status_field, write
+from harness import TETHER, Case, status_field, status_for, write
 
 
 class OrdinaryRun(Case):
@@ -28,8 +28,7 @@ class OrdinaryRun(Case):
         ending = lambda number: (number, self.tether("sh", "-c", f"ulimit -c 0; kill -{number:d} $$"))
         with ThreadPoolExecutor(8) as pool:
             results = set(pool.map(ending, list(fatal) * 10))
-        status = lambda number: 128 + number if number in (3, 16, 24) else -number
-        self.assertEqual(results, {(number, (status(number), b"", b"")) for number in fatal})
+        self.assertEqual(results, {(number, (status_for(number), b"", b"")) for number in fatal})
 
     def test_sigquit_and_sigxcpu_always_give_an_exit_code(self):
         for name, code in (("QUIT", 131), ("XCPU", 152)):

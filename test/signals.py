@@ -7,7 +7,7 @@ import subprocess
 import time
 import unittest
 
-from harness import NAME_KEEPER, TETHER, Case, is_alive, keeper_of, read, status_field, write
+from harness import NAME_KEEPER, TETHER, Case, is_alive, keeper_of, read, status_field, status_for, write
 
 STOP_SIGNALS = (signal.SIGTERM, signal.SIGINT, signal.SIGHUP, signal.SIGQUIT, signal.SIGXCPU, signal.SIGRTMAX)
 
@@ -39,7 +39,7 @@ class Signals(Case):
             time.sleep(0.05)
             open("go", "w").close()
             code, output, errors = self.finish(tether)
-            self.assertEqual((code, output), (-number, b"saved\n"))
+            self.assertEqual((code, output), (status_for(number), b"saved\n"))
             self.assertIn(b"the tether got " + number.name.replace("RTMAX", "RT30").encode(), errors)
             self.assertFalse(is_alive(pid))
             for name in ("pid", "asked", "go"):
@@ -79,7 +79,7 @@ class Signals(Case):
             for name in os.listdir():
                 os.remove(name)
             with self.subTest(usual=usual, signal=number.name, action=action.name):
-                self.assertEqual(result, (usual if action == signal.SIG_IGN else -number, b"saved\n"))
+                self.assertEqual(result, (usual if action == signal.SIG_IGN else status_for(number), b"saved\n"))
 
     def test_ignored_signals_stay_ignored(self):
         job = "echo $$ > pid; exec cat"
@@ -127,7 +127,7 @@ class Signals(Case):
             time.sleep(step * 0.00002)
             tether.send_signal(signal.SIGQUIT)
             results.add(self.finish(tether)[0])
-        self.assertEqual(results, {-signal.SIGQUIT})
+        self.assertEqual(results, {131})
 
     def test_the_command_starts_with_no_signal_blocked_or_ignored(self):
         _, output, _ = self.tether("grep", "^Sig[BI]", "/proc/self/status", preexec_fn=handling(signal.SIG_DFL))
