@@ -10,7 +10,7 @@ limits src/main.stet
   only src/lifeline may use system.any_setting
   only src/processes, src/lifeline may use files
   // The only socket is a Unix one between the front and the keeper. Its name is new in each run,
-  // so it can't be listed.
+  // so it can't be listed. The claims in src/main.stet rule out every other kind of socket.
   may listen on anything:0
   may connect to anything
   only src/progress may use network, net.any_named_socket

@@ -53,6 +53,24 @@ claim never uses Job.take_over except [front.clean_up_for_keeper]
 claim never uses Signals.received except [Inbox.next, keeper.wait_for_stop_signal]
 claim never uses Signals.exit_with_signal except [end_with]
 
+// The tether reaches no network. It opens only Unix sockets, and gives them only local names.
+claim never uses network except [
+  network.io,
+  Sockets.open,
+  Sockets.bind,
+  Sockets.listen,
+  Sockets.connect,
+  Sockets.peer_credentials,
+  Net.accept,
+]
+
+claim before Sockets.open(kind) { kind is :local }
+claim before Sockets.bind(_, host, _) { is_local_name(host) }
+claim before Sockets.connect(_, host, _) { is_local_name(host) }
+
+// An abstract socket's name begins with @. An invalid one becomes NUL, which is always refused.
+spec fn is_local_name(host: Str) -> Bool { host.starts_with("@") or host == "\0" }
+
 fn report(message: Str) { Log.line("tether: {system.unquoted_line(message)}") }
 
 // The signals whose action is "Core" in signal(7).
