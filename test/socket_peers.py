@@ -4,9 +4,10 @@ import os
 import signal
 import socket
 import subprocess
+import time
 import unittest
 
-from harness import PROGRAM, Case, read, status_field
+from harness import PROGRAM, Case, keeper_of, kill_exactly, read, status_field
 
 PLAN = b'{"pipe":0,"grace":0,"linger":0,"program":"echo","arguments":["ran"]}'
 
@@ -38,6 +39,20 @@ class SocketPeers(Case):
     def test_the_keeper_starts_nothing_for_a_part_of_a_plan(self):
         for size in range(len(PLAN)):
             self.assertEqual(self.send_to_keeper([PROGRAM], PLAN[:size]), (124, b""))
+
+    def test_a_long_command_runs_whole_or_not_at_all_whichever_end_is_killed(self):
+        # It's too long for the socket to hold, so the front has to wait while it's read.
+        job = ("sh", "-c", "echo $# ${#15}; exec cat", "sh", *["\1" * 100_000] * 15)
+        for step in range(60):
+            tether = self.start(*job, stdin=subprocess.PIPE)
+            keeper = os.pidfd_open(keeper_of(tether))
+            time.sleep(step * 0.002)
+            if step % 2:
+                tether.kill()
+                os.close(keeper)
+            else:
+                kill_exactly(keeper)
+            self.assertIn(self.finish(tether)[1], (b"", b"15 100000\n"))
 
     def connect_first(self, tether):
         """Suspends the keeper, and connects. Returns False if the keeper got there first."""
