@@ -4,18 +4,19 @@
 None.
 
 ## Rules that must always hold
-README.md explains each limit that's named here.
+README.md explains each limit that's named here. A job's members are the processes in its group, or with `--tree`, the command and all its descendants.
 
-1. However my script dies, even while the job is starting, nothing in the job's group keeps running. The limits are a shell script that doesn't pass `--script`, SIGKILL to both of the tether's processes, a suspended keeper, and a keeper that's killed in the instant of starting or reaping the command.
-2. My job is asked to stop, and gets its grace period to finish writing, before it's killed. But if the keeper gets SIGKILL, the command itself is killed at once, since rule 1 comes first. And a job that inherits an ignored SIGTERM may not hear the request.
+1. However my script dies, even while the job is starting, no member keeps running. The limits are a shell script that doesn't pass `--script`, SIGKILL to both of the tether's processes, a suspended keeper, and a keeper that's killed in the instant of starting or reaping the command. With `--tree`, the last is instead a keeper that's killed when the tether can't tell whose an orphan is.
+2. My job is asked to stop, and gets its grace period to finish writing, before it's killed. But if the keeper gets SIGKILL, the command itself is killed at once, since rule 1 comes first. And a job that inherits an ignored SIGTERM may not hear the request. With `--tree`, each member gets one SIGTERM from this tether, the group first and then parents before their children. One that starts or changes its group just then may miss it, and a keeper that's killed during a cleanup may cause a second.
 3. I'm told that cleanup finished only when /proc shows no living member. A suspended process is living, and a zombie isn't.
-4. No process outside my job's group is ever signaled.
+4. With `--tree`, no process outside my job is ever signaled. Without it, none outside its group is.
 5. The job never holds the end of the pipe that keeps it alive.
-6. On an ordinary run, I get the command's own output and exit status. Status 0 means that my command succeeded, and that the tether had to stop nothing in its group. But the command gets no STET_ variables, and it can't open /dev/tty, since rule 4 comes first.
+6. On an ordinary run, I get the command's own output and exit status. Status 0 means that my command succeeded, and that the tether had to stop no member. But the command gets no STET_ variables, and it can't open /dev/tty, since rule 4 comes first.
 7. My job runs while my script is alive and holds the pipe, wherever in the script it comes. README.md gives the one limit.
-8. Killing my job by its command's name or arguments leaves nothing in its group running. The limit is a pattern that also matches the keeper.
+8. Killing my job by its command's name or arguments leaves no member running. The limit is a pattern that also matches the keeper.
 9. My command gets exactly the arguments that I gave, and the same ending always gives me the same status.
 10. The tether itself never listens on a network, or connects to one.
+11. With `--tree`, when I get status 0 or am told that cleanup finished, no descendant of my command is alive.
 
 ## Other rules that a user would notice
 - The job has its own session, and so no controlling terminal. It can read and write an inherited terminal, but Ctrl-Z doesn't suspend it.
