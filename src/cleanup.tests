@@ -30,7 +30,15 @@ FakeGroup is Group {
       is_done = is_awake and @asked_at is some(at) and Clock.monotonic() >= at + member.needs * 1s
       is_dead = not member.is_stuck and (is_done or @killed_at is not none)
       state: u8 = if is_dead { 'Z' } else if is_awake { 'S' } else { 'T' }
-      entries.push(Entry { pid, name: "job", state, parent: 1, group: 10, threads: 1 })
+      entries.push(Entry {
+        pid,
+        name: "job",
+        state,
+        parent: 1,
+        group: 10,
+        threads: 1,
+        start_time: 0,
+      })
     }
 
     :taken(Census { group: 10, entries, children: [] })

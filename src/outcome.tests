@@ -1,6 +1,14 @@
 import ./census { Census }
 
-const stuck = Entry { pid: 11, name: "fit", state: 'D', parent: 5, group: 10, threads: 1 }
+const stuck = Entry {
+  pid: 11,
+  name: "fit",
+  state: 'D',
+  parent: 5,
+  group: 10,
+  threads: 1,
+  start_time: 0,
+}
 
 fn after_success(evidence: Census?) -> Outcome {
   Outcome { cause: :job_ended, command: :exited(0), cleanup: Report { killed: [], evidence } }

@@ -4,7 +4,15 @@ import system
 import unix
 
 // What /proc/PID/stat says about one process.
-pub data Entry { pid: Int, name: Text, state: u8, parent: Int, group: Int, threads: Int }
+pub data Entry {
+  pid: Int,
+  name: Text,
+  state: u8,
+  parent: Int,
+  group: Int,
+  threads: Int,
+  start_time: Int,  // This tells it from a later process that has the same ID.
+}
 
 // A line in /proc that isn't laid out as proc(5) says.
 pub data Malformed { pid: Int }
@@ -26,19 +34,22 @@ spec fn number_in(word: [u8]) -> Int? {
 
 // proc(5) counts the fields from 1, and `later` begins at the third.
 spec fn reads_as(entry: Entry?, pid: [u8], later: [[u8]]) -> Bool {
-  if later.size < 20 - 2 { return entry is none }
+  if later.size < 22 - 2 { return entry is none }
   (state, parent, group, threads) = (later[3 - 3], later[4 - 3], later[5 - 3], later[20 - 3])
+  start_time = later[22 - 3]
   read = entry
     else return state.size != 1
       or number_in(pid) is none
       or number_in(parent) is none
       or number_in(group) is none
       or number_in(threads) is none
+      or number_in(start_time) is none
   state == [read.state]
     and number_in(pid) == read.pid
     and number_in(parent) == read.parent
     and number_in(group) == read.group
     and number_in(threads) == read.threads
+    and number_in(start_time) == read.start_time
 }
 
 // The name comes after the first " (", and before the last ")".
@@ -68,6 +79,7 @@ pub fn parse_stat(line: [u8]) -> Entry? {
   fields = after_name.words().list()
   [[state], parent, group, ..] = fields else return none
   threads = try fields.get(17)
+  start_time = try fields.get(19)
   Entry {
     pid: try pid.to_int(),
     name: name.utf8_lossy(),
@@ -75,6 +87,7 @@ pub fn parse_stat(line: [u8]) -> Entry? {
     parent: try parent.to_int(),
     group: try group.to_int(),
     threads: try threads.to_int(),
+    start_time: try start_time.to_int(),
   }
 }
 

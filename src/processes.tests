@@ -20,8 +20,15 @@ test is_living {
 }
 
 test "no name changes how the other fields are read" (name: List<u8>) {
-  expect parse_stat(stat_line(name))
-    == Entry { pid: 41, name: name.utf8_lossy(), state: 'S', parent: 7, group: 40, threads: 3 }
+  expect parse_stat(stat_line(name)) == Entry {
+    pid: 41,
+    name: name.utf8_lossy(),
+    state: 'S',
+    parent: 7,
+    group: 40,
+    threads: 3,
+    start_time: 99,
+  }
 }
 
 test "a name can't pose as a zombie in another group" {
