@@ -1,29 +1,42 @@
-// What one look through /proc shows about a process group.
+// What one look through /proc shows about a job.
 import ./processes { Entry }
+
+// Which processes are a job's members.
+pub type Scope =
+  | group  // Those in the command's process group.
+  | tree   // The command and all its descendants.
 
 // A scan of /proc can miss a member: one that's hidden from this user, or one that was forked after
 // the listing by a parent that then died. But the tether adopts its job's orphans, so every member
 // descends from one of its `children`, which are listed after the scan. If the scan didn't see one
-// of those, it isn't evidence that the group is empty. Members that are found after the scan are
+// of those, it isn't evidence that the job is gone. Members that are found after the scan are
 // listed with them.
-pub data Census { group: Int, entries: List<Entry>, children: List<Int> }
+pub data Census { group: Int, entries: List<Entry>, children: List<Int>, scope: Scope = :group }
 
 pub fn Census.survivors(self) -> List<Entry> {
-  @entries.filter(entry => entry.group == @group and entry.is_living())
+  claim result == @entries.filter(entry => is_member(entry, self) and not is_dead(entry))
+
+  others = if @scope is :tree { @descendants() } else { Set<Int>() }
+  @entries.filter(entry => (entry.group == @group or others.has(entry.pid)) and entry.is_living())
 }
 
 pub fn Census.unseen(self) -> List<Int> {
   @children.filter(pid => not @entries.any(entry => entry.pid == pid))
 }
 
-// Adds a process that the scan missed. A member counts as unseen, even if it's a zombie by now,
-// since it may have forked in turn.
+// Adds a process that the scan missed. One in the group counts as unseen, even if it's a zombie by
+// now, since it may have forked in turn. In a tree, so does any child that's a zombie by now.
 pub fn Census.add_newcomer(edit self, take entry: Entry) {
-  claim if entry.group == @group and not (old @entries).any(seen => seen.pid == entry.pid) {
+  claim if (entry.group == @group or (@scope is :tree and @children.has(entry.pid)))
+      and not (old @entries).any(seen => seen.pid == entry.pid) {
     not shows_nobody_alive(self)
   }
 
-  if entry.group == @group { @children.push_unique(entry.pid) } else { @entries.push(entry) }
+  if entry.group == @group {
+    @children.push_unique(entry.pid)
+  } else if @scope is :group or entry.is_living() {
+    @entries.push(entry)
+  }
 }
 
 // True if `pids` has the children, and has every process whose parent it has.
@@ -63,6 +76,14 @@ fn Census.descendants(self) -> Set<Int> {
   }
 }
 
+// The living descendants, with parents before their children.
+pub fn Census.family(self) -> List<Entry> {
+  by_pid = Map.of(@entries, entry => (entry.pid, entry))
+
+  // The set is in the order that it was found in.
+  @descendants().filter_map(pid => copy by_pid.get(pid)).filter(entry => entry.is_living())
+}
+
 // The living descendants that are outside the group.
 pub fn Census.escapees(self) -> List<Entry> {
   claim every entry in result { entry.group != @group and @entries.has(entry) }
@@ -80,10 +101,14 @@ pub fn Census.escapees(self) -> List<Entry> {
 // A zombie, unless its other threads still run.
 pub spec fn is_dead(entry: Entry) -> Bool { entry.state is 'Z' | 'X' and entry.threads <= 1 }
 
-// The rule in the spec's words, with none of the code's helpers.
+pub spec fn is_member(entry: Entry, census: Census) -> Bool {
+  entry.group == census.group or (census.scope is :tree and census.descendants().has(entry.pid))
+}
+
+// The rule in the spec's words. Its only helper from the code is `descendants`.
 pub spec fn shows_nobody_alive(census: Census) -> Bool {
   (every entry in census.entries {
-    if entry.group == census.group { is_dead(entry) }
+    if is_member(entry, census) { is_dead(entry) }
   })
     and every pid in census.children {
       any entry in census.entries { entry.pid == pid }
@@ -96,6 +121,13 @@ pub fn Census.is_clear(self) -> Bool {
   // A suspended member could be resumed, and write into the next run's results.
   claim every entry in @entries {
     if entry.group == @group and entry.state is 'T' | 't' { not result }
+  }
+
+  // A living descendant has a living ancestor among the children, or is one of them.
+  claim if result and @scope is :tree {
+    every pid in @children {
+      any entry in @entries { entry.pid == pid and is_dead(entry) }
+    }
   }
 
   @survivors().is_empty() and @unseen().is_empty()
