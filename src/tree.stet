@@ -1,0 +1,85 @@
+// Signals this process's descendants one by one, which `--tree` needs for those outside the group.
+import unix
+import ./census { Census }
+import ./processes { Entry }
+
+// Returns none if that very process is gone, or can't be read just now.
+fn read_again(pid: Int, start_time: Int) -> Entry? {
+  claim if result is some(now) {
+    now.pid == pid and now.start_time == start_time and processes.read_entry(pid) returned result
+  }
+
+  now = try (processes.read_entry(pid) catch _ { none })
+  if now.pid == pid and now.start_time == start_time { now } else { none }
+}
+
+// The processes that have been shown to descend from this one. A census doesn't show that, since an
+// ID may pass to another process in the middle of a scan.
+type Kin { start_times: Map<Int, Int> = Map() }
+
+// If the parent still has its ID now, it had it when the child was read.
+fn Kin.has_parent_of(self, child: Entry) -> Bool {
+  claim if result {
+    Process.pid returned child.parent
+      or (@start_times.get(child.parent) is some(start_time)
+        and read_again(child.parent, start_time) returned some(_))
+  }
+
+  if child.parent == Process.pid() { return true }
+  start_time = @start_times.get(child.parent) else return false
+  read_again(child.parent, start_time) is not none
+}
+
+// Returns the process as it is now, if it's a child of this process or of one that was admitted.
+fn Kin.admit(edit self, seen: Entry) -> Entry? {
+  claim before Kin.has_parent_of(_, child) {
+    last read_again(seen.pid, seen.start_time) returned some(now) and now == child
+  }
+
+  claim match result {
+    some(now) => (now.pid, now.start_time) == (seen.pid, seen.start_time)
+      and Kin.has_parent_of(_, now) returned true
+    none => identical(self, old self)
+  }
+
+  claim every pid, start_time in @start_times {
+    (old @start_times).get(pid) == start_time or (pid, start_time) == (seen.pid, seen.start_time)
+  }
+
+  // If its parent dies between the two reads, it has passed to another.
+  var refused_parent: Int? = none
+  loop {
+    now = try read_again(seen.pid, seen.start_time)
+    if now.parent == refused_parent { return none }
+    if @has_parent_of(now) {
+      @start_times[now.pid] = now.start_time
+      return now
+    }
+
+    refused_parent = now.parent
+  }
+}
+
+// Follows a signal to the group, and takes it to the rest of the descendants that were `seen`.
+// Parents come first, or a wrapper could see one step end and begin its next.
+pub fn signal_rest(seen: Census, kind: unix.SignalKind) {
+  claim before ProcessControl.signal_exact(pid, start_time, sent) {
+    sent == kind
+      and last Kin.admit(_, entry) returned some(now)
+      and (pid, start_time) == (now.pid, now.start_time)
+      and (kind is :kill or (entry.group != seen.group and now.group != seen.group))
+  }
+
+  var kin = Kin {}
+  for entry in seen.family() {
+    now = kin.admit(entry) else continue
+
+    // A second SIGTERM could make it abandon its save, but a second SIGKILL does no harm.
+    may_have_had_it = entry.group == seen.group or now.group == seen.group
+    if may_have_had_it and kind is not :kill { continue }
+    if now.pid <= 1 { panic("init is nobody's descendant") }
+
+    // This fails if it has gone, or has become another user. A census then finds it alive.
+    _ = ProcessControl.signal_exact(now.pid, now.start_time, kind)
+  }
+}

@@ -1,0 +1,60 @@
+import system { FakeDisk }
+import unix { FakeProcess }
+
+const keeper = 5
+const job_group = 10
+
+with Fs, Disk, FileInfo, FileControl = FakeDisk.new()
+with Process, ProcessControl = FakeProcess { own_pid: keeper }
+
+fn entry(pid: Int, parent: Int) -> Entry {
+  Entry { pid, name: "job", state: 'S', parent, group: pid, threads: 1, start_time: 99 }
+}
+
+// Returns who is signaled, in order, if a scan found `scanned` and /proc has since come to be
+// `now`.
+fn signaled(scanned: [Entry], now: [Entry], kind: unix.SignalKind = :term) -> List<Int> {
+  for found in now {
+    Process.live_pids.push(found.pid)
+    Process.start_times[found.pid] = found.start_time
+    Fs.files["/proc/{found.pid}/stat"] = concat([
+      "{found.pid} (job) S {found.parent} {found.group} ",
+      "0 0 0 0 0 0 0 0 0 0 0 0 0 0 1 0 {found.start_time}",
+    ])
+  }
+
+  children = scanned.filter(found => found.parent == keeper).map(found => found.pid)
+  signal_rest(Census { group: job_group, entries: scanned, children, scope: :tree }, kind)
+  Process.sent_signals.map(sent => sent.pid)
+}
+
+test "the rest are signaled from the top down, and the group and strangers aren't" {
+  entries = [entry(7, 8), entry(8, 10), entry(10, keeper), entry(30, 1), entry(31, 30)]
+  expect signaled(entries, entries) == [8, 7]
+}
+
+test "a helper that started after the scan isn't asked" {
+  expect signaled([entry(20, keeper)], [entry(20, keeper), entry(21, 20)]) == [20]
+}
+
+test "one that has joined or left the group isn't asked twice, but is killed" {
+  (outside, inside) = (entry(20, keeper), Entry { ..entry(20, keeper), group: job_group })
+  (scanned, now) = each((outside, inside), (inside, outside))
+  expect signaled([scanned], [now]) == []
+  expect signaled([scanned], [now], :kill) == [20]
+}
+
+test "one whose parent has died is signaled, whichever ancestor adopted it" {
+  scanned = [entry(20, keeper), entry(21, 20), entry(22, 21)]
+  expect signaled(scanned, [entry(20, keeper), entry(22, each(keeper, 20))]) == [20, 22]
+}
+
+test "a stranger that has taken a member's ID is spared, and so is its child" {
+  now = [Entry { ..entry(20, 1), start_time: 100 }, entry(21, 20)]
+  expect signaled([entry(20, keeper), entry(21, 20)], now, each(:term, :kill)) == []
+}
+
+test "a stranger is spared if a member has taken its dead parent's ID" {
+  scanned = [entry(19, 20), entry(20, keeper)]
+  expect signaled(scanned, [entry(19, 1), entry(20, keeper)], each(:term, :kill)) == [20]
+}
