@@ -24,6 +24,12 @@ pub fn Census.unseen(self) -> List<Int> {
   @children.filter(pid => not @entries.any(entry => entry.pid == pid))
 }
 
+// If a parent died during the scan, the census may not show whose descendant its child is.
+pub fn Census.shows_every_parent(self) -> Bool {
+  pids = Set.of(@entries.map(entry => entry.pid))
+  @entries.all(entry => entry.parent == 0 or pids.has(entry.parent))
+}
+
 // Adds a process that the scan missed. One in the group counts as unseen, even if it's a zombie by
 // now, since it may have forked in turn. In a tree, so does any child that's a zombie by now.
 pub fn Census.add_newcomer(edit self, take entry: Entry) {

@@ -1,7 +1,7 @@
-// Stops a job's process group, and gathers the evidence that it has stopped.
+// Stops a job's members, and gathers the evidence that it has stopped.
 import tasks
 import unix
-import ./census { Census, is_dead, shows_nobody_alive }
+import ./census { Census, Scope, is_dead, is_member, shows_nobody_alive }
 import ./processes { Entry }
 
 // A killed process can take a while to free a large heap, or to return from a slow disk.
@@ -11,15 +11,21 @@ pub const wait_after_kill = 30s
 const first_pause = 2ms
 const longest_pause = 200ms
 
-// The job's process group.
+// If /proc hides other users' processes, no look shows every parent.
+const looks_before_asking = 3
+
+// The job's process group, and the descendants that have left it.
 pub port Group {
   signal(kind: unix.SignalKind)
-  census() within forever -> taken(Census) | unreadable
+  signal_rest(seen: Census, kind: unix.SignalKind) within forever
+  census(scope: Scope) within forever -> taken(Census) | unreadable
+    guarded claim if result is :taken(seen) { seen.scope == scope }
 }
 
 pub data Report {
   killed: List<Entry>,  // The members that were seen to outlast the grace period.
   evidence: Census?,    // The last look after the kill, or none if /proc couldn't be read.
+  scope: Scope = :group,
 }
 
 pub fn Report.is_finished(self) -> Bool {
@@ -35,8 +41,14 @@ fn sleep_through(time: Duration) -> Bool {
   tasks.sleep(time) is :woke
 }
 
-// Looks until the group is clear or `limit` has passed, and returns the last look.
-pub fn wait_until_clear(limit: Duration) -> Census? {
+// Looks until no member is alive or `limit` has passed, and returns the last look. With
+// `kills_rest`, it kills the descendants that each look finds.
+pub fn wait_until_clear(limit: Duration, scope: Scope, kills_rest: Bool = false) -> Census? {
+  claim before Group.signal_rest(seen, kind) {
+    kills_rest and kind is :kill and last Group.census returned :taken(taken) and taken == seen
+  }
+
+  claim if result is some(seen) { seen.scope == scope }
   claim if result is some(seen) { last Group.census returned :taken(taken) and taken == seen }
 
   claim if result is none { not last Group.census returned :taken(_) }
@@ -53,8 +65,9 @@ pub fn wait_until_clear(limit: Duration) -> Census? {
   var pause = first_pause
   loop {
     left = limit - (Clock.monotonic() - start)
-    seen: Census? = if Group.census() is :taken(taken) { taken } else { none }
+    seen: Census? = if Group.census(scope) is :taken(taken) { taken } else { none }
     if left <= 0s or (seen is some(found) and found.is_clear()) { return seen }
+    if kills_rest and seen is some(found) { _ = Group.signal_rest(found, :kill) }
     if not sleep_through(min(pause, left)) { return seen }
     pause = min(pause * 2, longest_pause)
   }
@@ -62,17 +75,57 @@ pub fn wait_until_clear(limit: Duration) -> Census? {
 
 spec fn is_living_members(members: [Entry], look: Census?) -> Bool {
   seen = look else return members.size == 0
-  members == seen.entries.filter(entry => entry.group == seen.group and not is_dead(entry))
+  members == seen.entries.filter(entry => is_member(entry, seen) and not is_dead(entry))
 }
 
-pub fn stop(grace: Duration) -> Report {
+// Finds who is to be asked to stop. They get only one request, so a poor look is tried again.
+fn look_before_asking() -> Census? {
+  var latest: Census? = none
+  for _ in 0..looks_before_asking {
+    :taken(seen) = Group.census(:tree) else continue
+    if seen.shows_every_parent() { return seen }
+    latest = seen
+  }
+
+  latest
+}
+
+fn signal_members(kind: unix.SignalKind, rest: Census?) {
+  claim before Group.signal_rest(seen, sent) {
+    seen == rest and sent == kind and Group.signal(kind) returned _
+  }
+
+  Group.signal(kind)
+  if rest is some(seen) { _ = Group.signal_rest(seen, kind) }
+}
+
+pub fn stop(grace: Duration, scope: Scope) -> Report {
+  claim result.scope == scope and if result.evidence is some(seen) { seen.scope == scope }
+
+  // Only a tree is signaled beyond its group, and each signal goes to the group first.
+  claim before Group.signal_rest(_, kind) {
+    scope is :tree and last Group.signal(sent) returned _ and sent == kind
+  }
+
+  // The rest are asked once, and are found first, so no helper that starts in answer is asked.
+  claim Group.signal_rest(_, :term).calls.size <= 1
+  claim before look_before_asking { Group.signal never called }
+  claim before Group.signal_rest(seen, kind) {
+    kind is :kill or (last look_before_asking returned look and look == seen)
+  }
+
+  claim if scope is :tree {
+    look_before_asking returned none
+      or (Group.signal_rest(_, :term) called and Group.signal_rest(_, :cont) called)
+  }
+
   // The group is always asked, woken and killed, in that order, whatever /proc shows.
   claim Group.signal.calls.map(call => call.args.kind) == [:term, :cont, :kill]
   claim before Group.signal(kind) {
     if kind == :kill { wait_until_clear(grace) returned _ }
   }
 
-  claim before wait_until_clear(_) { Group.signal(:cont) called }
+  claim before wait_until_clear(_, _, _) { Group.signal(:cont) called }
 
   // The evidence is a real look, the latest, and from after the kill.
   claim after Group.signal(kind) returned _ {
@@ -99,12 +152,15 @@ pub fn stop(grace: Duration) -> Report {
     }
   }
 
-  Group.signal(:term)
-  Group.signal(:cont)  // A suspended member can't act on the request until it's resumed.
-  before_kill = wait_until_clear(grace)
+  is_tree = scope is :tree
+  to_ask = if is_tree { look_before_asking() } else { none }
+  signal_members(:term, to_ask)
+  signal_members(:cont, to_ask)  // A suspended member can't act on the request until it's resumed.
+  before_kill = wait_until_clear(grace, scope)
 
-  // This is sent even if the group looks clear. It reaches every member in one step, which a scan
-  // can't, and nobody forks after it.
-  Group.signal(:kill)
-  Report { killed: before_kill?.survivors() else [], evidence: wait_until_clear(wait_after_kill) }
+  // This is sent even if the group looks clear. It reaches the whole group in one step, which a
+  // scan can't, and nobody in it forks afterward. The rest may, so they're killed at every look.
+  signal_members(:kill, rest: if is_tree { before_kill } else { none })
+  evidence = wait_until_clear(wait_after_kill, scope, kills_rest: is_tree)
+  Report { killed: before_kill?.survivors() else [], evidence, scope }
 }

@@ -22,7 +22,9 @@ FakeGroup is Group {
     }
   }
 
-  fn census(self) -> Group.census {
+  fn signal_rest(self, _seen: Census, _kind: unix.SignalKind) -> Group.signal_rest { :ok }
+
+  fn census(self, scope: Scope) -> Group.census {
     if not @is_readable { return :unreadable }
     var entries = List<Entry>()
     for pid, member in @members {
@@ -34,14 +36,14 @@ FakeGroup is Group {
         pid,
         name: "job",
         state,
-        parent: 1,
+        parent: 0,
         group: 10,
         threads: 1,
         start_time: 0,
       })
     }
 
-    :taken(Census { group: 10, entries, children: [] })
+    :taken(Census { group: 10, entries, children: [], scope })
   }
 }
 
@@ -57,7 +59,7 @@ test "each member gets the time it needs, up to the grace period" (
   grace: Seconds,
 ) {
   Group.members = members
-  report = stop(grace * 1s + 500ms)
+  report = stop(grace * 1s + 500ms, each(Scope.all))
   too_slow = members.count(member => member.is_stuck or member.needs > grace)
   needed = (members.map(member => member.needs).max() else 0) * 1s
   if too_slow > 0 {
@@ -73,25 +75,50 @@ test "each member gets the time it needs, up to the grace period" (
 test "with no grace period, the kill comes at once" {
   sim.set_max_delay(0ms)
   Group.members = [Member { needs: 1 }]
-  expect stop(0s).is_finished()
+  expect stop(0s, each(Scope.all)).is_finished()
   expect time_given() == 0s
 }
 
 test "a member that can't be killed is given up on after 30 s" {
   Group.members = [Member { needs: 0, is_stuck: true }]
   start = Clock.monotonic()
-  expect stop(1s).evidence?.survivors().size == 1
+  expect stop(1s, each(Scope.all)).evidence?.survivors().size == 1
   expect 31s <= Clock.monotonic() - start < 32s
 }
 
 test "without /proc, the group gets its grace and is killed, and nothing is declared" {
   Group.is_readable = false
-  expect not stop(5s).is_finished()
+  expect not stop(5s, each(Scope.all)).is_finished()
   expect time_given() >= 5s
 }
 
 test "a look that fails is tried again" {
   Group.census.answer_next(each(:unreadable, :malformed))
-  expect stop(5s).is_finished()
+  expect stop(5s, each(Scope.all)).is_finished()
   expect time_given() < 1s
+}
+
+fn sent_to_rest() -> List<unix.SignalKind> { Group.signal_rest.calls.map(call => call.args.kind) }
+
+test "a group's cleanup signals nobody else" {
+  Group.members = [Member { needs: 0, is_stuck: true }]
+  _ = stop(1s, :group)
+  expect sent_to_rest() == []
+}
+
+test "the rest of a tree are asked once, and killed for as long as any is alive" {
+  Group.members = [Member { needs: 0, is_stuck: true }]
+  _ = stop(1s, :tree)
+  sent = sent_to_rest()
+  expect sent[..2] == [:term, :cont]
+  expect sent.size > 100 and sent[2..].all(kind => kind is :kill)
+}
+
+test "a look that fails, or lacks a parent, doesn't cost the rest their request" {
+  stray = Entry { pid: 7, name: "job", state: 'S', parent: 8, group: 7, threads: 1, start_time: 0 }
+  torn = Census { group: 10, entries: [stray], children: [], scope: :tree }
+  Group.members = [Member { needs: 1 }, Member { needs: 1 }]
+  Group.census.answer_next(each(:unreadable, :taken(torn)))
+  expect stop(5s, :tree).is_finished()
+  expect Group.signal_rest.calls[0].args.seen.survivors().size == 2
 }

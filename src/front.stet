@@ -102,7 +102,7 @@ fn clean_up_for_keeper(leader_pid: Int, grace: Duration) -> Ending {
   }
 
   running = Job.take_over(leader_pid) else return lost_job
-  report = with Group = running { cleanup.stop(grace) }
+  report = with Group = running { cleanup.stop(grace, :group) }
   Outcome { cause: :keeper_died, command: running.finish(), cleanup: report }.ending()
 }
 

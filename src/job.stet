@@ -2,11 +2,12 @@
 import exec
 import tasks
 import unix
-import ./census { Census }
+import ./census { Census, Scope }
 import ./cleanup { Group }
 import ./outcome { Refusal, Status }
 import ./processes
 import ./progress
+import ./tree
 
 // The leader isn't reaped until `finish`, after the last signal. So its process ID, which is also
 // the group's, can't be given to an unrelated process meanwhile.
@@ -121,10 +122,15 @@ pub Job is Group {
     _ = Exec.signal(@leader, kind, group: true)
   }
 
-  fn census(self) -> Group.census {
+  fn signal_rest(self, seen: Census, kind: unix.SignalKind) -> Group.signal_rest {
+    tree.signal_rest(seen, kind)
+    :ok
+  }
+
+  fn census(self, scope: Scope) -> Group.census {
     // Nothing that the scan found is left out, and nor is any child, or a leader that's running.
     claim if result is :taken(seen) {
-      seen.group == @group
+      (seen.group, seen.scope) == (@group, scope)
         and (any processes.read_all(known) returned entries {
           known.is_empty() and entries.is_prefix_of(seen.entries)
         })
@@ -152,7 +158,7 @@ pub Job is Group {
     leader: List<Int> = if Exec.has_ended(@leader) { [] } else { [@group] }
     :ok(running) = Exec.adopted() else return :unreadable
     :ok(exited) = Exec.unreaped() else return :unreadable
-    var seen = Census { group: @group, entries, children: leader + running + exited }
+    var seen = Census { group: @group, entries, children: leader + running + exited, scope }
 
     // Without children, the keeper has no descendants that the scan could have missed.
     if not seen.children.is_empty() {

@@ -81,7 +81,7 @@ fn wait_for_job(running: Job, linger: Duration) -> Cause {
 
   running.wait_for_command()
   with Group = running {
-    is_clear = cleanup.wait_until_clear(linger) is some(seen) and seen.is_clear()
+    is_clear = cleanup.wait_until_clear(linger, :group) is some(seen) and seen.is_clear()
     if is_clear { :job_ended } else { :left_behind }
   }
 }
@@ -183,7 +183,7 @@ pub fn run(
   running = Job.start(plan.program, plan.arguments, shares_input: not ties.pipe.is_standard_input)
   to_front.send(:running(running.group))
   cause = watch(running, ties, signals, plan.linger)
-  report = with Group = running { cleanup.stop(plan.grace) }
+  report = with Group = running { cleanup.stop(plan.grace, :group) }
   to_front.send(:in_transition)
   Outcome { cause, command: running.finish(), cleanup: report }
 }
