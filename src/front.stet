@@ -4,6 +4,7 @@
 import exec
 import sockets
 import tasks
+import ./census { Scope }
 import ./cleanup { Group }
 import ./inbox { Inbox }
 import ./job { Job }
@@ -92,7 +93,7 @@ const lost_job = Ending {
   messages: ["cleanup NOT finished: the keeper died, and the job's group can't be found"],
 }
 
-fn clean_up_for_keeper(leader_pid: Int, grace: Duration) -> Ending {
+fn clean_up_for_keeper(leader_pid: Int, grace: Duration, scope: Scope) -> Ending {
   claim before Job.take_over(pid) { pid == leader_pid }
   claim before Exec.signal(_, _, _) { Job.finish never called }
   claim after Job.take_over(_) returned some(_) { cleanup.stop(grace) returned _ }
@@ -103,7 +104,7 @@ fn clean_up_for_keeper(leader_pid: Int, grace: Duration) -> Ending {
 
   running = Job.take_over(leader_pid) else return lost_job
   report = with Group = running { cleanup.stop(grace, :group) }
-  Outcome { cause: :keeper_died, command: running.finish(), cleanup: report }.ending()
+  Outcome { cause: :keeper_died, command: running.finish(), cleanup: report, scope }.ending()
 }
 
 // If the script has turned into this process, as by `exec`, this process holds the script's end of
@@ -158,7 +159,7 @@ fn run_through_keeper(plan: Plan, is_script: Bool, edit signals: Inbox) -> Endin
     :ended(status) => Ending { status, messages: [] }
     :not_started => never_started
     :in_transition => lost_job
-    :running(leader_pid) => clean_up_for_keeper(leader_pid, plan.grace)
+    :running(leader_pid) => clean_up_for_keeper(leader_pid, plan.grace, plan.scope)
   }
 }
 

@@ -2,7 +2,7 @@ import exec { FakeExec, Scripts }
 
 test "without the leader, nothing is signaled or declared" with Exec, Scripts = FakeExec.new() {
   Exec.take_adopted.answer_next(:failed(:missing))
-  expect clean_up_for_keeper(41, 1s) == Ending {
+  expect clean_up_for_keeper(41, 1s, :group) == Ending {
     status: :exited(123),
     messages: ["cleanup NOT finished: the keeper died, and the job's group can't be found"],
   }

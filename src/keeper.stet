@@ -3,7 +3,7 @@ import exec
 import sockets
 import tasks
 import unix
-import ./census { shows_nobody_alive }
+import ./census { Scope, shows_nobody_alive }
 import ./cleanup { Group }
 import ./inbox { stop_signals }
 import ./job { Job }
@@ -70,18 +70,19 @@ fn Ties.wait_for_break(self) -> Cause? {
   if is_front_dead { :front_died } else { none }
 }
 
-// The rest of the group gets a moment after the command exits, since a filter such as `>(gzip)` may
+// The other members get a moment after the command exits, since a filter such as `>(gzip)` may
 // still be writing the command's output.
-fn wait_for_job(running: Job, linger: Duration) -> Cause {
-  claim result is :job_ended | :left_behind and cleanup.wait_until_clear(linger) called
+fn wait_for_job(running: Job, linger: Duration, scope: Scope) -> Cause {
+  claim result is :job_ended | :left_behind and cleanup.wait_until_clear(linger, scope) called
   claim (result is :job_ended)
-    == (last cleanup.wait_until_clear(linger) returned some(seen) and shows_nobody_alive(seen))
+    == (last cleanup.wait_until_clear(linger, scope) returned some(seen)
+      and shows_nobody_alive(seen))
 
   claim before cleanup.wait_until_clear(_) { Job.wait_for_command returned _ }
 
   running.wait_for_command()
   with Group = running {
-    is_clear = cleanup.wait_until_clear(linger, :group) is some(seen) and seen.is_clear()
+    is_clear = cleanup.wait_until_clear(linger, scope) is some(seen) and seen.is_clear()
     if is_clear { :job_ended } else { :left_behind }
   }
 }
@@ -108,19 +109,25 @@ fn wait_for_stop_signal(running: Job, signals: sockets.SignalQueue) -> Cause? {
   }
 }
 
-fn watch(running: Job, ties: Ties, signals: sockets.SignalQueue, linger: Duration) -> Cause {
+fn watch(
+  running: Job,
+  ties: Ties,
+  signals: sockets.SignalQueue,
+  linger: Duration,
+  scope: Scope,
+) -> Cause {
   // The cause that's named was seen, and a run that was cut short never passes for one that ended.
   claim match result {
     :told_to_stop(kind) => sockets.SignalQueue.next returned some(kind)
     :pipe_closed | :script_died | :front_died => was_broken(ties, result)
-    :job_ended | :left_behind => wait_for_job(_, linger) returned result
+    :job_ended | :left_behind => wait_for_job(_, linger, scope) returned result
       and Ties.wait_for_break returned none
       and wait_for_stop_signal returned none
     :keeper_died => false
   }
 
   (ended, broken, told) = tasks.race(
-    () => wait_for_job(running, linger),
+    () => wait_for_job(running, linger, scope),
     () => ties.wait_for_break(),
     () => wait_for_stop_signal(running, signals),
   )
@@ -138,7 +145,7 @@ pub fn run(
   claim before Job.start(_, _, _) { last Lifeline.is_closed returned false }
 
   // Once the job has started, there's no way out but through the cleanup.
-  claim after Job.start(_, _, _) returned _ { cleanup.stop(plan.grace) returned _ }
+  claim after Job.start(_, _, _) returned _ { cleanup.stop(plan.grace, plan.scope) returned _ }
 
   // The leader is reaped only after the last signal, and once the front has let go of its ID.
   claim before Exec.signal(_, _, _) { Job.finish never called }
@@ -158,8 +165,8 @@ pub fn run(
     last progress.Sender.send(_, stage) returned _ and stage is :running(_)
   }
 
-  // A run counts as ordinary only if the group emptied before it was asked to stop.
-  claim before cleanup.stop(_) { watch returned _ }
+  // A run counts as ordinary only if every member ended before it was asked to stop.
+  claim before cleanup.stop(_, scope) { watch returned _ and scope == plan.scope }
   claim if succeeds and result?.cause == :job_ended { wait_for_job returned :job_ended }
 
   // The job is started as planned unless the pipe had closed, and the outcome is what was found.
@@ -167,12 +174,13 @@ pub fn run(
     program == plan.program and arguments == plan.arguments
   }
 
-  claim before watch(_, _, _, linger) { linger == plan.linger }
+  claim before watch(_, _, _, linger, scope) { linger == plan.linger and scope == plan.scope }
   claim if fails { Job.start failed _ }
   claim if succeeds {
     match result {
       some(ended) => watch returned ended.cause
         and cleanup.stop returned ended.cleanup
+        and ended.scope == plan.scope
         and Job.finish returned ended.command
       none => Lifeline.is_closed returned true and Job.start never called
     }
@@ -182,8 +190,8 @@ pub fn run(
   to_front.send(:in_transition)
   running = Job.start(plan.program, plan.arguments, shares_input: not ties.pipe.is_standard_input)
   to_front.send(:running(running.group))
-  cause = watch(running, ties, signals, plan.linger)
-  report = with Group = running { cleanup.stop(plan.grace, :group) }
+  cause = watch(running, ties, signals, plan.linger, plan.scope)
+  report = with Group = running { cleanup.stop(plan.grace, plan.scope) }
   to_front.send(:in_transition)
-  Outcome { cause, command: running.finish(), cleanup: report }
+  Outcome { cause, command: running.finish(), cleanup: report, scope: plan.scope }
 }

@@ -23,6 +23,7 @@ import ./watched { Pid }
 data Options {
   fd: Descriptor,  // the read end of a pipe whose write end the script holds
   script: Pid?,  // also watch this process, in case its subshells or children keep the pipe open
+  tree: Bool,  // treat all the command's descendants like its group, even those that leave it
   grace: Period = 10s,  // how long the group has between SIGTERM and SIGKILL
   linger: Period = 1s,  // how long the rest of the group may run on after the command exits
   program: cli.Setting,
@@ -211,6 +212,7 @@ fn read_role() -> Role {
     last cli.read<Options> returned given
       and (plan.pipe, plan.script) == (given.fd, given.script)
       and (plan.grace, plan.linger) == (given.grace, given.linger)
+      and (plan.scope is :tree) == given.tree
       and plan.program == given.program.text()
       and plan.arguments == given.arguments.texts()
   }
@@ -223,6 +225,7 @@ fn read_role() -> Role {
   :front(Plan {
     pipe: options.fd,
     script: options.script,
+    scope: if options.tree { :tree } else { :group },
     grace: options.grace,
     linger: options.linger,
     program: options.program.text(),

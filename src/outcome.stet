@@ -1,6 +1,6 @@
 // How a run ended, and how the tether passes that on to the script.
 import unix
-import ./census { shows_nobody_alive }
+import ./census { Scope, shows_nobody_alive }
 import ./cleanup { Report }
 import ./processes { Entry }
 
@@ -29,8 +29,8 @@ pub fn Refusal.ending(self) -> Ending { Ending { status: :exited(@code), message
 
 // Why the cleanup began.
 pub type Cause =
-  | job_ended    // The command exited, and its group emptied.
-  | left_behind  // The command exited, and others stayed in its group.
+  | job_ended    // The command exited, and so did the other members.
+  | left_behind  // The command exited, and other members stayed.
   | pipe_closed  // The script died, or let go of the pipe.
   | script_died  // The script died, and something that it started still holds the pipe.
   | front_died   // The process that the script started was killed.
@@ -38,17 +38,27 @@ pub type Cause =
   | told_to_stop(unix.SignalKind)
 
 // A command that was cut short has no status if it survived, or if a debugger still holds it.
-pub data Outcome { cause: Cause, command: Status?, cleanup: Report }
+// `scope` is the one that the script asked for.
+pub data Outcome { cause: Cause, command: Status?, cleanup: Report, scope: Scope = :group }
 
 pub spec fn has_evidence(report: Report) -> Bool {
   report.evidence is some(seen) and shows_nobody_alive(seen)
 }
 
-pub fn Outcome.status(self) -> Status {
-  claim if result != :exited(123) { has_evidence(@cleanup) }
-  claim if result == :exited(123) { not has_evidence(@cleanup) or @command == :exited(123) }
+// An empty group says nothing about the rest of a tree.
+spec fn has_full_evidence(ended: Outcome) -> Bool {
+  has_evidence(ended.cleanup) and (ended.scope is :group or ended.cleanup.scope is :tree)
+}
 
-  claim if @cleanup.is_finished() {
+fn Outcome.is_partial(self) -> Bool { @scope is :tree and @cleanup.scope is :group }
+
+fn Outcome.is_finished(self) -> Bool { @cleanup.is_finished() and not @is_partial() }
+
+pub fn Outcome.status(self) -> Status {
+  claim if result != :exited(123) { has_full_evidence(self) }
+  claim if result == :exited(123) { not has_full_evidence(self) or @command == :exited(123) }
+
+  claim if @is_finished() {
     result == match @cause {
       :job_ended if @cleanup.killed.is_empty() => @command
       :job_ended | :left_behind => if @command == :exited(0) { :exited(122) } else { @command }
@@ -63,7 +73,7 @@ pub fn Outcome.status(self) -> Status {
     @command == :exited(0) and @cause is :job_ended and @cleanup.killed.is_empty()
   }
 
-  if not @cleanup.is_finished() { return :exited(unfinished_code) }
+  if not @is_finished() { return :exited(unfinished_code) }
   match @cause {
     :job_ended | :left_behind => {
       own = @command else panic("these causes follow the wait for the command")
@@ -98,43 +108,56 @@ type Finding =
   | unfinished(Text)
   | escaped(Entry)
 
-fn Finding.text(self) -> Text {
+fn Finding.text(self, scope: Scope) -> Text {
   // No process can forge a verdict by the name that it takes.
   claim result.starts_with("cleanup finished") == (self is :finished)
   claim result.starts_with("cleanup NOT finished") == (self is :unfinished(_))
 
+  members = if scope is :tree { "job" } else { "group" }
   match self {
-    :asked_to_stop(cause) => "{explain(cause)}, so the group was asked to stop"
+    :asked_to_stop(cause) => "{explain(cause)}, so the {members} was asked to stop"
     :outlasted(entry) => "{label(entry)} outlasted the grace period"
-    :finished => "cleanup finished: nothing is alive in the group"
+    :finished => "cleanup finished: nothing is alive in the {members}"
     :unfinished(doubt) => "cleanup NOT finished: {doubt}"
     :escaped(entry) => "{label(entry)} left the group, and is still running in group {entry.group}"
   }
 }
 
 fn Outcome.doubts(self) -> List<Text> {
-  claim result.is_empty() == has_evidence(@cleanup)
+  claim result.is_empty() == has_full_evidence(self)
 
-  seen = @cleanup.evidence else return ["/proc can't be read"]
+  left_out: List<Text> = if @is_partial() {
+    ["the keeper died, so only the group was stopped"]
+  } else {
+    []
+  }
+
+  seen = @cleanup.evidence else return ["/proc can't be read"] + left_out
   seen.survivors().map(entry => "{label(entry)} is still alive, in state {Char(entry.state)}")
     + seen.unseen().map(pid => "{pid} can't be seen in /proc")
+    + left_out
 }
 
 fn Outcome.findings(self) -> List<Finding> {
-  claim result.has(:finished) == (has_evidence(@cleanup) and @cause is not :job_ended)
-  claim (any finding in result { finding is :unfinished(_) }) == not has_evidence(@cleanup)
+  claim result.has(:finished) == (has_full_evidence(self) and @cause is not :job_ended)
+  claim (any finding in result { finding is :unfinished(_) }) == not has_full_evidence(self)
   claim if @cause is not :job_ended { result.has(:asked_to_stop(@cause)) }
   claim every entry in @cleanup.killed { result.has(:outlasted(entry)) }
-  claim if @cause is not :keeper_died and @cleanup.evidence is some(seen) {
+  claim if @scope is :tree {
+    every finding in result { finding is not :escaped(_) }
+  }
+
+  claim if @scope is :group and @cause is not :keeper_died and @cleanup.evidence is some(seen) {
     every entry in seen.escapees() { result.has(:escaped(entry)) }
   }
 
   is_ordinary = @cause is :job_ended
   reason: List<Finding> = if is_ordinary { [] } else { [:asked_to_stop(@cause)] }
-  verdict: List<Finding> = if @cleanup.is_finished() and not is_ordinary { [:finished] } else { [] }
+  verdict: List<Finding> = if @is_finished() and not is_ordinary { [:finished] } else { [] }
 
   // The front may have the script's other jobs for children, and can't tell those from escapees.
-  escapees: List<Entry> = if @cause is :keeper_died {
+  // And nobody escapes from a tree.
+  escapees: List<Entry> = if @cause is :keeper_died or @scope is :tree {
     []
   } else {
     @cleanup.evidence?.escapees() else []
@@ -150,19 +173,19 @@ fn Outcome.findings(self) -> List<Finding> {
 // The lines for standard error.
 pub fn Outcome.messages(self) -> List<Text> {
   claim (any line in result { line.starts_with("cleanup finished") })
-    == (has_evidence(@cleanup) and @cause is not :job_ended)
+    == (has_full_evidence(self) and @cause is not :job_ended)
 
   claim (any line in result { line.starts_with("cleanup NOT finished") })
-    == not has_evidence(@cleanup)
+    == not has_full_evidence(self)
 
   claim if @cause is not :job_ended { not result.is_empty() }
 
   // An ordinary run adds nothing to the command's own errors.
   claim if @cause is :job_ended and @cleanup.killed.is_empty() and @cleanup.evidence is some(seen) {
-    if shows_nobody_alive(seen) and seen.escapees().is_empty() { result.is_empty() }
+    if has_full_evidence(self) and seen.escapees().is_empty() { result.is_empty() }
   }
 
-  @findings().map(finding => finding.text())
+  @findings().map(finding => finding.text(@cleanup.scope))
 }
 
 pub fn Outcome.ending(self) -> Ending {

@@ -46,3 +46,16 @@ test "a cut-short run says why, who was killed, how it ended and who escaped" {
     "20 (daemon) left the group, and is still running in group 20",
   ]
 }
+
+test "in a tree, a survivor outside the group is no escapee, and gives 123" {
+  outsider = Entry { ..stuck, group: 11 }
+  evidence = Census { group: 10, entries: [outsider], children: [11], scope: :tree }
+  cleanup = Report { killed: [outsider], evidence, scope: :tree }
+  ended = Outcome { cause: :left_behind, command: :exited(0), cleanup, scope: :tree }
+  expect ended.status() == :exited(123)
+  expect ended.messages() == [
+    "the command left processes behind, so the job was asked to stop",
+    "11 (fit) outlasted the grace period",
+    "cleanup NOT finished: 11 (fit) is still alive, in state D",
+  ]
+}

@@ -11,6 +11,7 @@ import json { Json }
 import net
 import sockets
 import time
+import ./census { Scope }
 import ./lifeline { Descriptor }
 import ./outcome { Refusal, Status }
 import ./watched { Pid }
@@ -22,6 +23,7 @@ pub const socket_variable: Literal = "TETHER_KEEPER_SOCKET"
 pub data Plan {
   pipe: Descriptor,
   script: Pid?,
+  scope: Scope = :group,
   grace: time.Seconds,
   linger: time.Seconds,
   program: Text,

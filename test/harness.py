@@ -1,4 +1,5 @@
 """What the test scripts share. They try the built program, $PROGRAM, on real processes."""
+import contextlib
 import os
 import signal
 import subprocess
@@ -120,3 +121,45 @@ def status_field(pid, name):
 
 def is_alive(pid):
     return status_field(pid, "State") not in (None, "Z", "X")
+
+
+TREE = f"{TETHER} --tree"
+JOB_FINISHED = b"tether: cleanup finished: nothing is alive in the job\n"
+
+
+class TreeCase(Case):
+    """Finds a test's processes by their working folder, and kills any that the test leaves."""
+
+    def setUp(self):
+        super().setUp()
+        self.folder = os.getcwd()
+        self.addCleanup(self.wait_until, lambda: not self.kill_leftovers())
+
+    def living(self, *command):
+        """Returns the test's living processes whose command lines begin with these words."""
+        found = []
+        for pid in map(int, filter(str.isdigit, os.listdir("/proc"))):
+            try:
+                if pid != os.getpid() and os.readlink(f"/proc/{pid}/cwd") == self.folder:
+                    if tuple(read(f"/proc/{pid}/cmdline").split("\0")[: len(command)]) == command:
+                        found.append(pid)
+            except (FileNotFoundError, ProcessLookupError, PermissionError):
+                pass
+        return found
+
+    def started(self, *command):
+        self.wait_until(lambda: self.living(*command))
+        return self.living(*command)[0]
+
+    def kill_leftovers(self):
+        pids = self.living()
+        for pid in pids:
+            with contextlib.suppress(ProcessLookupError):
+                os.kill(pid, signal.SIGKILL)
+        return pids
+
+    def finish_job(self, tether):
+        """Like `finish`, and expects every one of the test's processes to have ended."""
+        result = self.finish(tether)
+        self.assertEqual(self.living(), [])
+        return result
