@@ -7,7 +7,8 @@ limits src/main.stet
   only src/job, src/front may use exec.any_program
   only src/job, src/front may use Exec.signal
   only src/tree may use ProcessControl.signal
-  nobody may use Exec.signal_adopted, Exec.reap
+  only src/job may use Exec.signal_adopted
+  nobody may use Exec.reap
   only src/lifeline may use system.any_setting
   only src/processes, src/lifeline may use files
   // The only socket is a Unix one between the front and the keeper. Its name is new in each run,

@@ -20,13 +20,16 @@ pub fn Census.survivors(self) -> List<Entry> {
   @entries.filter(entry => (entry.group == @group or others.has(entry.pid)) and entry.is_living())
 }
 
+fn Census.pids(self) -> Set<Int> { Set.of(@entries.map(entry => entry.pid)) }
+
 pub fn Census.unseen(self) -> List<Int> {
-  @children.filter(pid => not @entries.any(entry => entry.pid == pid))
+  pids = @pids()
+  @children.filter(pid => not pids.has(pid))
 }
 
 // If a parent died during the scan, the census may not show whose descendant its child is.
 pub fn Census.shows_every_parent(self) -> Bool {
-  pids = Set.of(@entries.map(entry => entry.pid))
+  pids = @pids()
   @entries.all(entry => entry.parent == 0 or pids.has(entry.parent))
 }
 

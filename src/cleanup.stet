@@ -18,6 +18,7 @@ const looks_before_asking = 3
 pub port Group {
   signal(kind: unix.SignalKind)
   signal_rest(seen: Census, kind: unix.SignalKind) within forever
+  kill_orphans() within forever
   census(scope: Scope) within forever -> taken(Census) | unreadable
     guarded claim if result is :taken(seen) { seen.scope == scope }
 }
@@ -42,12 +43,13 @@ fn sleep_through(time: Duration) -> Bool {
 }
 
 // Looks until no member is alive or `limit` has passed, and returns the last look. With
-// `kills_rest`, it kills the descendants that each look finds.
+// `kills_rest`, it kills the orphans before each look, and then the descendants that it finds.
 pub fn wait_until_clear(limit: Duration, scope: Scope, kills_rest: Bool = false) -> Census? {
   claim before Group.signal_rest(seen, kind) {
     kills_rest and kind is :kill and last Group.census returned :taken(taken) and taken == seen
   }
 
+  claim before Group.kill_orphans { kills_rest }
   claim if result is some(seen) { seen.scope == scope }
   claim if result is some(seen) { last Group.census returned :taken(taken) and taken == seen }
 
@@ -64,6 +66,7 @@ pub fn wait_until_clear(limit: Duration, scope: Scope, kills_rest: Bool = false)
   start = Clock.monotonic()
   var pause = first_pause
   loop {
+    if kills_rest { _ = Group.kill_orphans() }
     left = limit - (Clock.monotonic() - start)
     seen: Census? = if Group.census(scope) is :taken(taken) { taken } else { none }
     if left <= 0s or (seen is some(found) and found.is_clear()) { return seen }
@@ -106,6 +109,8 @@ pub fn stop(grace: Duration, scope: Scope) -> Report {
   claim before Group.signal_rest(_, kind) {
     scope is :tree and last Group.signal(sent) returned _ and sent == kind
   }
+
+  claim before Group.kill_orphans { scope is :tree and Group.signal(:kill) returned _ }
 
   // The rest are asked once, and are found first, so no helper that starts in answer is asked.
   claim Group.signal_rest(_, :term).calls.size <= 1

@@ -24,6 +24,8 @@ FakeGroup is Group {
 
   fn signal_rest(self, _seen: Census, _kind: unix.SignalKind) -> Group.signal_rest { :ok }
 
+  fn kill_orphans(self) -> Group.kill_orphans { :ok }
+
   fn census(self, scope: Scope) -> Group.census {
     if not @is_readable { return :unreadable }
     var entries = List<Entry>()
@@ -104,6 +106,7 @@ test "a group's cleanup signals nobody else" {
   Group.members = [Member { needs: 0, is_stuck: true }]
   _ = stop(1s, :group)
   expect sent_to_rest() == []
+  expect Group.kill_orphans never called
 }
 
 test "the rest of a tree are asked once, and killed for as long as any is alive" {
@@ -112,6 +115,12 @@ test "the rest of a tree are asked once, and killed for as long as any is alive"
   sent = sent_to_rest()
   expect sent[..2] == [:term, :cont]
   expect sent.size > 100 and sent[2..].all(kind => kind is :kill)
+}
+
+test "a tree's orphans are killed even if no look succeeds" {
+  Group.is_readable = false
+  expect not stop(1s, :tree).is_finished()
+  expect Group.kill_orphans.calls.size > 100
 }
 
 test "a look that fails, or lacks a parent, doesn't cost the rest their request" {

@@ -105,6 +105,25 @@ pub fn reap_orphans(pids: [Int]) {
   }
 }
 
+// Another user's process could keep the chase going forever, so it breaks off for a look.
+const rounds_between_looks = 1000
+
+// Kills the adopted processes, and those that they leave in turn, for as long as more turn up. A
+// process that forks and exits at once is gone before a scan of /proc ends, but this is quicker.
+pub fn kill_orphans() {
+  claim before Exec.signal_adopted(pid, kind) {
+    kind is :kill and last Exec.adopted returned :ok(pids) and pids.has(pid)
+  }
+
+  for _ in 0..rounds_between_looks {
+    :ok(running) = Exec.adopted() else return
+    for pid in running { _ = Exec.signal_adopted(pid, :kill) }
+    exited = exited_orphans()
+    if exited.is_empty() { return }
+    reap_orphans(exited)
+  }
+}
+
 // Once the command has ended, only a census reaps, so that no child vanishes before it's been read.
 pub fn Job.reap_while_running(self) {
   if not Exec.has_ended(@leader) { reap_orphans(exited_orphans()) }
@@ -124,6 +143,11 @@ pub Job is Group {
 
   fn signal_rest(self, seen: Census, kind: unix.SignalKind) -> Group.signal_rest {
     tree.signal_rest(seen, kind)
+    :ok
+  }
+
+  fn kill_orphans(self) -> Group.kill_orphans {
+    kill_orphans()
     :ok
   }
 

@@ -47,6 +47,7 @@ type Role = front(Plan) | keeper(socket: Text)
 // These are the only ways to signal a process, to reap one, or to get hold of one. Each has claims
 // about which process that is.
 claim never uses Exec.signal except [Job.signal, Job.signal_command, front.relay]
+claim never uses Exec.signal_adopted except [job.kill_orphans]
 claim never uses ProcessControl.signal except [tree.signal_rest]
 claim never uses Exec.wait except [Job.finish, job.reap_orphans, front.wait_for_keeper]
 claim never uses Exec.take_adopted except [Job.take_over, job.reap_orphans]

@@ -3,6 +3,7 @@
 import os
 import re
 import signal
+import subprocess
 import time
 import unittest
 
@@ -20,6 +21,21 @@ signal.sigwait([signal.SIGTERM])
 unblock = lambda: signal.pthread_sigmask(signal.SIG_SETMASK, [])
 subprocess.run(["sh", "-c", "sleep 1; echo saved > out"], preexec_fn=unblock)
 print(1 + (signal.SIGTERM in signal.sigpending()))
+"""
+
+# Each process forks into a new session and exits at once, which Python is too slow for. It gives
+# up after 10 s, and says so.
+HOPPER = """
+#include <signal.h>
+#include <stdio.h>
+#include <time.h>
+#include <unistd.h>
+int main(void) {
+    signal(SIGTERM, SIG_IGN);
+    for (time_t end = time(0) + 10; time(0) < end; setsid())
+        if (fork()) _exit(0);
+    puts("never caught");
+}
 """
 
 
@@ -82,6 +98,16 @@ class Tree(TreeCase):
         self.assertEqual((code, output), (-signal.SIGTERM, b""))
         self.assertLessEqual(chain, set(map(int, re.findall(rb"(\d+) \(sh\) outlasted the grace", errors))))
         self.assertTrue(errors.endswith(JOB_FINISHED), errors)
+
+    def test_processes_that_are_gone_before_a_scan_ends(self):
+        write("hopper.c", HOPPER)
+        subprocess.run(["cc", "-o", "hopper", "hopper.c"], check=True)
+        job = "./hopper; ./hopper"
+        for _ in range(3):
+            tether = self.start("--tree", "--linger", "200ms", "--grace", "200ms", "sh", "-c", job)
+            code, output, errors = self.finish_job(tether)
+            self.assertEqual((code, output), (122, b""))
+            self.assertTrue(errors.endswith(JOB_FINISHED), errors)
 
     def test_an_inner_tether_does_not_lengthen_the_grace_period(self):
         write("write", f"trap '' TERM; {WRITER}")
