@@ -93,18 +93,22 @@ const lost_job = Ending {
   messages: ["cleanup NOT finished: the keeper died, and the job's group can't be found"],
 }
 
-fn clean_up_for_keeper(leader_pid: Int, grace: Duration, scope: Scope) -> Ending {
+// Stops the members within `reach`, which may be less than the plan's scope.
+fn clean_up_for_keeper(leader_pid: Int, plan: Plan, reach: Scope) -> Ending {
   claim before Job.take_over(pid) { pid == leader_pid }
+  claim before cleanup.stop(_, scope) { scope == reach }
   claim before Exec.signal(_, _, _) { Job.finish never called }
-  claim after Job.take_over(_) returned some(_) { cleanup.stop(grace) returned _ }
+  claim after Job.take_over(_) returned some(_) { cleanup.stop(plan.grace) returned _ }
   claim result.status is :exited(123 | 125) and not result.messages.is_empty()
   claim if result.status == :exited(125) {
-    any cleanup.stop returned report { outcome.has_evidence(report) }
+    (plan.scope is :group or reach is :tree)
+      and any cleanup.stop returned report { outcome.has_evidence(report) }
   }
 
   running = Job.take_over(leader_pid) else return lost_job
-  report = with Group = running { cleanup.stop(grace, :group) }
-  Outcome { cause: :keeper_died, command: running.finish(), cleanup: report, scope }.ending()
+  report = with Group = running { cleanup.stop(plan.grace, reach) }
+  command = running.finish()
+  Outcome { cause: :keeper_died, command, cleanup: report, scope: plan.scope }.ending()
 }
 
 // If the script has turned into this process, as by `exec`, this process holds the script's end of
@@ -117,11 +121,20 @@ fn run_through_keeper(plan: Plan, is_script: Bool, edit signals: Inbox) -> Endin
   // The front signals no process but its keeper, and no group but the one that the keeper named.
   claim before relay(_, target, _) { start_keeper returned target }
   claim before wait_for_keeper(target) { start_keeper returned target }
-  claim before clean_up_for_keeper(pid, time) {
-    time == plan.grace
+  claim before clean_up_for_keeper(pid, given, _) {
+    given == plan
       and wait_for_keeper returned _
       and last progress.Receiver.latest returned :running(named)
       and named == pid
+  }
+
+  // It goes beyond that group only if no orphan can be another job's.
+  claim before job.will_own_every_orphan {
+    job.adopt_orphans returned _ and start_keeper never called
+  }
+
+  claim before clean_up_for_keeper(_, _, reach) {
+    (reach is :tree) == (plan.scope is :tree and job.will_own_every_orphan returned true)
   }
 
   claim if succeeds { wait_for_keeper called }
@@ -147,6 +160,7 @@ fn run_through_keeper(plan: Plan, is_script: Bool, edit signals: Inbox) -> Endin
 
   job.adopt_orphans()  // If the keeper dies, the job passes to this process.
   job.reap_orphans(job.exited_orphans())
+  reach: Scope = if plan.scope is :tree and job.will_own_every_orphan() { :tree } else { :group }
   listener = progress.Listener()
   child = start_keeper(listener.name)
   var from_keeper = greet(child, listener, plan) else {
@@ -159,7 +173,7 @@ fn run_through_keeper(plan: Plan, is_script: Bool, edit signals: Inbox) -> Endin
     :ended(status) => Ending { status, messages: [] }
     :not_started => never_started
     :in_transition => lost_job
-    :running(leader_pid) => clean_up_for_keeper(leader_pid, plan.grace, plan.scope)
+    :running(leader_pid) => clean_up_for_keeper(leader_pid, plan, reach)
   }
 }
 

@@ -90,6 +90,22 @@ pub fn exited_orphans() -> List<Int> {
   if Exec.unreaped() is :ok(pids) { pids } else { [] }
 }
 
+// True if every orphan that this process adopts from now on will descend from a child that it has
+// yet to start. A container's first process also adopts the orphans of whoever enters the
+// container.
+pub fn will_own_every_orphan() -> Bool {
+  claim if result {
+    Exec.adopted returned :ok([])
+      and Exec.unreaped returned :ok([])
+      and Process.pid never returned 1
+  }
+
+  // A child that exits between the two listings shows in the second.
+  claim before Exec.unreaped { Exec.adopted returned _ }
+
+  Process.pid() != 1 and Exec.adopted() is :ok([]) and Exec.unreaped() is :ok([])
+}
+
 // Reaps adopted processes, and so never the leader of a Job.
 pub fn reap_orphans(pids: [Int]) {
   claim before Exec.take_adopted(pid) { pids.has(pid) }

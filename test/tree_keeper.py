@@ -1,0 +1,75 @@
+#!/usr/bin/env python3
+"""With --tree, the keeper itself is killed."""
+import os
+import signal
+import unittest
+
+from harness import JOB_FINISHED, NAME_KEEPER, TREE, TreeCase, is_alive, read, write
+
+JOB = f"{NAME_KEEPER}; setsid sleep 21 > /dev/null 2>&1 & sleep 22 & wait"
+SAVER = "trap 'sleep 0.3; echo saved > result; exit 0' TERM; echo $$ > saver; sleep 100 & wait"
+
+CLEANED_UP = b"tether: the keeper died, so the job was asked to stop\n" + JOB_FINISHED
+ONLY_THE_GROUP = (
+    b"tether: the keeper died, so the group was asked to stop\n"
+    b"tether: cleanup NOT finished: the keeper died, so only the group was stopped\n"
+)
+
+
+class TreeKeeper(TreeCase):
+    def kill_keeper(self, launch):
+        """Returns the script's status, output and errors."""
+        write("job", JOB)
+        script = self.start_bash(launch)
+        self.started("sleep", "21"), self.started("sleep", "22")
+        os.kill(self.watching_keeper(), signal.SIGKILL)
+        return self.finish(script)
+
+    def test_the_whole_job_is_cleaned_up_and_the_script_s_other_job_is_not(self):
+        result = self.kill_keeper(f"sleep 20 > /dev/null 2>&1 & {TREE} sh job; exit $?")
+        self.assertEqual(result, (125, b"", CLEANED_UP))
+        self.assertEqual(self.living(), self.living("sleep", "20"))
+        self.assertEqual(len(self.living()), 1)
+
+    def test_a_child_that_had_already_exited_does_not_matter(self):
+        leave_zombie = "import os, sys; os.waitid(os.P_PID, os.fork() or os._exit(0), os.WEXITED | os.WNOWAIT)"
+        launch = f"exec python3 -c '{leave_zombie}; os.execv(sys.argv[1], sys.argv[1:])' {TREE} sh job"
+        self.assertEqual(self.kill_keeper(launch), (125, b"", CLEANED_UP))
+        self.assertEqual(self.living(), [])
+
+    def test_with_a_living_child_only_the_group_is_stopped(self):
+        result = self.kill_keeper(f"sleep 20 > /dev/null 2>&1 & exec {TREE} sh job")
+        self.assertEqual(result, (123, b"", ONLY_THE_GROUP))
+        self.assertEqual([len(self.living("sleep", time)) for time in ("20", "21", "22")], [1, 1, 0])
+
+    def test_so_too_if_that_child_has_since_left_an_orphan(self):
+        write("earlier", "echo $$ > parent; until [ -e keeper ]; do sleep 0.01; done; setsid sleep 20 &")
+        write("job", JOB)
+        script = self.start_bash(f"sh earlier > /dev/null 2>&1 & exec {TREE} sh job")
+        parent, stranger = self.pid_in("parent"), self.started("sleep", "20")
+        self.wait_until(lambda: not is_alive(parent))
+        self.started("sleep", "21")
+        os.kill(self.watching_keeper(), signal.SIGKILL)
+        self.assertEqual(self.finish(script), (123, b"", ONLY_THE_GROUP))
+        self.assertTrue(is_alive(stranger))
+
+    def test_a_worker_outside_the_group_gets_its_grace(self):
+        tether = self.start("--tree", "--grace", "1h", "sh", "-c", f'{NAME_KEEPER}; setsid sh -c "$0" & wait', SAVER)
+        self.wait_for_child_of(self.pid_in("saver"), "sleep")
+        os.kill(self.watching_keeper(), signal.SIGKILL)
+        self.assertEqual(self.finish_job(tether), (125, b"", CLEANED_UP))
+        self.assertEqual(read("result"), "saved\n")
+
+    def test_during_the_grace_period(self):
+        job = f"{NAME_KEEPER}; echo $$ > pid; setsid sh -c \"trap '' TERM; exec sleep 21\" & wait"
+        tether = self.start("--tree", "--grace", "2s", "sh", "-c", job)
+        keeper, leader, stubborn = self.watching_keeper(), self.pid_in("pid"), self.started("sleep", "21")
+        self.writer.close()
+        self.wait_until(lambda: not is_alive(leader))
+        os.kill(keeper, signal.SIGKILL)
+        code, _, errors = self.finish_job(tether)
+        self.assertEqual(code, 125)
+        self.assertTrue(errors.endswith(b"%d (sleep) outlasted the grace period\n" % stubborn + JOB_FINISHED), errors)
+
+
+unittest.main()
