@@ -10,8 +10,8 @@ pub type Scope =
 // the listing by a parent that then died. But the tether adopts its job's orphans, so every member
 // descends from one of its `children`, which are listed after the scan. If the scan didn't see one
 // of those, it isn't evidence that the job is gone. Members that are found after the scan are
-// listed with them.
-pub data Census { group: Int, entries: List<Entry>, children: List<Int>, scope: Scope = :group }
+// listed with them. There's no `group` if the keeper died without naming it.
+pub data Census { group: Int?, entries: List<Entry>, children: List<Int>, scope: Scope = :group }
 
 pub fn Census.survivors(self) -> List<Entry> {
   claim result == @entries.filter(entry => is_member(entry, self) and not is_dead(entry))

@@ -93,6 +93,20 @@ const lost_job = Ending {
   messages: ["cleanup NOT finished: the keeper died, and the job's group can't be found"],
 }
 
+// A tree needs no leader, since all that's left of it descends from this process.
+fn clean_up_without_leader(grace: Duration, reach: Scope) -> Ending {
+  claim before cleanup.stop(time, scope) { time == grace and scope is :tree and reach is :tree }
+  claim (cleanup.stop returned _) == (reach is :tree)
+  claim result.status is :exited(123 | 125) and not result.messages.is_empty()
+  claim if result.status == :exited(125) {
+    any cleanup.stop returned report { outcome.has_evidence(report) }
+  }
+
+  if reach is :group { return lost_job }
+  report = with Group = job.Orphans {} { cleanup.stop(grace, :tree) }
+  Outcome { cause: :keeper_died, command: none, cleanup: report, scope: :tree }.ending()
+}
+
 // Stops the members within `reach`, which may be less than the plan's scope.
 fn clean_up_for_keeper(leader_pid: Int, plan: Plan, reach: Scope) -> Ending {
   claim before Job.take_over(pid) { pid == leader_pid }
@@ -105,7 +119,7 @@ fn clean_up_for_keeper(leader_pid: Int, plan: Plan, reach: Scope) -> Ending {
       and any cleanup.stop returned report { outcome.has_evidence(report) }
   }
 
-  running = Job.take_over(leader_pid) else return lost_job
+  running = Job.take_over(leader_pid) else return clean_up_without_leader(plan.grace, reach)
   report = with Group = running { cleanup.stop(plan.grace, reach) }
   command = running.finish()
   Outcome { cause: :keeper_died, command, cleanup: report, scope: plan.scope }.ending()
@@ -133,8 +147,10 @@ fn run_through_keeper(plan: Plan, is_script: Bool, edit signals: Inbox) -> Endin
     job.adopt_orphans returned _ and start_keeper never called
   }
 
-  claim before clean_up_for_keeper(_, _, reach) {
-    (reach is :tree) == (plan.scope is :tree and job.will_own_every_orphan returned true)
+  claim before cleanup.stop(time, scope) {
+    time == plan.grace
+      and wait_for_keeper returned _
+      and (scope is :tree) == (plan.scope is :tree and job.will_own_every_orphan returned true)
   }
 
   claim if succeeds { wait_for_keeper called }
@@ -172,7 +188,7 @@ fn run_through_keeper(plan: Plan, is_script: Bool, edit signals: Inbox) -> Endin
   match from_keeper.latest() {
     :ended(status) => Ending { status, messages: [] }
     :not_started => never_started
-    :in_transition => lost_job
+    :in_transition => clean_up_without_leader(plan.grace, reach)
     :running(leader_pid) => clean_up_for_keeper(leader_pid, plan, reach)
   }
 }

@@ -168,52 +168,89 @@ pub Job is Group {
   }
 
   fn census(self, scope: Scope) -> Group.census {
-    // Nothing that the scan found is left out, and nor is any child, or a leader that's running.
-    claim if result is :taken(seen) {
-      (seen.group, seen.scope) == (@group, scope)
-        and (any processes.read_all(known) returned entries {
-          known.is_empty() and entries.is_prefix_of(seen.entries)
-        })
-        and (any Exec.adopted returned :ok(pids) {
-          every pid in pids { seen.children.has(pid) }
-        })
-        and (last Exec.unreaped returned :ok(pids) and every pid in pids { seen.children.has(pid) })
-        and (seen.children.has(@group) or Exec.has_ended returned true)
+    claim any take_census(given, wanted) returned taken {
+      given?.group == @group and wanted == scope and taken == result
     }
 
-    claim if result is :unreadable {
-      processes.read_all failed _
-        or add_newcomers failed _
-        or Exec.adopted returned :failed(_)
-        or Exec.unreaped returned :failed(_)
-    }
-
-    claim before Exec.adopted { processes.read_all returned _ }
-
-    reap_orphans(exited_orphans())
-    entries = processes.read_all() catch _ { return :unreadable }
-
-    // The order matters. A process that exits between two of these steps shows in the later one,
-    // and so do the orphans that it leaves.
-    leader: List<Int> = if Exec.has_ended(@leader) { [] } else { [@group] }
-    :ok(running) = Exec.adopted() else return :unreadable
-    :ok(exited) = Exec.unreaped() else return :unreadable
-    var seen = Census { group: @group, entries, children: leader + running + exited, scope }
-
-    // Without children, the keeper has no descendants that the scan could have missed.
-    if not seen.children.is_empty() {
-      add_newcomers(edit seen) catch _ { return :unreadable }
-    }
-
-    :taken(seen)
+    take_census(self, scope)
   }
+}
+
+// What's left of a job whose leader can't be found. It has no group that's safe to signal.
+pub data Orphans {}
+
+pub Orphans is Group {
+  fn signal(self, _kind: unix.SignalKind) {}
+
+  fn signal_rest(self, seen: Census, kind: unix.SignalKind) -> Group.signal_rest {
+    tree.signal_rest(seen, kind)
+    :ok
+  }
+
+  fn kill_orphans(self) -> Group.kill_orphans {
+    kill_orphans()
+    :ok
+  }
+
+  fn census(self, scope: Scope) -> Group.census {
+    claim take_census(none, scope) returned result
+
+    take_census(none, scope)
+  }
+}
+
+fn take_census(known_job: read Job?, scope: Scope) -> Group.census {
+  // Nothing that the scan found is left out, and nor is any child, or a leader that's running.
+  claim if result is :taken(seen) {
+    (seen.group, seen.scope) == (known_job?.group, scope)
+      and (any processes.read_all(known) returned entries {
+        known.is_empty() and entries.is_prefix_of(seen.entries)
+      })
+      and (any Exec.adopted returned :ok(pids) {
+        every pid in pids { seen.children.has(pid) }
+      })
+      and (last Exec.unreaped returned :ok(pids) and every pid in pids { seen.children.has(pid) })
+      and if known_job is some(job) { seen.children.has(job.group) or Exec.has_ended returned true }
+  }
+
+  claim if result is :unreadable {
+    processes.read_all failed _
+      or add_newcomers failed _
+      or Exec.adopted returned :failed(_)
+      or Exec.unreaped returned :failed(_)
+  }
+
+  claim before Exec.adopted { processes.read_all returned _ }
+
+  reap_orphans(exited_orphans())
+  entries = processes.read_all() catch _ { return :unreadable }
+
+  // The order matters. A process that exits between two of these steps shows in the later one,
+  // and so do the orphans that it leaves.
+  leader: List<Int> = if known_job is some(job) and not Exec.has_ended(job.leader) {
+    [job.group]
+  } else {
+    []
+  }
+
+  :ok(running) = Exec.adopted() else return :unreadable
+  :ok(exited) = Exec.unreaped() else return :unreadable
+  var seen = Census { group: known_job?.group, entries, children: leader + running + exited, scope }
+
+  // Without children, the keeper has no descendants that the scan could have missed.
+  if not seen.children.is_empty() {
+    add_newcomers(edit seen) catch _ { return :unreadable }
+  }
+
+  :taken(seen)
 }
 
 // Looks at the processes that started during the scan. The new children may all be an escapee's
 // orphans, which mustn't count as members. And a process that was seen outside the group may have
 // forked a member just before it left, so /proc is listed again after those are read.
 fn add_newcomers(edit seen: Census) {
-  claim seen.group == old seen.group and (old seen.entries).is_prefix_of(seen.entries)
+  claim (seen.group, seen.scope) == (old seen.group, old seen.scope)
+    and (old seen.entries).is_prefix_of(seen.entries)
   claim every pid in old seen.children { seen.children.has(pid) }
 
   for pid in seen.unseen() {

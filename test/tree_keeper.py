@@ -2,14 +2,16 @@
 """With --tree, the keeper itself is killed."""
 import os
 import signal
+import time
 import unittest
 
-from harness import JOB_FINISHED, NAME_KEEPER, TREE, TreeCase, is_alive, read, write
+from harness import JOB_FINISHED, NAME_KEEPER, TREE, TreeCase, is_alive, keeper_of, read, write
 
 JOB = f"{NAME_KEEPER}; setsid sleep 21 > /dev/null 2>&1 & sleep 22 & wait"
 SAVER = "trap 'sleep 0.3; echo saved > result; exit 0' TERM; echo $$ > saver; sleep 100 & wait"
 
 CLEANED_UP = b"tether: the keeper died, so the job was asked to stop\n" + JOB_FINISHED
+NOT_STARTED = b"tether: the keeper died, so the command wasn't started\n"
 ONLY_THE_GROUP = (
     b"tether: the keeper died, so the group was asked to stop\n"
     b"tether: cleanup NOT finished: the keeper died, so only the group was stopped\n"
@@ -40,7 +42,7 @@ class TreeKeeper(TreeCase):
     def test_with_a_living_child_only_the_group_is_stopped(self):
         result = self.kill_keeper(f"sleep 20 > /dev/null 2>&1 & exec {TREE} sh job")
         self.assertEqual(result, (123, b"", ONLY_THE_GROUP))
-        self.assertEqual([len(self.living("sleep", time)) for time in ("20", "21", "22")], [1, 1, 0])
+        self.assertEqual([len(self.living("sleep", n)) for n in ("20", "21", "22")], [1, 1, 0])
 
     def test_so_too_if_that_child_has_since_left_an_orphan(self):
         write("earlier", "echo $$ > parent; until [ -e keeper ]; do sleep 0.01; done; setsid sleep 20 &")
@@ -70,6 +72,18 @@ class TreeKeeper(TreeCase):
         code, _, errors = self.finish_job(tether)
         self.assertEqual(code, 125)
         self.assertTrue(errors.endswith(b"%d (sleep) outlasted the grace period\n" % stubborn + JOB_FINISHED), errors)
+
+    def test_at_any_moment_of_startup(self):
+        for step in range(150):
+            tether = self.start("--tree", "--grace", "1s", "sh", "-c", "setsid sleep 100 & exec sleep 100")
+            keeper = keeper_of(tether)
+            time.sleep(step * 0.00005)
+            os.kill(keeper, signal.SIGKILL)
+            code, _, errors = self.finish_job(tether)
+
+            # One that starts or leaves the group just then may miss the request, but not the kill.
+            said = b"".join(line for line in errors.splitlines(True) if b"outlasted" not in line)
+            self.assertIn((code, said), [(125, NOT_STARTED), (125, CLEANED_UP)])
 
 
 unittest.main()
