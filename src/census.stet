@@ -38,7 +38,7 @@ pub fn Census.shows_every_parent(self) -> Bool {
 pub fn Census.add_newcomer(edit self, take entry: Entry) {
   claim if (entry.group == @group or (@scope is :tree and @children.has(entry.pid)))
       and not (old @entries).any(seen => seen.pid == entry.pid) {
-    not shows_nobody_alive(self)
+    not @is_clear()
   }
 
   if entry.group == @group {

@@ -113,11 +113,12 @@ fn Finding.text(self, scope: Scope) -> Text {
   claim result.starts_with("cleanup finished") == (self is :finished)
   claim result.starts_with("cleanup NOT finished") == (self is :unfinished(_))
 
-  members = if scope is :tree { "job" } else { "group" }
   match self {
-    :asked_to_stop(cause) => "{explain(cause)}, so the {members} was asked to stop"
+    :asked_to_stop(cause) if scope is :tree => "{explain(cause)}, so the job was asked to stop"
+    :asked_to_stop(cause) => "{explain(cause)}, so the group was asked to stop"
     :outlasted(entry) => "{label(entry)} outlasted the grace period"
-    :finished => "cleanup finished: nothing is alive in the {members}"
+    :finished if scope is :tree => "cleanup finished: nothing is alive in the job"
+    :finished => "cleanup finished: nothing is alive in the group"
     :unfinished(doubt) => "cleanup NOT finished: {doubt}"
     :escaped(entry) => "{label(entry)} left the group, and is still running in group {entry.group}"
   }
