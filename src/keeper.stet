@@ -80,6 +80,11 @@ fn wait_for_job(running: Job, linger: Duration, scope: Scope) -> Cause {
 
   claim before cleanup.wait_until_clear(_) { Job.wait_for_command returned _ }
 
+  // Lingering harms nobody.
+  claim Group.signal never called
+    and Group.signal_rest never called
+    and Group.kill_orphans never called
+
   running.wait_for_command()
   with Group = running {
     is_clear = cleanup.wait_until_clear(linger, scope) is some(seen) and seen.is_clear()

@@ -8,9 +8,10 @@ import sockets
 import system
 import tasks
 import unix
+import ./cleanup { Group }
 import ./front
 import ./inbox { Inbox }
-import ./job { Job }
+import ./job { Job, Orphans }
 import ./keeper
 import ./lifeline { Descriptor }
 import ./outcome { Ending, Refusal, Status }
@@ -53,6 +54,12 @@ claim never uses Exec.wait except [Job.finish, job.reap_orphans, front.wait_for_
 claim never uses Exec.take_adopted except [Job.take_over, job.reap_orphans]
 claim never uses Exec.spawn except [Job.start, front.start_keeper]
 claim never uses Job.take_over except [front.clean_up_for_keeper]
+
+// Only a cleanup reaches beyond the group, and its claims say when.
+claim never uses tree.signal_rest except [Job.signal_rest, Orphans.signal_rest]
+claim never uses job.kill_orphans except [Job.kill_orphans, Orphans.kill_orphans]
+claim never uses Group except [cleanup.stop, keeper.wait_for_job]
+claim never uses cleanup.stop except [keeper.run, front.run_through_keeper]
 
 claim never uses Signals.received except [Inbox.next, keeper.wait_for_stop_signal]
 claim never uses Signals.exit_with_signal except [end_with]
