@@ -63,6 +63,13 @@ class Tree(TreeCase):
         self.assertIn(b"tether: %d (sh) left the group" % writer, errors)
         self.assertTrue(is_alive(writer))
 
+    def test_a_job_under_set_m_is_stopped_when_the_front_is_killed(self):
+        tether = self.start("--tree", "bash", "-c", "set -m; sleep 100 & wait")
+        self.started("sleep", "100")
+        tether.kill()
+        said = b"tether: the tether was killed, so the job was asked to stop\n" + JOB_FINISHED
+        self.assertEqual(self.finish_job(tether), (-signal.SIGKILL, b"", said))
+
     def test_one_that_is_left_behind_is_stopped(self):
         for code, status in ((0, 122), (4, 4)):
             script = self.start_bash(f"{TREE} sh -c 'setsid sleep 100 & exit {code}'; exit $?")
