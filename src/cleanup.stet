@@ -83,6 +83,11 @@ spec fn is_living_members(members: [Entry], look: Census?) -> Bool {
 
 // Finds who is to be asked to stop. They get only one request, so a poor look is tried again.
 fn look_before_asking() -> Census? {
+  claim match result {
+    some(seen) => Group.census(:tree) returned :taken(seen)
+    none => Group.census called and Group.census never returned :taken(_)
+  }
+
   var latest: Census? = none
   for _ in 0..looks_before_asking {
     :taken(seen) = Group.census(:tree) else continue

@@ -158,6 +158,8 @@ pub Job is Group {
   }
 
   fn signal_rest(self, seen: Census, kind: unix.SignalKind) -> Group.signal_rest {
+    claim before tree.signal_rest(given, sent) { given == seen and sent == kind }
+
     tree.signal_rest(seen, kind)
     :ok
   }
@@ -183,6 +185,8 @@ pub Orphans is Group {
   fn signal(self, _kind: unix.SignalKind) {}
 
   fn signal_rest(self, seen: Census, kind: unix.SignalKind) -> Group.signal_rest {
+    claim before tree.signal_rest(given, sent) { given == seen and sent == kind }
+
     tree.signal_rest(seen, kind)
     :ok
   }

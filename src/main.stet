@@ -55,7 +55,7 @@ claim never uses Exec.take_adopted except [Job.take_over, job.reap_orphans]
 claim never uses Exec.spawn except [Job.start, front.start_keeper]
 claim never uses Job.take_over except [front.clean_up_for_keeper]
 
-// Only a cleanup reaches beyond the group, and its claims say when.
+// The ways beyond the group are behind the port Group, and its users' claims say when.
 claim never uses tree.signal_rest except [Job.signal_rest, Orphans.signal_rest]
 claim never uses job.kill_orphans except [Job.kill_orphans, Orphans.kill_orphans]
 claim never uses Group except [cleanup.stop, keeper.wait_for_job]
