@@ -1,7 +1,7 @@
 # Notes
 
 ## Open questions about the spec
-None.
+- With `--tree`, a tether that's a container's first process adopts strangers' orphans even if it had no child when it started. The ticket for `--tree` would have it clean up the whole job for a killed keeper, but rule 4 comes first. So it stops the group alone, and gives 123. Is that what the owner wants?
 
 ## Rules that must always hold
 README.md explains each limit that's named here. A job's members are the processes in its group, or with `--tree`, the command and all its descendants.
@@ -30,9 +30,11 @@ README.md explains each limit that's named here. A job's members are the process
 - The command inherits every other descriptor, including the read end, and every variable except TETHER_KEEPER_SOCKET, which is the tether's own, and those whose names begin with STET_. But Stet passes on no descriptor whose number is above the hard limit on open files, or within about 25 of it.
 - If /proc can't be read when `--linger` ends, the group is asked to stop, and that counts toward 122.
 - The tether prints nothing until the cleanup is over. If standard error is then full, it waits, until about 7 s after a stop signal such as SIGTERM.
+- With `--tree`, if /proc can't be read as the cleanup begins, those outside the group miss the request, but not the kill. If it hides a process, that one and its descendants may miss the request too.
+- If a keeper that was started with `--tree` is killed and only the group can be stopped, the first line says "group" and not "job".
 - If the keeper dies, no escapees are named, since the front can't tell them from the script's other jobs. If it dies while printing, the status stands, and the rest of its lines are lost.
 - A SIGQUIT or SIGXCPU that comes in the tether's first instant, before it catches signals, doesn't give 131 or 152.
 - If the command dies by signal 16, 32 or 33, the tether exits with 128 plus that number.
 - The tether needs a Unix socket and about 25 free descriptors, and gives 125 without them. If Stet's runtime can't set itself up, the status is its own: 102 for lack of memory or descriptors, and 2 for a bad STET_ variable.
 - A script with no #! line isn't run, and gives 126.
-- If /proc hides other users' processes, a hidden one holds up "finished" only if it's the keeper's own child. So a hidden member whose parent left the group is killed if it can be, but isn't counted.
+- If /proc hides other users' processes, a hidden one holds up "finished" only if it's the keeper's own child. So without `--tree`, a hidden member whose parent left the group is killed if it can be, but isn't counted.
