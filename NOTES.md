@@ -1,7 +1,7 @@
 # Notes
 
 ## Open questions about the spec
-- With `--tree`, a tether that's a container's first process adopts strangers' orphans even if it had no child when it started. The ticket for `--tree` would have it clean up the whole job for a killed keeper, but rule 4 comes first. So it stops the group alone, and gives 123. Is that what the owner wants?
+- The ticket for `--log` doesn't say what to do if the log stops taking lines, as a full pipe or a dead network disk does. Rules 1 and 6 come first, so the tether waits only briefly, and lines can be late or lost. README.md gives the times. Would the owner rather have it wait for its last lines forever, as it does for standard error?
 
 ## Rules that must always hold
 README.md explains each limit that's named here. A job's members are the processes in its group, or with `--tree`, the command and all its descendants.
@@ -17,6 +17,8 @@ README.md explains each limit that's named here. A job's members are the process
 9. My command gets exactly the arguments that I gave, and the same ending always gives me the same status.
 10. The tether itself never listens on a network, or connects to one.
 11. With `--tree`, when I get status 0 or am told that cleanup finished, no descendant of my command is alive.
+12. The log says `ended` only when nothing is alive in my job's group, or with `--tree`, in the whole job.
+13. Tethers that share a log file never overwrite or mix each other's lines, or lose what it already held. The limit is a file that several machines append to at once.
 
 ## Other rules that a user would notice
 - The job has its own session, and so no controlling terminal. It can read and write an inherited terminal, but Ctrl-Z doesn't suspend it.
@@ -38,3 +40,7 @@ README.md explains each limit that's named here. A job's members are the process
 - The tether needs a Unix socket and about 25 free descriptors, and gives 125 without them. If Stet's runtime can't set itself up, the status is its own: 102 for lack of memory or descriptors, and 2 for a bad STET_ variable.
 - A script with no #! line isn't run, and gives 126.
 - If /proc hides other users' processes, a hidden one holds up "finished" only if it's the keeper's own child. So without `--tree`, a hidden member whose parent left the group is killed if it can be, but isn't counted.
+- A log that's the `--fd` pipe itself is refused with 125, since the tether would hold that pipe open. So is a named pipe that nobody is reading.
+- If a log file ends in the middle of a line, as after a full disk, the tether begins a new one, provided that it may read the file.
+- The log is opened once, before the command starts. If it's renamed, the run's lines go with it. They aren't synced to the disk.
+- If the keeper is killed during a cleanup, the log has a second "asked to stop" line, for the cleanup that the front then begins.
