@@ -24,6 +24,7 @@ test "a tree is cleaned up without its leader"
       "the keeper died, so the job was asked to stop",
       "cleanup finished: nothing is alive in the job",
     ],
+    last_in_log: ["cleanup finished: nothing is alive in the job", "ended"],
   }
 
   expect Exec.signal never called

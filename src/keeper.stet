@@ -8,6 +8,7 @@ import ./cleanup { Group }
 import ./inbox { stop_signals }
 import ./job { Job }
 import ./lifeline { Descriptor, Lifeline }
+import ./logbook { Logbook }
 import ./outcome { Cause, Outcome }
 import ./progress { Plan }
 import ./watched { Pid, Watched }
@@ -146,6 +147,7 @@ pub fn run(
   ties: Ties,
   to_front: progress.Sender,
   signals: sockets.SignalQueue,
+  edit log: Logbook,
 ) -> Outcome? {
   claim before Job.start(_, _, _) { last Lifeline.is_closed returned false }
 
@@ -195,7 +197,9 @@ pub fn run(
   to_front.send(:in_transition)
   running = Job.start(plan.program, plan.arguments, shares_input: not ties.pipe.is_standard_input)
   to_front.send(:running(running.group))
+  log.add(["started {plan.program}"])
   cause = watch(running, ties, signals, plan.linger, plan.scope)
+  log.add(outcome.opening_messages(cause, plan.scope))
   report = with Group = running { cleanup.stop(plan.grace, plan.scope) }
   to_front.send(:in_transition)
   Outcome { cause, command: running.finish(), cleanup: report, scope: plan.scope }

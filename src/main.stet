@@ -14,6 +14,7 @@ import ./inbox { Inbox }
 import ./job { Job, Orphans }
 import ./keeper
 import ./lifeline { Descriptor }
+import ./logbook { Logbook }
 import ./outcome { Ending, Refusal, Status }
 import ./processes
 import ./progress { Plan }
@@ -27,6 +28,7 @@ data Options {
   tree: Bool,  // treat all the command's descendants like its group, even those that leave it
   grace: Period = 10s,  // how long the group has between SIGTERM and SIGKILL
   linger: Period = 1s,  // how long the rest of the group may run on after the command exits
+  log: cli.File?,  // append a line to this file or stream as the job starts, is stopped and ends
   program: cli.Setting,
   arguments: cli.Rest,
 }
@@ -36,6 +38,7 @@ Options is cli.Cli {
   script as "--script PID"
   grace as "--grace TIME"
   linger as "--linger TIME"
+  log as "--log FILE"
   program as "COMMAND"
   arguments as "ARGUMENT"
 }
@@ -134,6 +137,7 @@ fn keep_job(
   front_pid: Pid,
   to_front: progress.Sender,
   signals: sockets.SignalQueue,
+  edit log: Logbook,
 ) -> Ending {
   // Whatever the front holds, neither the keeper nor the command keeps the pipe open.
   claim before keeper.run(_, _, _, _) { lifeline.close_write_ends(plan.pipe) returned _ }
@@ -152,7 +156,7 @@ fn keep_job(
   }
 
   ties = keeper.Ties.find(plan.pipe, front_pid, plan.script) else return too_late
-  keeper.run(plan, ties, to_front, signals)?.ending() else too_late
+  keeper.run(plan, ties, to_front, signals, edit log)?.ending() else too_late
 }
 
 spec fn is_refusal(ending: Ending) -> Bool {
@@ -176,14 +180,22 @@ fn run_keeper(socket: Str, signals: sockets.SignalQueue) -> Ending {
   claim if succeeds {
     (found_no_front() and result.status == :exited(124))
       or (last progress.Sender.send(_, :ended(result.status)) returned _
-        and (keep_job returned result or (keep_job failed _ and is_refusal(result))))
+        and (keep_job returned result
+          or ((keep_job failed _ or Logbook.open failed _) and is_refusal(result))))
   }
 
   // If the front has died, this is some other process, which isn't at the socket.
   parent = Pid.of(Process.identity().parent) else return too_late
   to_front = progress.Sender.connect(socket, parent) else return too_late
-  ending = or_refusal(() => keep_job(to_front.plan, parent, to_front, signals))
+  var log = Logbook.unused()
+  ending = or_refusal(() => {
+    log = Logbook.open(to_front.plan.log, parent)
+    keep_job(to_front.plan, parent, to_front, signals, edit log)
+  })
+
+  // Once the front has the status, it won't take over and add lines after these.
   to_front.send(:ended(ending.status))
+  log.add(ending.last_in_log)
   ending
 }
 
@@ -221,6 +233,7 @@ fn read_role() -> Role {
       and (plan.pipe, plan.script) == (given.fd, given.script)
       and (plan.grace, plan.linger) == (given.grace, given.linger)
       and (plan.scope is :tree) == given.tree
+      and plan.log == given.log?.text()
       and plan.program == given.program.text()
       and plan.arguments == given.arguments.texts()
   }
@@ -236,6 +249,7 @@ fn read_role() -> Role {
     scope: if options.tree { :tree } else { :group },
     grace: options.grace,
     linger: options.linger,
+    log: options.log?.text(),
     program: options.program.text(),
     arguments: options.arguments.texts(),
   })

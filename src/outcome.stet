@@ -16,7 +16,8 @@ pub const not_found_code: u8 = 127
 pub type Status = exited(u8) | killed(unix.SignalNumber)
 
 // What a process of the tether's prints on standard error, and the status that it then ends with.
-pub data Ending { status: Status, messages: List<Text> }
+// `last_in_log` is what it has yet to add to the log.
+pub data Ending { status: Status, messages: List<Text>, last_in_log: List<Text> = [] }
 
 // The tether couldn't start the command.
 pub data Refusal { code: RefusalCode, message: Text }
@@ -189,8 +190,20 @@ pub fn Outcome.messages(self) -> List<Text> {
   @findings().map(finding => finding.text(@cleanup.scope))
 }
 
+// The first of the messages, if it's one that's known as the cleanup begins.
+pub fn opening_messages(cause: Cause, scope: Scope) -> List<Text> {
+  if cause is :job_ended { [] } else { [Finding.asked_to_stop(cause).text(scope)] }
+}
+
+// The rest of the messages, and then the word that the next run looks for.
+fn Outcome.last_in_log(self) -> List<Text> {
+  rest = @findings().filter(finding => finding is not :asked_to_stop(_))
+  last: List<Text> = if @is_finished() { ["ended"] } else { [] }
+  rest.map(finding => finding.text(@cleanup.scope)) + last
+}
+
 pub fn Outcome.ending(self) -> Ending {
   claim result.status == @status() and result.messages == @messages()
 
-  Ending { status: @status(), messages: @messages() }
+  Ending { status: @status(), messages: @messages(), last_in_log: @last_in_log() }
 }

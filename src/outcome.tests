@@ -59,3 +59,10 @@ test "in a tree, a survivor outside the group is no escapee, and gives 123" {
     "cleanup NOT finished: 11 (fit) is still alive, in state D",
   ]
 }
+
+test "the log gets the same messages, and then `ended` if cleanup is finished" (ended: Outcome) {
+  opening = opening_messages(ended.cause, ended.cleanup.scope)
+  is_unfinished = ended.messages().any(line => line.starts_with("cleanup NOT finished"))
+  last: List<Text> = if is_unfinished { [] } else { ["ended"] }
+  expect opening + ended.last_in_log() == ended.messages() + last
+}

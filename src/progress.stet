@@ -26,6 +26,7 @@ pub data Plan {
   scope: Scope = :group,
   grace: time.Seconds,
   linger: time.Seconds,
+  log: Text? = none,
   program: Text,
   arguments: List<Text>,
 }

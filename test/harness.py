@@ -1,6 +1,7 @@
 """What the test scripts share. They try the built program, $PROGRAM, on real processes."""
 import contextlib
 import os
+import re
 import signal
 import subprocess
 import tempfile
@@ -163,3 +164,25 @@ class TreeCase(Case):
         result = self.finish(tether)
         self.assertEqual(self.living(), [])
         return result
+
+
+LOGGED = f"{TETHER} --log jobs.log"
+PIPE_CLOSED = "the script's pipe closed, so the group was asked to stop"
+GROUP_EMPTY = "cleanup finished: nothing is alive in the group"
+JOB_EMPTY = "cleanup finished: nothing is alive in the job"
+
+
+def log_entries(log):
+    """Returns each line's time, ID and text. Every line has to be whole."""
+    found = [re.fullmatch(r"(\d{4}-\d\d-\d\dT\d\d:\d\d:\d\dZ) (\d+) (.+)\n", line) for line in log.splitlines(True)]
+    assert all(found), log
+    return [(match[1], int(match[2]), match[3]) for match in found]
+
+
+def texts_in(log):
+    return [text for _, _, text in log_entries(log)]
+
+
+def logged(name="jobs.log"):
+    """Returns the texts in a log file, which may not be there yet."""
+    return texts_in(read(name)) if os.path.exists(name) else []
