@@ -4,11 +4,13 @@
 import exec
 import sockets
 import tasks
+import unix
 import ./census { Scope }
 import ./cleanup { Group }
 import ./inbox { Inbox }
 import ./job { Job }
 import ./lifeline
+import ./logbook { Logbook }
 import ./outcome { Ending, Outcome, Refusal, Status }
 import ./processes
 import ./progress { Plan }
@@ -172,6 +174,7 @@ fn run_through_keeper(plan: Plan, is_script: Bool, edit signals: Inbox) -> Endin
     greet returned none or last progress.Receiver.latest returned :not_started
   }
 
+  _log = Logbook.open(plan, Process.pid())  // This is first, as the log may name a write end.
   if not is_script { lifeline.close_write_ends(plan.pipe) }
 
   job.adopt_orphans()  // If the keeper dies, the job passes to this process.

@@ -84,6 +84,12 @@ fn find_pipe(descriptor: Descriptor) -> unix.Metadata {
   fail Refusal("descriptor {descriptor} isn't the read end of a pipe")
 }
 
+// True if opening `path` would open this pipe. If it can't be looked at, it can't be opened either.
+pub fn is_reached_by(descriptor: Descriptor, path: Path) -> Bool {
+  pipe = find_pipe(descriptor)
+  (file_details.metadata(path, true) catch _ { none }) is some(file) and file.is_same_file(pipe)
+}
+
 // True if this descriptor was found to be something else, or was opened in order to be closed.
 spec fn is_no_write_end(name: Str) -> Bool {
   name.to_int() is some(number)

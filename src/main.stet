@@ -189,13 +189,13 @@ fn run_keeper(socket: Str, signals: sockets.SignalQueue) -> Ending {
   to_front = progress.Sender.connect(socket, parent) else return too_late
   var log = Logbook.unused()
   ending = or_refusal(() => {
-    log = Logbook.open(to_front.plan.log, parent)
+    log = Logbook.open(to_front.plan, parent)
     keep_job(to_front.plan, parent, to_front, signals, edit log)
   })
 
   // Once the front has the status, it won't take over and add lines after these.
   to_front.send(:ended(ending.status))
-  log.add(ending.last_in_log)
+  log.finish(ending.last_in_log)
   ending
 }
 
