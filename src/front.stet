@@ -48,7 +48,7 @@ fn greet(child: exec.ChildId, take listener: progress.Listener, plan: Plan) -> p
 
 // A script that turns into the tether leaves it its children. Unless they're reaped, as a waiting
 // shell would, they seem to be still running to `kill -0` and `tail --pid`.
-fn reap_earlier_jobs(edit from_keeper: progress.Receiver) {
+fn reap_earlier_jobs(keeper: exec.ChildId, edit from_keeper: progress.Receiver) {
   claim before progress.Receiver.latest(_) { job.exited_orphans returned _ }
   claim before job.reap_orphans(pids) {
     last progress.Receiver.latest returned stage and every pid in pids { stage != :running(pid) }
@@ -58,6 +58,9 @@ fn reap_earlier_jobs(edit from_keeper: progress.Receiver) {
   // so the stage has to be read second.
   exited = job.exited_orphans()
   stage = from_keeper.latest()
+
+  // If it hadn't yet, the leader is the only sign that the command started.
+  if stage is :in_transition and Exec.has_ended(keeper) { return }
   job.reap_orphans(exited.filter(pid => stage != :running(pid)))
 }
 
@@ -79,7 +82,7 @@ fn relay(edit signals: Inbox, child: exec.ChildId, edit from_keeper: progress.Re
 
   while signals.next(forever) is some(kind) {
     if kind is :chld {
-      reap_earlier_jobs(edit from_keeper)
+      reap_earlier_jobs(child, edit from_keeper)
     } else if not signals.ignored.has(kind) {
       _ = Exec.signal(child, kind, group: false)  // This fails only if the keeper has just ended.
     }
@@ -90,13 +93,16 @@ fn wait_for_keeper(child: exec.ChildId) { _ = exec.wait_for_end(child) }
 
 const never_started = Refusal("the keeper died, so the command wasn't started").ending()
 
+const no_group = "cleanup NOT finished: the keeper died, and the job's group can't be found"
+
 const lost_job = Ending {
   status: :exited(outcome.unfinished_code),
-  messages: ["cleanup NOT finished: the keeper died, and the job's group can't be found"],
+  messages: [no_group],
+  last_in_log: [no_group],
 }
 
 // A tree needs no leader, since all that's left of it descends from this process.
-fn clean_up_without_leader(grace: Duration, reach: Scope) -> Ending {
+fn clean_up_without_leader(grace: Duration, reach: Scope, edit log: Logbook) -> Ending {
   claim before cleanup.stop(time, scope) { time == grace and scope is :tree and reach is :tree }
   claim (cleanup.stop returned _) == (reach is :tree)
   claim result.status is :exited(123 | 125) and not result.messages.is_empty()
@@ -105,12 +111,13 @@ fn clean_up_without_leader(grace: Duration, reach: Scope) -> Ending {
   }
 
   if reach is :group { return lost_job }
+  log.add(outcome.opening_messages(:keeper_died, :tree))
   report = with Group = job.Orphans {} { cleanup.stop(grace, :tree) }
   Outcome { cause: :keeper_died, command: none, cleanup: report, scope: :tree }.ending()
 }
 
 // Stops the members within `reach`, which may be less than the plan's scope.
-fn clean_up_for_keeper(leader_pid: Int, plan: Plan, reach: Scope) -> Ending {
+fn clean_up_for_keeper(leader_pid: Int, plan: Plan, reach: Scope, edit log: Logbook) -> Ending {
   claim before Job.take_over(pid) { pid == leader_pid }
   claim before cleanup.stop(_, scope) { scope == reach }
   claim before Exec.signal(_, _, _) { Job.finish never called }
@@ -121,10 +128,22 @@ fn clean_up_for_keeper(leader_pid: Int, plan: Plan, reach: Scope) -> Ending {
       and any cleanup.stop returned report { outcome.has_evidence(report) }
   }
 
-  running = Job.take_over(leader_pid) else return clean_up_without_leader(plan.grace, reach)
+  running =
+    Job.take_over(leader_pid) else return clean_up_without_leader(plan.grace, reach, edit log)
+  log.add(outcome.opening_messages(:keeper_died, reach))
   report = with Group = running { cleanup.stop(plan.grace, reach) }
   command = running.finish()
   Outcome { cause: :keeper_died, command, cleanup: report, scope: plan.scope }.ending()
+}
+
+// For a keeper that died as it was starting the command. If it got that far, the command has passed
+// to this process. If not, the run has no lines.
+fn log_unreported_start(plan: Plan, earlier_jobs: [Int], edit log: Logbook) {
+  if job.orphans().all(pid => earlier_jobs.has(pid)) {
+    log = Logbook.unused()
+  } else {
+    log.add_start(plan.program)
+  }
 }
 
 // If the script has turned into this process, as by `exec`, this process holds the script's end of
@@ -174,12 +193,13 @@ fn run_through_keeper(plan: Plan, is_script: Bool, edit signals: Inbox) -> Endin
     greet returned none or last progress.Receiver.latest returned :not_started
   }
 
-  _log = Logbook.open(plan, Process.pid())  // This is first, as the log may name a write end.
+  var log = Logbook.open(plan, Process.pid())  // This is first, as the log may name a write end.
   if not is_script { lifeline.close_write_ends(plan.pipe) }
 
   job.adopt_orphans()  // If the keeper dies, the job passes to this process.
   job.reap_orphans(job.exited_orphans())
   reach: Scope = if plan.scope is :tree and job.will_own_every_orphan() { :tree } else { :group }
+  earlier_jobs = job.orphans()
   listener = progress.Listener()
   child = start_keeper(listener.name)
   var from_keeper = greet(child, listener, plan) else {
@@ -188,12 +208,18 @@ fn run_through_keeper(plan: Plan, is_script: Bool, edit signals: Inbox) -> Endin
   }
 
   _ = tasks.race(() => relay(edit signals, child, edit from_keeper), () => wait_for_keeper(child))
-  match from_keeper.latest() {
+  ending = match from_keeper.latest() {
     :ended(status) => Ending { status, messages: [] }
     :not_started => never_started
-    :in_transition => clean_up_without_leader(plan.grace, reach)
-    :running(leader_pid) => clean_up_for_keeper(leader_pid, plan, reach)
+    :in_transition => {
+      if not from_keeper.has_named_leader() { log_unreported_start(plan, earlier_jobs, edit log) }
+      clean_up_without_leader(plan.grace, reach, edit log)
+    }
+    :running(leader_pid) => clean_up_for_keeper(leader_pid, plan, reach, edit log)
   }
+
+  log.finish(ending.last_in_log)
+  ending
 }
 
 // A shell goes on with its script if a job outlives Ctrl-C. So the front dies by a stop signal even

@@ -6,9 +6,11 @@ const plan = Plan { pipe: 9, script: none, grace: 1s, linger: 1s, program: "job"
 
 test "without the leader, nothing is signaled or declared" with Exec, Scripts = FakeExec.new() {
   Exec.take_adopted.answer_next(:failed(:missing))
-  expect clean_up_for_keeper(41, plan, :group) == Ending {
+  var log = Logbook.unused()
+  expect clean_up_for_keeper(41, plan, :group, edit log) == Ending {
     status: :exited(123),
     messages: ["cleanup NOT finished: the keeper died, and the job's group can't be found"],
+    last_in_log: ["cleanup NOT finished: the keeper died, and the job's group can't be found"],
   }
 
   expect Exec.signal never called
@@ -18,7 +20,8 @@ test "a tree is cleaned up without its leader"
     with Exec, Scripts = FakeExec.new(), Fs, Disk, FileInfo, FileControl = FakeDisk.new() {
   io.make_folders("/proc")
   job.adopt_orphans()
-  expect clean_up_for_keeper(41, Plan { ..plan, scope: :tree }, :tree) == Ending {
+  var log = Logbook.unused()
+  expect clean_up_for_keeper(41, Plan { ..plan, scope: :tree }, :tree, edit log) == Ending {
     status: :exited(125),
     messages: [
       "the keeper died, so the job was asked to stop",
@@ -28,4 +31,17 @@ test "a tree is cleaned up without its leader"
   }
 
   expect Exec.signal never called
+}
+
+test "a start that the keeper didn't report is logged just if it left an orphan"
+    with Exec, Scripts = FakeExec.new(), Fs, Disk, FileInfo, FileControl = FakeDisk.new() {
+  job.adopt_orphans()
+  var log = Logbook.open_path("jobs.log", "jobs.log", 7)
+  has_started = each(true, false)
+  Exec.adopted.answer_next(:ok([30]))
+  Exec.unreaped.answer_next(:ok(if has_started { [31, 41] } else { [31] }))
+  log_unreported_start(plan, [30, 31], edit log)
+  log.add(["more"])
+  texts = io.read_text("jobs.log").lines().filter_map(line => line.cut_text("Z 7 ").1)
+  if has_started { expect texts == ["started job", "more"] } else { expect texts == [] }
 }

@@ -90,6 +90,12 @@ pub fn exited_orphans() -> List<Int> {
   if Exec.unreaped() is :ok(pids) { pids } else { [] }
 }
 
+// The adopted processes, whether or not they've exited.
+pub fn orphans() -> List<Int> {
+  running: List<Int> = if Exec.adopted() is :ok(pids) { pids } else { [] }
+  running + exited_orphans()
+}
+
 // True if every orphan that this process adopts from now on will descend from a child that it has
 // yet to start. A container's first process also adopts the orphans of whoever enters the
 // container.

@@ -197,7 +197,7 @@ pub fn run(
   to_front.send(:in_transition)
   running = Job.start(plan.program, plan.arguments, shares_input: not ties.pipe.is_standard_input)
   to_front.send(:running(running.group))
-  log.add(["started {plan.program}"])
+  log.add_start(plan.program)
   cause = watch(running, ties, signals, plan.linger, plan.scope)
   log.add(outcome.opening_messages(cause, plan.scope))
   report = with Group = running { cleanup.stop(plan.grace, plan.scope) }

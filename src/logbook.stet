@@ -28,7 +28,10 @@ pub fn Logbook.open(plan: Plan, front_pid: Int) -> Logbook {
 
   // The tether would then hold a write end, so the pipe would never close.
   if lifeline.is_reached_by(plan.pipe, path) { fail refusal(name, "it's the script's pipe") }
+  Logbook.open_path(path, name, front_pid)
+}
 
+pub fn Logbook.open_path(path: Path, name: Str, front_pid: Int) -> Logbook {
   match take Exec.open_stream(path, :writes) {
     :ok(conn) => return Logbook { sink: :stream(conn), front_pid }
     :failed(:closed) => fail refusal(name, "nobody is reading it")
@@ -74,6 +77,8 @@ pub fn Logbook.add(edit self, texts: [Text], wait: Duration = brief_wait) {
     }
   }
 }
+
+pub fn Logbook.add_start(edit self, program: Str) { @add(["started {program}"]) }
 
 // Adds the last lines, which have no cleanup to hold up.
 pub fn Logbook.finish(take self, texts: [Text]) { @add(texts, last_wait) }

@@ -45,10 +45,14 @@ Stage is Json
 
 fn line_for(stage: Stage) -> Text { "{json.encode(stage)}\n" }
 
+fn stage_in(line: [u8]) -> Stage {
+  json.try_decode<Stage>(line.utf8_lossy()) else :in_transition
+}
+
 // A line is written in one piece, so it's never cut short.
 fn latest_in(received: [u8]) -> Stage {
   line = received.words().last() else return :not_started
-  json.try_decode<Stage>(line.utf8_lossy()) else :in_transition
+  stage_in(line)
 }
 
 fn address_of(name: Str) -> net.Host { net.any_named_socket("@tether-{name}") }
@@ -133,4 +137,9 @@ pub type Receiver { conn: net.Conn, received: List<u8> = [] }
 pub fn Receiver.latest(edit self) -> Stage {
   while Net.read_some(@conn, edit @received, 4096) is :ok(count) and count > 0 {}
   latest_in(@received)
+}
+
+// True if a stage that has been read said that the command was running.
+pub fn Receiver.has_named_leader(self) -> Bool {
+  @received.words().any(line => stage_in(line) is :running(_))
 }

@@ -1,0 +1,94 @@
+#!/usr/bin/env python3
+"""With --log, the keeper itself is killed."""
+import os
+import signal
+import subprocess
+import time
+import unittest
+
+from harness import (
+    GROUP_EMPTY, JOB_EMPTY, LOGGED, NAME_KEEPER, PATIENCE, PIPE_CLOSED, TreeCase, keeper_of, log_entries, logged, read,
+    status_field, texts_in, write,
+)
+
+ASKED_GROUP = "the keeper died, so the group was asked to stop"
+ASKED_JOB = "the keeper died, so the job was asked to stop"
+STUBBORN = f"{NAME_KEEPER}; trap '' TERM; sleep 21 & wait"
+
+
+class LogKeeper(TreeCase):
+    def kill_keeper(self, launch):
+        """Returns the script's status, and the log's texts."""
+        write("job", f"{NAME_KEEPER}; setsid sleep 21 > /dev/null 2>&1 & sleep 22 & wait")
+        script = self.start_bash(launch)
+        self.started("sleep", "21"), self.started("sleep", "22")
+        keeper = self.watching_keeper()
+        front = int(status_field(keeper, "PPid"))
+        os.kill(keeper, signal.SIGKILL)
+        code = self.finish(script)[0]
+        self.assertEqual({pid for _, pid, _ in log_entries(read("jobs.log"))}, {front})
+        return code, logged()
+
+    def test_a_group(self):
+        result = self.kill_keeper(f"{LOGGED} sh job & wait $!")
+        self.assertEqual(result, (125, ["started sh", ASKED_GROUP, GROUP_EMPTY, "ended"]))
+
+    def test_a_tree(self):
+        result = self.kill_keeper(f"{LOGGED} --tree sh job & wait $!")
+        self.assertEqual(result, (125, ["started sh", ASKED_JOB, JOB_EMPTY, "ended"]))
+        self.assertEqual(self.living(), [])
+
+    def test_a_tree_that_is_left_running_has_not_ended(self):
+        result = self.kill_keeper(f"sleep 20 > /dev/null 2>&1 & exec {LOGGED} --tree sh job")
+        unfinished = "cleanup NOT finished: the keeper died, so only the group was stopped"
+        self.assertEqual(result, (123, ["started sh", ASKED_GROUP, unfinished]))
+
+    def test_during_the_grace_period(self):
+        tether = self.start("--log", "jobs.log", "--grace", "1h", "sh", "-c", STUBBORN)
+        keeper, sleep = self.watching_keeper(), self.started("sleep", "21")
+        self.writer.close()
+        self.wait_until(lambda: logged() == ["started sh", PIPE_CLOSED])
+        os.kill(keeper, signal.SIGKILL)
+        self.wait_until(lambda: logged() == ["started sh", PIPE_CLOSED, ASKED_GROUP])
+        os.kill(sleep, signal.SIGKILL)
+        self.assertEqual((self.finish_job(tether)[0], logged()[3:]), (125, [GROUP_EMPTY, "ended"]))
+
+    def test_a_stream_stays_open(self):
+        os.mkfifo("fifo")
+        with os.fdopen(os.open("fifo", os.O_RDONLY | os.O_NONBLOCK)) as log:
+            tether = self.start("--log", "fifo", "sh", "-c", f"{NAME_KEEPER}; exec sleep 21")
+            os.kill(self.watching_keeper(), signal.SIGKILL)
+            os.set_blocking(log.fileno(), True)
+            self.assertEqual(texts_in(log.read()), ["started sh", ASKED_GROUP, GROUP_EMPTY, "ended"])
+        self.assertEqual(self.finish_job(tether)[0], 125)
+
+    def test_a_full_standard_error_does_not_hold_up_the_log(self):
+        tether = self.start("--log", "jobs.log", "sh", "-c", f"{NAME_KEEPER}; exec yes >&2")
+        keeper, yes = self.watching_keeper(), self.started("yes")
+        self.wait_until(lambda: status_field(yes, "State") == "S")
+        self.writer.close()
+        self.wait_until(lambda: "ended" in logged())
+        os.kill(keeper, signal.SIGKILL)
+        self.assertEqual((self.finish_job(tether)[0], logged()), (124, ["started sh", PIPE_CLOSED, GROUP_EMPTY, "ended"]))
+
+    def test_at_any_moment_of_startup(self):
+        for step in range(300):
+            options = ["--log", f"{step}.log", "--grace", "1s", *["--tree"] * (step % 2)]
+            with open("errors", "wb") as errors:
+                job = ("sh", "-c", f": > {step}.ran; exec sleep 100")
+                tether = self.start(*options, *job, stdout=subprocess.DEVNULL, stderr=errors)
+            keeper = keeper_of(tether)
+            time.sleep(step * 0.000025)
+            os.kill(keeper, signal.SIGKILL)
+            code = tether.wait(PATIENCE)
+            report = read("errors").replace("tether: ", "").splitlines()
+            rest = report + ["ended"] * (code == 125)
+
+            # `started` is lost if the keeper dies just before writing it.
+            allowed = [[]] if "wasn't started" in report[0] else [["started sh", *rest], rest]
+            if not os.path.exists(f"{step}.ran"):
+                allowed.append([])
+            self.assertIn(logged(f"{step}.log"), allowed)
+
+
+unittest.main()
