@@ -1,8 +1,11 @@
 // The file or stream that `--log` names. The front and the keeper each open it, since either may be
 // killed. Whatever goes wrong with it after that, the job is still watched and cleaned up.
+import cores
 import exec
+import file_details
 import net
 import system
+import tasks
 import time
 import unix
 import ./lifeline
@@ -13,7 +16,14 @@ import ./progress { Plan }
 const brief_wait = 100ms
 const last_wait = 2s
 
-type Sink = nowhere | file(system.OpenFile) | stream(net.Conn)
+// A busy disk can take seconds to answer, and a dead one never does.
+const disk_wait = 5s
+
+type Sink =
+  | nowhere
+  | file(system.OpenFile)
+  | stream(net.Conn)
+  | standard_stream(net.ConnId)  // It's never closed, or the messages would be lost.
 
 // Every line has the front's ID, which is the one that the script knows. `unsent` has what a stream
 // had no room for.
@@ -38,10 +48,31 @@ pub fn Logbook.open_path(path: Path, name: Str, front_pid: Int) -> Logbook {
     :failed(_) => {}  // It's neither a pipe nor a terminal, or the next call says what's wrong.
   }
 
+  if standard_stream_at(path) is some(id) {
+    return Logbook { sink: :standard_stream(id), front_pid }
+  }
+
   match take FileControl.open_append(:path(path), 0o666) {
     :ok(file) => Logbook { sink: :file(file), front_pid }
     :failed(cause) => fail refusal(name, "{cause}")
   }
+}
+
+fn is_stream_at(path: Path, descriptor: Path) -> Bool {
+  found = (file_details.metadata(path, true), file_details.metadata(descriptor, true)) catch _ {
+    return false
+  }
+
+  found is (some(named), some(held)) and named.kind is not :file and named.is_same_file(held)
+}
+
+// A socket, or another user's pipe, can't be opened by name. `open_append` would take it, but a
+// write would then block this process for as long as it's full.
+fn standard_stream_at(path: Path) -> net.ConnId? {
+  is_error = is_stream_at(path, "/proc/self/fd/2")
+  if not is_error and not is_stream_at(path, "/proc/self/fd/1") { return none }
+  :ok(id) = Exec.standard_stream(if is_error { :error } else { :output }) else return none
+  id
 }
 
 fn refusal(name: Str, why: Str) -> Refusal { Refusal("can't open the log {name}: {why}") }
@@ -50,8 +81,16 @@ fn line_for(now: Moment, pid: Int, text: Str) -> Text {
   "{time.Timestamp.of(now).format_fixed(0)} {pid} {system.unquoted_line(text)}\n"
 }
 
+// The system keeps one append whole, so tethers that share the file need no lock.
+fn append(file: system.OpenFile, lines: Str) {
+  tasks.limit_waits(disk_wait, () => cores.without_blocking(() => {
+    _ = FileControl.append(file, lines)
+  })) catch _ {}
+}
+
 // Each line has a write of its own, since a shared pipe keeps only a short write whole.
-fn send(conn: net.Conn, edit unsent: Deque<List<u8>>, wait: Duration) {
+fn send(conn: net.Conn, take lines: List<Text>, edit unsent: Deque<List<u8>>, wait: Duration) {
+  for line in take lines { unsent.push_back(line.into_bytes()) }
   while unsent.pop_front() is some(line) {
     (_, count) = net.write_counted(conn, line, idle: wait)
     if count < line.size {
@@ -68,13 +107,9 @@ pub fn Logbook.add(edit self, texts: [Text], wait: Duration = brief_wait) {
   lines = texts.map(text => line_for(now, @front_pid, text))
   match @sink {
     :nowhere => {}
-
-    // The system keeps one append whole, so tethers that share the file need no lock.
-    :file(file) => _ = FileControl.append(file, lines.join(""))
-    :stream(conn) => {
-      for line in take lines { @unsent.push_back(line.into_bytes()) }
-      send(conn, edit @unsent, wait)
-    }
+    :file(file) => append(file, lines.join(""))
+    :stream(conn) => send(conn, lines, edit @unsent, wait)
+    :standard_stream(id) => send(id, lines, edit @unsent, wait)
   }
 }
 

@@ -1,13 +1,16 @@
 #!/usr/bin/env python3
 """With --log, a file says what became of the job."""
 import os
+import shutil
+import signal
 import subprocess
 import time
 import unittest
 from datetime import datetime
 
 from harness import (
-    GROUP_EMPTY, JOB_EMPTY, LOGGED, PIPE_CLOSED, TETHER, TreeCase, is_alive, log_entries, logged, read, texts_in, write,
+    GROUP_EMPTY, JOB_EMPTY, LOGGED, PIPE_CLOSED, PROGRAM, TETHER, TreeCase, is_alive, log_entries, logged, read,
+    texts_in, write,
 )
 
 
@@ -93,6 +96,19 @@ class Log(TreeCase):
     def test_a_write_that_fails_changes_nothing_else(self):
         for launch in (f"{TETHER} --log /dev/full", f"ulimit -f 0; {LOGGED}"):
             self.assertEqual(self.bash(f"{launch} echo hi"), (0, b"hi\n", b""))
+
+    @unittest.skipUnless(shutil.which("strace"), "strace plays the dead disk")
+    def test_a_dead_disk_does_not_prevent_the_cleanup(self):
+        write("jobs.log", "")
+        dead_disk = "strace -f -o /dev/null -P $PWD/jobs.log -e inject=write:delay_enter=100s:when=2+"
+        script = self.start_bash(f"exec {dead_disk} {LOGGED} sleep 100")
+        self.wait_until(logged)
+        self.started("sleep", "100")
+        os.kill(self.started(PROGRAM), signal.SIGTERM)
+        self.wait_until(lambda: not self.living("sleep"))
+        self.assertEqual(logged(), ["started sleep"])
+        script.kill()
+        self.finish_job(script)
 
     def test_the_command_does_not_get_the_log(self):
         self.assertNotIn(b"jobs.log", self.tether("--log", "jobs.log", "ls", "-l", "/proc/self/fd")[1])

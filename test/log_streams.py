@@ -35,6 +35,20 @@ class LogStreams(TreeCase):
         with ours, theirs:
             self.assertEqual(self.tether("--log", "/dev/stderr", "true", stderr=theirs)[0], 0)
             self.assertEqual(texts_in(ours.recv(4096).decode()), ["started true", "ended"])
+            self.assertEqual(self.tether("--log", "/dev/stderr", "./absent", stderr=theirs)[0], 127)
+            self.assertEqual(ours.recv(4096), b"tether: can't run ./absent: no such file or folder\n")
+
+    def test_a_socket_that_is_full(self):
+        ours, theirs = socket.socketpair()
+        with ours, theirs:
+            tether = self.start("--log", "/dev/stdout", "sleep", "100", stdout=theirs)
+            self.assertEqual(texts_in(ours.recv(4096).decode()), ["started sleep"])
+            self.assertTrue(os.get_blocking(theirs.fileno()))
+            with self.assertRaises(BlockingIOError):
+                while True:
+                    theirs.send(b"\n" * 4096, socket.MSG_DONTWAIT)
+            self.writer.close()
+            self.assertEqual(self.finish_job(tether), (124, None, CUT_SHORT))
 
     def test_a_terminal(self):
         screen, terminal = pty.openpty()
