@@ -3,6 +3,7 @@
 import cores
 import exec
 import file_details
+import io
 import net
 import system
 import tasks
@@ -21,7 +22,7 @@ const disk_wait = 5s
 
 type Sink =
   | nowhere
-  | file(system.OpenFile)
+  | file(system.OpenFile, reader: io.File?)  // This user may only be allowed to write it.
   | stream(net.Conn)
   | standard_stream(net.ConnId)  // It's never closed, or the messages would be lost.
 
@@ -53,7 +54,10 @@ pub fn Logbook.open_path(path: Path, name: Str, front_pid: Int) -> Logbook {
   }
 
   match take FileControl.open_append(:path(path), 0o666) {
-    :ok(file) => Logbook { sink: :file(file), front_pid }
+    :ok(file) => {
+      reader: io.File? = file_details.open_regular_file(path) catch _ { none }
+      Logbook { sink: :file(file, reader), front_pid }
+    }
     :failed(cause) => fail refusal(name, "{cause}")
   }
 }
@@ -81,10 +85,24 @@ fn line_for(now: Moment, pid: Int, text: Str) -> Text {
   "{time.Timestamp.of(now).format_fixed(0)} {pid} {system.unquoted_line(text)}\n"
 }
 
+// Linux lengthens a file a page at a time, and every page size is a multiple of this.
+const page_size = 4096
+
+// A line that's cut at a page's end is another tether's write, if the rest comes within this time.
+const page_wait = 500ms
+
+// A full disk can leave part of a line, which the next mustn't be joined to.
+fn ends_within_line(reader: io.File) -> Bool {
+  size = reader.size()
+  if size == 0 or reader.read_exact(size - 1, 1) is none | some(['\n']) { return false }
+  size % page_size != 0 or (tasks.sleep(page_wait) is :woke and reader.size() == size)
+}
+
 // The system keeps one append whole, so tethers that share the file need no lock.
-fn append(file: system.OpenFile, lines: Str) {
+fn append(file: system.OpenFile, reader: io.File?, lines: Str) {
   tasks.limit_waits(disk_wait, () => cores.without_blocking(() => {
-    _ = FileControl.append(file, lines)
+    is_torn = reader is some(opened) and (ends_within_line(opened) catch _ { false })
+    _ = FileControl.append(file, if is_torn { "\n{lines}" } else { lines })
   })) catch _ {}
 }
 
@@ -107,7 +125,7 @@ pub fn Logbook.add(edit self, texts: [Text], wait: Duration = brief_wait) {
   lines = texts.map(text => line_for(now, @front_pid, text))
   match @sink {
     :nowhere => {}
-    :file(file) => append(file, lines.join(""))
+    :file(file, reader) => append(file, reader, lines.join(""))
     :stream(conn) => send(conn, lines, edit @unsent, wait)
     :standard_stream(id) => send(id, lines, edit @unsent, wait)
   }

@@ -97,6 +97,18 @@ class Log(TreeCase):
         for launch in (f"{TETHER} --log /dev/full", f"ulimit -f 0; {LOGGED}"):
             self.assertEqual(self.bash(f"{launch} echo hi"), (0, b"hi\n", b""))
 
+    def test_a_line_that_was_cut_short_is_not_joined_to_the_next(self):
+        for kilobytes in (1, 4):
+            earlier = "e" * (kilobytes * 1024 - 5) + "\n"
+            write("jobs.log", earlier)
+            self.assertEqual(self.bash(f"(ulimit -f {kilobytes}; {LOGGED} true); {LOGGED} sleep 0"), (0, b"", b""))
+            kept, part, rest = read("jobs.log").split("\n", 2)
+            self.assertEqual((kept + "\n", len(part), texts_in(rest)), (earlier, 4, ["started sleep", "ended"]))
+
+    def test_a_lock_on_the_log_holds_nothing_up(self):
+        self.assertEqual(self.bash(f"flock jobs.log {LOGGED} true; exit $?"), (0, b"", b""))
+        self.assertEqual(logged(), ["started true", "ended"])
+
     @unittest.skipUnless(shutil.which("strace"), "strace plays the dead disk")
     def test_a_dead_disk_does_not_prevent_the_cleanup(self):
         write("jobs.log", "")
