@@ -110,6 +110,8 @@ fn clean_up_without_leader(grace: Duration, reach: Scope, edit log: Logbook) -> 
     any cleanup.stop returned report { outcome.has_evidence(report) }
   }
 
+  claim result.last_in_log.has("ended") == (result.status == :exited(125))
+
   if reach is :group { return lost_job }
   log.add(outcome.opening_messages(:keeper_died, :tree))
   report = with Group = job.Orphans {} { cleanup.stop(grace, :tree) }
@@ -127,6 +129,8 @@ fn clean_up_for_keeper(leader_pid: Int, plan: Plan, reach: Scope, edit log: Logb
     (plan.scope is :group or reach is :tree)
       and any cleanup.stop returned report { outcome.has_evidence(report) }
   }
+
+  claim result.last_in_log.has("ended") == (result.status == :exited(125))
 
   running =
     Job.take_over(leader_pid) else return clean_up_without_leader(plan.grace, reach, edit log)
@@ -192,6 +196,17 @@ fn run_through_keeper(plan: Plan, is_script: Bool, edit signals: Inbox) -> Endin
   claim if succeeds and result == never_started and clean_up_for_keeper never called {
     greet returned none or last progress.Receiver.latest returned :not_started
   }
+
+  // The log says `ended` only if the cleanup found nothing alive in all that the job includes.
+  claim before Logbook.add(_, texts, _) {
+    if texts.has("ended") {
+      any cleanup.stop(_, scope) returned report {
+        outcome.has_evidence(report) and (plan.scope is :group or scope is :tree)
+      }
+    }
+  }
+
+  claim before start_keeper(_) { Logbook.open(plan, _) returned _ }
 
   var log = Logbook.open(plan, Process.pid())  // This is first, as the log may name a write end.
   if not is_script { lifeline.close_write_ends(plan.pipe) }

@@ -193,6 +193,15 @@ pub fn run(
     }
   }
 
+  // Only a command that has started is logged, and the front has its ID before any write is tried.
+  claim before Logbook.add(_, texts, _) {
+    not texts.has("ended")
+      and last progress.Sender.send(_, stage) returned _
+      and stage is :running(_)
+  }
+
+  claim before watch(_, _, _, _) { Logbook.add_start(_, plan.program) returned _ }
+
   if ties.pipe.is_closed() { return none }
   to_front.send(:in_transition)
   running = Job.start(plan.program, plan.arguments, shares_input: not ties.pipe.is_standard_input)

@@ -67,6 +67,18 @@ claim never uses cleanup.stop except [keeper.run, front.run_through_keeper]
 claim never uses Signals.received except [Inbox.next, keeper.wait_for_stop_signal]
 claim never uses Signals.exit_with_signal except [end_with]
 
+// The tether changes no file but by appending to the log.
+claim never uses files except [
+  files.read,
+  FileControl.open_append,
+  FileControl.append,
+  Exec.open_stream,
+  Exec.spawn,
+]
+
+claim never uses FileControl.append except [Logbook.add]
+claim never uses Logbook.add except [run_keeper, front.run_through_keeper]
+
 // The tether reaches no network. It opens only Unix sockets, and gives them only local names.
 claim never uses network except [
   network.io,
@@ -155,6 +167,12 @@ fn keep_job(
     }
   }
 
+  claim before Logbook.add(_, texts, _) { not texts.has("ended") }
+  claim if succeeds {
+    result.last_in_log.has("ended")
+      == (last keeper.run returned some(ended) and outcome.has_full_evidence(ended))
+  }
+
   ties = keeper.Ties.find(plan.pipe, front_pid, plan.script) else return too_late
   keeper.run(plan, ties, to_front, signals, edit log)?.ending() else too_late
 }
@@ -183,6 +201,15 @@ fn run_keeper(socket: Str, signals: sockets.SignalQueue) -> Ending {
         and (keep_job returned result
           or ((keep_job failed _ or Logbook.open failed _) and is_refusal(result))))
   }
+
+  // The log says `ended` only if the cleanup found nothing alive in all that the job includes.
+  claim before Logbook.add(_, texts, _) {
+    if texts.has("ended") {
+      any keeper.run returned some(ended) { outcome.has_full_evidence(ended) }
+    }
+  }
+
+  claim if succeeds and not found_no_front() { Logbook.finish(_, result.last_in_log) called }
 
   // If the front has died, this is some other process, which isn't at the socket.
   parent = Pid.of(Process.identity().parent) else return too_late

@@ -47,7 +47,7 @@ pub spec fn has_evidence(report: Report) -> Bool {
 }
 
 // An empty group says nothing about the rest of a tree.
-spec fn has_full_evidence(ended: Outcome) -> Bool {
+pub spec fn has_full_evidence(ended: Outcome) -> Bool {
   has_evidence(ended.cleanup) and (ended.scope is :group or ended.cleanup.scope is :tree)
 }
 
@@ -113,6 +113,7 @@ fn Finding.text(self, scope: Scope) -> Text {
   // No process can forge a verdict by the name that it takes.
   claim result.starts_with("cleanup finished") == (self is :finished)
   claim result.starts_with("cleanup NOT finished") == (self is :unfinished(_))
+  claim result != "ended"
 
   match self {
     :asked_to_stop(cause) if scope is :tree => "{explain(cause)}, so the job was asked to stop"
@@ -192,11 +193,15 @@ pub fn Outcome.messages(self) -> List<Text> {
 
 // The first of the messages, if it's one that's known as the cleanup begins.
 pub fn opening_messages(cause: Cause, scope: Scope) -> List<Text> {
+  claim not result.has("ended")
+
   if cause is :job_ended { [] } else { [Finding.asked_to_stop(cause).text(scope)] }
 }
 
 // The rest of the messages, and then the word that the next run looks for.
 fn Outcome.last_in_log(self) -> List<Text> {
+  claim result.has("ended") == has_full_evidence(self)
+
   rest = @findings().filter(finding => finding is not :asked_to_stop(_))
   last: List<Text> = if @is_finished() { ["ended"] } else { [] }
   rest.map(finding => finding.text(@cleanup.scope)) + last
@@ -204,6 +209,7 @@ fn Outcome.last_in_log(self) -> List<Text> {
 
 pub fn Outcome.ending(self) -> Ending {
   claim result.status == @status() and result.messages == @messages()
+  claim result.last_in_log.has("ended") == has_full_evidence(self)
 
   Ending { status: @status(), messages: @messages(), last_in_log: @last_in_log() }
 }
