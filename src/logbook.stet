@@ -46,11 +46,10 @@ pub fn Logbook.open_path(path: Path, name: Str, front_pid: Int) -> Logbook {
   match take Exec.open_stream(path, :writes) {
     :ok(conn) => return Logbook { sink: :stream(conn), front_pid }
     :failed(:closed) => fail refusal(name, "nobody is reading it")
-    :failed(_) => {}  // It's neither a pipe nor a terminal, or the next call says what's wrong.
-  }
-
-  if standard_stream_at(path) is some(id) {
-    return Logbook { sink: :standard_stream(id), front_pid }
+    :failed(:invalid) => {}  // It's a file, or a device other than a terminal.
+    :failed(_) => if standard_stream_at(path) is some(id) {
+      return Logbook { sink: :standard_stream(id), front_pid }
+    }
   }
 
   match take FileControl.open_append(:path(path), 0o666) {

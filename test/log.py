@@ -96,6 +96,8 @@ class Log(TreeCase):
     def test_a_write_that_fails_changes_nothing_else(self):
         for launch in (f"{TETHER} --log /dev/full", f"ulimit -f 0; {LOGGED}"):
             self.assertEqual(self.bash(f"{launch} echo hi"), (0, b"hi\n", b""))
+        for output in ("/dev/full", "output"):
+            self.assertEqual(self.bash(f"ulimit -f 0; {TETHER} --log /dev/stdout true > {output}"), (0, b"", b""))
 
     def test_a_line_that_was_cut_short_is_not_joined_to_the_next(self):
         for kilobytes in (1, 4):
