@@ -82,3 +82,80 @@ These aren't named, but an owner could fairly accept them.
 - A log that's reached by links, is a device or ends in part of a line, and one that 40 tethers with long reports share.
 
 Not tried: another user's processes, a /proc that hides some, NFS, a dead disk, a container's first process, lines of over 4,096 bytes in a shared pipe, and the double fork within one scan that README.md names.
+
+## 2027-01-07, second review, at 603199a
+The code hasn't changed since the review above, so its three bugs stand. Two more were seen in the built program. `T` and `writer` are as above.
+
+### Bugs, worst first
+
+**1. A job that reads a serial instrument loses its output, with status 0.** A pseudo-terminal stands in for /dev/ttyUSB0 here. No real port was tried.
+
+```bash
+python3 -c 'import os, time
+instrument, port = os.openpty(); os.symlink(os.ttyname(port), "port")
+for _ in range(600): os.write(instrument, b"42\n"); time.sleep(.1)' 8>&- &
+sleep 1
+T --log jobs.log bash -c 'exec 3< port; seq 200000 > >(gzip > out.gz)'
+echo $?; zcat out.gz | wc -l
+```
+
+- Right: 0 and 200000, as without the tether, or without `exec 3< port`. `--linger` gives the filter 1 s, and by rule 6, status 0 means that no member had to be stopped. NOTES.md also says that the job has no controlling terminal.
+- Seen: 0, `unexpected end of file` and 121717. The file was cut short in 20 of 20 runs, and so too with `--tree`. The tether prints nothing, and the log has just `started bash` and `ended`. `ps` shows the port as the job's terminal, and a worker that traps SIGHUP shows that it gets one as the command exits.
+- It's the same if the port is only bash's input: `T bash -c 'seq 200000 > >(gzip > out.gz)' < port`.
+
+Such a job goes wrong in three more ways:
+
+| Input | Right | Seen |
+|-|-|-|
+| `T sh -c 'exec 3< port; ./writer & wait' &`, and `kill $!` 0.3 s later | The writer saves, by rule 2. It did in 20 of 20 runs without the port | No save in 20 runs, nor in 20 with `--tree`. The tether says only "asked to stop" and "cleanup finished" |
+| `T sh -c 'exec 3< port; timeout 1 cat <&3 \| wc -l'` | 10 or more, as without the tether | 0 |
+| `T python3 -c 'import time; f = open("port"); f.readline(); time.sleep(1.5); print("saved")'`, and the instrument is closed during the sleep | `saved` and 0, as without the tether | No output, and 129 |
+
+**2. A living worker can be taken for dead and killed, with status 0.** It happens to one that calls `exec` from a thread other than its first. The moment is brief, so this is very rare, and the program below repeats it for 8 s. Build it with `cc -static again.c -o again`:
+
+```c
+#include <pthread.h>
+#include <stdio.h>
+#include <stdlib.h>
+#include <time.h>
+#include <unistd.h>
+void *again(void *argv) { execv("./again", argv); return 0; }
+int main(int argc, char **argv) {
+  if (time(0) >= atol(argv[1])) return puts("done") < 0;
+  pthread_t thread; pthread_create(&thread, 0, again, argv); pause();
+}
+```
+
+```bash
+T --linger 30s sh -c './again $(($(date +%s) + 8)) &'
+```
+
+- Right: `done` after 8 s, and 0, as in 64 of 64 runs without the tether. A worker that's stopped should give 122, by rule 6. No limit covers this.
+- Seen: with eight at a time, 2 of 64 runs gave 0 with no `done` and no message, and so did 1 of 64 with `--tree`. In a like test with `--log`, 7 of 96 did, after 0 to 7 s, and their logs had just `started sh` and `ended`.
+
+### For the owner to decide
+README.md or NOTES.md names each of these. Each was tried, and could hurt a user.
+
+- **The double fork within one scan** gives 0 though the last worker was stopped. It takes a contrived job: a chain in which each parent forks and then leaves the group. That happened in 56 of 60 runs with 100 forks 0.1 ms apart, in 5 of 60 with 10 forks 0.5 ms apart, and in none with 3 forks 1 ms apart.
+- **`trap '' PIPE` doesn't protect the job.** If the reader of its output has gone, it dies at its next write, unsaved. Without the tether it goes on and saves.
+- **Long lines in a shared pipe are mixed.** With 60 tethers, a slow reader and `started` lines of 6,000 bytes, 42 of 120 lines were broken.
+
+These aren't named, but an owner could fairly accept them.
+
+- **A command can't make its own group or session.** `T python3 -c 'import os; os.setpgrp()'` fails with PermissionError, though it works without the tether. `T setsid ./analysis` gives 0 at once and names an escapee, where the script alone waits and gets the analysis's 3. With `--tree`, the analysis is stopped after `--linger`, with 122.
+- **SIGTERM to both the tether and the command,** as a plain `pkill -f analysis` sends, reaches the command twice. One that quits on a second SIGTERM lost its save in 10 of 10 runs, and in none if only the tether was signaled.
+- **A command that signals its parent gets the signal back.** `T sh -c 'kill -USR1 $PPID; sleep 1'` dies with 138, and the script's trap never runs.
+- **A long `--linger` is costly on a busy machine.** Among 5,000 processes, the keeper uses 30% of a core. Under `ulimit -t 3` it was killed after 10 s, and an idle worker was stopped, with 125.
+- **A command that closes its output early** gives its reader no end of file until the job is over.
+- **The command loses its ambient capabilities,** such as a service may be given to reach an instrument.
+
+### Tried, with nothing found
+- What the command inherits: limits, priority, CPUs, umask, exported functions and systemd's variables. 140,000 arguments, 6 MB of arguments, 80,000 variables, and arguments that look like options.
+- Times from 0 to 292 years, a 100 s grace period after SIGTERM, and either process suspended for 12 s during one.
+- 39,000 orphans in turn, with no growth in the keeper's memory or descriptors.
+- Scripts and workers whose names have parentheses or line breaks, or are cut in mid-character.
+- A write end above the limit on open files, a working folder that's been removed, and a full standard error or output.
+- Log paths with `..`, `/./`, line breaks or 1,500 bytes.
+- A kernel that lacks or refuses `pidfd_open` or `openat2`, and a keeper that can start no more threads, all faked with `strace`.
+
+Still not tried: another user's processes, a /proc that hides some, NFS, a dead disk, and a container's first process.
