@@ -1,5 +1,6 @@
 """What the test scripts share. They try the built program, $PROGRAM, on real processes."""
 import contextlib
+import glob
 import os
 import re
 import signal
@@ -86,6 +87,11 @@ def write(name, text):
         file.write(text)
 
 
+def write_program(name, text):
+    write(name, text)
+    os.chmod(name, 0o755)
+
+
 def read(name):
     with open(name, errors="replace", newline="") as file:
         return file.read()
@@ -164,6 +170,33 @@ class TreeCase(Case):
         result = self.finish(tether)
         self.assertEqual(self.living(), [])
         return result
+
+
+WRITER = """#!/bin/sh
+trap 'echo > saved.$$; exit' TERM
+echo $$ >> pids
+while :; do sleep 0.1; done
+"""
+
+
+class WriterCase(TreeCase):
+    """Has the program ./writer, which saves its work when it's asked to stop."""
+
+    def setUp(self):
+        super().setUp()
+        write_program("writer", WRITER)
+
+    def writers(self, count):
+        """Waits for that many to be ready, and returns their IDs."""
+        self.wait_until(lambda: os.path.exists("pids") and read("pids").count("\n") == count)
+        return [int(pid) for pid in read("pids").split()]
+
+    def collect_saves(self):
+        """Returns how many writers saved, and clears their files away for the next run."""
+        saves = glob.glob("saved.*")
+        for name in ["pids", *saves]:
+            os.remove(name)
+        return len(saves)
 
 
 LOGGED = f"{TETHER} --log jobs.log"

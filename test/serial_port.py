@@ -1,0 +1,72 @@
+#!/usr/bin/env python3
+"""A job reads an instrument. A pseudo-terminal stands in for its serial port."""
+import gzip
+import os
+import signal
+import sys
+import threading
+import unittest
+
+from harness import TETHER, TREE, WriterCase
+
+FILTERED = "seq 200000 > >(sleep 0.2; gzip > out.gz)"
+
+
+class SerialPort(WriterCase):
+    def plug_in(self):
+        """Makes the link `port`, which gets a line every 0.1 s. Returns a function that unplugs it."""
+        instrument, port = os.openpty()
+        os.symlink(os.ttyname(port), "port")
+        unplugged = threading.Event()
+
+        def send():
+            while not unplugged.wait(0.1):
+                os.write(instrument, b"42\n")
+            os.close(instrument)
+            os.close(port)
+            os.remove(f"{self.folder}/port")
+
+        def unplug():
+            unplugged.set()
+            sender.join()
+
+        sender = threading.Thread(target=send)
+        sender.start()
+        self.addCleanup(unplug)
+        return unplug
+
+    def test_a_filter_finishes_writing(self):
+        self.plug_in()
+        for tether in (TETHER, TREE):
+            for job in (f"bash -c 'exec 3< port; {FILTERED}'", f"bash -c '{FILTERED}' < port"):
+                with self.subTest(tether=tether, job=job):
+                    # On a busy machine, the filter can need more than the usual second.
+                    self.assertEqual(self.bash(f"{tether} --linger 20s {job}; exit $?"), (0, b"", b""))
+                    with gzip.open("out.gz") as saved:
+                        self.assertEqual(len(saved.readlines()), 200_000)
+
+    def test_a_read_under_timeout(self):
+        self.plug_in()
+        for tether in (TETHER, TREE):
+            _, lines, _ = self.bash(f"{tether} sh -c 'exec 3< port; timeout 1 cat <&3 | wc -l'; exit $?")
+            self.assertGreaterEqual(int(lines), 5)
+
+    def test_a_worker_saves_when_the_job_is_canceled(self):
+        self.plug_in()
+        for options in ([], ["--tree"]) * 20:
+            tether = self.start(*options, "sh", "-c", "exec 3< port; ./writer & wait")
+            self.writers(1)
+            tether.terminate()
+            self.assertEqual((self.finish_job(tether)[0], self.collect_saves()), (-signal.SIGTERM, 1))
+
+    def test_unplugging_the_instrument(self):
+        job = 'import time; f = open("port"); f.readline(); print(flush=True); time.sleep(1.5); print("saved")'
+        for options in ([], ["--tree"]):
+            unplug = self.plug_in()
+            tether = self.start(*options, sys.executable, "-c", job)
+            tether.stdout.readline()
+            unplug()
+            self.assertEqual(self.finish(tether), (0, b"saved\n", b""))
+
+
+unittest.main()
