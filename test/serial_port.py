@@ -1,15 +1,35 @@
 #!/usr/bin/env python3
 """A job reads an instrument. A pseudo-terminal stands in for its serial port."""
 import gzip
+import itertools
 import os
 import signal
 import sys
 import threading
 import unittest
 
-from harness import TETHER, TREE, WriterCase
+from harness import TETHER, TREE, WriterCase, read, write
 
 FILTERED = "seq 200000 > >(sleep 0.2; gzip > out.gz)"
+
+# Each is a job that gets hold of the port, and then runs the file `hold`.
+WAYS_TO_THE_PORT = (
+    "sh -c 'exec 3< port; . ./hold'",
+    "sh -c 'exec 3> port; . ./hold'",
+    "sh -c 'exec 3<> port; . ./hold'",
+    "sh -c 'exec 3< port; exec sh hold'",
+    "sh -c 'cat port > /dev/null & . ./hold'",
+    "sh -c 'exec 3< /dev/stdin; . ./hold' < port",
+    "timeout 20 sh -c 'exec 3< port; . ./hold'",
+    "bash hold < port",
+    "bash hold <> port >&0 2>&0",
+    "--log port sh hold",
+    "--log /dev/stderr sh hold 2<> port",
+)
+
+
+def terminal_of(pid):
+    return int(read(f"/proc/{pid}/stat").rpartition(")")[2].split()[4])
 
 
 class SerialPort(WriterCase):
@@ -67,6 +87,21 @@ class SerialPort(WriterCase):
             tether.stdout.readline()
             unplug()
             self.assertEqual(self.finish(tether), (0, b"saved\n", b""))
+
+    def test_the_port_becomes_no_process_s_controlling_terminal(self):
+        # Only through that can a port hang up a process, or suspend it.
+        self.plug_in()
+        write("hold", "echo $$ > pid; exec sleep 100")
+        for tether, way in itertools.product((TETHER, TREE), WAYS_TO_THE_PORT):
+            script = self.start_bash(f"{tether} {way}; exit $?")
+            self.pid_in("pid")
+            terminals = set(map(terminal_of, self.living()))
+            script.kill()
+            self.finish(script)
+            self.wait_until(lambda: not self.living())
+            os.remove("pid")
+            with self.subTest(tether=tether, way=way):
+                self.assertNotIn(os.stat("port").st_rdev, terminals)
 
 
 unittest.main()
