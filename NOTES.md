@@ -1,13 +1,13 @@
 # Notes
 
 ## Open questions about the spec
-- The ticket for `--log` doesn't say what to do if the log stops taking lines, as a full pipe or a dead network disk does. Rules 1 and 6 come first, so the tether waits only briefly, and lines can be late or lost. README.md gives the times. Would the owner rather have it wait for its last lines forever, as it does for standard error?
+- If the keeper gets SIGKILL while a member is suspended, Linux sends that member's whole group SIGHUP, which can end it unsaved. That's the price of rule 14, which puts the job in the keeper's session, and it widens rule 2's limit for a killed keeper. Avoiding it would take a third process in every tether, to stay in that session and adopt the job. Is that worth it to the owner?
 
 ## Rules that must always hold
 README.md explains each limit that's named here. A job's members are the processes in its group, or with `--tree`, the command and all its descendants.
 
 1. However my script dies, even while the job is starting, no member keeps running. The limits are a shell script that doesn't pass `--script`, SIGKILL to both of the tether's processes, a suspended keeper, and a keeper that's killed in the instant of starting or reaping the command. With `--tree`, the last is instead a keeper that's killed when the tether can't tell whose an orphan is.
-2. My job is asked to stop, and gets its grace period to finish writing, before it's killed. But if the keeper gets SIGKILL, the command itself is killed at once, since rule 1 comes first. And a job that inherits an ignored SIGTERM may not hear the request. With `--tree`, each member gets one SIGTERM from this tether, the group first and then parents before their children. One that starts or changes its group just then may miss it, and a keeper that's killed during a cleanup may cause a second.
+2. My job is asked to stop, and gets its grace period to finish writing, before it's killed. But if the keeper gets SIGKILL, the command itself is killed at once, since rule 1 comes first, and a group with a suspended member gets SIGHUP. And a job that inherits an ignored SIGTERM may not hear the request. With `--tree`, each member gets one SIGTERM from this tether, the group first and then parents before their children. One that starts or changes its group just then may miss it, and a keeper that's killed during a cleanup may cause a second.
 3. I'm told that cleanup finished only when /proc shows no living member. A suspended process is living, and a zombie isn't.
 4. With `--tree`, no process outside my job is ever signaled. Without it, none outside its group is.
 5. The job never holds the end of the pipe that keeps it alive.
@@ -19,9 +19,10 @@ README.md explains each limit that's named here. A job's members are the process
 11. With `--tree`, when I get status 0 or am told that cleanup finished, no descendant of my command is alive.
 12. The log says `ended` only when nothing is alive in my job's group, or with `--tree`, in the whole job.
 13. Tethers that share a log file never overwrite or mix each other's lines, or lose what it already held. The limit is a file that several machines append to at once.
+14. Opening a serial port, or getting one as input, does my job no harm that it wouldn't do without the tether.
 
 ## Other rules that a user would notice
-- The job has its own session, and so no controlling terminal. It can read and write an inherited terminal, but Ctrl-Z doesn't suspend it.
+- The job is in the keeper's session, which has no controlling terminal. It can read and write an inherited terminal, but Ctrl-Z doesn't suspend it. A SIGTSTP that's sent to it does.
 - SIGUSR1 and SIGUSR2 are passed to the command alone, and not to its group.
 - A signal that was ignored when the tether started, as under `nohup` or a script's `&`, doesn't cancel the job, unless it's sent straight to the keeper.
 - The command doesn't inherit the ignoring of SIGHUP, SIGINT, SIGQUIT, SIGPIPE, SIGXFSZ, SIGTSTP or SIGTTOU.

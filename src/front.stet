@@ -21,6 +21,9 @@ fn start_keeper(socket: Str) -> exec.ChildId {
     given.argv0 == "tether-keeper" and command.equals(exec.any_program("/proc/self/exe", []))
   }
 
+  // The job shares this session, and only a process that's in it can join the job's group.
+  claim before exec.start_detached(_, given) { given.group is :new_session }
+
   options = exec.Start {
     input: :inherit,
     output: :inherit,

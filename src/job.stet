@@ -18,10 +18,11 @@ pub fn adopt_orphans() {
   if Exec.adopt_orphans() is :failed(cause) { fail Refusal("can't adopt orphans: {cause}") }
 }
 
-// The command gets a session of its own, and not just a group. Only a process in the same session
-// can join a group, so no stranger can get into this one, and its leader can't get out.
+// The command gets a group in the keeper's session. No stranger is in that session, so none can
+// join the group. A command that led a session would get the first serial port that it opened as
+// its controlling terminal, and its workers would get SIGHUP when it exited.
 pub fn Job.start(program: Str, arguments: [Text], shares_input: Bool) -> Job {
-  claim before exec.start(_, options) { options.group is :new_session and adopt_orphans returned _ }
+  claim before exec.start(_, options) { options.group is :new_group and adopt_orphans returned _ }
   claim if succeeds {
     last exec.start returned :started(child)
       and child.id() == result.leader.id()
@@ -39,7 +40,7 @@ pub fn Job.start(program: Str, arguments: [Text], shares_input: Bool) -> Job {
     output: :inherit,
     error: :inherit,
     passes_inherited_fds: true,
-    group: :new_session,
+    group: :new_group,
     settings: [exec.unset(progress.socket_variable)],
   }
 

@@ -46,6 +46,16 @@ class Keeper(Case):
         self.assertIn(b"tether: %d (sleep) outlasted the grace period\n" % stubborn, errors)
         self.assertFalse(is_alive(saver) or is_alive(stubborn))
 
+    def test_a_suspended_worker_that_saves_on_sighup_too(self):
+        saver = "trap 'echo saved > result; exit' HUP TERM; echo $$ > saver; sleep 100 & wait"
+        tether = self.start("sh", "-c", f'{START}; sh -c "$0" & wait', saver)
+        keeper, pid = self.watching_keeper(), self.pid_in("saver")
+        self.wait_for_child_of(pid, "sleep")
+        os.kill(pid, signal.SIGSTOP)
+        self.wait_until(lambda: status_field(pid, "State") == "T")
+        os.kill(keeper, signal.SIGKILL)
+        self.assertEqual((self.finish(tether), read("result")), ((125, b"", CLEANED_UP), "saved\n"))
+
     def test_during_the_grace_period(self):
         tether = self.start("--grace", "2s", "sh", "-c", f'{START}; sh -c "$0" & wait', STUBBORN)
         keeper, leader, stubborn = self.watching_keeper(), self.pid_in("pid"), self.pid_in("stubborn")
