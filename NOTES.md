@@ -4,12 +4,12 @@
 - If the keeper gets SIGKILL while a member is suspended, Linux sends that member's whole group SIGHUP, which can end it unsaved. That's the price of rule 14, which puts the job in the keeper's session, and it widens rule 2's limit for a killed keeper. Avoiding it would take a third process in every tether, to stay in that session and adopt the job. Is that worth it to the owner?
 
 ## Rules that must always hold
-README.md explains each limit that's named here. A job's members are the processes in its group, or with `--tree`, the command and all its descendants.
+README.md explains each limit that's named here. A job's members are the command and the processes in the group that it was given, or with `--tree`, the command and all its descendants.
 
 1. However my script dies, even while the job is starting, no member keeps running. The limits are a shell script that doesn't pass `--script`, SIGKILL to both of the tether's processes, a suspended keeper, and a keeper that's killed in the instant of starting or reaping the command. With `--tree`, the last is instead a keeper that's killed when the tether can't tell whose an orphan is.
 2. My job is asked to stop, and gets its grace period to finish writing, before it's killed. But if the keeper gets SIGKILL, the command itself is killed at once, since rule 1 comes first, and a group with a suspended member gets SIGHUP. And a job that inherits an ignored SIGTERM may not hear the request. With `--tree`, each member gets one SIGTERM from this tether, the group first and then parents before their children. One that starts or changes its group just then may miss it, and a keeper that's killed during a cleanup may cause a second.
 3. I'm told that cleanup finished only when /proc shows no living member. A suspended process is living, and a zombie isn't.
-4. With `--tree`, no process outside my job is ever signaled. Without it, none outside its group is.
+4. With `--tree`, no process outside my job is ever signaled. Without it, none outside its group is, but for the command itself if it has moved to another.
 5. The job never holds the end of the pipe that keeps it alive.
 6. On an ordinary run, I get the command's own output and exit status. Status 0 means that my command succeeded, and that the tether had to stop no member. But the command gets no STET_ variables, and it can't open /dev/tty, since rule 4 comes first.
 7. My job runs while my script is alive and holds the pipe, wherever in the script it comes. README.md gives the one limit.

@@ -3,7 +3,7 @@ import ./processes { Entry }
 
 // Which processes are a job's members.
 pub type Scope =
-  | group  // Those in the command's process group.
+  | group  // The command, and those in the process group that it was given.
   | tree   // The command and all its descendants.
 
 // A scan of /proc can miss a member: one that's hidden from this user, or one that was forked after
@@ -17,7 +17,10 @@ pub fn Census.survivors(self) -> List<Entry> {
   claim result == @entries.filter(entry => is_member(entry, self) and not is_dead(entry))
 
   others = if @scope is :tree { @descendants() } else { Set<Int>() }
-  @entries.filter(entry => (entry.group == @group or others.has(entry.pid)) and entry.is_living())
+  @entries.filter(
+    entry => (entry.group == @group or entry.pid == @group or others.has(entry.pid))
+      and entry.is_living()
+  )
 }
 
 fn Census.pids(self) -> Set<Int> { Set.of(@entries.map(entry => entry.pid)) }
@@ -111,7 +114,9 @@ pub fn Census.escapees(self) -> List<Entry> {
 pub spec fn is_dead(entry: Entry) -> Bool { entry.state is 'Z' | 'X' and entry.threads <= 1 }
 
 pub spec fn is_member(entry: Entry, census: Census) -> Bool {
-  entry.group == census.group or (census.scope is :tree and census.descendants().has(entry.pid))
+  entry.group == census.group
+    or entry.pid == census.group
+    or (census.scope is :tree and census.descendants().has(entry.pid))
 }
 
 // The rule in the spec's words. Its only helper from the code is `descendants`.

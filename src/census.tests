@@ -15,6 +15,10 @@ test "a running, suspended or stuck member counts" {
   expect not is_clear([entry(10, 'Z'), entry(11, each('R', 'S', 'T', 't', 'D'))])
 }
 
+test "the leader counts in any group" {
+  expect not is_clear([entry(10, 'S', group: 5)], children: [10])
+}
+
 test "a child that the scan missed leaves the question open" {
   expect not is_clear([entry(10, 'Z')], children: [11])
 }

@@ -17,6 +17,7 @@ const looks_before_asking = 3
 // The job's process group, and the descendants that have left it.
 pub port Group {
   signal(kind: unix.SignalKind)
+  signal_stray_leader(kind: unix.SignalKind) within forever
   signal_rest(seen: Census, kind: unix.SignalKind) within forever
   kill_orphans() within forever
   census(scope: Scope) within forever -> taken(Census) | unreadable
@@ -104,15 +105,23 @@ fn signal_members(kind: unix.SignalKind, rest: Census?) {
   }
 
   Group.signal(kind)
-  if rest is some(seen) { _ = Group.signal_rest(seen, kind) }
+  if rest is some(seen) {
+    _ = Group.signal_rest(seen, kind)
+  } else {
+    _ = Group.signal_stray_leader(kind)
+  }
 }
 
 pub fn stop(grace: Duration, scope: Scope) -> Report {
   claim result.scope == scope and if result.evidence is some(seen) { seen.scope == scope }
 
-  // Only a tree is signaled beyond its group, and each signal goes to the group first.
+  // Only a tree is signaled beyond its group and leader, and each signal goes to the group first.
   claim before Group.signal_rest(_, kind) {
     scope is :tree and last Group.signal(sent) returned _ and sent == kind
+  }
+
+  claim before Group.signal_stray_leader(kind) {
+    last Group.signal(sent) returned _ and sent == kind
   }
 
   claim before Group.kill_orphans { scope is :tree and Group.signal(:kill) returned _ }

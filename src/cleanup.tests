@@ -22,6 +22,8 @@ FakeGroup is Group {
     }
   }
 
+  fn signal_stray_leader(self, _kind: unix.SignalKind) -> Group.signal_stray_leader { :ok }
+
   fn signal_rest(self, _seen: Census, _kind: unix.SignalKind) -> Group.signal_rest { :ok }
 
   fn kill_orphans(self) -> Group.kill_orphans { :ok }

@@ -164,6 +164,18 @@ pub Job is Group {
     _ = Exec.signal(@leader, kind, group: true)
   }
 
+  // The command can move to another group in the session, and is still a member there.
+  fn signal_stray_leader(self, kind: unix.SignalKind) -> Group.signal_stray_leader {
+    claim before Job.signal_command(_, sent) { sent == kind }
+
+    entry = processes.read_entry(@group) catch _ { none }
+    has_left = entry is some(leader) and leader.group != @group
+
+    // A second SIGTERM could make it abandon its save, but a second SIGKILL does no harm.
+    if has_left or kind is :kill { @signal_command(kind) }
+    :ok
+  }
+
   fn signal_rest(self, seen: Census, kind: unix.SignalKind) -> Group.signal_rest {
     claim before tree.signal_rest(given, sent) { given == seen and sent == kind }
 
@@ -190,6 +202,8 @@ pub data Orphans {}
 
 pub Orphans is Group {
   fn signal(self, _kind: unix.SignalKind) {}
+
+  fn signal_stray_leader(self, _kind: unix.SignalKind) -> Group.signal_stray_leader { :ok }
 
   fn signal_rest(self, seen: Census, kind: unix.SignalKind) -> Group.signal_rest {
     claim before tree.signal_rest(given, sent) { given == seen and sent == kind }

@@ -62,6 +62,26 @@ class Cleanup(Case):
         job = "trap '' TERM; echo $$ > pid; while :; do kill -STOP $$; done"
         self.check_killed_after_grace("sh", "-c", job)
 
+    def test_a_command_that_leaves_its_group_is_asked_once_and_killed(self):
+        job = """if True:
+            import os, signal, time
+            signal.signal(signal.SIGTERM, lambda *_: print("asked", file=open("result", "a"), flush=True))
+            os.setpgid(0, os.getppid())
+            print(os.getpid(), file=open("pid", "w"), flush=True)
+            os.kill(os.getpid(), signal.SIGSTOP)
+            time.sleep(100)
+        """
+        for options in ([], ["--tree"]):
+            tether = self.start(*options, "--grace", "2s", sys.executable, "-c", job)
+            pid = self.pid_in("pid")
+            self.wait_until(lambda: status_field(pid, "State") == "T")
+            tether.terminate()
+            code, _, errors = self.finish(tether)
+            self.assertEqual((code, read("result"), is_alive(pid)), (-signal.SIGTERM, "asked\n", False))
+            self.assertRegex(errors, rb"%d \(.*\) outlasted the grace period\ntether: cleanup finished.*\n$" % pid)
+            os.remove("pid")
+            os.remove("result")
+
     def test_a_name_that_poses_as_a_zombie(self):
         job = r"trap '' TERM; printf 'a) Z 1 1\n\033\377' > /proc/self/comm; echo $$ > pid; sleep 100; :"
         errors = self.check_killed_after_grace("sh", "-c", job)
