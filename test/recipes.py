@@ -1,5 +1,6 @@
 #!/usr/bin/env python3
 """README.md's recipes are copied as shown, and the script is killed."""
+import itertools
 import os
 import re
 import subprocess
@@ -13,9 +14,26 @@ README = read(os.path.join(os.path.dirname(os.path.realpath(__file__)), "..", "R
 
 POOL = """
 import multiprocessing
-with multiprocessing.get_context("fork").Pool(2) as pool:
-    pool.map(analyze, [1, 2], chunksize=1)
+if __name__ == "__main__":
+    multiprocessing.get_context("{}").Pool(2).map(analyze, [1, 2], chunksize=1)
 """
+
+# In each, some process other than the script starts the job, or holds the pipe open.
+PYTHON_LAUNCHES = (
+    "import time\nif os.fork(): analyze()\nelse: time.sleep(100)",
+    "if os.fork(): os.wait()\nelse: analyze()",
+    "if os.fork(): os.wait()\nelif os.fork(): os.wait()\nelse: os.setsid(); analyze()",
+    "import concurrent.futures as futures, multiprocessing\n"
+    "futures.ProcessPoolExecutor(2, multiprocessing.get_context('fork')).submit(analyze).result()",
+)
+SHELL_LAUNCHES = (
+    "sleep 100 & JOB",
+    "sleep 100 & JOB & wait",
+    "(JOB; exit $?)",
+    "for n in 1; do JOB; done & wait",
+    "output=$(JOB | cat)",
+    "echo | xargs JOB",
+)
 
 
 def recipe(*words):
@@ -34,7 +52,8 @@ def python_script(launch):
 
 
 def bash_script(launch):
-    write_program("tethered", "\n".join(recipe("exec tether", '"$@"')))
+    if "./tethered" in launch:
+        write_program("tethered", "\n".join(recipe("exec tether", '"$@"')))
     return "\n".join([recipe("exec 9<")[0], launch, "exit $?"])
 
 
@@ -56,10 +75,23 @@ class Recipes(TreeCase):
                 self.wait_until(lambda: not self.kill_leftovers())
 
     def test_python_with_a_pool(self):
-        self.check_jobs_stop(sys.executable, python_script(POOL), count=2)
+        for method in ("fork", "spawn", "forkserver"):
+            with self.subTest(method):
+                self.check_jobs_stop(sys.executable, python_script(POOL.format(method)), count=2)
 
     def test_the_wrapper(self):
         self.check_jobs_stop("bash", bash_script("./tethered sleep 20"))
+
+    def test_whichever_process_starts_the_job_or_holds_the_pipe(self):
+        for launch in PYTHON_LAUNCHES:
+            with self.subTest(launch):
+                self.check_jobs_stop(sys.executable, python_script(launch))
+        tether = recipe("exec 9<")[1].partition(" sh ")[0]
+        for launch, start in itertools.product(SHELL_LAUNCHES, (tether, "./tethered")):
+            with self.subTest(launch, start=start):
+                setup = recipe("export")[0] if start == "./tethered" else ""
+                job = launch.replace("JOB", f"{start} sleep 20")
+                self.check_jobs_stop("bash", bash_script(f"{setup}\n{job}"))
 
 
 unittest.main()
