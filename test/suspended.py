@@ -1,12 +1,22 @@
 #!/usr/bin/env python3
 """With --tree, suspended workers in other groups still save."""
+import itertools
 import os
+import random
 import signal
 import unittest
 
 from harness import WriterCase, status_field, write
 
 MANY = "for i in 1 2 3 4 5 6 7 8; do timeout 20 ./writer & done; wait"
+
+# Each runs the script NEXT, and dies at once when it's asked to stop.
+LAYERS = (
+    "sh NEXT & wait",
+    "setsid sh NEXT & wait",
+    "timeout 100 sh NEXT & wait",
+    "exec bash -c 'set -m; sh NEXT & exec sleep 100'",
+)
 
 
 class Suspended(WriterCase):
@@ -37,6 +47,21 @@ class Suspended(WriterCase):
 
     def test_workers_under_timeout_in_another_session(self):
         self.check_saved_when_the_pipe_closes("sh", "-c", "setsid sh many & wait")
+
+    def test_every_worker_saves_however_it_is_nested_and_whoever_is_suspended(self):
+        draw = random.Random(1)
+        for layers in itertools.product(LAYERS, repeat=3):
+            for depth, layer in enumerate(layers):
+                write(f"layer{depth}", layer.replace("NEXT", f"layer{depth + 1}"))
+            write("layer3", "for n in 1 2 3 4; do ./writer & done; wait")
+            tether = self.start("--tree", "sh", "layer0")
+            writers = self.writers(4)
+            wrappers = self.living("timeout") + [pid for n in "0123" for pid in self.living("sh", f"layer{n}")]
+            self.suspend(writers[: draw.randint(1, 4)] + [pid for pid in wrappers if draw.random() < 0.3])
+            tether.terminate()
+            result = (self.finish_job(tether)[0], self.collect_saves())
+            with self.subTest(layers):
+                self.assertEqual(result, (-signal.SIGTERM, 4))
 
 
 unittest.main()
