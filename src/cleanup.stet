@@ -112,6 +112,18 @@ fn signal_members(kind: unix.SignalKind, rest: Census?) {
   }
 }
 
+// Resumes the members, and returns who is to be asked to stop. When a parent's death leaves a group
+// orphaned, Linux sends it SIGHUP if any of it is suspended, so none may be when the requests
+// begin.
+fn wake_members(scope: Scope) -> Census? {
+  look = if scope is :tree { look_before_asking() } else { none }
+  signal_members(:cont, look)
+
+  // A wrapper that was suspended may now begin its next step, which has to be asked too.
+  has_woken = look is some(seen) and seen.family().any(entry => entry.state == 'T')
+  if has_woken { look_before_asking() else look } else { look }
+}
+
 pub fn stop(grace: Duration, scope: Scope) -> Report {
   claim result.scope == scope and if result.evidence is some(seen) { seen.scope == scope }
 
@@ -128,23 +140,31 @@ pub fn stop(grace: Duration, scope: Scope) -> Report {
 
   // The rest are asked once, and are found first, so no helper that starts in answer is asked.
   claim Group.signal_rest(_, :term).calls.size <= 1
-  claim before look_before_asking { Group.signal never called }
+  claim before look_before_asking { Group.signal(:term) never called }
   claim before Group.signal_rest(seen, kind) {
-    kind is :kill or (last look_before_asking returned look and look == seen)
+    kind is :kill
+      or (last look_before_asking returned look and look == seen)
+      or (last look_before_asking returned none and look_before_asking returned some(seen))
   }
 
-  claim if scope is :tree {
-    look_before_asking returned none
-      or (Group.signal_rest(_, :term) called and Group.signal_rest(_, :cont) called)
+  claim if scope is :tree { look_before_asking called }
+  claim look_before_asking never returned some(_)
+    or (Group.signal_rest(_, :term) called and Group.signal_rest(_, :cont).calls.size == 2)
+
+  // Nobody is asked to stop until the rest have been woken too.
+  claim before Group.signal(kind) {
+    if kind == :term and look_before_asking returned some(_) {
+      Group.signal_rest(_, :cont).calls.size == 1
+    }
   }
 
-  // The group is always asked, woken and killed, in that order, whatever /proc shows.
-  claim Group.signal.calls.map(call => call.args.kind) == [:term, :cont, :kill]
+  // The group is always woken, asked, woken and killed, in that order, whatever /proc shows.
+  claim Group.signal.calls.map(call => call.args.kind) == [:cont, :term, :cont, :kill]
   claim before Group.signal(kind) {
     if kind == :kill { wait_until_clear(grace) returned _ }
   }
 
-  claim before wait_until_clear(_, _, _) { Group.signal(:cont) called }
+  claim before wait_until_clear(_, _, _) { Group.signal(:cont).calls.size == 2 }
 
   // The evidence is a real look, the latest, and from after the kill.
   claim after Group.signal(kind) returned _ {
@@ -172,9 +192,9 @@ pub fn stop(grace: Duration, scope: Scope) -> Report {
   }
 
   is_tree = scope is :tree
-  to_ask = if is_tree { look_before_asking() } else { none }
+  to_ask = wake_members(scope)
   signal_members(:term, to_ask)
-  signal_members(:cont, to_ask)  // A suspended member can't act on the request until it's resumed.
+  signal_members(:cont, to_ask)  // One that was suspended meanwhile couldn't act on the request.
   before_kill = wait_until_clear(grace, scope)
 
   // This is sent even if the group looks clear. It reaches the whole group in one step, which a

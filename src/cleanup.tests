@@ -115,8 +115,8 @@ test "the rest of a tree are asked once, and killed for as long as any is alive"
   Group.members = [Member { needs: 0, is_stuck: true }]
   _ = stop(1s, :tree)
   sent = sent_to_rest()
-  expect sent[..2] == [:term, :cont]
-  expect sent.size > 100 and sent[2..].all(kind => kind is :kill)
+  expect sent[..3] == [:cont, :term, :cont]
+  expect sent.size > 100 and sent[3..].all(kind => kind is :kill)
 }
 
 test "a tree's orphans are killed even if no look succeeds" {
@@ -132,4 +132,15 @@ test "a look that fails, or lacks a parent, doesn't cost the rest their request"
   Group.census.answer_next(each(:unreadable, :taken(torn)))
   expect stop(5s, :tree).is_finished()
   expect Group.signal_rest.calls[0].args.seen.survivors().size == 2
+}
+
+test "a step that a suspended wrapper begins as it wakes is asked too" {
+  wrapper = Entry { pid: 7, name: "sh", state: 'T', parent: 0, group: 7, threads: 1, start_time: 0 }
+  step = Entry { ..wrapper, pid: 8, state: 'R', parent: 7 }
+  asleep = Census { group: 10, entries: [wrapper], children: [7], scope: :tree }
+  awake = Census { ..asleep, entries: [Entry { ..wrapper, state: 'S' }, step] }
+  Group.census.answer_next(:taken(asleep))
+  Group.census.answer_next(:taken(awake))
+  _ = stop(5s, :tree)
+  expect Group.signal_rest(awake, :term) called
 }
