@@ -6,8 +6,8 @@
 ## Rules that must always hold
 README.md explains each limit that's named here. A job's members are the command and the processes in the group that it was given, or with `--tree`, the command and all its descendants.
 
-1. However my script dies, even while the job is starting, no member keeps running. The limits are a script, in any language, that doesn't pass its own ID as `--script`, SIGKILL to both of the tether's processes, a suspended keeper, and a keeper that's killed in the instant of starting or reaping the command. With `--tree`, the last is instead a keeper that's killed when the tether can't tell whose an orphan is.
-2. Each member is asked to stop, and gets its grace period to finish writing, before it's killed. So does one that's suspended, which is resumed first. But if the keeper gets SIGKILL, the command itself is killed at once, since rule 1 comes first, and a group with a suspended member gets SIGHUP. And a job that inherits an ignored SIGTERM may not hear the request. With `--tree`, each member gets one SIGTERM from this tether, the group first and then parents before their children. One that starts or changes its group just then may miss it, and a keeper that's killed during a cleanup may cause a second.
+1. However my script dies, even while the job is starting, no member keeps running. The limits are a script, in any language, that doesn't pass its own ID as `--script`, SIGKILL to both of the tether's processes, a suspended keeper, a traced orphan that /proc hides, and a keeper that's killed in the instant of starting or reaping the command. With `--tree`, the last is instead a keeper that's killed when the tether can't tell whose an orphan is.
+2. Each member is asked to stop, and gets its grace period to finish writing, before it's killed. So does one that's suspended, which is resumed first. But if the keeper gets SIGKILL, the command itself is killed at once, since rule 1 comes first, and a group with a suspended member gets SIGHUP. And a job that inherits an ignored SIGTERM, or has asked to be traced, may not hear the request. With `--tree`, each member gets one SIGTERM from this tether, the group first and then parents before their children. One that starts or changes its group just then may miss it, and a keeper that's killed during a cleanup may cause a second.
 3. I'm told that cleanup finished only when /proc shows no living member. A suspended process is living, and a zombie isn't.
 4. With `--tree`, no process outside my job is ever signaled. Without it, none outside its group is, but for the command itself if it has moved to another.
 5. The job never holds the end of the pipe that keeps it alive.
@@ -20,6 +20,7 @@ README.md explains each limit that's named here. A job's members are the command
 12. The log says `ended` only when nothing is alive in my job's group, or with `--tree`, in the whole job.
 13. Tethers that share a log file never overwrite or mix each other's lines, or lose what it already held. The limit is a file that several machines append to at once.
 14. Opening a serial port, or getting one as input, does my job no harm that it wouldn't do without the tether.
+15. Whatever state a member is in, the cleanup begins when my script dies, and SIGKILL comes when the grace period is over. The limits are rule 1's.
 
 ## Other rules that a user would notice
 - The job is in the keeper's session, which has no controlling terminal. It can read and write an inherited terminal, but Ctrl-Z doesn't suspend it. A SIGTSTP that's sent to it does.

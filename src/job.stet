@@ -1,4 +1,7 @@
 // The command's process, and the process group that it leads.
+//
+// A child that asks to be traced gets this process for its tracer, and stops for good at its next
+// signal. The runtime then reports it as exited, so /proc is asked too before that's believed.
 import exec
 import tasks
 import unix
@@ -70,11 +73,22 @@ pub fn Job.take_over(leader_pid: Int) -> Job? {
   Job { group: leader_pid, leader }
 }
 
+fn Job.has_ended(self) -> Bool {
+  claim result == (Exec.has_ended returned true and processes.shows_alive(@group) returned false)
+
+  Exec.has_ended(@leader) and not processes.shows_alive(@group)
+}
+
+// No wait tells when a command that has stopped for its tracer is killed.
+const pause_while_traced = 200ms
+
 // Returns early if the task is canceled.
 pub fn Job.wait_for_command(self) {
   claim any Exec.wait_without_reaping(child) returned _ { child.id() == @leader.id() }
 
-  _ = Exec.wait_without_reaping(@leader)
+  while Exec.wait_without_reaping(@leader) is :exited and processes.shows_alive(@group) {
+    if tasks.sleep(pause_while_traced) is not :woke { return }
+  }
 }
 
 // Signals the command alone, since its workers may not expect the signal.
@@ -86,7 +100,8 @@ pub fn Job.signal_command(self, kind: unix.SignalKind) {
   _ = Exec.signal(@leader, kind, group: false)
 }
 
-// The adopted processes that have exited. If they can't be listed now, the next call gets them.
+// The adopted processes that seem to have exited. If they can't be listed now, the next call gets
+// them.
 pub fn exited_orphans() -> List<Int> {
   if Exec.unreaped() is :ok(pids) { pids } else { [] }
 }
@@ -113,19 +128,32 @@ pub fn will_own_every_orphan() -> Bool {
   Process.pid() != 1 and Exec.adopted() is :ok([]) and Exec.unreaped() is :ok([])
 }
 
-// Reaps adopted processes, and so never the leader of a Job.
-pub fn reap_orphans(pids: [Int]) {
-  claim before Exec.take_adopted(pid) { pids.has(pid) }
-  claim before exec.wait_for_end(child) {
+// Reaps those of these adopted processes that are dead, and so never the leader of a Job. Returns
+// whether there were any.
+pub fn reap_orphans(pids: [Int]) -> Bool {
+  claim before Exec.take_adopted(pid) {
+    pids.has(pid) and last processes.shows_alive(pid) returned false
+  }
+
+  claim before Exec.wait(child) {
     last Exec.take_adopted returned :ok(orphan) and orphan.id() == child.id()
   }
 
+  var has_reaped = false
   for pid in pids {
-    // The wait mustn't be canceled. Dropping an unreaped child kills the group that it leads.
-    if Exec.take_adopted(pid) is :ok(orphan) {
-      _ = tasks.uncanceled(forever, () => exec.wait_for_end(orphan))
+    if processes.shows_alive(pid) { continue }
+    :ok(orphan) = take Exec.take_adopted(pid) else continue
+
+    // Dropping an unreaped child kills the group that it leads. So the wait mustn't be canceled,
+    // and one that /proc hides, and that had only stopped, is let go.
+    if tasks.uncanceled(forever, () => Exec.wait(orphan)) is :stopped(_) {
+      _ = orphan.into_id()
+    } else {
+      has_reaped = true
     }
   }
+
+  has_reaped
 }
 
 // Another user's process could keep the chase going forever, so it breaks off for a look.
@@ -141,15 +169,13 @@ pub fn kill_orphans() {
   for _ in 0..rounds_between_looks {
     :ok(running) = Exec.adopted() else return
     for pid in running { _ = Exec.signal_adopted(pid, :kill) }
-    exited = exited_orphans()
-    if exited.is_empty() { return }
-    reap_orphans(exited)
+    if not reap_orphans(exited_orphans()) { return }
   }
 }
 
 // Once the command has ended, only a census reaps, so that no child vanishes before it's been read.
 pub fn Job.reap_while_running(self) {
-  if not Exec.has_ended(@leader) { reap_orphans(exited_orphans()) }
+  if not @has_ended() { _ = reap_orphans(exited_orphans()) }
 }
 
 pub Job is Group {
@@ -235,7 +261,7 @@ fn take_census(known_job: read Job?, scope: Scope) -> Group.census {
         every pid in pids { seen.children.has(pid) }
       })
       and (last Exec.unreaped returned :ok(pids) and every pid in pids { seen.children.has(pid) })
-      and if known_job is some(job) { seen.children.has(job.group) or Exec.has_ended returned true }
+      and if known_job is some(job) { seen.children.has(job.group) or Job.has_ended returned true }
   }
 
   claim if result is :unreadable {
@@ -247,20 +273,22 @@ fn take_census(known_job: read Job?, scope: Scope) -> Group.census {
 
   claim before Exec.adopted { processes.read_all returned _ }
 
-  reap_orphans(exited_orphans())
+  _ = reap_orphans(exited_orphans())
   entries = processes.read_all() catch _ { return :unreadable }
 
   // The order matters. A process that exits between two of these steps shows in the later one,
   // and so do the orphans that it leaves.
-  leader: List<Int> = if known_job is some(job) and not Exec.has_ended(job.leader) {
-    [job.group]
-  } else {
-    []
-  }
+  leader: List<Int> = if known_job is some(job) and not job.has_ended() { [job.group] } else { [] }
 
+  in_proc = processes.own_children()
   :ok(running) = Exec.adopted() else return :unreadable
   :ok(exited) = Exec.unreaped() else return :unreadable
-  var seen = Census { group: known_job?.group, entries, children: leader + running + exited, scope }
+
+  // The runtime no longer lists an orphan that `reap_orphans` has let go, but /proc does.
+  listed = Set.of(running + exited)
+  let_go = in_proc.filter(pid => pid != known_job?.group and not listed.has(pid))
+  children = leader + running + exited + let_go
+  var seen = Census { group: known_job?.group, entries, children, scope }
 
   // Without children, the keeper has no descendants that the scan could have missed.
   if not seen.children.is_empty() {
@@ -291,10 +319,10 @@ pub fn Job.finish(take self) -> Status? {
   claim before exec.wait_for_end(child) { child.id() == @leader.id() }
   claim match result {
     some(status) => last exec.wait_for_end returned end and is_status_for(status, end)
-    none => Exec.has_ended returned false
+    none => Job.has_ended returned false
   }
 
-  if Exec.has_ended(@leader) { status_of(exec.wait_for_end(@leader)) } else { none }
+  if @has_ended() { status_of(exec.wait_for_end(@leader)) } else { none }
 }
 
 spec fn is_status_for(status: Status, end: exec.StopResult) -> Bool {

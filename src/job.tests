@@ -1,8 +1,10 @@
-import exec { FakeExec, Scripts }
+import exec { FakeExec, Orphan, Scripts }
+import system { FakeDisk }
 import unix { FakeProcess }
 
 with Exec, Scripts = FakeExec.new()
 with Process, ProcessControl = FakeProcess { own_pid: 5 }
+with Fs, Disk, FileInfo, FileControl = FakeDisk.new()
 
 test "with no child, every orphan will be the job's" {
   adopt_orphans()
@@ -24,4 +26,29 @@ test "a container's first process can't tell whose an orphan is" {
   adopt_orphans()
   Process.own_pid = 1
   expect not will_own_every_orphan()
+}
+
+fn show(pid: Int, state: Str) {
+  Fs.files["/proc/{pid}/stat"] =
+    concat(["{pid} (job) {state} 5 10 0 0 0 0 0 0 0 0 0 0 0 0 0 0 1 0 99"])
+}
+
+test "of the orphans that seem to have exited, one that /proc shows alive is left alone" {
+  adopt_orphans()
+  Exec.orphans = [Orphan { pid: 41 }, Orphan { pid: 42 }, Orphan { pid: 43 }]
+  show(41, "t")
+  show(42, "Z")
+  expect reap_orphans(exited_orphans())
+  expect exited_orphans() == [41]
+  expect not reap_orphans(exited_orphans())
+}
+
+test "a hidden orphan that had only stopped isn't waited for again, and still counts" {
+  adopt_orphans()
+  Exec.orphans = [Orphan { pid: 41, is_running: true }]
+  Exec.wait.answer_next(:stopped(28))
+  expect not reap_orphans([41])
+  expect Exec.wait.calls.size == 1
+  Fs.files["/proc/5/task/5/children"] = concat(["41 "])
+  expect take_census(none, :tree) is :taken(seen) and seen.unseen() == [41]
 }

@@ -109,6 +109,14 @@ pub fn read_entry(pid: Int) -> Entry? {
   parse_stat(line) else fail Malformed { pid }
 }
 
+// False if the process is dead, is hidden from this user, or can't be read just now.
+pub fn shows_alive(pid: Int) -> Bool {
+  claim result == (last read_entry(pid) returned some(entry) and entry.is_living())
+  claim read_entry(pid) called
+
+  (read_entry(pid) catch _ { none }) is some(entry) and entry.is_living()
+}
+
 spec fn is_looked_at(name: Str, known: Set<Int>) -> Bool {
   if name.to_int() is some(pid) { known.has(pid) or read_entry(pid) returned _ } else { true }
 }
@@ -137,6 +145,12 @@ pub fn read_all(known: Set<Int> = Set()) -> List<Entry> {
   }
 
   entries
+}
+
+// The children that this process has adopted or started, or none if /proc doesn't list them.
+pub fn own_children() -> List<Int> {
+  listed = io.read("/proc/{Process.pid()}/task/{Process.pid()}/children") catch _ { return [] }
+  listed.words().filter_map(word => word.to_int())
 }
 
 // False if /proc isn't mounted, or belongs to another PID namespace.

@@ -39,7 +39,7 @@ WORKER = "trap 'echo >> asked.$1' TERM; echo > ready.$1; while :; do sleep 100 &
 # Each is a job, with the options that it needs.
 PLACES = (
     ([], "sh worker $0 & exec ./stuck $1"),
-    ([], "sh worker $0 & ./stuck $1; :"),
+    ([], "sh worker $0 & ./stuck $1 & exec sleep 100"),
     ([], "(./stuck $1 &); exec sh worker $0"),
     (["--tree"], "setsid sh worker $0 & exec ./stuck $1"),
     (["--tree"], "(setsid ./stuck $1 &); exec sh worker $0"),
