@@ -63,3 +63,14 @@ test "a read that fails isn't taken for a dead process"
   Fs.read.answer_next(:failed(each(:too_many, :other)))
   expect read_all() fails io.Error { .. }
 }
+
+// What Linux gives for a thread that's released in the middle of the read.
+fn released_line(state: Str) -> List<u8> {
+  concat(["41 (job) {state} 0 -1 -1 0 -1 4228108 205157 0 2 0 117 181 0 0 20 0 0 0 99 0\n"])
+}
+
+test "a worker whose first thread is replaced during the read isn't taken for dead"
+    with Fs, Disk, FileInfo, FileControl = proc_with(stat_line("job")) {
+  Fs.read.answer_next(:ok(released_line("Z")))
+  expect read_entry(41) == parse_stat(stat_line("job"))
+}
