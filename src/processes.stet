@@ -100,6 +100,9 @@ pub fn read_entry(pid: Int) -> Entry? {
 
   claim io.read called
 
+  // Every process is in a group, so a line that gives none is no evidence about a process.
+  claim if succeeds and result is some(entry) { entry.group >= 0 }
+
   line = io.read("/proc/{pid}/stat") catch e {
     // A process that's reaped in the middle of the read gives another error than `missing`.
     if e.reason is :missing | :denied or not io.exists("/proc/{pid}") { return none }

@@ -74,3 +74,16 @@ test "a worker whose first thread is replaced during the read isn't taken for de
   Fs.read.answer_next(:ok(released_line("Z")))
   expect read_entry(41) == parse_stat(stat_line("job"))
 }
+
+test "a scan shows a process as it is, or leaves it out if it's gone, after any released threads" (
+  states: List<u8>,
+  is_gone: Bool,
+) with Fs, Disk, FileInfo, FileControl = proc_with(stat_line("job")) {
+  for state in states {
+    Fs.read.answer_next(:ok(released_line(["R", "S", "D", "Z", "X"][state % 5])))
+  }
+
+  if is_gone { Fs.read.answer_next(:failed(:missing)) }
+  expected = if is_gone { none } else { parse_stat(stat_line("job")) }
+  expect read_all().first() == expected
+}
