@@ -8,7 +8,7 @@ README.md explains each limit that's named here. A job's members are the command
 
 1. However my script dies, even while the job is starting, no member keeps running. The limits are a script, in any language, that doesn't pass its own ID as `--script`, SIGKILL to both of the tether's processes, a suspended keeper, a traced orphan that /proc hides, and a keeper that's killed in the instant of starting or reaping the command. With `--tree`, the last is instead a keeper that's killed when the tether can't tell whose an orphan is.
 2. Each member is asked to stop, and gets its grace period to finish writing, before it's killed. So does one that's suspended, which is resumed first. But if the keeper gets SIGKILL, the command itself is killed at once, since rule 1 comes first, and a group with a suspended member gets SIGHUP. And a job that inherits an ignored SIGTERM, or has asked to be traced, may not hear the request. With `--tree`, each member gets one SIGTERM from this tether, the group first and then parents before their children. One that starts or changes its group just then may miss it, and a keeper that's killed during a cleanup may cause a second.
-3. I'm told that cleanup finished only when /proc shows no living member. A suspended process is living, and a zombie isn't.
+3. I'm told that cleanup finished only when /proc shows no living member. A suspended process is living, and so is one that's in the middle of an `exec`. A zombie isn't.
 4. With `--tree`, no process outside my job is ever signaled. Without it, none outside its group is, but for the command itself if it has moved to another.
 5. The job never holds the end of the pipe that keeps it alive.
 6. On an ordinary run, I get the command's own output and exit status. Status 0 means that my command succeeded, and that the tether had to stop no member. But the command gets no STET_ variables, and it can't open /dev/tty, since rule 4 comes first.

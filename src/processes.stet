@@ -95,21 +95,29 @@ pub fn parse_stat(line: [u8]) -> Entry? {
 pub fn read_entry(pid: Int) -> Entry? {
   // A line that was read is never taken for a process that's gone.
   claim every io.read(_, _) returned line {
-    if succeeds { result is not none and result == parse_stat(line) }
+    if succeeds {
+      parse_stat(line) is some(entry) and (result == entry or entry.group < 0)
+    }
   }
 
+  claim if succeeds and result is none { io.read failed _ }
   claim io.read called
 
   // Every process is in a group, so a line that gives none is no evidence about a process.
   claim if succeeds and result is some(entry) { entry.group >= 0 }
 
-  line = io.read("/proc/{pid}/stat") catch e {
-    // A process that's reaped in the middle of the read gives another error than `missing`.
-    if e.reason is :missing | :denied or not io.exists("/proc/{pid}") { return none }
-    fail e
-  }
+  loop {
+    line = io.read("/proc/{pid}/stat") catch e {
+      // A process that's reaped in the middle of the read gives another error than `missing`.
+      if e.reason is :missing | :denied or not io.exists("/proc/{pid}") { return none }
+      fail e
+    }
 
-  parse_stat(line) else fail Malformed { pid }
+    // The group is -1 if the first thread was released during the read. The process may have been
+    // reaped, or another thread may have taken that one's place by `exec`. The next read tells.
+    entry = parse_stat(line) else fail Malformed { pid }
+    if entry.group >= 0 { return entry }
+  }
 }
 
 // False if the process is dead, is hidden from this user, or can't be read just now.

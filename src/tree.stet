@@ -79,7 +79,10 @@ pub fn signal_rest(seen: Census, kind: unix.SignalKind) {
     if may_have_had_it and kind is not :kill { continue }
     if now.pid <= 1 { panic("init is nobody's descendant") }
 
-    // This fails if it has gone, or has become another user. A census then finds it alive.
-    _ = ProcessControl.signal_exact(now.pid, now.start_time, kind)
+    // This fails if it has gone, or has become another user. A census then finds it alive. The
+    // runtime can also take it for gone in the instant when one of its threads calls `exec`.
+    if ProcessControl.signal_exact(now.pid, now.start_time, kind) is :failed(:missing) {
+      _ = ProcessControl.signal_exact(now.pid, now.start_time, kind)
+    }
   }
 }

@@ -33,6 +33,11 @@ test "the rest are signaled from the top down, and the group and strangers aren'
   expect signaled(entries, entries) == [8, 7]
 }
 
+test "one that's taken for gone as it calls exec is still asked, once" {
+  ProcessControl.signal_exact.answer_next(:failed(:missing))
+  expect signaled([entry(20, keeper)], [entry(20, keeper)]) == [20]
+}
+
 test "a helper that started after the scan isn't asked" {
   expect signaled([entry(20, keeper)], [entry(20, keeper), entry(21, 20)]) == [20]
 }
