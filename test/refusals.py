@@ -1,5 +1,6 @@
 #!/usr/bin/env python3
 """When the tether can't start a job, the reason that it gives is true."""
+import itertools
 import os
 import unittest
 
@@ -15,6 +16,25 @@ class Refusals(Case):
         code, _, errors = self.bash(script)
         self.assertEqual((code, os.listdir()), (125, []))
         self.assertRegex(errors, b"1010 .*limit on open files")
+
+    def test_a_name_that_is_no_program_gives_the_status_that_bash_does(self):
+        names = ("", " ", "\n", "-x", "+x", "a=b", "absent", "./absent", "/", "/dev/null", "/dev/null/x", "n" * 300)
+        for name in names:
+            with self.subTest(name):
+                code, _, errors = self.tether("--", name, "argument")
+                self.assertEqual(code, self.bash(f"'{name}' argument")[0])
+                self.assertNotIn(b"#!", errors)
+
+    def test_any_open_descriptor_works_or_the_limit_is_named(self):
+        uses = ("exec N<&9; TETHER --fd N", "exec N> log; TETHER --fd 9 --log /dev/fd/N")
+        for use, start, number in itertools.product(uses, ("", "exec"), range(90, 140, 2)):
+            opening, _, tether = use.replace("N", str(number)).partition("; ")
+            tether = tether.replace("TETHER", f'{start} "$PROGRAM" --script $$')
+            with self.subTest(tether):
+                code, output, errors = self.bash(f"{opening}; ulimit -n 128; {tether} echo ran; exit $?")
+                if (code, output, errors) != (0, b"ran\n", b""):
+                    self.assertEqual((code, output), (125, b""))
+                    self.assertRegex(errors, b"%d.*limit on open files" % number)
 
 
 unittest.main()
