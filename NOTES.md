@@ -31,7 +31,7 @@ README.md explains each limit that's named here. A job's members are the command
 - A second stop signal doesn't shorten the grace period, and the tether dies by the first. One that comes after the cleanup has begun isn't named in the messages, and doesn't replace a command's own 123.
 - Bytes in the pipe are read and thrown away. A named pipe will do, but a socket, or a descriptor that's open for writing, is refused.
 - Only the write ends of the pipe that `--fd` names are closed, and the command finds /dev/null in their place. So a script's jobs should share one pipe, or each may hold another's open.
-- The command inherits every other descriptor, including the read end, and every variable except TETHER_KEEPER_SOCKET, which is the tether's own, and those whose names begin with STET_. But Stet passes on no descriptor whose number is above the hard limit on open files, or within about 25 of it.
+- The command inherits every other descriptor, including the read end, and every variable except TETHER_KEEPER_SOCKET, which is the tether's own, and those whose names begin with STET_. But Stet passes on no descriptor whose number is above the hard limit on open files, or within about 25 of it. One that `--fd` or `--log` names is then refused with 125, and the message names that limit.
 - If /proc can't be read when `--linger` ends, the group is asked to stop, and that counts toward 122.
 - The tether prints nothing until the cleanup is over. If standard error is then full, it waits, until about 7 s after a stop signal such as SIGTERM.
 - With `--tree`, if /proc can't be read as the cleanup begins, those outside the group miss the request, but not the kill. If it hides a process, that one and its descendants may miss the request too.

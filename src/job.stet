@@ -33,6 +33,10 @@ pub fn Job.start(program: Str, arguments: [Text], shares_input: Bool) -> Job {
       and pid == result.group
   }
 
+  if program.is_empty() {
+    fail Refusal { code: outcome.not_found_code, message: "the command is empty" }
+  }
+
   adopt_orphans()
 
   // A census relies on /proc numbering processes as this one does.

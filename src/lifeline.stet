@@ -84,6 +84,13 @@ fn find_pipe(descriptor: Descriptor) -> unix.Metadata {
   fail Refusal("descriptor {descriptor} isn't the read end of a pipe")
 }
 
+// For the keeper, since the runtime passes on no descriptor that's near the limit.
+pub fn check_passed_on(descriptor: Descriptor) {
+  if origin_of(descriptor) is :not_inherited {
+    fail Refusal("descriptor {descriptor} isn't open, or is too near the limit on open files")
+  }
+}
+
 // True if opening `path` would open this pipe. If it can't be looked at, it can't be opened either.
 pub fn is_reached_by(descriptor: Descriptor, path: Path) -> Bool {
   pipe = find_pipe(descriptor)

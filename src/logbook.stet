@@ -57,6 +57,8 @@ pub fn Logbook.open_path(path: Path, name: Str, front_pid: Int) -> Logbook {
       reader: io.File? = file_details.open_regular_file(path) catch _ { none }
       Logbook { sink: :file(file, reader), front_pid }
     }
+    :failed(:missing) if name.starts_with("/dev/fd/") or name.starts_with("/proc/self/fd/") =>
+      fail refusal(name, "it isn't open, or is too near the limit on open files")
     :failed(cause) => fail refusal(name, "{cause}")
   }
 }

@@ -199,7 +199,8 @@ fn run_keeper(socket: Str, signals: sockets.SignalQueue) -> Ending {
     (found_no_front() and result.status == :exited(124))
       or (last progress.Sender.send(_, :ended(result.status)) returned _
         and (keep_job returned result
-          or ((keep_job failed _ or Logbook.open failed _) and is_refusal(result))))
+          or ((keep_job failed _ or Logbook.open failed _ or lifeline.check_passed_on failed _)
+            and is_refusal(result))))
   }
 
   // The log says `ended` only if the cleanup found nothing alive in all that the job includes.
@@ -216,6 +217,7 @@ fn run_keeper(socket: Str, signals: sockets.SignalQueue) -> Ending {
   to_front = progress.Sender.connect(socket, parent) else return too_late
   var log = Logbook.unused()
   ending = or_refusal(() => {
+    lifeline.check_passed_on(to_front.plan.pipe)
     log = Logbook.open(to_front.plan, parent)
     keep_job(to_front.plan, parent, to_front, signals, edit log)
   })
