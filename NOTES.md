@@ -24,6 +24,7 @@ README.md explains each limit that's named here. A job's members are the command
 
 ## Other rules that a user would notice
 - The job is in the keeper's session, which has no controlling terminal. It can read and write an inherited terminal, but Ctrl-Z doesn't suspend it. A SIGTSTP that's sent to it does.
+- If an escapee is still in the keeper's session, and is suspended when the tether ends, Linux sends its group SIGHUP and SIGCONT.
 - SIGUSR1 and SIGUSR2 are passed to the command alone, and not to its group.
 - A signal that was ignored when the tether started, as under `nohup` or a script's `&`, doesn't cancel the job, unless it's sent straight to the keeper.
 - The command doesn't inherit the ignoring of SIGHUP, SIGINT, SIGQUIT, SIGPIPE, SIGXFSZ, SIGTSTP or SIGTTOU.
