@@ -2,6 +2,7 @@
 
 ## Open questions about the spec
 - If the keeper gets SIGKILL while a member is suspended, Linux sends that member's whole group SIGHUP, which can end it unsaved. That's the price of rule 14, which puts the job in the keeper's session, and it widens rule 2's limit for a killed keeper. Avoiding it would take a third process in every tether, to stay in that session and adopt the job. Is that worth it to the owner?
+- Rules 4 and 15 clash over a traced orphan that /proc hides, as `hidepid` can. Only /proc tells it from one that has exited, and once Stet has tried to reap a process, it can only wait for it or kill its group. Rule 4 comes first, so the tether waits. Would the owner rather have it killed, even if it's an escapee?
 
 ## Rules that must always hold
 README.md explains each limit that's named here. A job's members are the command and the processes in the group that it was given, or with `--tree`, the command and all its descendants.

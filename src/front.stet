@@ -64,7 +64,7 @@ fn reap_earlier_jobs(keeper: exec.ChildId, edit from_keeper: progress.Receiver) 
 
   // If it hadn't yet, the leader is the only sign that the command started.
   if stage is :in_transition and Exec.has_ended(keeper) { return }
-  _ = job.reap_orphans(exited.filter(pid => stage != :running(pid)))
+  job.reap_orphans(exited.filter(pid => stage != :running(pid)))
 }
 
 fn relay(edit signals: Inbox, child: exec.ChildId, edit from_keeper: progress.Receiver) {
@@ -215,7 +215,7 @@ fn run_through_keeper(plan: Plan, is_script: Bool, edit signals: Inbox) -> Endin
   if not is_script { lifeline.close_write_ends(plan.pipe) }
 
   job.adopt_orphans()  // If the keeper dies, the job passes to this process.
-  _ = job.reap_orphans(job.exited_orphans())
+  job.reap_orphans(job.exited_orphans())
   reach: Scope = if plan.scope is :tree and job.will_own_every_orphan() { :tree } else { :group }
   earlier_jobs = job.orphans()
   listener = progress.Listener()

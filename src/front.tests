@@ -1,9 +1,6 @@
 import exec { FakeExec, Scripts }
 import io
 import system { FakeDisk }
-import unix { FakeProcess }
-
-with Process, ProcessControl = FakeProcess { own_pid: 5 }
 
 const plan = Plan { pipe: 9, script: none, grace: 1s, linger: 1s, program: "job", arguments: [] }
 

@@ -132,32 +132,51 @@ pub fn will_own_every_orphan() -> Bool {
   Process.pid() != 1 and Exec.adopted() is :ok([]) and Exec.unreaped() is :ok([])
 }
 
-// Reaps those of these adopted processes that are dead, and so never the leader of a Job. Returns
-// whether there were any.
-pub fn reap_orphans(pids: [Int]) -> Bool {
+// Reaps those of these adopted processes that are dead, and so never the leader of a Job.
+pub fn reap_orphans(pids: [Int]) {
   claim before Exec.take_adopted(pid) {
     pids.has(pid) and last processes.shows_alive(pid) returned false
   }
 
+  claim before exec.wait_for_end(child) {
+    last Exec.take_adopted returned :ok(orphan) and orphan.id() == child.id()
+  }
+
+  for pid in pids {
+    if processes.shows_alive(pid) { continue }
+
+    // The wait mustn't be canceled. Dropping an unreaped child kills the group that it leads.
+    if Exec.take_adopted(pid) is :ok(orphan) {
+      _ = tasks.uncanceled(forever, () => exec.wait_for_end(orphan))
+    }
+  }
+}
+
+// Reaps until the exited orphans stop getting fewer. With hundreds of them still there,
+// `Exec.adopted` may not return for as long as a member keeps forking.
+fn reap_backlog() {
+  var exited = exited_orphans()
+  while not exited.is_empty() {
+    reap_orphans(exited)
+    later = exited_orphans()
+    if later.size >= exited.size { return }
+    exited = later
+  }
+}
+
+// Quicker than `reap_orphans`, as it doesn't ask /proc. One that had only stopped is killed as it's
+// dropped.
+fn reap_or_kill(pids: [Int]) {
+  claim before Exec.take_adopted(pid) { pids.has(pid) }
   claim before Exec.wait(child) {
     last Exec.take_adopted returned :ok(orphan) and orphan.id() == child.id()
   }
 
-  var has_reaped = false
   for pid in pids {
-    if processes.shows_alive(pid) { continue }
-    :ok(orphan) = take Exec.take_adopted(pid) else continue
-
-    // Dropping an unreaped child kills the group that it leads. So the wait mustn't be canceled,
-    // and one that /proc hides, and that had only stopped, is let go.
-    if tasks.uncanceled(forever, () => Exec.wait(orphan)) is :stopped(_) {
-      _ = orphan.into_id()
-    } else {
-      has_reaped = true
+    if Exec.take_adopted(pid) is :ok(orphan) {
+      _ = tasks.uncanceled(forever, () => Exec.wait(orphan))
     }
   }
-
-  has_reaped
 }
 
 // Another user's process could keep the chase going forever, so it breaks off for a look.
@@ -170,16 +189,19 @@ pub fn kill_orphans() {
     kind is :kill and last Exec.adopted returned :ok(pids) and pids.has(pid)
   }
 
+  reap_or_kill(exited_orphans())
   for _ in 0..rounds_between_looks {
     :ok(running) = Exec.adopted() else return
     for pid in running { _ = Exec.signal_adopted(pid, :kill) }
-    if not reap_orphans(exited_orphans()) { return }
+    exited = exited_orphans()
+    if exited.is_empty() { return }
+    reap_or_kill(exited)
   }
 }
 
 // Once the command has ended, only a census reaps, so that no child vanishes before it's been read.
 pub fn Job.reap_while_running(self) {
-  if not @has_ended() { _ = reap_orphans(exited_orphans()) }
+  if not @has_ended() { reap_orphans(exited_orphans()) }
 }
 
 pub Job is Group {
@@ -277,22 +299,16 @@ fn take_census(known_job: read Job?, scope: Scope) -> Group.census {
 
   claim before Exec.adopted { processes.read_all returned _ }
 
-  _ = reap_orphans(exited_orphans())
+  reap_backlog()
   entries = processes.read_all() catch _ { return :unreadable }
 
   // The order matters. A process that exits between two of these steps shows in the later one,
   // and so do the orphans that it leaves.
   leader: List<Int> = if known_job is some(job) and not job.has_ended() { [job.group] } else { [] }
 
-  in_proc = processes.own_children()
   :ok(running) = Exec.adopted() else return :unreadable
   :ok(exited) = Exec.unreaped() else return :unreadable
-
-  // The runtime no longer lists an orphan that `reap_orphans` has let go, but /proc does.
-  listed = Set.of(running + exited)
-  let_go = in_proc.filter(pid => pid != known_job?.group and not listed.has(pid))
-  children = leader + running + exited + let_go
-  var seen = Census { group: known_job?.group, entries, children, scope }
+  var seen = Census { group: known_job?.group, entries, children: leader + running + exited, scope }
 
   // Without children, the keeper has no descendants that the scan could have missed.
   if not seen.children.is_empty() {

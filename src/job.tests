@@ -38,17 +38,6 @@ test "of the orphans that seem to have exited, one that /proc shows alive is lef
   Exec.orphans = [Orphan { pid: 41 }, Orphan { pid: 42 }, Orphan { pid: 43 }]
   show(41, "t")
   show(42, "Z")
-  expect reap_orphans(exited_orphans())
+  reap_orphans(exited_orphans())
   expect exited_orphans() == [41]
-  expect not reap_orphans(exited_orphans())
-}
-
-test "a hidden orphan that had only stopped isn't waited for again, and still counts" {
-  adopt_orphans()
-  Exec.orphans = [Orphan { pid: 41, is_running: true }]
-  Exec.wait.answer_next(:stopped(28))
-  expect not reap_orphans([41])
-  expect Exec.wait.calls.size == 1
-  Fs.files["/proc/5/task/5/children"] = concat(["41 "])
-  expect take_census(none, :tree) is :taken(seen) and seen.unseen() == [41]
 }

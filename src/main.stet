@@ -53,8 +53,15 @@ type Role = front(Plan) | keeper(socket: Text)
 claim never uses Exec.signal except [Job.signal, Job.signal_command, front.relay]
 claim never uses Exec.signal_adopted except [job.kill_orphans]
 claim never uses ProcessControl.signal except [tree.signal_rest]
-claim never uses Exec.wait except [Job.finish, job.reap_orphans, front.wait_for_keeper]
-claim never uses Exec.take_adopted except [Job.take_over, job.reap_orphans]
+
+claim never uses Exec.wait except [
+  Job.finish,
+  job.reap_orphans,
+  job.kill_orphans,
+  front.wait_for_keeper,
+]
+
+claim never uses Exec.take_adopted except [Job.take_over, job.reap_orphans, job.kill_orphans]
 claim never uses Exec.spawn except [Job.start, front.start_keeper]
 claim never uses Job.take_over except [front.clean_up_for_keeper]
 

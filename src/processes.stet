@@ -158,12 +158,6 @@ pub fn read_all(known: Set<Int> = Set()) -> List<Entry> {
   entries
 }
 
-// The children that this process has adopted or started, or none if /proc doesn't list them.
-pub fn own_children() -> List<Int> {
-  listed = io.read("/proc/{Process.pid()}/task/{Process.pid()}/children") catch _ { return [] }
-  listed.words().filter_map(word => word.to_int())
-}
-
 // False if /proc isn't mounted, or belongs to another PID namespace.
 pub fn shows_this_process() -> Bool {
   line = io.read("/proc/self/stat") catch _ { return false }
