@@ -21,7 +21,7 @@ README.md explains each limit that's named here. A job's members are the command
 12. The log says `ended` only when nothing is alive in my job's group, or with `--tree`, in the whole job.
 13. Tethers that share a log file never overwrite or mix each other's lines, or lose what it already held. The limit is a file that several machines append to at once.
 14. Opening a serial port, or getting one as input, does my job no harm that it wouldn't do without the tether.
-15. Whatever state a member is in, the cleanup begins when my script dies, and SIGKILL comes when the grace period is over. The limits are rule 1's.
+15. Whatever state a member is in, the cleanup begins when my script dies, and SIGKILL comes when the grace period is over. The limits are rule 1's, and several members that do nothing but fork and exit.
 
 ## Other rules that a user would notice
 - The job is in the keeper's session, which has no controlling terminal. It can read and write an inherited terminal, but Ctrl-Z doesn't suspend it. A SIGTSTP that's sent to it does.
