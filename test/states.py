@@ -7,7 +7,7 @@ import subprocess
 import time
 import unittest
 
-from harness import PATIENCE, TreeCase, read, status_field, write
+from harness import PATIENCE, TreeCase, kill_exactly, read, status_field, write
 
 # It gets into the state that its argument names, once the file `go` is there.
 STUCK = r"""
@@ -58,6 +58,8 @@ class States(TreeCase):
         ]
         self.wait_until(lambda: len(glob.glob("ready.*")) == len(self.living("./stuck")) == len(runs))
         stuck = self.living("./stuck")
+        for pid in stuck:  # Once its first thread has exited, it can't be found by its folder.
+            self.addCleanup(kill_exactly, os.pidfd_open(pid))
         write("go", "")
         time.sleep(1)
         self.assertEqual(glob.glob("asked.*"), [])
