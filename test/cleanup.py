@@ -63,9 +63,12 @@ class Cleanup(Case):
         self.check_killed_after_grace("sh", "-c", job)
 
     def test_a_command_that_leaves_its_group_is_asked_once_and_killed(self):
+        # A Python handler doesn't run if its signal comes just as `sleep` begins. The wakeup file
+        # gets the number of each signal as it's delivered.
         job = """if True:
             import os, signal, time
-            signal.signal(signal.SIGTERM, lambda *_: print("asked", file=open("result", "a"), flush=True))
+            signal.set_wakeup_fd(os.open("signals", os.O_WRONLY | os.O_CREAT | os.O_NONBLOCK))
+            signal.signal(signal.SIGTERM, lambda *_: None)
             os.setpgid(0, os.getppid())
             print(os.getpid(), file=open("pid", "w"), flush=True)
             os.kill(os.getpid(), signal.SIGSTOP)
@@ -77,10 +80,10 @@ class Cleanup(Case):
             self.wait_until(lambda: status_field(pid, "State") == "T")
             tether.terminate()
             code, _, errors = self.finish(tether)
-            self.assertEqual((code, read("result"), is_alive(pid)), (-signal.SIGTERM, "asked\n", False))
+            self.assertEqual((code, read("signals"), is_alive(pid)), (-signal.SIGTERM, chr(signal.SIGTERM), False))
             self.assertRegex(errors, rb"%d \(.*\) outlasted the grace period\ntether: cleanup finished.*\n$" % pid)
             os.remove("pid")
-            os.remove("result")
+            os.remove("signals")
 
     def test_a_name_that_poses_as_a_zombie(self):
         job = r"trap '' TERM; printf 'a) Z 1 1\n\033\377' > /proc/self/comm; echo $$ > pid; sleep 100; :"
