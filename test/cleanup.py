@@ -63,12 +63,12 @@ class Cleanup(Case):
         self.check_killed_after_grace("sh", "-c", job)
 
     def test_a_command_that_leaves_its_group_is_asked_once_and_killed(self):
-        # A Python handler doesn't run if its signal comes just as `sleep` begins. The wakeup file
-        # gets the number of each signal as it's delivered.
+        # The wakeup file gets the number of each signal as it's delivered. The handler also has to
+        # run, which it may not if the job is resumed first, and the signal comes as `sleep` begins.
         job = """if True:
             import os, signal, time
             signal.set_wakeup_fd(os.open("signals", os.O_WRONLY | os.O_CREAT | os.O_NONBLOCK))
-            signal.signal(signal.SIGTERM, lambda *_: None)
+            signal.signal(signal.SIGTERM, lambda *_: print("asked", file=open("result", "a"), flush=True))
             os.setpgid(0, os.getppid())
             print(os.getpid(), file=open("pid", "w"), flush=True)
             os.kill(os.getpid(), signal.SIGSTOP)
@@ -81,9 +81,11 @@ class Cleanup(Case):
             tether.terminate()
             code, _, errors = self.finish(tether)
             self.assertEqual((code, read("signals"), is_alive(pid)), (-signal.SIGTERM, chr(signal.SIGTERM), False))
+            self.assertEqual(read("result"), "asked\n")
             self.assertRegex(errors, rb"%d \(.*\) outlasted the grace period\ntether: cleanup finished.*\n$" % pid)
             os.remove("pid")
             os.remove("signals")
+            os.remove("result")
 
     def test_a_name_that_poses_as_a_zombie(self):
         job = r"trap '' TERM; printf 'a) Z 1 1\n\033\377' > /proc/self/comm; echo $$ > pid; sleep 100; :"

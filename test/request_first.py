@@ -1,0 +1,102 @@
+#!/usr/bin/env python3
+"""A suspended job hears the request to stop before it does any more work."""
+import glob
+import os
+import signal
+import sys
+import tempfile
+import time
+import unittest
+
+from harness import WRITER, Case, read, status_field, write
+
+POLL_PY = """
+import os, signal, sys, time
+def save(*_):
+    open(f"saved.{os.getpid()}", "w").close()
+    sys.exit()
+signal.signal(signal.SIGTERM, save)
+print(os.getpid(), file=open("pids", "a"), flush=True)
+while True: time.sleep(2)
+"""
+
+
+class Batch(Case):
+    """Runs several tethers at once, each with a folder and a pipe of its own."""
+
+    def start_batch(self, size, *arguments):
+        self.batch, self.pipes = {}, []
+        for _ in range(size):
+            folder, (reader, writer) = tempfile.mkdtemp(dir="."), os.pipe()
+            self.pipes.append(open(writer, "w"))
+            self.addCleanup(self.pipes[-1].close)
+            self.batch[folder] = self.start("--grace", "1s", *arguments, fd=reader, pass_fds=[reader], cwd=folder)
+            os.close(reader)
+
+    def cancel_batch(self, by_signal=False):
+        """Cancels them in turn, so that a member that's resumed has a free core to run on."""
+        for tether, pipe in zip(self.batch.values(), self.pipes):
+            tether.terminate() if by_signal else pipe.close()
+            time.sleep(0.05)
+
+    def listed(self, count):
+        """Waits for each job to list that many processes, and returns them all."""
+        files = [f"{folder}/pids" for folder in self.batch]
+        self.wait_until(lambda: all(os.path.exists(name) and read(name).count("\n") == count for name in files))
+        return [int(pid) for name in files for pid in read(name).split()]
+
+    def wait_for_state(self, pids, state):
+        self.wait_until(lambda: all(status_field(pid, "State") == state for pid in pids))
+
+    def suspend(self, pids, send=os.kill):
+        self.wait_for_state(pids, "S")
+        for pid in pids:
+            send(pid, signal.SIGSTOP)
+        self.wait_for_state(pids, "T")
+
+    def check_each(self, status, pattern, count):
+        """Expects each job to end within its grace period, with that many files that match."""
+        found = []
+        for folder, tether in self.batch.items():
+            code, _, errors = self.finish(tether)
+            found.append((code, len(glob.glob(f"{folder}/{pattern}")), b"outlasted" in errors))
+        self.assertEqual(found, [(status, count, False)] * len(found))
+
+
+class Pollers(Batch):
+    """Each is suspended until its sleep is over. It misses a request that comes as the next begins."""
+
+    def setUp(self):
+        super().setUp()
+        write("poll.py", POLL_PY)
+        write("poll.sh", WRITER.replace("sleep 0.1", "sleep 2"))
+
+    def test_one_worker(self):
+        for options in ([], ["--tree"]):
+            self.start_batch(16, *options, sys.executable, "../poll.py")
+            self.suspend(self.listed(1))
+            time.sleep(2.2)
+            self.cancel_batch()
+            self.check_each(124, "saved.*", 1)
+
+    def test_eight_workers(self):
+        job = 'for i in 1 2 3 4 5 6 7 8; do "$0" ../poll.py & done; wait'
+        for options in ([], ["--tree"]):
+            self.start_batch(6, *options, "sh", "-c", job, sys.executable)
+            self.suspend(self.listed(8))
+            time.sleep(2.2)
+            self.cancel_batch(by_signal=True)
+            self.check_each(-signal.SIGTERM, "saved.*", 8)
+
+    def test_a_shell_loop(self):
+        self.start_batch(16, "--tree", "sh", "../poll.sh")
+        shells = self.listed(1)
+        for pid in shells:
+            self.wait_for_child_of(pid, "sleep")
+        self.suspend(shells, os.killpg)
+        time.sleep(2.2)
+        self.cancel_batch()
+        self.check_each(124, "saved.*", 1)
+
+
+unittest.main()
