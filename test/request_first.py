@@ -8,7 +8,7 @@ import tempfile
 import time
 import unittest
 
-from harness import WRITER, Case, read, status_field, write
+from harness import WRITER, Case, read, status_field, write, write_program
 
 POLL_PY = """
 import os, signal, sys, time
@@ -97,6 +97,47 @@ class Pollers(Batch):
         time.sleep(2.2)
         self.cancel_batch()
         self.check_each(124, "saved.*", 1)
+
+
+class Wrappers(Batch):
+    """A wrapper's first step ends while it's suspended, and it mustn't begin the next."""
+
+    def setUp(self):
+        super().setUp()
+        write("steps", "echo $$ >> pids; sleep 100; echo next > step")
+
+    def check_no_next_step(self, *arguments):
+        self.start_batch(8, *arguments)
+        shells = self.listed(1)
+        for pid in shells:
+            self.wait_for_child_of(pid, "sleep")
+        self.suspend(shells)
+
+        # The test ends the step itself, so that a slow machine can't end it too soon.
+        steps = [int(read(f"/proc/{pid}/task/{pid}/children")) for pid in shells]
+        for pid in steps:
+            os.kill(pid, signal.SIGKILL)
+        self.wait_for_state(steps, "Z")
+        self.cancel_batch()
+        self.check_each(124, "step", 0)
+
+    def test_as_the_command(self):
+        self.check_no_next_step("sh", "../steps")
+        self.check_no_next_step("--tree", "sh", "../steps")
+
+    def test_under_timeout(self):
+        self.check_no_next_step("--tree", "sh", "-c", "timeout 100 sh ../steps & wait")
+
+    def test_under_set_m(self):
+        self.check_no_next_step("--tree", "bash", "-c", "set -m; sh ../steps & sleep 100")
+
+    def test_a_running_wrapper_whose_step_is_suspended(self):
+        write_program("writer", WRITER)
+        self.start_batch(8, "--tree", "sh", "-c", "timeout 100 ../writer; echo next > step")
+        self.suspend(self.listed(1))
+        self.cancel_batch()
+        self.check_each(124, "saved.*", 1)
+        self.assertEqual(glob.glob("*/step"), [])
 
 
 unittest.main()
