@@ -1,5 +1,5 @@
 fn entry(pid: Int, state: u8, group: Int = 10, parent: Int = 5) -> Entry {
-  Entry { pid, name: "job", state, parent, group, threads: 1, start_time: 0 }
+  Entry { pid, name: "job", state, parent, group, session: 5, threads: 1, start_time: 0 }
 }
 
 fn is_clear(entries: [Entry], children: [Int] = []) -> Bool {

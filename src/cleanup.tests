@@ -42,6 +42,7 @@ FakeGroup is Group {
         state,
         parent: 0,
         group: 10,
+        session: 5,
         threads: 1,
         start_time: 0,
       })
@@ -126,7 +127,17 @@ test "a tree's orphans are killed even if no look succeeds" {
 }
 
 test "a look that fails, or lacks a parent, doesn't cost the rest their request" {
-  stray = Entry { pid: 7, name: "job", state: 'S', parent: 8, group: 7, threads: 1, start_time: 0 }
+  stray = Entry {
+    pid: 7,
+    name: "job",
+    state: 'S',
+    parent: 8,
+    group: 7,
+    session: 5,
+    threads: 1,
+    start_time: 0,
+  }
+
   torn = Census { group: 10, entries: [stray], children: [], scope: :tree }
   Group.members = [Member { needs: 1 }, Member { needs: 1 }]
   Group.census.answer_next(each(:unreadable, :taken(torn)))
@@ -135,7 +146,17 @@ test "a look that fails, or lacks a parent, doesn't cost the rest their request"
 }
 
 test "a step that a suspended wrapper begins as it wakes is asked too" {
-  wrapper = Entry { pid: 7, name: "sh", state: 'T', parent: 0, group: 7, threads: 1, start_time: 0 }
+  wrapper = Entry {
+    pid: 7,
+    name: "sh",
+    state: 'T',
+    parent: 0,
+    group: 7,
+    session: 5,
+    threads: 1,
+    start_time: 0,
+  }
+
   step = Entry { ..wrapper, pid: 8, state: 'R', parent: 7 }
   asleep = Census { group: 10, entries: [wrapper], children: [7], scope: :tree }
   awake = Census { ..asleep, entries: [Entry { ..wrapper, state: 'S' }, step] }

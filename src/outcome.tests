@@ -6,6 +6,7 @@ const stuck = Entry {
   state: 'D',
   parent: 5,
   group: 10,
+  session: 5,
   threads: 1,
   start_time: 0,
 }

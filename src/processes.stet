@@ -10,6 +10,7 @@ pub data Entry {
   state: u8,
   parent: Int,
   group: Int,
+  session: Int,
   threads: Int,
   start_time: Int,  // This tells it from a later process that has the same ID.
 }
@@ -35,19 +36,21 @@ spec fn number_in(word: [u8]) -> Int? {
 // proc(5) counts the fields from 1, and `later` begins at the third.
 spec fn reads_as(entry: Entry?, pid: [u8], later: [[u8]]) -> Bool {
   if later.size < 22 - 2 { return entry is none }
-  (state, parent, group, threads) = (later[3 - 3], later[4 - 3], later[5 - 3], later[20 - 3])
-  start_time = later[22 - 3]
+  (state, parent, group, session) = (later[3 - 3], later[4 - 3], later[5 - 3], later[6 - 3])
+  (threads, start_time) = (later[20 - 3], later[22 - 3])
   read = entry
     else return state.size != 1
       or number_in(pid) is none
       or number_in(parent) is none
       or number_in(group) is none
+      or number_in(session) is none
       or number_in(threads) is none
       or number_in(start_time) is none
   state == [read.state]
     and number_in(pid) == read.pid
     and number_in(parent) == read.parent
     and number_in(group) == read.group
+    and number_in(session) == read.session
     and number_in(threads) == read.threads
     and number_in(start_time) == read.start_time
 }
@@ -77,7 +80,7 @@ pub fn parse_stat(line: [u8]) -> Entry? {
   (pid, some(after_pid)) = line.cut_bytes(" (") else return none
   (name, some(after_name)) = after_pid.cut_last(')') else return none
   fields = after_name.words().list()
-  [[state], parent, group, ..] = fields else return none
+  [[state], parent, group, session, ..] = fields else return none
   threads = try fields.get(17)
   start_time = try fields.get(19)
   Entry {
@@ -86,6 +89,7 @@ pub fn parse_stat(line: [u8]) -> Entry? {
     state,
     parent: try parent.to_int(),
     group: try group.to_int(),
+    session: try session.to_int(),
     threads: try threads.to_int(),
     start_time: try start_time.to_int(),
   }

@@ -26,6 +26,7 @@ test "no name changes how the other fields are read" (name: List<u8>) {
     state: 'S',
     parent: 7,
     group: 40,
+    session: 39,
     threads: 3,
     start_time: 99,
   }

@@ -8,7 +8,7 @@ with Fs, Disk, FileInfo, FileControl = FakeDisk.new()
 with Process, ProcessControl = FakeProcess { own_pid: keeper }
 
 fn entry(pid: Int, parent: Int) -> Entry {
-  Entry { pid, name: "job", state: 'S', parent, group: pid, threads: 1, start_time: 99 }
+  Entry { pid, name: "job", state: 'S', parent, group: pid, session: 0, threads: 1, start_time: 99 }
 }
 
 // Returns who is signaled, in order, if a scan found `scanned` and /proc has since come to be
