@@ -151,6 +151,19 @@ pub fn stop(grace: Duration, scope: Scope) -> Report {
   claim look_before_asking never returned some(_)
     or (Group.signal_rest(_, :term) called and Group.signal_rest(_, :cont).calls.size == 2)
 
+  // The request is already waiting for a suspended member when it next runs.
+  claim before Group.signal(kind) {
+    if kind == :cont { Group.signal(:term) returned _ }
+  }
+
+  claim before Group.signal_stray_leader(kind) {
+    if kind == :cont { Group.signal_stray_leader(:term) returned _ }
+  }
+
+  claim before Group.signal_rest(seen, kind) {
+    if kind == :cont { Group.signal_rest(seen, :term) returned _ }
+  }
+
   // Nobody is asked to stop until the rest have been woken too.
   claim before Group.signal(kind) {
     if kind == :term and look_before_asking returned some(_) {

@@ -1,4 +1,5 @@
 import sim
+import unix { FakeProcess }
 
 // A member exits this long after it's asked to, if it's awake. One that's stuck survives SIGKILL.
 type Seconds = Int where 0 <= it <= 12
@@ -52,7 +53,10 @@ FakeGroup is Group {
   }
 }
 
-with Group = FakeGroup {}
+// The keeper leads its session, so this is the ID of both.
+const keeper = 5
+
+with Group = FakeGroup {}, Process = FakeProcess { own_pid: keeper }
 
 fn time_given() -> Duration {
   (some(asked_at), some(killed_at)) = (Group.asked_at, Group.killed_at) else panic("both are sent")
@@ -164,4 +168,167 @@ test "a step that a suspended wrapper begins as it wakes is asked too" {
   Group.census.answer_next(:taken(awake))
   _ = stop(5s, :tree)
   expect Group.signal_rest(awake, :term) called
+}
+
+// A process forks its children, and makes a group or a session either before or after that.
+type Move = stays | own_group | own_session
+data Fork { parent: u8, move: Move, moves_last: Bool, is_suspended: Bool, is_slow: Bool }
+
+data Simulated {
+  entry: Entry,
+  is_slow: Bool,       // Otherwise it exits the moment that it's awake and has been asked.
+  is_elsewhere: Bool,  // It or an ancestor is in a session that the job made.
+  requests: Int = 0,
+  ran_unasked: Bool = false,
+}
+
+// The command is process 10. Like any group's leader, it can't make a session.
+fn job_from(forks: [Fork]) -> List<Simulated> {
+  var job = List<Simulated>(), handed_down = List<(Int, Int)>()
+  for at, fork in forks {
+    pid = 10 + at
+    parent: Int? = if at == 0 { none } else { Int(fork.parent) % at }
+    born = if parent is some(index) { handed_down[index] } else { (pid, keeper) }
+    (group, session) = match fork.move {
+      :own_group => (pid, born.1)
+      :own_session if at > 0 => (pid, pid)
+      else => born
+    }
+
+    handed_down.push(if fork.moves_last { born } else { (group, session) })
+    job.push(Simulated {
+      entry: Entry {
+        pid,
+        name: "job",
+        state: if fork.is_suspended { 'T' } else { 'S' },
+        parent: parent.map(index => 10 + index) else keeper,
+        group,
+        session,
+        threads: 1,
+        start_time: 0,
+      },
+      is_slow: fork.is_slow,
+      is_elsewhere: session != keeper or (parent is some(index) and job[index].is_elsewhere),
+    })
+  }
+
+  job
+}
+
+// Follows Linux's rule for orphaned groups, as exit(2) gives it. The tether adopts every orphan.
+shared type FakeLinux { tether: Entry, job: List<Simulated>, has_sent_hangup: Bool = false }
+
+fn living(tether: Entry, job: [Simulated]) -> List<Entry> {
+  job.map(process => process.entry).filter(entry => entry.is_living()) + [tether]
+}
+
+fn is_orphaned(group: Int, entries: [Entry]) -> Bool {
+  not entries.any(
+    child => child.group == group
+      and entries.any(
+        parent => parent.pid == child.parent
+          and parent.session == child.session
+          and parent.group != group
+      )
+  )
+}
+
+fn FakeLinux.exit(edit self, at: Int) {
+  before = living(@tether, @job)
+  pid = @job[at].entry.pid
+  @job[at].entry.state = 'Z'
+  for edit child in @job {
+    if child.entry.parent == pid { child.entry.parent = @tether.pid }
+  }
+
+  after = living(@tether, @job)
+  for entry in after {
+    if entry.state == 'T'
+        and is_orphaned(entry.group, after)
+        and not is_orphaned(entry.group, before) {
+      @has_sent_hangup = true
+    }
+  }
+}
+
+// They all get the signal at once, and act on it before the tether's next step.
+fn FakeLinux.send(edit self, pids: [Int], kind: unix.SignalKind) {
+  for edit process in @job {
+    if not pids.has(process.entry.pid) { continue }
+    if kind is :term { process.requests += 1 }
+    if kind is :kill { process.entry.state = 'Z' }
+    if kind is :cont and process.entry.state == 'T' {
+      process.entry.state = 'S'
+      process.ran_unasked = process.requests == 0
+    }
+  }
+
+  for at in 0..@job.size {
+    if @job[at].entry.state == 'S' and @job[at].requests > 0 and not @job[at].is_slow { @exit(at) }
+  }
+}
+
+FakeLinux is Group {
+  fn signal(edit self, kind: unix.SignalKind) {
+    members = living(@tether, @job).filter(entry => entry.group == 10)
+    @send(members.map(entry => entry.pid), kind)
+  }
+
+  fn signal_stray_leader(self, _kind: unix.SignalKind) -> Group.signal_stray_leader { :ok }
+
+  fn signal_rest(edit self, seen: Census, kind: unix.SignalKind) -> Group.signal_rest {
+    for entry in seen.family() {
+      if entry.group != 10 { @send([entry.pid], kind) }
+    }
+
+    :ok
+  }
+
+  fn kill_orphans(self) -> Group.kill_orphans { :ok }
+
+  fn census(self, scope: Scope) -> Group.census {
+    entries = living(@tether, @job)
+    children = entries.filter(entry => entry.parent == @tether.pid).map(entry => entry.pid)
+    :taken(Census { group: 10, entries, children, scope })
+  }
+}
+
+// Stops a job as the process `tether` would, and checks what became of each of its processes.
+fn check_stop(forks: [Fork], scope: Scope, tether: Int) {
+  var job = job_from(forks)
+  if edit job.first() is some(command) { command.entry.parent = tether }
+  own = Entry {
+    pid: tether,
+    name: "tether",
+    state: 'R',
+    parent: 0,
+    group: tether,
+    session: tether,
+    threads: 1,
+    start_time: 0,
+  }
+
+  at_first = living(own, job)
+  with Group = FakeLinux { tether: own, job }, Process = FakeProcess { own_pid: tether } {
+    expect stop(10ms, scope).is_finished()
+    for process in Group.job {
+      is_member = scope is :tree or process.entry.group == 10
+      expect process.requests == if is_member { 1 } else { 0 }
+      if process.ran_unasked {
+        expect scope is :tree and (process.is_elsewhere or tether != keeper)
+        expect not is_orphaned(process.entry.group, at_first)
+      }
+    }
+
+    if scope is :tree or not Group.job.any(process => process.is_elsewhere) {
+      expect not Group.has_sent_hangup
+    }
+  }
+}
+
+test "in any job, a suspended member runs unasked only to escape a SIGHUP, and none is sent" (
+  forks: List<Fork>,
+) {
+  front = 4
+  check_stop(forks, each(Scope.all), tether: each(keeper, front))
 }
