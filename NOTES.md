@@ -1,14 +1,13 @@
 # Notes
 
 ## Open questions about the spec
-- If the keeper gets SIGKILL while a member is suspended, Linux sends that member's whole group SIGHUP, which can end it unsaved. That's the price of rule 14, which puts the job in the keeper's session, and it widens rule 2's limit for a killed keeper. Avoiding it would take a third process in every tether, to stay in that session and adopt the job. Is that worth it to the owner?
-- Rules 4 and 15 clash over a traced orphan that /proc hides, as `hidepid` can. Only /proc tells it from one that has exited, and once Stet has tried to reap a process, it can only wait for it or kill its group. Rule 4 comes first, so the tether waits. Would the owner rather have it killed, even if it's an escapee?
+- Rules 2 and 16 clash over a suspended worker whose parent started it and then made a session, as in `./writer & exec setsid ./server`. It's still in the job's group, but if the rest of that group dies before it's resumed, Linux sends it SIGHUP. With `--tree` it's treated as if it were in that session, and is resumed first. Without `--tree` nobody is, so it can die unsaved, as it did in about 1 run in 7 on a busy machine. Should it be resumed first there too? That would put a scan of /proc before every request to stop.
 
 ## Rules that must always hold
 README.md explains each limit that's named here. A job's members are the command and the processes in the group that it was given, or with `--tree`, the command and all its descendants.
 
 1. However my script dies, even while the job is starting, no member keeps running. The limits are a script, in any language, that doesn't pass its own ID as `--script`, SIGKILL to both of the tether's processes, a suspended keeper, a traced orphan that /proc hides, and a keeper that's killed in the instant of starting or reaping the command. With `--tree`, the last is instead a keeper that's killed when the tether can't tell whose an orphan is.
-2. Each member is asked to stop, and gets its grace period to finish writing, before it's killed. So does one that's suspended, which is resumed first. But if the keeper gets SIGKILL, the command itself is killed at once, since rule 1 comes first, and a group with a suspended member gets SIGHUP. And a job that inherits an ignored SIGTERM, or has asked to be traced, may not hear the request. With `--tree`, each member gets one SIGTERM from this tether, the group first and then parents before their children. One that starts or changes its group just then may miss it, and a keeper that's killed during a cleanup may cause a second.
+2. Each member is asked to stop, and gets its grace period to finish writing, before it's killed. So does one that's suspended. But if the keeper gets SIGKILL, the command itself is killed at once, since rule 1 comes first, and a group with a suspended member gets SIGHUP. Without `--tree`, so can a suspended worker whose parent has since made a session. And a job that inherits an ignored SIGTERM, or has asked to be traced, may not hear the request. With `--tree`, each member gets one SIGTERM from this tether, the group first and then parents before their children, so a running wrapper doesn't begin its next step. One that starts or changes its group just then may miss it, and a keeper that's killed during a cleanup may cause a second.
 3. I'm told that cleanup finished only when /proc shows no living member. A suspended process is living, and so is one that's in the middle of an `exec`. A zombie isn't.
 4. With `--tree`, no process outside my job is ever signaled. Without it, none outside its group is, but for the command itself if it has moved to another.
 5. The job never holds the end of the pipe that keeps it alive.
@@ -22,6 +21,7 @@ README.md explains each limit that's named here. A job's members are the command
 13. Tethers that share a log file never overwrite or mix each other's lines, or lose what it already held. The limit is a file that several machines append to at once.
 14. Opening a serial port, or getting one as input, does my job no harm that it wouldn't do without the tether.
 15. Whatever state a member is in, the cleanup begins when my script dies, and SIGKILL comes when the grace period is over. The limits are rule 1's, and several members that do nothing but fork and exit.
+16. A suspended member does no more work until it has been asked to stop. The limit is with `--tree`, for a member that could otherwise die of SIGHUP: one that's in a session that the job made or descends from a process that is, or any member once the keeper has been killed.
 
 ## Other rules that a user would notice
 - The job is in the keeper's session, which has no controlling terminal. It can read and write an inherited terminal, but Ctrl-Z doesn't suspend it. A SIGTSTP that's sent to it does.

@@ -96,6 +96,29 @@ pub fn Census.family(self) -> List<Entry> {
   @descendants().filter_map(pid => copy by_pid.get(pid)).filter(entry => entry.is_living())
 }
 
+// The living descendants whose group could be orphaned while they're suspended, which makes Linux
+// send it SIGHUP. A group is orphaned once no member has a parent elsewhere in the same session.
+// The tether adopts orphans, so one whose ancestors are all in its session keeps such a parent.
+pub fn Census.exposed_to_hangup(self, own_session: Int) -> List<Entry> {
+  claim if every entry in @family() { entry.session == own_session } { result.is_empty() }
+
+  family = @family()
+  elsewhere = family.filter(entry => entry.session != own_session).map(entry => entry.pid)
+  if elsewhere.is_empty() { return [] }
+
+  // A parent that /proc hides may be in the same session.
+  by_pid = Map.of(@entries, entry => (entry.pid, entry))
+  var not_orphaned = Set<Int>()
+  for child in family {
+    parent = by_pid.get(child.parent)
+    if parent is none or (parent?.session == child.session and parent?.group != child.group) {
+      not_orphaned.add(child.group)
+    }
+  }
+
+  Census { ..self, children: elsewhere }.family().filter(entry => not_orphaned.has(entry.group))
+}
+
 // The living descendants that are outside the group.
 pub fn Census.escapees(self) -> List<Entry> {
   claim every entry in result { entry.group != @group and @entries.has(entry) }

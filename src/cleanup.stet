@@ -19,6 +19,7 @@ pub port Group {
   signal(kind: unix.SignalKind)
   signal_stray_leader(kind: unix.SignalKind) within forever
   signal_rest(seen: Census, kind: unix.SignalKind) within forever
+  resume(seen: Census, chosen: [Entry]) within forever
   kill_orphans() within forever
   census(scope: Scope) within forever -> taken(Census) | unreadable
     guarded claim if result is :taken(seen) { seen.scope == scope }
@@ -112,16 +113,16 @@ fn signal_members(kind: unix.SignalKind, rest: Census?) {
   }
 }
 
-// Resumes the members, and returns who is to be asked to stop. When a parent's death leaves a group
-// orphaned, Linux sends it SIGHUP if any of it is suspended, so none may be when the requests
-// begin.
-fn wake_members(scope: Scope) -> Census? {
-  look = if scope is :tree { look_before_asking() } else { none }
-  signal_members(:cont, look)
+// Resumes those who could get SIGHUP if a parent died of its request while they were suspended.
+// Returns who is to be asked to stop.
+fn wake_exposed() -> Census? {
+  look = try look_before_asking()
+  exposed = look.exposed_to_hangup(Process.identity().session)
+  if exposed.is_empty() { return look }
+  _ = Group.resume(look, exposed)
 
   // A wrapper that was suspended may now begin its next step, which has to be asked too.
-  has_woken = look is some(seen) and seen.family().any(entry => entry.state == 'T')
-  if has_woken { look_before_asking() else look } else { look }
+  if exposed.any(entry => entry.state == 'T') { look_before_asking() else look } else { look }
 }
 
 pub fn stop(grace: Duration, scope: Scope) -> Report {
@@ -149,7 +150,7 @@ pub fn stop(grace: Duration, scope: Scope) -> Report {
 
   claim if scope is :tree { look_before_asking called }
   claim look_before_asking never returned some(_)
-    or (Group.signal_rest(_, :term) called and Group.signal_rest(_, :cont).calls.size == 2)
+    or (Group.signal_rest(_, :term) called and Group.signal_rest(_, :cont).calls.size == 1)
 
   // The request is already waiting for a suspended member when it next runs.
   claim before Group.signal(kind) {
@@ -164,20 +165,31 @@ pub fn stop(grace: Duration, scope: Scope) -> Report {
     if kind == :cont { Group.signal_rest(seen, :term) returned _ }
   }
 
-  // Nobody is asked to stop until the rest have been woken too.
-  claim before Group.signal(kind) {
-    if kind == :term and look_before_asking returned some(_) {
-      Group.signal_rest(_, :cont).calls.size == 1
+  // The exception is a tree's members that are exposed to SIGHUP, who are woken before any request.
+  claim before Group.resume(seen, chosen) {
+    scope is :tree
+      and Group.signal never called
+      and last look_before_asking returned some(look)
+      and look == seen
+      and last Process.identity returned own
+      and Census.exposed_to_hangup(seen, own.session) returned chosen
+  }
+
+  claim before Group.signal(_) {
+    if look_before_asking returned some(_) {
+      any Census.exposed_to_hangup returned exposed {
+        exposed.is_empty() or Group.resume(_, exposed) returned _
+      }
     }
   }
 
-  // The group is always woken, asked, woken and killed, in that order, whatever /proc shows.
-  claim Group.signal.calls.map(call => call.args.kind) == [:cont, :term, :cont, :kill]
+  // The group is always asked, woken and killed, in that order, whatever /proc shows.
+  claim Group.signal.calls.map(call => call.args.kind) == [:term, :cont, :kill]
   claim before Group.signal(kind) {
     if kind == :kill { wait_until_clear(grace) returned _ }
   }
 
-  claim before wait_until_clear(_, _, _) { Group.signal(:cont).calls.size == 2 }
+  claim before wait_until_clear(_, _, _) { Group.signal(:cont) called }
 
   // The evidence is a real look, the latest, and from after the kill.
   claim after Group.signal(kind) returned _ {
@@ -205,9 +217,9 @@ pub fn stop(grace: Duration, scope: Scope) -> Report {
   }
 
   is_tree = scope is :tree
-  to_ask = wake_members(scope)
+  to_ask = if is_tree { wake_exposed() } else { none }
   signal_members(:term, to_ask)
-  signal_members(:cont, to_ask)  // One that was suspended meanwhile couldn't act on the request.
+  signal_members(:cont, to_ask)  // A suspended member now finds the request waiting.
   before_kill = wait_until_clear(grace, scope)
 
   // This is sent even if the group looks clear. It reaches the whole group in one step, which a

@@ -27,6 +27,8 @@ FakeGroup is Group {
 
   fn signal_rest(self, _seen: Census, _kind: unix.SignalKind) -> Group.signal_rest { :ok }
 
+  fn resume(self, _seen: Census, _chosen: [Entry]) -> Group.resume { :ok }
+
   fn kill_orphans(self) -> Group.kill_orphans { :ok }
 
   fn census(self, scope: Scope) -> Group.census {
@@ -120,8 +122,8 @@ test "the rest of a tree are asked once, and killed for as long as any is alive"
   Group.members = [Member { needs: 0, is_stuck: true }]
   _ = stop(1s, :tree)
   sent = sent_to_rest()
-  expect sent[..3] == [:cont, :term, :cont]
-  expect sent.size > 100 and sent[3..].all(kind => kind is :kill)
+  expect sent[..2] == [:term, :cont]
+  expect sent.size > 100 and sent[2..].all(kind => kind is :kill)
 }
 
 test "a tree's orphans are killed even if no look succeeds" {
@@ -149,21 +151,22 @@ test "a look that fails, or lacks a parent, doesn't cost the rest their request"
   expect Group.signal_rest.calls[0].args.seen.survivors().size == 2
 }
 
-test "a step that a suspended wrapper begins as it wakes is asked too" {
-  wrapper = Entry {
-    pid: 7,
+test "a step that a wrapper begins, if it has to be woken first, is asked too" {
+  leader = Entry {
+    pid: 6,
     name: "sh",
-    state: 'T',
+    state: 'S',
     parent: 0,
-    group: 7,
-    session: 5,
+    group: 6,
+    session: 6,
     threads: 1,
     start_time: 0,
   }
 
+  wrapper = Entry { ..leader, pid: 7, state: 'T', parent: 6, group: 7 }
   step = Entry { ..wrapper, pid: 8, state: 'R', parent: 7 }
-  asleep = Census { group: 10, entries: [wrapper], children: [7], scope: :tree }
-  awake = Census { ..asleep, entries: [Entry { ..wrapper, state: 'S' }, step] }
+  asleep = Census { group: 10, entries: [leader, wrapper], children: [6], scope: :tree }
+  awake = Census { ..asleep, entries: [leader, Entry { ..wrapper, state: 'S' }, step] }
   Group.census.answer_next(:taken(asleep))
   Group.census.answer_next(:taken(awake))
   _ = stop(5s, :tree)
@@ -284,6 +287,11 @@ FakeLinux is Group {
     :ok
   }
 
+  fn resume(edit self, _seen: Census, chosen: [Entry]) -> Group.resume {
+    for entry in chosen { @send([entry.pid], :cont) }
+    :ok
+  }
+
   fn kill_orphans(self) -> Group.kill_orphans { :ok }
 
   fn census(self, scope: Scope) -> Group.census {
@@ -320,7 +328,8 @@ fn check_stop(forks: [Fork], scope: Scope, tether: Int) {
       }
     }
 
-    if scope is :tree or not Group.job.any(process => process.is_elsewhere) {
+    // Without `--tree`, nobody may be resumed first, so only the keeper's session is safe.
+    if scope is :tree or (tether == keeper and not Group.job.any(process => process.is_elsewhere)) {
       expect not Group.has_sent_hangup
     }
   }

@@ -1,6 +1,9 @@
 import exec { FakeExec, Scripts }
 import io
 import system { FakeDisk }
+import unix { FakeProcess }
+
+with Process = FakeProcess.new()
 
 const plan = Plan { pipe: 9, script: none, grace: 1s, linger: 1s, program: "job", arguments: [] }
 

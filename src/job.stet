@@ -8,7 +8,7 @@ import unix
 import ./census { Census, Scope }
 import ./cleanup { Group }
 import ./outcome { Refusal, Status }
-import ./processes
+import ./processes { Entry }
 import ./progress
 import ./tree
 
@@ -235,6 +235,13 @@ pub Job is Group {
     :ok
   }
 
+  fn resume(self, seen: Census, chosen: [Entry]) -> Group.resume {
+    claim before tree.resume(given, woken) { given == seen and woken == chosen }
+
+    tree.resume(seen, chosen)
+    :ok
+  }
+
   fn kill_orphans(self) -> Group.kill_orphans {
     kill_orphans()
     :ok
@@ -261,6 +268,13 @@ pub Orphans is Group {
     claim before tree.signal_rest(given, sent) { given == seen and sent == kind }
 
     tree.signal_rest(seen, kind)
+    :ok
+  }
+
+  fn resume(self, seen: Census, chosen: [Entry]) -> Group.resume {
+    claim before tree.resume(given, woken) { given == seen and woken == chosen }
+
+    tree.resume(seen, chosen)
     :ok
   }
 

@@ -85,6 +85,7 @@ fn wait_for_job(running: Job, linger: Duration, scope: Scope) -> Cause {
   claim Group.signal never called
     and Group.signal_stray_leader never called
     and Group.signal_rest never called
+    and Group.resume never called
     and Group.kill_orphans never called
 
   running.wait_for_command()

@@ -52,7 +52,7 @@ type Role = front(Plan) | keeper(socket: Text)
 // about which process that is.
 claim never uses Exec.signal except [Job.signal, Job.signal_command, front.relay]
 claim never uses Exec.signal_adopted except [job.kill_orphans]
-claim never uses ProcessControl.signal except [tree.signal_rest]
+claim never uses ProcessControl.signal except [tree.signal_rest, tree.resume]
 
 claim never uses Exec.wait except [
   Job.finish,
@@ -67,6 +67,7 @@ claim never uses Job.take_over except [front.clean_up_for_keeper]
 
 // The ways beyond the group are behind the port Group, and its users' claims say when.
 claim never uses tree.signal_rest except [Job.signal_rest, Orphans.signal_rest]
+claim never uses tree.resume except [Job.resume, Orphans.resume]
 claim never uses job.kill_orphans except [Job.kill_orphans, Orphans.kill_orphans]
 claim never uses Group except [cleanup.stop, keeper.wait_for_job]
 claim never uses cleanup.stop except [keeper.run, front.run_through_keeper]

@@ -60,6 +60,16 @@ fn Kin.admit(edit self, seen: Entry) -> Entry? {
   }
 }
 
+// This fails if it has gone, or has become another user. A census then finds it alive.
+fn send(admitted: Entry, kind: unix.SignalKind) {
+  if admitted.pid <= 1 { panic("init is nobody's descendant") }
+
+  // The runtime can also take it for gone in the instant when one of its threads calls `exec`.
+  if ProcessControl.signal_exact(admitted.pid, admitted.start_time, kind) is :failed(:missing) {
+    _ = ProcessControl.signal_exact(admitted.pid, admitted.start_time, kind)
+  }
+}
+
 // Follows a signal to the group, and takes it to the rest of the descendants that were `seen`.
 // Parents come first, or a wrapper could see one step end and begin its next.
 pub fn signal_rest(seen: Census, kind: unix.SignalKind) {
@@ -77,12 +87,23 @@ pub fn signal_rest(seen: Census, kind: unix.SignalKind) {
     // A second SIGTERM could make it abandon its save, but a second SIGKILL does no harm.
     may_have_had_it = entry.group == seen.group or now.group == seen.group
     if may_have_had_it and kind is not :kill { continue }
-    if now.pid <= 1 { panic("init is nobody's descendant") }
+    send(now, kind)
+  }
+}
 
-    // This fails if it has gone, or has become another user. A census then finds it alive. The
-    // runtime can also take it for gone in the instant when one of its threads calls `exec`.
-    if ProcessControl.signal_exact(now.pid, now.start_time, kind) is :failed(:missing) {
-      _ = ProcessControl.signal_exact(now.pid, now.start_time, kind)
-    }
+// Sends SIGCONT to just these of the descendants that were `seen`, whatever their group.
+pub fn resume(seen: Census, chosen: [Entry]) {
+  claim before ProcessControl.signal_exact(pid, start_time, sent) {
+    sent is :cont
+      and last Kin.admit returned some(now)
+      and (pid, start_time) == (now.pid, now.start_time)
+      and chosen.any(entry => entry.pid == pid)
+  }
+
+  pids = Set.of(chosen.map(entry => entry.pid))
+  var kin = Kin {}
+  for entry in seen.family() {
+    now = kin.admit(entry) else continue
+    if pids.has(now.pid) { send(now, :cont) }
   }
 }

@@ -11,9 +11,8 @@ fn entry(pid: Int, parent: Int) -> Entry {
   Entry { pid, name: "job", state: 'S', parent, group: pid, session: 0, threads: 1, start_time: 99 }
 }
 
-// Returns who is signaled, in order, if a scan found `scanned` and /proc has since come to be
-// `now`.
-fn signaled(scanned: [Entry], now: [Entry], kind: unix.SignalKind = :term) -> List<Int> {
+// Returns a census that found `scanned`, though /proc has since come to be `now`.
+fn census_before(scanned: [Entry], now: [Entry]) -> Census {
   for found in now {
     Process.live_pids.push(found.pid)
     Process.start_times[found.pid] = found.start_time
@@ -24,7 +23,12 @@ fn signaled(scanned: [Entry], now: [Entry], kind: unix.SignalKind = :term) -> Li
   }
 
   children = scanned.filter(found => found.parent == keeper).map(found => found.pid)
-  signal_rest(Census { group: job_group, entries: scanned, children, scope: :tree }, kind)
+  Census { group: job_group, entries: scanned, children, scope: :tree }
+}
+
+// Returns who is signaled, in order.
+fn signaled(scanned: [Entry], now: [Entry], kind: unix.SignalKind = :term) -> List<Int> {
+  signal_rest(census_before(scanned, now), kind)
   Process.sent_signals.map(sent => sent.pid)
 }
 
@@ -62,4 +66,11 @@ test "a stranger that has taken a member's ID is spared, and so is its child" {
 test "a stranger is spared if a member has taken its dead parent's ID" {
   scanned = [entry(19, 20), entry(20, keeper)]
   expect signaled(scanned, [entry(19, 1), entry(20, keeper)], each(:term, :kill)) == [20]
+}
+
+test "only the chosen are resumed, in the group or out of it, and never a stranger" {
+  scanned = [entry(20, keeper), entry(21, 20), Entry { ..entry(22, 20), group: job_group }]
+  seen = census_before(scanned[..] + [entry(23, 20)], scanned[..] + [entry(23, 1)])
+  resume(seen, seen.entries[1..])
+  expect Process.sent_signals.map(sent => sent.pid) == [21, 22]
 }

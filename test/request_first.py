@@ -131,6 +131,9 @@ class Wrappers(Batch):
     def test_under_set_m(self):
         self.check_no_next_step("--tree", "bash", "-c", "set -m; sh ../steps & sleep 100")
 
+    def test_in_a_new_session_where_no_sighup_threatens(self):
+        self.check_no_next_step("--tree", "sh", "-c", "setsid sh ../steps & wait")
+
     def test_a_running_wrapper_whose_step_is_suspended(self):
         write_program("writer", WRITER)
         self.start_batch(8, "--tree", "sh", "-c", "timeout 100 ../writer; echo next > step")

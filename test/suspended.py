@@ -6,7 +6,7 @@ import random
 import signal
 import unittest
 
-from harness import WriterCase, status_field, write
+from harness import WriterCase, keeper_of, status_field, write
 
 MANY = "for i in 1 2 3 4 5 6 7 8; do timeout 20 ./writer & done; wait"
 
@@ -47,6 +47,22 @@ class Suspended(WriterCase):
 
     def test_workers_under_timeout_in_another_session(self):
         self.check_saved_when_the_pipe_closes("sh", "-c", "setsid sh many & wait")
+
+    def test_a_worker_whose_parent_has_since_made_a_session(self):
+        for _ in range(20):
+            tether = self.start("--tree", "sh", "-c", "sh -c './writer & exec setsid sleep 100' & wait")
+            self.started("sleep", "100")
+            self.suspend(self.writers(1))
+            tether.terminate()
+            self.assertEqual((self.finish_job(tether)[0], self.collect_saves()), (-signal.SIGTERM, 1))
+
+    def test_workers_whose_parent_outlives_the_keeper(self):
+        write("many", MANY)
+        for _ in range(20):
+            tether = self.start("--tree", "sh", "-c", "sh many & wait")
+            self.suspend(self.writers(8))
+            os.kill(keeper_of(tether), signal.SIGKILL)
+            self.assertEqual((self.finish_job(tether)[0], self.collect_saves()), (125, 8))
 
     def test_every_worker_saves_however_it_is_nested_and_whoever_is_suspended(self):
         draw = random.Random(1)
