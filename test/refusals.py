@@ -17,6 +17,13 @@ class Refusals(Case):
         self.assertEqual((code, os.listdir()), (125, []))
         self.assertRegex(errors, b"1010 .*limit on open files")
 
+    def test_a_script_whose_first_line_names_no_program(self):
+        self.bash("echo hello > data; printf '#!./data\\n' > a; echo true > b; chmod +x data a b")
+        for name in ("./a", "./b"):
+            code, _, errors = self.bash(f"{TETHER} --grace 1s {name}; exit $?")
+            self.assertEqual(code, 126)
+            self.assertIn(b"has no working #! line", errors)
+
     def test_a_name_that_is_no_program_gives_the_status_that_bash_does(self):
         names = ("", " ", "\n", "-x", "+x", "a=b", "absent", "./absent", "/", "/dev/null", "/dev/null/x", "n" * 300)
         for name in names:
