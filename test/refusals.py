@@ -2,9 +2,10 @@
 """When the tether can't start a job, the reason that it gives is true."""
 import itertools
 import os
+import subprocess
 import unittest
 
-from harness import TETHER, Case
+from harness import TETHER, Case, write_program
 
 
 class Refusals(Case):
@@ -23,6 +24,18 @@ class Refusals(Case):
             code, _, errors = self.bash(f"{TETHER} --grace 1s {name}; exit $?")
             self.assertEqual(code, 126)
             self.assertIn(b"has no working #! line", errors)
+
+    def test_any_file_that_linux_finds_no_way_to_run(self):
+        write_program("data", "hello\n")
+        write_program("script", "#!./data\n")
+        lines = ("", "true", "\x7fELF", "#! ", "#!./data", "#! ./data -x", "#!./script", "#!/" + "n" * 300)
+        misplaced = (before + "#!/bin/sh" for before in (" ", "\n", "\ufeff"))
+        for line, body in itertools.product((*lines, *misplaced), ("\n", "\necho ran\n")):
+            with self.subTest(line=line, body=body):
+                write_program("job", line + body)
+                self.assertRaisesRegex(OSError, "Exec format error", subprocess.run, "./job")
+                said = b"tether: can't run ./job: it isn't a program, and has no working #! line\n"
+                self.assertEqual(self.tether("./job"), (126, b"", said))
 
     def test_a_name_that_is_no_program_gives_the_status_that_bash_does(self):
         names = ("", " ", "\n", "-x", "+x", "a=b", "absent", "./absent", "/", "/dev/null", "/dev/null/x", "n" * 300)
