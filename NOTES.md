@@ -42,7 +42,7 @@ README.md explains each limit that's named here. A job's members are the command
 - A SIGQUIT or SIGXCPU that comes in the tether's first instant, before it catches signals, doesn't give 131 or 152.
 - If the command dies by signal 16, 32 or 33, the tether exits with 128 plus that number.
 - The tether needs a Unix socket and about 25 free descriptors, and gives 125 without them. If Stet's runtime can't set itself up, the status is its own: 102 for lack of memory or descriptors, and 2 for a bad STET_ variable.
-- A script with no #! line isn't run, and gives 126.
+- A script isn't run if it has no #! line, or one that names a file that isn't a program. It gives 126, and is told that it "has no working #! line". If that file is missing or may not be run, the message says that instead, with 127 or 126.
 - If /proc hides other users' processes, a hidden one holds up "finished" only if it's the keeper's own child. So without `--tree`, a hidden member whose parent left the group is killed if it can be, but isn't counted.
 - A log that's the `--fd` pipe itself is refused with 125, since the tether would hold that pipe open. So is a named pipe that nobody is reading.
 - If a log file ends in the middle of a line, as after a full disk, the tether begins a new one, provided that it may read the file.

@@ -55,7 +55,7 @@ pub fn Job.start(program: Str, arguments: [Text], shares_input: Bool) -> Job {
     :started(leader) => Job { group: Exec.pid(leader), leader }
     :not_runnable => fail Refusal {
       code: outcome.cannot_run_code,
-      message: "can't run {program}: it isn't a program, and has no #! line",
+      message: "can't run {program}: it isn't a program, and has no working #! line",
     }
     :failed(cause) => fail Refusal {
       code: if cause is :missing { outcome.not_found_code } else { outcome.cannot_run_code },
