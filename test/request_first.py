@@ -10,6 +10,7 @@ import unittest
 
 from harness import WRITER, Case, read, status_field, write, write_program
 
+# It's run with -S, so that dozens of them can exit within the grace period on a busy machine.
 POLL_PY = """
 import os, signal, sys, time
 def save(*_):
@@ -73,16 +74,16 @@ class Pollers(Batch):
 
     def test_one_worker(self):
         for options in ([], ["--tree"]):
-            self.start_batch(16, *options, sys.executable, "../poll.py")
+            self.start_batch(16, *options, sys.executable, "-S", "../poll.py")
             self.suspend(self.listed(1))
             time.sleep(2.2)
             self.cancel_batch()
             self.check_each(124, "saved.*", 1)
 
     def test_eight_workers(self):
-        job = 'for i in 1 2 3 4 5 6 7 8; do "$0" ../poll.py & done; wait'
-        for options in ([], ["--tree"]):
-            self.start_batch(6, *options, "sh", "-c", job, sys.executable)
+        job = 'for i in 1 2 3 4 5 6 7 8; do "$0" -S ../poll.py & done; wait'
+        for options in ([], ["--tree"]) * 2:
+            self.start_batch(3, *options, "sh", "-c", job, sys.executable)
             self.suspend(self.listed(8))
             time.sleep(2.2)
             self.cancel_batch(by_signal=True)
