@@ -35,6 +35,7 @@ README.md explains each limit that's named here. A job's members are the command
 - Only the write ends of the pipe that `--fd` names are closed, and the command finds /dev/null in their place. So a script's jobs should share one pipe, or each may hold another's open.
 - The command inherits every other descriptor, including the read end, and every variable except TETHER_KEEPER_SOCKET, which is the tether's own, and those whose names begin with STET_. But Stet passes on no descriptor whose number is above the hard limit on open files, or within about 25 of it. One that `--fd` or `--log` names is then refused with 125, and the message names that limit.
 - If /proc can't be read when `--linger` ends, the group is asked to stop, and that counts toward 122.
+- A member is living until Linux has finished its exit, which can take over a second on an overloaded machine. So one that has saved and called `exit` can still be named as having outlasted a short grace period.
 - The tether prints nothing until the cleanup is over. If standard error is then full, it waits, until about 7 s after a stop signal such as SIGTERM.
 - With `--tree`, if /proc can't be read as the cleanup begins, those outside the group miss the request, but not the kill. If it hides a process, that one and its descendants may miss the request too.
 - If a keeper that was started with `--tree` is killed and only the group can be stopped, the first line says "group" and not "job".

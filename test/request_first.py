@@ -10,15 +10,19 @@ import unittest
 
 from harness import WRITER, Case, read, status_field, write, write_program
 
-# It's run with -S, so that dozens of them can exit within the grace period on a busy machine.
-POLL_PY = """
+# Beside other scripts, Linux can take over a second to finish a process's exit. So the grace period
+# is long, and a poller's later sleeps are longer still. slow/ has the same tests with tight times.
+GRACE, LATER_SLEEP = ("1s", 2) if "TIGHT_TIMES" in os.environ else ("20s", 100)
+
+POLL_PY = f"""
 import os, signal, sys, time
 def save(*_):
-    open(f"saved.{os.getpid()}", "w").close()
+    open(f"saved.{{os.getpid()}}", "w").close()
     sys.exit()
 signal.signal(signal.SIGTERM, save)
 print(os.getpid(), file=open("pids", "a"), flush=True)
-while True: time.sleep(2)
+time.sleep(2)
+while True: time.sleep({LATER_SLEEP})
 """
 
 
@@ -31,7 +35,7 @@ class Batch(Case):
             folder, (reader, writer) = tempfile.mkdtemp(dir="."), os.pipe()
             self.pipes.append(open(writer, "w"))
             self.addCleanup(self.pipes[-1].close)
-            self.batch[folder] = self.start("--grace", "1s", *arguments, fd=reader, pass_fds=[reader], cwd=folder)
+            self.batch[folder] = self.start("--grace", GRACE, *arguments, fd=reader, pass_fds=[reader], cwd=folder)
             os.close(reader)
 
     def cancel_batch(self, by_signal=False):
@@ -57,11 +61,12 @@ class Batch(Case):
 
     def check_each(self, status, pattern, count):
         """Expects each job to end within its grace period, with that many files that match."""
-        found = []
+        found, said = [], b""
         for folder, tether in self.batch.items():
             code, _, errors = self.finish(tether)
             found.append((code, len(glob.glob(f"{folder}/{pattern}")), b"outlasted" in errors))
-        self.assertEqual(found, [(status, count, False)] * len(found))
+            said += errors
+        self.assertEqual(found, [(status, count, False)] * len(found), "\n" + said.decode())
 
 
 class Pollers(Batch):
@@ -70,18 +75,18 @@ class Pollers(Batch):
     def setUp(self):
         super().setUp()
         write("poll.py", POLL_PY)
-        write("poll.sh", WRITER.replace("sleep 0.1", "sleep 2"))
+        write("poll.sh", WRITER.replace("while :; do sleep 0.1", f"sleep 2; while :; do sleep {LATER_SLEEP}"))
 
     def test_one_worker(self):
         for options in ([], ["--tree"]):
-            self.start_batch(16, *options, sys.executable, "-S", "../poll.py")
+            self.start_batch(16, *options, sys.executable, "../poll.py")
             self.suspend(self.listed(1))
             time.sleep(2.2)
             self.cancel_batch()
             self.check_each(124, "saved.*", 1)
 
     def test_eight_workers(self):
-        job = 'for i in 1 2 3 4 5 6 7 8; do "$0" -S ../poll.py & done; wait'
+        job = 'for i in 1 2 3 4 5 6 7 8; do "$0" ../poll.py & done; wait'
         for options in ([], ["--tree"]) * 2:
             self.start_batch(3, *options, "sh", "-c", job, sys.executable)
             self.suspend(self.listed(8))
