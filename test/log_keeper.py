@@ -1,5 +1,7 @@
 #!/usr/bin/env python3
 """With --log, the keeper itself is killed."""
+import ctypes
+import glob
 import os
 import signal
 import subprocess
@@ -7,13 +9,14 @@ import time
 import unittest
 
 from harness import (
-    GROUP_EMPTY, JOB_EMPTY, LOGGED, NAME_KEEPER, PATIENCE, PIPE_CLOSED, TreeCase, keeper_of, log_entries, logged, read,
-    status_field, texts_in, write,
+    GROUP_EMPTY, JOB_EMPTY, LOGGED, NAME_KEEPER, PATIENCE, PIPE_CLOSED, TreeCase, is_alive, keeper_of, log_entries,
+    logged, read, status_field, texts_in, write,
 )
 
 ASKED_GROUP = "the keeper died, so the group was asked to stop"
 ASKED_JOB = "the keeper died, so the job was asked to stop"
 STUBBORN = f"{NAME_KEEPER}; trap '' TERM; sleep 21 & wait"
+PTRACE_SEIZE, WAIT_FOR_THREADS = 0x4206, 0x40000000
 
 
 class LogKeeper(TreeCase):
@@ -89,6 +92,32 @@ class LogKeeper(TreeCase):
             if not os.path.exists(f"{step}.ran"):
                 allowed.append([])
             self.assertIn(logged(f"{step}.log"), allowed)
+
+    def test_one_that_is_slow_to_die_as_it_starts_the_command(self):
+        """The command passes to the front before the keeper's end shows. Tracing widens that gap."""
+        for step in range(20):
+            job = ("sh", "-c", f"echo $$ > {step}.pid; exec sleep 100")
+            tether = self.start("--log", f"{step}.log", *["--tree"] * (step % 2), *job)
+            keeper = keeper_of(tether)
+            while not any(map(read, glob.glob(f"/proc/{keeper}/task/*/children"))):
+                self.assertIsNone(tether.poll())
+            os.kill(keeper, signal.SIGSTOP)
+            command = self.pid_in(f"{step}.pid")
+            self.wait_until(lambda: status_field(keeper, "State") == "T")
+
+            # A traced thread isn't gone until its tracer has waited for it. The first goes last.
+            threads = sorted(map(int, os.listdir(f"/proc/{keeper}/task")), key=lambda thread: thread == keeper)
+            if any(ctypes.CDLL(None).ptrace(PTRACE_SEIZE, thread, None, None) for thread in threads):
+                self.skipTest("tracing isn't allowed")
+            os.kill(keeper, signal.SIGKILL)
+            self.wait_until(lambda: not is_alive(command))
+            time.sleep(0.05)
+            for thread in threads:
+                os.waitpid(thread, WAIT_FOR_THREADS)
+
+            code, _, errors = self.finish_job(tether)
+            rest = errors.decode().replace("tether: ", "").splitlines() + ["ended"] * (code == 125)
+            self.assertIn(logged(f"{step}.log"), [["started sh", *rest], rest])
 
 
 unittest.main()
