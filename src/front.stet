@@ -57,6 +57,14 @@ fn reap_earlier_jobs(keeper: exec.ChildId, edit from_keeper: progress.Receiver) 
     last progress.Receiver.latest returned stage and every pid in pids { stage != :running(pid) }
   }
 
+  // A leader that the keeper hasn't named is in the keeper's session, and isn't reaped either.
+  claim before job.reap_orphans(pids) {
+    if last progress.Receiver.latest returned :in_transition {
+      last Exec.pid(keeper) returned session
+        and every pid in pids { processes.shows_in_session(pid, session) returned false }
+    }
+  }
+
   // If the keeper has just died, the job's leader is among these. The keeper named it before that,
   // so the stage has to be read second.
   exited = job.exited_orphans()

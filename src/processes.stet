@@ -132,6 +132,14 @@ pub fn shows_alive(pid: Int) -> Bool {
   (read_entry(pid) catch _ { none }) is some(entry) and entry.is_living()
 }
 
+// A zombie keeps its session. False if the process is hidden, or can't be read just now.
+pub fn shows_in_session(pid: Int, session: Int) -> Bool {
+  claim result == (last read_entry(pid) returned some(entry) and entry.session == session)
+  claim read_entry(pid) called
+
+  (read_entry(pid) catch _ { none })?.session == session
+}
+
 spec fn is_looked_at(name: Str, known: Set<Int>) -> Bool {
   if name.to_int() is some(pid) { known.has(pid) or read_entry(pid) returned _ } else { true }
 }
