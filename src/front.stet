@@ -70,8 +70,16 @@ fn reap_earlier_jobs(keeper: exec.ChildId, edit from_keeper: progress.Receiver) 
   exited = job.exited_orphans()
   stage = from_keeper.latest()
 
-  // If it hadn't yet, the leader is the only sign that the command started.
-  if stage is :in_transition and Exec.has_ended(keeper) { return }
+  // If it hadn't yet, the leader is the only sign that the command started. It can pass to this
+  // process before the keeper's end shows.
+  if stage is :in_transition {
+    if Exec.has_ended(keeper) { return }
+    session = Exec.pid(keeper)
+    for pid in exited {
+      if processes.shows_in_session(pid, session) { return }
+    }
+  }
+
   job.reap_orphans(exited.filter(pid => stage != :running(pid)))
 }
 
