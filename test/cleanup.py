@@ -9,9 +9,9 @@ import time
 import unittest
 
 from harness import Case, is_alive, read, status_field
+from messages import GROUP_EMPTY, said
 
 SAVES_SLOWLY = "trap 'sleep 0.3; echo saved > result; exit 0' TERM; echo $$ > pid; sleep 100 & wait"
-FINISHED = b"tether: cleanup finished: nothing is alive in the group\n"
 
 
 class Cleanup(Case):
@@ -20,7 +20,7 @@ class Cleanup(Case):
         self.writer.close()
         code, _, errors = self.finish(tether)
         self.assertEqual(code, 124, errors)
-        self.assertTrue(errors.endswith(FINISHED), errors)
+        self.assertTrue(errors.endswith(said(GROUP_EMPTY)), errors)
         return errors
 
     def test_a_job_finishes_writing_and_is_not_kept_waiting(self):

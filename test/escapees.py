@@ -6,12 +6,9 @@ import subprocess
 import unittest
 
 from harness import TETHER, Case, is_alive, status_field
+from messages import GROUP_EMPTY, escaped, said
 
 DETACHED = "< /dev/null > /dev/null 2>&1"
-
-
-def line_for(pid, group):
-    return b"tether: %d (sleep) left the group, and is still running in group %d\n" % (pid, group)
 
 
 class Escapees(Case):
@@ -26,7 +23,7 @@ class Escapees(Case):
         self.writer.close()
         code, _, errors = self.finish(tether)
         self.assertEqual(code, 124)
-        self.assertTrue(errors.endswith(b"alive in the group\n" + line_for(pid, pid)), errors)
+        self.assertTrue(errors.endswith(said(GROUP_EMPTY, escaped(pid, "sleep", pid))), errors)
         self.assertTrue(is_alive(pid))
 
     def test_one_does_not_change_the_status(self):
@@ -35,7 +32,8 @@ class Escapees(Case):
         pid = self.sleeper_in("pid")
 
         # It may be reported in the moment between leaving the group and becoming `sleep`.
-        self.assertEqual((code, errors.replace(b"(setsid)", b"(sleep)")), (0, line_for(pid, pid)))
+        errors = errors.replace(b"(setsid)", b"(sleep)")
+        self.assertEqual((code, errors), (0, said(escaped(pid, "sleep", pid))))
         self.assertTrue(is_alive(pid))
 
     def test_nor_does_one_that_keeps_making_orphans(self):
@@ -54,7 +52,7 @@ class Escapees(Case):
         pid, group = self.sleeper_in("pid"), self.pid_in("group")
         self.wait_until(lambda: status_field(group, "State") is None)
         open("go", "w").close()
-        self.assertEqual(self.finish(tether), (0, b"", line_for(pid, group)))
+        self.assertEqual(self.finish(tether), (0, b"", said(escaped(pid, "sleep", group))))
         self.assertTrue(is_alive(pid))
 
     def test_a_daemon_whose_leader_exits_just_as_the_pipe_closes(self):
@@ -69,7 +67,7 @@ class Escapees(Case):
         os.kill(keeper, signal.SIGCONT)
         code, _, errors = self.finish(tether)
         self.assertEqual(code, 124)
-        self.assertTrue(errors.endswith(line_for(pid, group)), errors)
+        self.assertTrue(errors.endswith(said(escaped(pid, "sleep", group))), errors)
         self.assertTrue(is_alive(pid))
 
     def test_a_zombie_member_that_an_escapee_never_reaps(self):
@@ -79,7 +77,7 @@ class Escapees(Case):
         self.writer.close()
         code, _, errors = self.finish(tether)
         self.assertEqual(code, 124)
-        self.assertTrue(errors.endswith(b"alive in the group\n" + line_for(pid, pid)), errors)
+        self.assertTrue(errors.endswith(said(GROUP_EMPTY, escaped(pid, "sleep", pid))), errors)
         self.assertEqual(status_field(member, "State"), "Z")
 
 

@@ -131,7 +131,6 @@ def is_alive(pid):
 
 
 TREE = f"{TETHER} --tree"
-JOB_FINISHED = b"tether: cleanup finished: nothing is alive in the job\n"
 
 
 class TreeCase(Case):
@@ -200,9 +199,6 @@ class WriterCase(TreeCase):
 
 
 LOGGED = f"{TETHER} --log jobs.log"
-PIPE_CLOSED = "the script's pipe closed, so the group was asked to stop"
-GROUP_EMPTY = "cleanup finished: nothing is alive in the group"
-JOB_EMPTY = "cleanup finished: nothing is alive in the job"
 
 
 def log_entries(log):

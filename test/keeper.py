@@ -7,25 +7,19 @@ import time
 import unittest
 
 from harness import NAME_KEEPER, PATIENCE, TETHER, Case, is_alive, keeper_of, read, status_field, write
+from messages import GROUP_LOST, KEEPER_DIED, KEEPER_DIED_FIRST, group_stopped, outlasted, said
 
 START = f"{NAME_KEEPER}; echo $$ > pid"
 
 SAVES_SLOWLY = "trap 'sleep 0.3; echo saved > result; exit 0' TERM; echo $$ > saver; sleep 100 & wait"
 STUBBORN = "trap '' TERM; echo $$ > stubborn; exec sleep 100"
 
-CLEANED_UP = (
-    b"tether: the keeper died, so the group was asked to stop\n"
-    b"tether: cleanup finished: nothing is alive in the group\n"
-)
-NOT_STARTED = b"tether: the keeper died, so the command wasn't started\n"
-LOST = b"tether: cleanup NOT finished: the keeper died, and the job's group can't be found\n"
-
 
 class Keeper(Case):
     def test_it_is_not_taken_for_the_command_s_death(self):
         tether = self.start("sh", "-c", f"{START}; exec sleep 100")
         os.kill(self.watching_keeper(), signal.SIGKILL)
-        self.assertEqual(self.finish(tether), (125, b"", CLEANED_UP))
+        self.assertEqual(self.finish(tether), (125, b"", group_stopped(KEEPER_DIED)))
 
     def test_an_alarm_does_not_cost_the_job_its_grace(self):
         tether = self.start("--grace", "1h", "sh", "-c", f"{START}; {SAVES_SLOWLY}")
@@ -43,7 +37,7 @@ class Keeper(Case):
         os.kill(self.watching_keeper(), signal.SIGKILL)
         code, _, errors = self.finish(tether)
         self.assertEqual((code, read("result")), (125, "saved\n"))
-        self.assertIn(b"tether: %d (sleep) outlasted the grace period\n" % stubborn, errors)
+        self.assertIn(said(outlasted(stubborn, "sleep")), errors)
         self.assertFalse(is_alive(saver) or is_alive(stubborn))
 
     def test_a_suspended_worker_that_saves_on_sighup_too(self):
@@ -54,7 +48,7 @@ class Keeper(Case):
         os.kill(pid, signal.SIGSTOP)
         self.wait_until(lambda: status_field(pid, "State") == "T")
         os.kill(keeper, signal.SIGKILL)
-        self.assertEqual((self.finish(tether), read("result")), ((125, b"", CLEANED_UP), "saved\n"))
+        self.assertEqual((self.finish(tether), read("result")), ((125, b"", group_stopped(KEEPER_DIED)), "saved\n"))
 
     def test_during_the_grace_period(self):
         tether = self.start("--grace", "2s", "sh", "-c", f'{START}; sh -c "$0" & wait', STUBBORN)
@@ -78,11 +72,12 @@ class Keeper(Case):
         os.kill(keeper, signal.SIGKILL)
         self.wait_until(lambda: status_field(leader, "State") == "Z")
         script.send_signal(signal.SIGCONT)
-        self.assertEqual(self.finish(script), (125, b"", CLEANED_UP))
+        self.assertEqual(self.finish(script), (125, b"", group_stopped(KEEPER_DIED)))
         self.assertFalse(is_alive(worker))
         self.assertTrue(all(map(is_alive, strangers)))
 
     def test_at_any_moment_of_startup(self):
+        endings = [(125, said(KEEPER_DIED_FIRST)), (125, group_stopped(KEEPER_DIED)), (123, said(GROUP_LOST))]
         for step in range(150):
             with open("errors", "wb") as errors:
                 tether = self.start("sh", "-c", "sleep 2 & exec sleep 100", stderr=errors)
@@ -90,7 +85,7 @@ class Keeper(Case):
             time.sleep(step * 0.00005)
             os.kill(keeper, signal.SIGKILL)
             result = (tether.wait(PATIENCE), read("errors").encode())
-            self.assertIn(result, [(125, NOT_STARTED), (125, CLEANED_UP), (123, LOST)])
+            self.assertIn(result, endings)
 
             # Each member holds standard output, so that's at its end unless the tether said 123.
             if result[0] != 123:

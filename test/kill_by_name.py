@@ -8,6 +8,7 @@ import time
 import unittest
 
 from harness import PIPE, TETHER, Case, is_alive, read, write
+from messages import GROUP_EMPTY, outlasted, said
 
 APPENDS = "echo $$ > $0; while :; do echo line >> results; sleep 0.1; done"
 SAVES_SLOWLY = "trap 'sleep 1; echo saved > result; exit' TERM; echo $$ > $0; sleep 100 & wait"
@@ -85,8 +86,7 @@ class KillByName(Case):
         time.sleep(0.5)
         self.assertTrue(is_alive(stubborn))
         self.check_dead_within(3.5, [stubborn])
-        report = b"tether: %d (sleep) outlasted the grace period\ntether: cleanup finished" % stubborn
-        self.assertIn(report, self.finish(script)[2])
+        self.assertIn(said(outlasted(stubborn, "sleep"), GROUP_EMPTY), self.finish(script)[2])
 
     def test_the_script_s_other_job_runs_on(self):
         write_analysis(APPENDS, "first", "second")

@@ -8,8 +8,7 @@ import time
 import unittest
 
 from harness import PATIENCE, PIPE, TETHER, Case, is_alive, read, status_field, write
-
-NOT_STARTED = (124, b"", b"tether: the launcher was gone, so the command wasn't started\n")
+from messages import LAUNCHER_WAS_GONE, said
 
 NAMED_PIPE = "mkfifo fifo; exec 8<> fifo 9< fifo; rm fifo"
 
@@ -115,14 +114,15 @@ class LastJob(Case):
         self.assertFalse(is_alive(self.pid_in("pid")))
 
     def test_a_closed_pipe_starts_nothing(self):
-        self.assertEqual(self.bash(f"exec 8>&-; exec {TETHER} echo ran"), NOT_STARTED)
+        self.assertEqual(self.bash(f"exec 8>&-; exec {TETHER} echo ran"), (124, b"", said(LAUNCHER_WAS_GONE)))
 
     def test_it_is_refused_unless_it_is_named_as_the_script(self):
         for option in ("", "--script $PPID"):
-            self.assertEqual(self.bash(f'exec "$PROGRAM" --fd 9 {option} echo ran'), NOT_STARTED)
+            result = self.bash(f'exec "$PROGRAM" --fd 9 {option} echo ran')
+            self.assertEqual(result, (124, b"", said(LAUNCHER_WAS_GONE)))
 
     def test_a_pipe_that_is_made_in_a_subshell(self):
-        self.assertEqual(self.bash(f"({PIPE}; exec {TETHER} echo ran); exit $?"), NOT_STARTED)
+        self.assertEqual(self.bash(f"({PIPE}; exec {TETHER} echo ran); exit $?"), (124, b"", said(LAUNCHER_WAS_GONE)))
         self.assertEqual(self.bash(f"({PIPE}; {TETHER} echo ran; exit $?); exit $?"), (0, b"ran\n", b""))
 
 

@@ -8,6 +8,7 @@ import time
 import unittest
 
 from harness import PATIENCE, PROGRAM, Case, is_alive, read
+from messages import LAUNCHER_WAS_GONE, said
 
 # It saves its work when it's asked to stop, and has a worker that has to be killed.
 JOB = """
@@ -76,7 +77,7 @@ class Launcher(Case):
         self.check_killed(self.launch("bash", BASH_WITH_SUBSHELL))
 
     def test_a_script_that_has_died_already(self):
-        expected = (124, b"", b"tether: the launcher was gone, so the command wasn't started\n")
+        expected = (124, b"", said(LAUNCHER_WAS_GONE))
         with subprocess.Popen(["true"]) as script:
             self.wait_until(lambda: not is_alive(script.pid))
             self.assertEqual(self.tether("--script", str(script.pid), "echo", "ran"), expected)

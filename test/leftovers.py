@@ -8,11 +8,9 @@ import sys
 import unittest
 
 from harness import TETHER, Case, is_alive, status_field
+from messages import LEFT_BEHIND, group_stopped, outlasted, said
 
-STOPPED = (
-    b"tether: the command left processes behind, so the group was asked to stop\n"
-    b"tether: cleanup finished: nothing is alive in the group\n"
-)
+STOPPED = group_stopped(LEFT_BEHIND)
 
 # The command exits at once. After a delay, its child takes the steps that the arguments name.
 # Each process that ends up in the group stays there until it's stopped.
@@ -87,7 +85,7 @@ class Leftovers(Case):
         code, _, errors = self.tether("--grace", "200ms", "sh", "-c", job)
         pid = self.pid_in("pid")
         self.assertEqual(code, 122)
-        self.assertIn(b"tether: %d (sleep) outlasted the grace period\n" % pid, errors)
+        self.assertIn(said(outlasted(pid, "sleep")), errors)
         self.assertFalse(is_alive(pid))
 
     def test_orphans_are_reaped_while_others_linger(self):

@@ -8,9 +8,9 @@ import time
 import unittest
 from datetime import datetime
 
-from harness import (
-    GROUP_EMPTY, JOB_EMPTY, LOGGED, PIPE_CLOSED, PROGRAM, TETHER, TreeCase, is_alive, log_entries, logged, read,
-    texts_in, write,
+from harness import LOGGED, PROGRAM, TETHER, TreeCase, is_alive, log_entries, logged, read, texts_in, write
+from messages import (
+    GROUP_EMPTY, JOB_EMPTY, LEFT_BEHIND, PIPE_CLOSED, TETHER_KILLED, escaped, group_asked, job_asked, outlasted, said,
 )
 
 
@@ -33,10 +33,10 @@ class Log(TreeCase):
         sleep = self.started("sleep", "20")
         self.wait_until(lambda: logged() == ["started sh"])
         self.writer.close()
-        self.wait_until(lambda: logged() == ["started sh", PIPE_CLOSED])
+        self.wait_until(lambda: logged() == ["started sh", group_asked(PIPE_CLOSED)])
         self.assertTrue(is_alive(sleep))
-        report = [PIPE_CLOSED, f"{sleep} (sleep) outlasted the grace period", GROUP_EMPTY]
-        self.assertEqual(self.finish_job(tether), (124, b"", "".join(f"tether: {line}\n" for line in report).encode()))
+        report = [group_asked(PIPE_CLOSED), outlasted(sleep, "sleep"), GROUP_EMPTY]
+        self.assertEqual(self.finish_job(tether), (124, b"", said(*report)))
         self.assertEqual(logged(), ["started sh", *report, "ended"])
 
     def test_a_killed_tether(self):
@@ -44,8 +44,7 @@ class Log(TreeCase):
         self.wait_until(logged)
         tether.kill()
         self.finish(tether)
-        asked = "the tether was killed, so the group was asked to stop"
-        self.assertEqual(logged(), ["started sleep", asked, GROUP_EMPTY, "ended"])
+        self.assertEqual(logged(), ["started sleep", group_asked(TETHER_KILLED), GROUP_EMPTY, "ended"])
         self.assertEqual({pid for _, pid, _ in log_entries(read("jobs.log"))}, {tether.pid})
 
     def leave_a_session(self, options):
@@ -55,13 +54,11 @@ class Log(TreeCase):
     def test_an_escapee(self):
         self.assertEqual(self.leave_a_session(""), 0)
         pid = self.started("sleep", "20")
-        escaped = f"{pid} (sleep) left the group, and is still running in group {pid}"
-        self.assertEqual(logged(), ["started sh", escaped, "ended"])
+        self.assertEqual(logged(), ["started sh", escaped(pid, "sleep", pid), "ended"])
 
     def test_a_tree_s_leftover(self):
         self.assertEqual(self.leave_a_session("--tree"), 122)
-        asked = "the command left processes behind, so the job was asked to stop"
-        self.assertEqual(logged(), ["started sh", asked, JOB_EMPTY, "ended"])
+        self.assertEqual(logged(), ["started sh", job_asked(LEFT_BEHIND), JOB_EMPTY, "ended"])
 
     def test_a_log_that_cannot_be_opened(self):
         message = b"tether: can't open the log missing/jobs.log: no such file or folder\n"

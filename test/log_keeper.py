@@ -9,12 +9,14 @@ import time
 import unittest
 
 from harness import (
-    GROUP_EMPTY, JOB_EMPTY, LOGGED, NAME_KEEPER, PATIENCE, PIPE_CLOSED, TreeCase, is_alive, keeper_of, log_entries,
-    logged, read, status_field, texts_in, write,
+    LOGGED, NAME_KEEPER, PATIENCE, TreeCase, is_alive, keeper_of, log_entries, logged, read, status_field, texts_in,
+    write,
+)
+from messages import (
+    GROUP_EMPTY, JOB_EMPTY, KEEPER_DIED, KEEPER_DIED_FIRST, ONLY_THE_GROUP, PIPE_CLOSED, group_asked, job_asked,
+    texts_said,
 )
 
-ASKED_GROUP = "the keeper died, so the group was asked to stop"
-ASKED_JOB = "the keeper died, so the job was asked to stop"
 STUBBORN = f"{NAME_KEEPER}; trap '' TERM; sleep 21 & wait"
 PTRACE_SEIZE, WAIT_FOR_THREADS = 0x4206, 0x40000000
 
@@ -34,25 +36,24 @@ class LogKeeper(TreeCase):
 
     def test_a_group(self):
         result = self.kill_keeper(f"{LOGGED} sh job & wait $!")
-        self.assertEqual(result, (125, ["started sh", ASKED_GROUP, GROUP_EMPTY, "ended"]))
+        self.assertEqual(result, (125, ["started sh", group_asked(KEEPER_DIED), GROUP_EMPTY, "ended"]))
 
     def test_a_tree(self):
         result = self.kill_keeper(f"{LOGGED} --tree sh job & wait $!")
-        self.assertEqual(result, (125, ["started sh", ASKED_JOB, JOB_EMPTY, "ended"]))
+        self.assertEqual(result, (125, ["started sh", job_asked(KEEPER_DIED), JOB_EMPTY, "ended"]))
         self.assertEqual(self.living(), [])
 
     def test_a_tree_that_is_left_running_has_not_ended(self):
         result = self.kill_keeper(f"sleep 20 > /dev/null 2>&1 & exec {LOGGED} --tree sh job")
-        unfinished = "cleanup NOT finished: the keeper died, so only the group was stopped"
-        self.assertEqual(result, (123, ["started sh", ASKED_GROUP, unfinished]))
+        self.assertEqual(result, (123, ["started sh", group_asked(KEEPER_DIED), ONLY_THE_GROUP]))
 
     def test_during_the_grace_period(self):
         tether = self.start("--log", "jobs.log", "--grace", "1h", "sh", "-c", STUBBORN)
         keeper, sleep = self.watching_keeper(), self.started("sleep", "21")
         self.writer.close()
-        self.wait_until(lambda: logged() == ["started sh", PIPE_CLOSED])
+        self.wait_until(lambda: logged() == ["started sh", group_asked(PIPE_CLOSED)])
         os.kill(keeper, signal.SIGKILL)
-        self.wait_until(lambda: logged() == ["started sh", PIPE_CLOSED, ASKED_GROUP])
+        self.wait_until(lambda: logged() == ["started sh", group_asked(PIPE_CLOSED), group_asked(KEEPER_DIED)])
         os.kill(sleep, signal.SIGKILL)
         self.assertEqual((self.finish_job(tether)[0], logged()[3:]), (125, [GROUP_EMPTY, "ended"]))
 
@@ -62,7 +63,7 @@ class LogKeeper(TreeCase):
             tether = self.start("--log", "fifo", "sh", "-c", f"{NAME_KEEPER}; exec sleep 21")
             os.kill(self.watching_keeper(), signal.SIGKILL)
             os.set_blocking(log.fileno(), True)
-            self.assertEqual(texts_in(log.read()), ["started sh", ASKED_GROUP, GROUP_EMPTY, "ended"])
+            self.assertEqual(texts_in(log.read()), ["started sh", group_asked(KEEPER_DIED), GROUP_EMPTY, "ended"])
         self.assertEqual(self.finish_job(tether)[0], 125)
 
     def test_a_full_standard_error_does_not_hold_up_the_log(self):
@@ -72,7 +73,8 @@ class LogKeeper(TreeCase):
         self.writer.close()
         self.wait_until(lambda: "ended" in logged())
         os.kill(keeper, signal.SIGKILL)
-        self.assertEqual((self.finish_job(tether)[0], logged()), (124, ["started sh", PIPE_CLOSED, GROUP_EMPTY, "ended"]))
+        self.assertEqual(self.finish_job(tether)[0], 124)
+        self.assertEqual(logged(), ["started sh", group_asked(PIPE_CLOSED), GROUP_EMPTY, "ended"])
 
     def test_at_any_moment_of_startup(self):
         for step in range(300):
@@ -84,11 +86,11 @@ class LogKeeper(TreeCase):
             time.sleep(step * 0.000025)
             os.kill(keeper, signal.SIGKILL)
             code = tether.wait(PATIENCE)
-            report = read("errors").replace("tether: ", "").splitlines()
+            report = texts_said(read("errors").encode())
             rest = report + ["ended"] * (code == 125)
 
             # `started` is lost if the keeper dies just before writing it.
-            allowed = [[]] if "wasn't started" in report[0] else [["started sh", *rest], rest]
+            allowed = [[]] if report[0] == KEEPER_DIED_FIRST else [["started sh", *rest], rest]
             if not os.path.exists(f"{step}.ran"):
                 allowed.append([])
             self.assertIn(logged(f"{step}.log"), allowed)
@@ -116,7 +118,7 @@ class LogKeeper(TreeCase):
                 os.waitpid(thread, WAIT_FOR_THREADS)
 
             code, _, errors = self.finish_job(tether)
-            rest = errors.decode().replace("tether: ", "").splitlines() + ["ended"] * (code == 125)
+            rest = texts_said(errors) + ["ended"] * (code == 125)
             self.assertIn(logged(f"{step}.log"), [["started sh", *rest], rest])
 
 

@@ -7,9 +7,8 @@ import socket
 import time
 import unittest
 
-from harness import GROUP_EMPTY, PIPE_CLOSED, TETHER, TreeCase, log_entries, logged, texts_in
-
-CUT_SHORT = f"tether: {PIPE_CLOSED}\ntether: {GROUP_EMPTY}\n".encode()
+from harness import TETHER, TreeCase, log_entries, logged, texts_in
+from messages import GROUP_EMPTY, PIPE_CLOSED, group_asked, group_stopped, texts_said
 
 
 class LogStreams(TreeCase):
@@ -48,7 +47,7 @@ class LogStreams(TreeCase):
                 while True:
                     theirs.send(b"\n" * 4096, socket.MSG_DONTWAIT)
             self.writer.close()
-            self.assertEqual(self.finish_job(tether), (124, None, CUT_SHORT))
+            self.assertEqual(self.finish_job(tether), (124, None, group_stopped(PIPE_CLOSED)))
 
     def test_a_terminal(self):
         screen, terminal = pty.openpty()
@@ -80,21 +79,22 @@ class LogStreams(TreeCase):
         self.assertEqual(texts_in(log.read(4096).decode()), ["started sleep"])
         log.close()
         self.writer.close()
-        self.assertEqual(self.finish_job(tether), (124, b"", CUT_SHORT))
+        self.assertEqual(self.finish_job(tether), (124, b"", group_stopped(PIPE_CLOSED)))
 
     def test_a_reader_that_is_stuck(self):
         tether, _ = self.start_with_pipe("sleep", "100", is_full=True)
         self.started("sleep", "100")
         self.writer.close()
-        self.assertEqual(self.finish_job(tether), (124, b"", CUT_SHORT))
+        self.assertEqual(self.finish_job(tether), (124, b"", group_stopped(PIPE_CLOSED)))
 
     def test_a_reader_that_is_late_misses_nothing(self):
         tether, log = self.start_with_pipe("sleep", "100", is_full=True)
         self.started("sleep", "100")
         self.writer.close()
         self.wait_until(lambda: not self.living("sleep"))
-        self.assertEqual(texts_in(log.readall()[self.room :].decode()), ["started sleep", PIPE_CLOSED, GROUP_EMPTY, "ended"])
-        self.assertEqual(self.finish_job(tether), (124, b"", CUT_SHORT))
+        texts = texts_in(log.readall()[self.room :].decode())
+        self.assertEqual(texts, ["started sleep", group_asked(PIPE_CLOSED), GROUP_EMPTY, "ended"])
+        self.assertEqual(self.finish_job(tether), (124, b"", group_stopped(PIPE_CLOSED)))
 
     def test_a_slow_reader_gets_all_of_a_long_report(self):
         job = "trap '' TERM; for n in $(seq 300); do sleep 100 & done; exec sleep 101"
@@ -105,7 +105,7 @@ class LogStreams(TreeCase):
         while b" ended\n" not in received and (more := log.read(4096)):
             received += more
             time.sleep(0.1)
-        report = self.finish_job(tether)[2].decode().replace("tether: ", "").splitlines()
+        report = texts_said(self.finish_job(tether)[2])
         self.assertEqual((len(report), texts_in(received.decode())), (303, ["started sh", *report, "ended"]))
 
     def test_many_tethers_share_a_stream(self):

@@ -5,15 +5,10 @@ import subprocess
 import unittest
 
 from harness import Case, is_alive, write
+from messages import LAUNCHER_WAS_GONE, PIPE_CLOSED, group_stopped, said
 
 SLEEPER = ("sh", "-c", "echo $$ > pid; exec sleep 100")
-CUT_SHORT = (
-    124,
-    b"",
-    b"tether: the script's pipe closed, so the group was asked to stop\n"
-    b"tether: cleanup finished: nothing is alive in the group\n",
-)
-NOT_STARTED = (124, b"", b"tether: the launcher was gone, so the command wasn't started\n")
+CUT_SHORT = (124, b"", group_stopped(PIPE_CLOSED))
 
 
 class Pipe(Case):
@@ -54,12 +49,12 @@ class Pipe(Case):
     def test_a_named_pipe_that_has_closed(self):
         reader, both = self.open_named_pipe()
         both.close()
-        self.assertEqual(self.tether("echo", "ran", fd=reader, pass_fds=[reader]), NOT_STARTED)
+        self.assertEqual(self.tether("echo", "ran", fd=reader, pass_fds=[reader]), (124, b"", said(LAUNCHER_WAS_GONE)))
 
     def test_nothing_starts_once_it_has_closed(self):
         self.writer.write(b"x" * 4000)
         self.writer.close()
-        self.assertEqual(self.tether("echo", "ran"), NOT_STARTED)
+        self.assertEqual(self.tether("echo", "ran"), (124, b"", said(LAUNCHER_WAS_GONE)))
 
     def test_a_flood_of_bytes_means_nothing(self):
         with subprocess.Popen(["yes"], stdout=self.writer) as flood:

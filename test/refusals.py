@@ -34,8 +34,8 @@ class Refusals(Case):
             with self.subTest(line=line, body=body):
                 write_program("job", line + body)
                 self.assertRaisesRegex(OSError, "Exec format error", subprocess.run, "./job")
-                said = b"tether: can't run ./job: it isn't a program, and has no working #! line\n"
-                self.assertEqual(self.tether("./job"), (126, b"", said))
+                message = b"tether: can't run ./job: it isn't a program, and has no working #! line\n"
+                self.assertEqual(self.tether("./job"), (126, b"", message))
 
     def test_a_name_that_is_no_program_gives_the_status_that_bash_does(self):
         names = ("", " ", "\n", "-x", "+x", "a=b", "absent", "./absent", "/", "/dev/null", "/dev/null/x", "n" * 300)

@@ -61,12 +61,12 @@ class Batch(Case):
 
     def check_each(self, status, pattern, count):
         """Expects each job to end within its grace period, with that many files that match."""
-        found, said = [], b""
+        found, all_errors = [], b""
         for folder, tether in self.batch.items():
             code, _, errors = self.finish(tether)
             found.append((code, len(glob.glob(f"{folder}/{pattern}")), b"outlasted" in errors))
-            said += errors
-        self.assertEqual(found, [(status, count, False)] * len(found), "\n" + said.decode())
+            all_errors += errors
+        self.assertEqual(found, [(status, count, False)] * len(found), "\n" + all_errors.decode())
 
 
 class Pollers(Batch):

@@ -1,16 +1,15 @@
 #!/usr/bin/env python3
 """With --tree, the job is the command and all its descendants."""
-import os
 import re
 import signal
 import subprocess
 import time
 import unittest
 
-from harness import JOB_FINISHED, PIPE, TETHER, TREE, TreeCase, is_alive, read, status_field, write
+from harness import PIPE, TETHER, TREE, TreeCase, is_alive, read, status_field, write
+from messages import JOB_EMPTY, LEFT_BEHIND, PIPE_CLOSED, TETHER_KILLED, job_stopped, said
 
 WRITER = "echo $$ > writer; while :; do echo line >> results; sleep 0.1; done"
-LEFT_BEHIND = b"tether: the command left processes behind, so the job was asked to stop\n" + JOB_FINISHED
 
 SUSPENDED_SAVER = """
 import os, signal, subprocess
@@ -55,7 +54,7 @@ class Tree(TreeCase):
     def test_a_writer_under_timeout_is_stopped(self):
         _, output, errors = self.finish_job(self.kill_script_of_wrapper(TREE))
         self.assertEqual(output, b"")
-        self.assertTrue(errors.endswith(b", so the job was asked to stop\n" + JOB_FINISHED), errors)
+        self.assertTrue(errors.endswith(b", so the job was asked to stop\n" + said(JOB_EMPTY)), errors)
 
     def test_without_the_option_it_runs_on(self):
         errors = self.finish(self.kill_script_of_wrapper(TETHER, "> /dev/null 2>&1"))[2]
@@ -67,13 +66,12 @@ class Tree(TreeCase):
         tether = self.start("--tree", "bash", "-c", "set -m; sleep 100 & wait")
         self.started("sleep", "100")
         tether.kill()
-        said = b"tether: the tether was killed, so the job was asked to stop\n" + JOB_FINISHED
-        self.assertEqual(self.finish_job(tether), (-signal.SIGKILL, b"", said))
+        self.assertEqual(self.finish_job(tether), (-signal.SIGKILL, b"", job_stopped(TETHER_KILLED)))
 
     def test_one_that_is_left_behind_is_stopped(self):
         for code, status in ((0, 122), (4, 4)):
             script = self.start_bash(f"{TREE} sh -c 'setsid sleep 100 & exit {code}'; exit $?")
-            self.assertEqual(self.finish_job(script), (status, b"", LEFT_BEHIND))
+            self.assertEqual(self.finish_job(script), (status, b"", job_stopped(LEFT_BEHIND)))
 
     def test_one_may_linger(self):
         job = 'setsid sh -c "sleep 2; echo late" & echo early'
@@ -85,8 +83,7 @@ class Tree(TreeCase):
         pid = self.pid_in("pid")
         self.wait_until(lambda: status_field(pid, "State") == "T")
         self.writer.close()
-        said = b"tether: the script's pipe closed, so the job was asked to stop\n" + JOB_FINISHED
-        self.assertEqual(self.finish_job(tether), (124, b"1\n", said))
+        self.assertEqual(self.finish_job(tether), (124, b"1\n", job_stopped(PIPE_CLOSED)))
         self.assertEqual(read("out"), "saved\n")
 
     def test_a_chain_that_keeps_forking_into_new_sessions(self):
@@ -104,7 +101,7 @@ class Tree(TreeCase):
         code, output, errors = self.finish_job(tether)
         self.assertEqual((code, output), (-signal.SIGTERM, b""))
         self.assertLessEqual(chain, set(map(int, re.findall(rb"(\d+) \(sh\) outlasted the grace", errors))))
-        self.assertTrue(errors.endswith(JOB_FINISHED), errors)
+        self.assertTrue(errors.endswith(said(JOB_EMPTY)), errors)
 
     def test_processes_that_are_gone_before_a_scan_ends(self):
         write("hopper.c", HOPPER)
@@ -114,7 +111,7 @@ class Tree(TreeCase):
             tether = self.start("--tree", "--linger", "200ms", "--grace", "200ms", "sh", "-c", job)
             code, output, errors = self.finish_job(tether)
             self.assertEqual((code, output), (122, b""))
-            self.assertTrue(errors.endswith(JOB_FINISHED), errors)
+            self.assertTrue(errors.endswith(said(JOB_EMPTY)), errors)
 
     def test_an_inner_tether_does_not_lengthen_the_grace_period(self):
         write("write", f"trap '' TERM; {WRITER}")
@@ -125,12 +122,13 @@ class Tree(TreeCase):
         script.kill()
         self.wait_until(lambda: not is_alive(writer))
         self.assertGreaterEqual(time.monotonic() - start, 1)
-        self.assertTrue(self.finish_job(script)[2].endswith(JOB_FINISHED))
+        self.assertTrue(self.finish_job(script)[2].endswith(said(JOB_EMPTY)))
 
     def test_the_script_s_other_jobs_are_strangers(self):
         others = f"setsid sleep 100 > /dev/null 2>&1 & {TREE} sh -c 'sleep 2; echo other' &"
         job = "setsid sleep 101 & while kill -0 $0 2> /dev/null; do sleep 0.1; done"
-        self.assertEqual(self.bash(f"{others} exec {TREE} sh -c '{job}' $!"), (122, b"other\n", LEFT_BEHIND))
+        result = self.bash(f"{others} exec {TREE} sh -c '{job}' $!")
+        self.assertEqual(result, (122, b"other\n", job_stopped(LEFT_BEHIND)))
         self.assertEqual(self.living(), [self.started("sleep", "100")])
 
     def test_trees_that_are_cleaned_up_at_once_spare_another(self):
@@ -139,9 +137,8 @@ class Tree(TreeCase):
         sleepers = [self.started("sleep", n) for n in times]
         for tether in tethers[1:]:
             tether.terminate()
-        said = b"tether: the tether got SIGTERM, so the job was asked to stop\n" + JOB_FINISHED
         for tether in tethers[1:]:
-            self.assertEqual(self.finish(tether), (-signal.SIGTERM, b"", said))
+            self.assertEqual(self.finish(tether), (-signal.SIGTERM, b"", job_stopped("the tether got SIGTERM")))
         self.assertEqual(list(filter(is_alive, sleepers)), sleepers[:1])
         self.writer.close()
         self.assertEqual(self.finish_job(tethers[0])[0], 124)
@@ -151,7 +148,7 @@ class Tree(TreeCase):
         script = self.start_bash(f"ulimit -n 128; {TREE} --grace 5s sh analysis; exit $?")
         self.wait_until(lambda: len(self.living("sleep")) == 1000)
         script.kill()
-        self.assertEqual(self.finish_job(script)[2].splitlines(keepends=True)[1:], [JOB_FINISHED])
+        self.assertEqual(self.finish_job(script)[2].splitlines(keepends=True)[1:], [said(JOB_EMPTY)])
 
 
 unittest.main()

@@ -5,17 +5,13 @@ import signal
 import time
 import unittest
 
-from harness import JOB_FINISHED, NAME_KEEPER, TREE, TreeCase, is_alive, keeper_of, read, write
+from harness import NAME_KEEPER, TREE, TreeCase, is_alive, keeper_of, read, write
+from messages import (
+    JOB_EMPTY, KEEPER_DIED, KEEPER_DIED_FIRST, ONLY_THE_GROUP, group_asked, job_stopped, outlasted, said,
+)
 
 JOB = f"{NAME_KEEPER}; setsid sleep 21 > /dev/null 2>&1 & sleep 22 & wait"
 SAVER = "trap 'sleep 0.3; echo saved > result; exit 0' TERM; echo $$ > saver; sleep 100 & wait"
-
-CLEANED_UP = b"tether: the keeper died, so the job was asked to stop\n" + JOB_FINISHED
-NOT_STARTED = b"tether: the keeper died, so the command wasn't started\n"
-ONLY_THE_GROUP = (
-    b"tether: the keeper died, so the group was asked to stop\n"
-    b"tether: cleanup NOT finished: the keeper died, so only the group was stopped\n"
-)
 
 
 class TreeKeeper(TreeCase):
@@ -29,19 +25,19 @@ class TreeKeeper(TreeCase):
 
     def test_the_whole_job_is_cleaned_up_and_the_script_s_other_job_is_not(self):
         result = self.kill_keeper(f"sleep 20 > /dev/null 2>&1 & {TREE} sh job; exit $?")
-        self.assertEqual(result, (125, b"", CLEANED_UP))
+        self.assertEqual(result, (125, b"", job_stopped(KEEPER_DIED)))
         self.assertEqual(self.living(), self.living("sleep", "20"))
         self.assertEqual(len(self.living()), 1)
 
     def test_a_child_that_had_already_exited_does_not_matter(self):
         leave_zombie = "import os, sys; os.waitid(os.P_PID, os.fork() or os._exit(0), os.WEXITED | os.WNOWAIT)"
         launch = f"exec python3 -c '{leave_zombie}; os.execv(sys.argv[1], sys.argv[1:])' {TREE} sh job"
-        self.assertEqual(self.kill_keeper(launch), (125, b"", CLEANED_UP))
+        self.assertEqual(self.kill_keeper(launch), (125, b"", job_stopped(KEEPER_DIED)))
         self.assertEqual(self.living(), [])
 
     def test_with_a_living_child_only_the_group_is_stopped(self):
         result = self.kill_keeper(f"sleep 20 > /dev/null 2>&1 & exec {TREE} sh job")
-        self.assertEqual(result, (123, b"", ONLY_THE_GROUP))
+        self.assertEqual(result, (123, b"", said(group_asked(KEEPER_DIED), ONLY_THE_GROUP)))
         self.assertEqual([len(self.living("sleep", n)) for n in ("20", "21", "22")], [1, 1, 0])
 
     def test_so_too_if_that_child_has_since_left_an_orphan(self):
@@ -52,14 +48,14 @@ class TreeKeeper(TreeCase):
         self.wait_until(lambda: not is_alive(parent))
         self.started("sleep", "21")
         os.kill(self.watching_keeper(), signal.SIGKILL)
-        self.assertEqual(self.finish(script), (123, b"", ONLY_THE_GROUP))
+        self.assertEqual(self.finish(script), (123, b"", said(group_asked(KEEPER_DIED), ONLY_THE_GROUP)))
         self.assertTrue(is_alive(stranger))
 
     def test_a_worker_outside_the_group_gets_its_grace(self):
         tether = self.start("--tree", "--grace", "1h", "sh", "-c", f'{NAME_KEEPER}; setsid sh -c "$0" & wait', SAVER)
         self.wait_for_child_of(self.pid_in("saver"), "sleep")
         os.kill(self.watching_keeper(), signal.SIGKILL)
-        self.assertEqual(self.finish_job(tether), (125, b"", CLEANED_UP))
+        self.assertEqual(self.finish_job(tether), (125, b"", job_stopped(KEEPER_DIED)))
         self.assertEqual(read("result"), "saved\n")
 
     def test_during_the_grace_period(self):
@@ -71,7 +67,7 @@ class TreeKeeper(TreeCase):
         os.kill(keeper, signal.SIGKILL)
         code, _, errors = self.finish_job(tether)
         self.assertEqual(code, 125)
-        self.assertTrue(errors.endswith(b"%d (sleep) outlasted the grace period\n" % stubborn + JOB_FINISHED), errors)
+        self.assertTrue(errors.endswith(said(outlasted(stubborn, "sleep"), JOB_EMPTY)), errors)
 
     def test_at_any_moment_of_startup(self):
         for step in range(150):
@@ -82,8 +78,8 @@ class TreeKeeper(TreeCase):
             code, _, errors = self.finish_job(tether)
 
             # One that starts or leaves the group just then may miss the request, but not the kill.
-            said = b"".join(line for line in errors.splitlines(True) if b"outlasted" not in line)
-            self.assertIn((code, said), [(125, NOT_STARTED), (125, CLEANED_UP)])
+            rest = b"".join(line for line in errors.splitlines(True) if b"outlasted" not in line)
+            self.assertIn((code, rest), [(125, said(KEEPER_DIED_FIRST)), (125, job_stopped(KEEPER_DIED))])
 
 
 unittest.main()
