@@ -9,9 +9,8 @@ import time
 import unittest
 
 from harness import Case, is_alive, read, status_field
+from jobs import slow_saver, stubborn_sleeper
 from messages import GROUP_EMPTY, said
-
-SAVES_SLOWLY = "trap 'sleep 0.3; echo saved > result; exit 0' TERM; echo $$ > pid; sleep 100 & wait"
 
 
 class Cleanup(Case):
@@ -24,19 +23,19 @@ class Cleanup(Case):
         return errors
 
     def test_a_job_finishes_writing_and_is_not_kept_waiting(self):
-        tether = self.start("--grace", "1h", "sh", "-c", SAVES_SLOWLY)
+        tether = self.start("--grace", "1h", "sh", "-c", slow_saver("pid"))
         self.wait_for_child_of(self.pid_in("pid"), "sleep")
         self.cut(tether)
         self.assertEqual(read("result"), "saved\n")
 
     def test_a_worker_keeps_its_grace_after_the_leader_dies(self):
-        tether = self.start("--grace", "1h", "sh", "-c", 'sh -c "$0" & wait', SAVES_SLOWLY)
+        tether = self.start("--grace", "1h", "sh", "-c", 'sh -c "$0" & wait', slow_saver("pid"))
         self.wait_for_child_of(self.pid_in("pid"), "sleep")
         self.cut(tether)
         self.assertEqual(read("result"), "saved\n")
 
     def test_a_suspended_job_is_woken_to_finish_writing(self):
-        tether = self.start("--grace", "1h", "sh", "-c", SAVES_SLOWLY)
+        tether = self.start("--grace", "1h", "sh", "-c", slow_saver("pid"))
         pid = self.pid_in("pid")
         self.wait_for_child_of(pid, "sleep")
         os.killpg(pid, signal.SIGSTOP)
@@ -56,7 +55,7 @@ class Cleanup(Case):
         return errors
 
     def test_a_job_that_ignores_the_request(self):
-        self.check_killed_after_grace("sh", "-c", "trap '' TERM; echo $$ > pid; exec sleep 100")
+        self.check_killed_after_grace("sh", "-c", stubborn_sleeper("pid"))
 
     def test_a_job_that_suspends_itself_again(self):
         job = "trap '' TERM; echo $$ > pid; while :; do kill -STOP $$; done"
@@ -139,7 +138,7 @@ class Cleanup(Case):
         block_all = lambda: signal.pthread_sigmask(signal.SIG_BLOCK, signal.valid_signals())
         with subprocess.Popen(["sleep", "100"], preexec_fn=block_all) as stranger:
             try:
-                self.check_killed_after_grace("sh", "-c", "trap '' TERM; echo $$ > pid; exec sleep 100")
+                self.check_killed_after_grace("sh", "-c", stubborn_sleeper("pid"))
                 self.assertTrue(is_alive(stranger.pid))
                 self.assertEqual(int(status_field(stranger.pid, "ShdPnd"), 16), 0)
             finally:
@@ -156,8 +155,7 @@ class Cleanup(Case):
     def test_a_closed_standard_error_does_not_either(self):
         reader, writer = os.pipe()
         os.close(reader)
-        job = "trap '' TERM; echo $$ > pid; exec sleep 100"
-        tether = self.start("--grace", "100ms", "sh", "-c", job, stderr=writer)
+        tether = self.start("--grace", "100ms", "sh", "-c", stubborn_sleeper("pid"), stderr=writer)
         os.close(writer)
         pid = self.pid_in("pid")
         self.writer.close()

@@ -9,15 +9,14 @@ import tempfile
 import time
 import unittest
 
+from jobs import WRITER
+
 PROGRAM = os.environ["PROGRAM"]
 PATIENCE = 30  # Seconds to wait for something that should happen at once.
 
 # README.md's lines for bash. Until `:` has exited it holds a write end too, so PIPE waits for it.
 PIPE = "exec 9< <(:) 8> /dev/fd/9; wait $!"
 TETHER = '"$PROGRAM" --fd 9 --script $$'
-
-# A job begins with this for `watching_keeper`.
-NAME_KEEPER = "(sleep 100 & echo $! > orphan); echo $PPID > keeper"
 
 
 class Case(unittest.TestCase):
@@ -169,13 +168,6 @@ class TreeCase(Case):
         result = self.finish(tether)
         self.assertEqual(self.living(), [])
         return result
-
-
-WRITER = """#!/bin/sh
-trap 'echo > saved.$$; exit' TERM
-echo $$ >> pids
-while :; do sleep 0.1; done
-"""
 
 
 class WriterCase(TreeCase):

@@ -6,13 +6,11 @@ import signal
 import time
 import unittest
 
-from harness import NAME_KEEPER, PATIENCE, TETHER, Case, is_alive, keeper_of, read, status_field, write
+from harness import PATIENCE, TETHER, Case, is_alive, keeper_of, read, status_field, write
+from jobs import NAME_KEEPER, slow_saver, stubborn_sleeper
 from messages import GROUP_LOST, KEEPER_DIED, KEEPER_DIED_FIRST, group_stopped, outlasted, said
 
 START = f"{NAME_KEEPER}; echo $$ > pid"
-
-SAVES_SLOWLY = "trap 'sleep 0.3; echo saved > result; exit 0' TERM; echo $$ > saver; sleep 100 & wait"
-STUBBORN = "trap '' TERM; echo $$ > stubborn; exec sleep 100"
 
 
 class Keeper(Case):
@@ -22,7 +20,7 @@ class Keeper(Case):
         self.assertEqual(self.finish(tether), (125, b"", group_stopped(KEEPER_DIED)))
 
     def test_an_alarm_does_not_cost_the_job_its_grace(self):
-        tether = self.start("--grace", "1h", "sh", "-c", f"{START}; {SAVES_SLOWLY}")
+        tether = self.start("--grace", "1h", "sh", "-c", f"{START}; {slow_saver('saver')}")
         self.wait_for_child_of(self.pid_in("saver"), "sleep")
         os.kill(self.watching_keeper(), signal.SIGALRM)
         code, _, errors = self.finish(tether)
@@ -31,7 +29,7 @@ class Keeper(Case):
 
     def test_a_worker_gets_its_grace_and_one_that_ignores_it_is_killed(self):
         job = f'{START}; sh -c "$0" & sh -c "$1" & wait'
-        tether = self.start("--grace", "2s", "sh", "-c", job, SAVES_SLOWLY, STUBBORN)
+        tether = self.start("--grace", "2s", "sh", "-c", job, slow_saver("saver"), stubborn_sleeper("stubborn"))
         saver, stubborn = self.pid_in("saver"), self.pid_in("stubborn")
         self.wait_for_child_of(saver, "sleep")
         os.kill(self.watching_keeper(), signal.SIGKILL)
@@ -51,7 +49,7 @@ class Keeper(Case):
         self.assertEqual((self.finish(tether), read("result")), ((125, b"", group_stopped(KEEPER_DIED)), "saved\n"))
 
     def test_during_the_grace_period(self):
-        tether = self.start("--grace", "2s", "sh", "-c", f'{START}; sh -c "$0" & wait', STUBBORN)
+        tether = self.start("--grace", "2s", "sh", "-c", f'{START}; sh -c "$0" & wait', stubborn_sleeper("stubborn"))
         keeper, leader, stubborn = self.watching_keeper(), self.pid_in("pid"), self.pid_in("stubborn")
         self.writer.close()
         self.wait_until(lambda: not is_alive(leader))

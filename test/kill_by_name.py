@@ -7,20 +7,16 @@ import subprocess
 import time
 import unittest
 
-from harness import PIPE, TETHER, Case, is_alive, read, write
+from harness import PIPE, TETHER, Case, is_alive, read, write, write_program
+from jobs import appender, slow_saver, stubborn_sleeper
 from messages import GROUP_EMPTY, outlasted, said
-
-APPENDS = "echo $$ > $0; while :; do echo line >> results; sleep 0.1; done"
-SAVES_SLOWLY = "trap 'sleep 1; echo saved > result; exit' TERM; echo $$ > $0; sleep 100 & wait"
-STUBBORN = "trap '' TERM; echo $$ > $0; exec sleep 100"
 
 
 def write_analysis(worker, *names):
     """Writes ./analysis, which waits for a worker of each name. They don't get its arguments."""
     write("worker", worker)
     starts = "".join(f'sh -c "$(cat worker)" {name} & ' for name in names)
-    write("analysis", f"#!/bin/sh\n{starts}wait\n")
-    os.chmod("analysis", 0o755)
+    write_program("analysis", f"#!/bin/sh\n{starts}wait\n")
 
 
 def read_unless_gone(path):
@@ -54,7 +50,7 @@ class KillByName(Case):
         self.assertEqual(list(filter(is_alive, pids)), [])
 
     def test_the_workers_stop_whichever_process_is_killed_first(self):
-        write_analysis(APPENDS, "first", "second")
+        write_analysis(appender("$0"), "first", "second")
         for order, pause in ((list, 0), (list, 0.05), (reversed, 0), (reversed, 0.05)):
             script = self.start_bash(f"{TETHER} ./analysis; exit $?")
             workers = [self.pid_in("first"), self.pid_in("second")]
@@ -69,7 +65,7 @@ class KillByName(Case):
             os.remove("second")
 
     def test_a_kill_by_an_argument_leaves_a_worker_its_grace(self):
-        write_analysis(SAVES_SLOWLY, "saver")
+        write_analysis(slow_saver("$0", seconds=1), "saver")
         script = self.start_bash(f"{TETHER} --grace 5s ./analysis sample42; exit $?")
         saver = self.pid_in("saver")
         self.wait_for_child_of(saver, "sleep")
@@ -79,7 +75,7 @@ class KillByName(Case):
         self.assertEqual(read("result"), "saved\n")
 
     def test_a_worker_that_ignores_the_request_is_killed_and_named(self):
-        write_analysis(STUBBORN, "stubborn")
+        write_analysis(stubborn_sleeper("$0"), "stubborn")
         script = self.start_bash(f"{TETHER} --grace 1s ./analysis; exit $?")
         stubborn = self.pid_in("stubborn")
         kill_by("analysis", script)
@@ -89,7 +85,7 @@ class KillByName(Case):
         self.assertIn(said(outlasted(stubborn, "sleep"), GROUP_EMPTY), self.finish(script)[2])
 
     def test_the_script_s_other_job_runs_on(self):
-        write_analysis(APPENDS, "first", "second")
+        write_analysis(appender("$0"), "first", "second")
         other = "sh -c 'echo $$ > pid; until [ -e go ]; do sleep 0.01; done; echo other'"
         script = self.start_bash(f"{TETHER} ./analysis & {TETHER} {other}; exit $?")
         workers = [self.pid_in("first"), self.pid_in("second")]

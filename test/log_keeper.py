@@ -9,22 +9,21 @@ import time
 import unittest
 
 from harness import (
-    LOGGED, NAME_KEEPER, PATIENCE, TreeCase, is_alive, keeper_of, log_entries, logged, read, status_field, texts_in,
-    write,
+    LOGGED, PATIENCE, TreeCase, is_alive, keeper_of, log_entries, logged, read, status_field, texts_in, write,
 )
+from jobs import NAME_KEEPER, TWO_SLEEPERS
 from messages import (
     GROUP_EMPTY, JOB_EMPTY, KEEPER_DIED, KEEPER_DIED_FIRST, ONLY_THE_GROUP, PIPE_CLOSED, group_asked, job_asked,
     texts_said,
 )
 
-STUBBORN = f"{NAME_KEEPER}; trap '' TERM; sleep 21 & wait"
 PTRACE_SEIZE, WAIT_FOR_THREADS = 0x4206, 0x40000000
 
 
 class LogKeeper(TreeCase):
     def kill_keeper(self, launch):
         """Returns the script's status, and the log's texts."""
-        write("job", f"{NAME_KEEPER}; setsid sleep 21 > /dev/null 2>&1 & sleep 22 & wait")
+        write("job", TWO_SLEEPERS)
         script = self.start_bash(launch)
         self.started("sleep", "21"), self.started("sleep", "22")
         keeper = self.watching_keeper()
@@ -48,7 +47,8 @@ class LogKeeper(TreeCase):
         self.assertEqual(result, (123, ["started sh", group_asked(KEEPER_DIED), ONLY_THE_GROUP]))
 
     def test_during_the_grace_period(self):
-        tether = self.start("--log", "jobs.log", "--grace", "1h", "sh", "-c", STUBBORN)
+        job = f"{NAME_KEEPER}; trap '' TERM; sleep 21 & wait"
+        tether = self.start("--log", "jobs.log", "--grace", "1h", "sh", "-c", job)
         keeper, sleep = self.watching_keeper(), self.started("sleep", "21")
         self.writer.close()
         self.wait_until(lambda: logged() == ["started sh", group_asked(PIPE_CLOSED)])

@@ -8,7 +8,8 @@ import tempfile
 import time
 import unittest
 
-from harness import WRITER, Case, read, status_field, write, write_program
+from harness import Case, read, status_field, write, write_program
+from jobs import WRITER
 
 # Beside other scripts, Linux can take over a second to finish a process's exit. So the grace period
 # is long, and a poller's later sleeps are longer still. slow/ has the same tests with tight times.

@@ -7,7 +7,8 @@ import subprocess
 import time
 import unittest
 
-from harness import NAME_KEEPER, TETHER, Case, is_alive, keeper_of, read, status_field, status_for, write
+from harness import TETHER, Case, is_alive, keeper_of, read, status_field, status_for, write
+from jobs import NAME_KEEPER
 
 STOP_SIGNALS = (signal.SIGTERM, signal.SIGINT, signal.SIGHUP, signal.SIGQUIT, signal.SIGXCPU, signal.SIGRTMAX)
 

@@ -7,9 +7,8 @@ import time
 import unittest
 
 from harness import PIPE, TETHER, TREE, TreeCase, is_alive, read, status_field, write
+from jobs import appender
 from messages import JOB_EMPTY, LEFT_BEHIND, PIPE_CLOSED, TETHER_KILLED, job_stopped, said
-
-WRITER = "echo $$ > writer; while :; do echo line >> results; sleep 0.1; done"
 
 SUSPENDED_SAVER = """
 import os, signal, subprocess
@@ -45,7 +44,7 @@ class Tree(TreeCase):
         self.assertEqual(self.tether("--tree", "sh", "-c", "echo $0; exit 3", "--tree"), (3, b"--tree\n", b""))
 
     def kill_script_of_wrapper(self, tether, redirection=""):
-        write("write", WRITER)
+        write("write", appender("writer"))
         script = self.start_bash(f"{tether} sh -c 'timeout 1h sh write {redirection}; echo done'; exit $?")
         self.pid_in("writer")
         script.kill()
@@ -114,7 +113,7 @@ class Tree(TreeCase):
             self.assertTrue(errors.endswith(said(JOB_EMPTY)), errors)
 
     def test_an_inner_tether_does_not_lengthen_the_grace_period(self):
-        write("write", f"trap '' TERM; {WRITER}")
+        write("write", "trap '' TERM; " + appender("writer"))
         write("inner", f"{PIPE}; {TETHER} --grace 1h sh write; exit $?")
         script = self.start_bash(f"{TREE} --grace 1s bash inner; exit $?")
         writer = self.pid_in("writer")

@@ -5,19 +5,17 @@ import signal
 import time
 import unittest
 
-from harness import NAME_KEEPER, TREE, TreeCase, is_alive, keeper_of, read, write
+from harness import TREE, TreeCase, is_alive, keeper_of, read, write
+from jobs import NAME_KEEPER, TWO_SLEEPERS, slow_saver
 from messages import (
     JOB_EMPTY, KEEPER_DIED, KEEPER_DIED_FIRST, ONLY_THE_GROUP, group_asked, job_stopped, outlasted, said,
 )
-
-JOB = f"{NAME_KEEPER}; setsid sleep 21 > /dev/null 2>&1 & sleep 22 & wait"
-SAVER = "trap 'sleep 0.3; echo saved > result; exit 0' TERM; echo $$ > saver; sleep 100 & wait"
 
 
 class TreeKeeper(TreeCase):
     def kill_keeper(self, launch):
         """Returns the script's status, output and errors."""
-        write("job", JOB)
+        write("job", TWO_SLEEPERS)
         script = self.start_bash(launch)
         self.started("sleep", "21"), self.started("sleep", "22")
         os.kill(self.watching_keeper(), signal.SIGKILL)
@@ -42,7 +40,7 @@ class TreeKeeper(TreeCase):
 
     def test_so_too_if_that_child_has_since_left_an_orphan(self):
         write("earlier", "echo $$ > parent; until [ -e keeper ]; do sleep 0.01; done; setsid sleep 20 &")
-        write("job", JOB)
+        write("job", TWO_SLEEPERS)
         script = self.start_bash(f"sh earlier > /dev/null 2>&1 & exec {TREE} sh job")
         parent, stranger = self.pid_in("parent"), self.started("sleep", "20")
         self.wait_until(lambda: not is_alive(parent))
@@ -52,7 +50,8 @@ class TreeKeeper(TreeCase):
         self.assertTrue(is_alive(stranger))
 
     def test_a_worker_outside_the_group_gets_its_grace(self):
-        tether = self.start("--tree", "--grace", "1h", "sh", "-c", f'{NAME_KEEPER}; setsid sh -c "$0" & wait', SAVER)
+        job = f'{NAME_KEEPER}; setsid sh -c "$0" & wait'
+        tether = self.start("--tree", "--grace", "1h", "sh", "-c", job, slow_saver("saver"))
         self.wait_for_child_of(self.pid_in("saver"), "sleep")
         os.kill(self.watching_keeper(), signal.SIGKILL)
         self.assertEqual(self.finish_job(tether), (125, b"", job_stopped(KEEPER_DIED)))
