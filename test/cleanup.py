@@ -8,7 +8,7 @@ import sys
 import time
 import unittest
 
-from harness import Case, is_alive, read, status_field
+from harness import Case, is_alive, is_asleep_as, read, status_field
 from jobs import slow_saver, stubborn_sleeper
 from messages import GROUP_EMPTY, said
 
@@ -38,8 +38,7 @@ class Cleanup(Case):
         tether = self.start("--grace", "1h", "sh", "-c", slow_saver("pid"))
         pid = self.pid_in("pid")
         self.wait_for_child_of(pid, "sleep")
-        os.killpg(pid, signal.SIGSTOP)
-        self.wait_until(lambda: status_field(pid, "State") == "T")
+        self.suspend(pid, send=os.killpg)
         self.cut(tether)
         self.assertEqual(read("result"), "saved\n")
 
@@ -76,7 +75,7 @@ class Cleanup(Case):
         for options in ([], ["--tree"]):
             tether = self.start(*options, "--grace", "2s", sys.executable, "-c", job)
             pid = self.pid_in("pid")
-            self.wait_until(lambda: status_field(pid, "State") == "T")
+            self.wait_for_state("T", pid)
             tether.terminate()
             code, _, errors = self.finish(tether)
             self.assertEqual((code, read("signals"), is_alive(pid)), (-signal.SIGTERM, chr(signal.SIGTERM), False))
@@ -147,7 +146,7 @@ class Cleanup(Case):
     def test_a_full_standard_error_does_not_delay_the_kill(self):
         tether = self.start("--grace", "100ms", "sh", "-c", "trap '' TERM; echo $$ > pid; exec yes >&2")
         pid = self.pid_in("pid")
-        self.wait_until(lambda: status_field(pid, "Name") == "yes" and status_field(pid, "State") == "S")
+        self.wait_until(lambda: is_asleep_as(pid, "yes"))
         self.writer.close()
         self.wait_until(lambda: not is_alive(pid))
         self.cut(tether)
@@ -167,7 +166,7 @@ class Cleanup(Case):
         leader, worker = self.pid_in("pid"), self.pid_in("worker")
 
         # The leader stays a zombie, so that its group's ID can't pass to a stranger.
-        self.wait_until(lambda: status_field(leader, "State") == "Z")
+        self.wait_for_state("Z", leader)
         time.sleep(0.2)
         self.assertEqual(status_field(leader, "State"), "Z")
         self.cut(tether)

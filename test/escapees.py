@@ -5,7 +5,7 @@ import signal
 import subprocess
 import unittest
 
-from harness import TETHER, Case, is_alive, status_field
+from harness import TETHER, Case, is_alive, status_field, write
 from messages import GROUP_EMPTY, escaped, said
 
 DETACHED = "< /dev/null > /dev/null 2>&1"
@@ -50,8 +50,8 @@ class Escapees(Case):
         daemon = f"setsid sh -c 'sleep 100 & echo $! > pid; echo $$ > group' {DETACHED}"
         tether = self.start("sh", "-c", f"({daemon} &); until [ -e go ]; do sleep 0.01; done")
         pid, group = self.sleeper_in("pid"), self.pid_in("group")
-        self.wait_until(lambda: status_field(group, "State") is None)
-        open("go", "w").close()
+        self.wait_for_state(None, group)
+        write("go", "")
         self.assertEqual(self.finish(tether), (0, b"", said(escaped(pid, "sleep", group))))
         self.assertTrue(is_alive(pid))
 
@@ -59,11 +59,10 @@ class Escapees(Case):
         daemon = f"setsid sh -c 'sleep 100 & echo $! > pid; echo $$ > group; wait' {DETACHED}"
         tether = self.start("sh", "-c", f"({daemon} &); echo $PPID > keeper; exec sleep 100")
         pid, group, keeper = self.sleeper_in("pid"), self.pid_in("group"), self.pid_in("keeper")
-        os.kill(keeper, signal.SIGSTOP)
-        self.wait_until(lambda: status_field(keeper, "State") == "T")
+        self.suspend(keeper)
         self.writer.close()
         os.kill(group, signal.SIGKILL)
-        self.wait_until(lambda: status_field(group, "State") == "Z")
+        self.wait_for_state("Z", group)
         os.kill(keeper, signal.SIGCONT)
         code, _, errors = self.finish(tether)
         self.assertEqual(code, 124)

@@ -1,10 +1,9 @@
 #!/usr/bin/env python3
 """A worker keeps calling exec from a thread other than its first. slow/ has many more runs."""
 import os
-import subprocess
 import unittest
 
-from harness import TETHER, TREE, Case, write
+from harness import TETHER, TREE, Case, build_c
 
 BATCHES = int(os.environ.get("BATCHES", 1))
 
@@ -24,8 +23,7 @@ int main(int argc, char **argv) {
 
 class ExecFromThread(Case):
     def test_it_is_waited_for(self):
-        write("again.c", AGAIN)
-        subprocess.run(["cc", "-static", "-o", "again", "again.c"], check=True)
+        build_c("again", AGAIN, "-static")
         job = "--linger 30s sh -c './again $(($(date +%s) + 8)) &'"
         for _ in range(BATCHES):
             scripts = [self.start_bash(f"{tether} {job}; exit $?") for tether in (TETHER, TREE) * 4]

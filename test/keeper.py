@@ -3,10 +3,9 @@
 import os
 import select
 import signal
-import time
 import unittest
 
-from harness import PATIENCE, TETHER, Case, is_alive, keeper_of, read, status_field, write
+from harness import PATIENCE, TETHER, Case, is_alive, is_asleep_as, kill_starting_keeper, read, write
 from jobs import NAME_KEEPER, slow_saver, stubborn_sleeper
 from messages import GROUP_LOST, KEEPER_DIED, KEEPER_DIED_FIRST, group_stopped, outlasted, said
 
@@ -16,7 +15,7 @@ START = f"{NAME_KEEPER}; echo $$ > pid"
 class Keeper(Case):
     def test_it_is_not_taken_for_the_command_s_death(self):
         tether = self.start("sh", "-c", f"{START}; exec sleep 100")
-        os.kill(self.watching_keeper(), signal.SIGKILL)
+        self.kill_keeper()
         self.assertEqual(self.finish(tether), (125, b"", group_stopped(KEEPER_DIED)))
 
     def test_an_alarm_does_not_cost_the_job_its_grace(self):
@@ -32,7 +31,7 @@ class Keeper(Case):
         tether = self.start("--grace", "2s", "sh", "-c", job, slow_saver("saver"), stubborn_sleeper("stubborn"))
         saver, stubborn = self.pid_in("saver"), self.pid_in("stubborn")
         self.wait_for_child_of(saver, "sleep")
-        os.kill(self.watching_keeper(), signal.SIGKILL)
+        self.kill_keeper()
         code, _, errors = self.finish(tether)
         self.assertEqual((code, read("result")), (125, "saved\n"))
         self.assertIn(said(outlasted(stubborn, "sleep")), errors)
@@ -43,8 +42,7 @@ class Keeper(Case):
         tether = self.start("sh", "-c", f'{START}; sh -c "$0" & wait', saver)
         keeper, pid = self.watching_keeper(), self.pid_in("saver")
         self.wait_for_child_of(pid, "sleep")
-        os.kill(pid, signal.SIGSTOP)
-        self.wait_until(lambda: status_field(pid, "State") == "T")
+        self.suspend(pid)
         os.kill(keeper, signal.SIGKILL)
         self.assertEqual((self.finish(tether), read("result")), ((125, b"", group_stopped(KEEPER_DIED)), "saved\n"))
 
@@ -65,10 +63,9 @@ class Keeper(Case):
         keeper, leader = self.watching_keeper(), self.pid_in("pid")
 
         # The front wakes to find the keeper and the leader both dead, and mustn't reap the leader.
-        script.send_signal(signal.SIGSTOP)
-        self.wait_until(lambda: status_field(script.pid, "State") == "T")
+        self.suspend(script.pid)
         os.kill(keeper, signal.SIGKILL)
-        self.wait_until(lambda: status_field(leader, "State") == "Z")
+        self.wait_for_state("Z", leader)
         script.send_signal(signal.SIGCONT)
         self.assertEqual(self.finish(script), (125, b"", group_stopped(KEEPER_DIED)))
         self.assertFalse(is_alive(worker))
@@ -79,9 +76,7 @@ class Keeper(Case):
         for step in range(150):
             with open("errors", "wb") as errors:
                 tether = self.start("sh", "-c", "sleep 2 & exec sleep 100", stderr=errors)
-            keeper = keeper_of(tether)
-            time.sleep(step * 0.00005)
-            os.kill(keeper, signal.SIGKILL)
+            kill_starting_keeper(tether, delay=step * 0.00005)
             result = (tether.wait(PATIENCE), read("errors").encode())
             self.assertIn(result, endings)
 
@@ -95,10 +90,10 @@ class Keeper(Case):
         tether = self.start("sh", "-c", f"{START}; exec yes >&2")
         pid = self.pid_in("pid")
         keeper = self.watching_keeper()
-        self.wait_until(lambda: (status_field(pid, "Name"), status_field(pid, "State")) == ("yes", "S"))
+        self.wait_until(lambda: is_asleep_as(pid, "yes"))
         self.writer.close()
-        self.wait_until(lambda: status_field(pid, "State") is None)
-        self.wait_until(lambda: status_field(keeper, "State") == "S")
+        self.wait_for_state(None, pid)
+        self.wait_for_state("S", keeper)
         os.kill(keeper, signal.SIGKILL)
         self.assertEqual(self.finish(tether)[0], 124)
 

@@ -45,9 +45,7 @@ def kill_by(word, script, order=list, pause=0):
 
 class KillByName(Case):
     def check_dead_within(self, seconds, pids):
-        deadline = time.monotonic() + seconds
-        self.wait_until(lambda: not any(map(is_alive, pids)) or time.monotonic() > deadline)
-        self.assertEqual(list(filter(is_alive, pids)), [])
+        self.check_gone_within(seconds, lambda: list(filter(is_alive, pids)))
 
     def test_the_workers_stop_whichever_process_is_killed_first(self):
         write_analysis(appender("$0"), "first", "second")

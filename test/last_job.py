@@ -7,7 +7,7 @@ import subprocess
 import time
 import unittest
 
-from harness import PATIENCE, PIPE, TETHER, Case, is_alive, read, status_field, write
+from harness import PATIENCE, PIPE, TETHER, Case, is_alive, is_asleep_as, read, write
 from messages import LAUNCHER_WAS_GONE, said
 
 NAMED_PIPE = "mkfifo fifo; exec 8<> fifo 9< fifo; rm fifo"
@@ -75,7 +75,7 @@ class LastJob(Case):
         script = self.start_bash(f"setsid sh daemon > /dev/null 2>&1 & exec {TETHER} {job}")
         worker, leader, _ = self.pid_in("worker"), self.pid_in("leader"), self.pid_in("pid")
         os.kill(leader, signal.SIGKILL)
-        self.wait_until(lambda: status_field(leader, "State") is None)
+        self.wait_for_state(None, leader)
         write("go", "")
         self.assertEqual(self.finish(script), (0, b"", b""))
         self.assertTrue(is_alive(worker))
@@ -84,8 +84,7 @@ class LastJob(Case):
         job = TETHER + " sh -c 'echo $$ > $0; exec sleep 100'"
         script = self.start_bash(f"{job} first & exec {job} second")
         pids = [self.pid_in("first"), self.pid_in("second")]
-        is_asleep = lambda pid: (status_field(pid, "Name"), status_field(pid, "State")) == ("sleep", "S")
-        self.wait_until(lambda: all(map(is_asleep, pids)))
+        self.wait_until(lambda: all(is_asleep_as(pid, "sleep") for pid in pids))
         return script, pids
 
     def test_killing_the_script_cleans_up_every_job(self):

@@ -7,7 +7,7 @@ import subprocess
 import sys
 import unittest
 
-from harness import TETHER, Case, is_alive, status_field
+from harness import TETHER, Case, is_alive
 from messages import LEFT_BEHIND, group_stopped, outlasted, said
 
 STOPPED = group_stopped(LEFT_BEHIND)
@@ -93,7 +93,7 @@ class Leftovers(Case):
         tether = self.start("--linger", "1h", "sh", "-c", job)
         for pid in (self.pid_in("first"), self.pid_in("second")):
             os.kill(pid, signal.SIGKILL)
-            self.wait_until(lambda: status_field(pid, "State") is None)
+            self.wait_for_state(None, pid)
         self.assertEqual(self.finish(tether), (0, b"", b""))
 
     def test_negative_times_are_refused(self):

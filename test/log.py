@@ -8,13 +8,13 @@ import time
 import unittest
 from datetime import datetime
 
-from harness import LOGGED, PROGRAM, TETHER, TreeCase, is_alive, log_entries, logged, read, texts_in, write
+from harness import LOGGED, PROGRAM, TETHER, Case, is_alive, log_entries, logged, read, texts_in, write
 from messages import (
     GROUP_EMPTY, JOB_EMPTY, LEFT_BEHIND, PIPE_CLOSED, TETHER_KILLED, escaped, group_asked, job_asked, outlasted, said,
 )
 
 
-class Log(TreeCase):
+class Log(Case):
     def test_an_ordinary_run_and_the_next(self):
         began = time.time()
         result = self.bash(f"TZ=JST-9 {LOGGED} sh -c 'echo hi; exit 3' & echo $! > pid; wait $!")

@@ -9,9 +9,9 @@ import time
 import unittest
 
 from harness import (
-    LOGGED, PATIENCE, TreeCase, is_alive, keeper_of, log_entries, logged, read, status_field, texts_in, write,
+    LOGGED, PATIENCE, Case, is_alive, keeper_of, kill_starting_keeper, log_entries, logged, read, texts_in,
 )
-from jobs import NAME_KEEPER, TWO_SLEEPERS
+from jobs import NAME_KEEPER
 from messages import (
     GROUP_EMPTY, JOB_EMPTY, KEEPER_DIED, KEEPER_DIED_FIRST, ONLY_THE_GROUP, PIPE_CLOSED, group_asked, job_asked,
     texts_said,
@@ -20,30 +20,26 @@ from messages import (
 PTRACE_SEIZE, WAIT_FOR_THREADS = 0x4206, 0x40000000
 
 
-class LogKeeper(TreeCase):
-    def kill_keeper(self, launch):
+class LogKeeper(Case):
+    def log_after_takeover(self, launch):
         """Returns the script's status, and the log's texts."""
-        write("job", TWO_SLEEPERS)
-        script = self.start_bash(launch)
-        self.started("sleep", "21"), self.started("sleep", "22")
-        keeper = self.watching_keeper()
-        front = int(status_field(keeper, "PPid"))
-        os.kill(keeper, signal.SIGKILL)
+        script = self.start_two_sleepers(launch)
+        front = self.kill_keeper()
         code = self.finish(script)[0]
         self.assertEqual({pid for _, pid, _ in log_entries(read("jobs.log"))}, {front})
         return code, logged()
 
     def test_a_group(self):
-        result = self.kill_keeper(f"{LOGGED} sh job & wait $!")
+        result = self.log_after_takeover(f"{LOGGED} sh job & wait $!")
         self.assertEqual(result, (125, ["started sh", group_asked(KEEPER_DIED), GROUP_EMPTY, "ended"]))
 
     def test_a_tree(self):
-        result = self.kill_keeper(f"{LOGGED} --tree sh job & wait $!")
+        result = self.log_after_takeover(f"{LOGGED} --tree sh job & wait $!")
         self.assertEqual(result, (125, ["started sh", job_asked(KEEPER_DIED), JOB_EMPTY, "ended"]))
         self.assertEqual(self.living(), [])
 
     def test_a_tree_that_is_left_running_has_not_ended(self):
-        result = self.kill_keeper(f"sleep 20 > /dev/null 2>&1 & exec {LOGGED} --tree sh job")
+        result = self.log_after_takeover(f"sleep 20 > /dev/null 2>&1 & exec {LOGGED} --tree sh job")
         self.assertEqual(result, (123, ["started sh", group_asked(KEEPER_DIED), ONLY_THE_GROUP]))
 
     def test_during_the_grace_period(self):
@@ -61,7 +57,7 @@ class LogKeeper(TreeCase):
         os.mkfifo("fifo")
         with os.fdopen(os.open("fifo", os.O_RDONLY | os.O_NONBLOCK)) as log:
             tether = self.start("--log", "fifo", "sh", "-c", f"{NAME_KEEPER}; exec sleep 21")
-            os.kill(self.watching_keeper(), signal.SIGKILL)
+            self.kill_keeper()
             os.set_blocking(log.fileno(), True)
             self.assertEqual(texts_in(log.read()), ["started sh", group_asked(KEEPER_DIED), GROUP_EMPTY, "ended"])
         self.assertEqual(self.finish_job(tether)[0], 125)
@@ -69,7 +65,7 @@ class LogKeeper(TreeCase):
     def test_a_full_standard_error_does_not_hold_up_the_log(self):
         tether = self.start("--log", "jobs.log", "sh", "-c", f"{NAME_KEEPER}; exec yes >&2")
         keeper, yes = self.watching_keeper(), self.started("yes")
-        self.wait_until(lambda: status_field(yes, "State") == "S")
+        self.wait_for_state("S", yes)
         self.writer.close()
         self.wait_until(lambda: "ended" in logged())
         os.kill(keeper, signal.SIGKILL)
@@ -82,9 +78,7 @@ class LogKeeper(TreeCase):
             with open("errors", "wb") as errors:
                 job = ("sh", "-c", f": > {step}.ran; exec sleep 100")
                 tether = self.start(*options, *job, stdout=subprocess.DEVNULL, stderr=errors)
-            keeper = keeper_of(tether)
-            time.sleep(step * 0.000025)
-            os.kill(keeper, signal.SIGKILL)
+            kill_starting_keeper(tether, delay=step * 0.000025)
             code = tether.wait(PATIENCE)
             report = texts_said(read("errors").encode())
             rest = report + ["ended"] * (code == 125)
@@ -105,7 +99,7 @@ class LogKeeper(TreeCase):
                 self.assertIsNone(tether.poll())
             os.kill(keeper, signal.SIGSTOP)
             command = self.pid_in(f"{step}.pid")
-            self.wait_until(lambda: status_field(keeper, "State") == "T")
+            self.wait_for_state("T", keeper)
 
             # A traced thread isn't gone until its tracer has waited for it. The first goes last.
             threads = sorted(map(int, os.listdir(f"/proc/{keeper}/task")), key=lambda thread: thread == keeper)

@@ -7,11 +7,11 @@ import socket
 import time
 import unittest
 
-from harness import TETHER, TreeCase, log_entries, logged, texts_in
+from harness import TETHER, Case, log_entries, logged, texts_in
 from messages import GROUP_EMPTY, PIPE_CLOSED, group_asked, group_stopped, texts_said
 
 
-class LogStreams(TreeCase):
+class LogStreams(Case):
     def start_with_pipe(self, *arguments, is_full=False):
         """Returns the tether, and the read end of its log, which holds one page."""
         reader, writer = os.pipe()

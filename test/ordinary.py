@@ -8,7 +8,7 @@ import subprocess
 import unittest
 from concurrent.futures import ThreadPoolExecutor
 
-from harness import TETHER, Case, status_field, status_for, write
+from harness import TETHER, Case, is_asleep_as, status_for, write
 
 
 class OrdinaryRun(Case):
@@ -86,7 +86,7 @@ class OrdinaryRun(Case):
             self.addCleanup(os.close, fd)
         tether = self.start("sh", "-c", "echo $$ > pid; exec cat", stdin=subprocess.PIPE, pass_fds=opened)
         pid = self.pid_in("pid")
-        self.wait_until(lambda: (status_field(pid, "Name"), status_field(pid, "State")) == ("cat", "S"))
+        self.wait_until(lambda: is_asleep_as(pid, "cat"))
         held = {int(fd): os.readlink(f"/proc/{pid}/fd/{fd}") for fd in os.listdir(f"/proc/{pid}/fd")}
         passed = {fd: os.readlink(f"/proc/self/fd/{fd}") for fd in (self.reader, *opened)}
         self.assertEqual({fd: held[fd] for fd in held if fd > 2}, passed)

@@ -5,10 +5,9 @@ import os
 import re
 import subprocess
 import sys
-import time
 import unittest
 
-from harness import PROGRAM, TreeCase, read, write, write_program
+from harness import PROGRAM, Case, read, write, write_program
 
 README = read(os.path.join(os.path.dirname(os.path.realpath(__file__)), "..", "README.md"))
 
@@ -57,7 +56,7 @@ def bash_script(launch):
     return "\n".join([recipe("exec 9<")[0], launch, "exit $?"])
 
 
-class Recipes(TreeCase):
+class Recipes(Case):
     def check_jobs_stop(self, interpreter, text, count=1):
         os.makedirs("bin", exist_ok=True)
         if not os.path.exists("bin/tether"):
@@ -68,11 +67,9 @@ class Recipes(TreeCase):
             try:
                 self.wait_until(lambda: len(self.living("sleep", "20")) == count)
                 script.kill()
-                deadline = time.monotonic() + 2
-                self.wait_until(lambda: not self.living("sleep", "20") or time.monotonic() > deadline)
-                self.assertEqual(self.living("sleep", "20"), [])
+                self.check_gone_within(2, lambda: self.living("sleep", "20"))
             finally:
-                self.wait_until(lambda: not self.kill_leftovers())
+                self.kill_leftovers()
 
     def test_python_with_a_pool(self):
         for method in ("fork", "spawn", "forkserver"):

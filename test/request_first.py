@@ -8,7 +8,7 @@ import tempfile
 import time
 import unittest
 
-from harness import Case, read, status_field, write, write_program
+from harness import Case, children_of, write, write_program
 from jobs import WRITER
 
 # Beside other scripts, Linux can take over a second to finish a process's exit. So the grace period
@@ -47,18 +47,11 @@ class Batch(Case):
 
     def listed(self, count):
         """Waits for each job to list that many processes, and returns them all."""
-        files = [f"{folder}/pids" for folder in self.batch]
-        self.wait_until(lambda: all(os.path.exists(name) and read(name).count("\n") == count for name in files))
-        return [int(pid) for name in files for pid in read(name).split()]
+        return [pid for folder in self.batch for pid in self.pids_listed(count, folder)]
 
-    def wait_for_state(self, pids, state):
-        self.wait_until(lambda: all(status_field(pid, "State") == state for pid in pids))
-
-    def suspend(self, pids, send=os.kill):
-        self.wait_for_state(pids, "S")
-        for pid in pids:
-            send(pid, signal.SIGSTOP)
-        self.wait_for_state(pids, "T")
+    def suspend_asleep(self, pids, send=os.kill):
+        self.wait_for_state("S", *pids)
+        self.suspend(*pids, send=send)
 
     def check_each(self, status, pattern, count):
         """Expects each job to end within its grace period, with that many files that match."""
@@ -81,7 +74,7 @@ class Pollers(Batch):
     def test_one_worker(self):
         for options in ([], ["--tree"]):
             self.start_batch(16, *options, sys.executable, "../poll.py")
-            self.suspend(self.listed(1))
+            self.suspend_asleep(self.listed(1))
             time.sleep(2.2)
             self.cancel_batch()
             self.check_each(124, "saved.*", 1)
@@ -90,7 +83,7 @@ class Pollers(Batch):
         job = 'for i in 1 2 3 4 5 6 7 8; do "$0" ../poll.py & done; wait'
         for options in ([], ["--tree"]) * 2:
             self.start_batch(3, *options, "sh", "-c", job, sys.executable)
-            self.suspend(self.listed(8))
+            self.suspend_asleep(self.listed(8))
             time.sleep(2.2)
             self.cancel_batch(by_signal=True)
             self.check_each(-signal.SIGTERM, "saved.*", 8)
@@ -100,7 +93,7 @@ class Pollers(Batch):
         shells = self.listed(1)
         for pid in shells:
             self.wait_for_child_of(pid, "sleep")
-        self.suspend(shells, os.killpg)
+        self.suspend_asleep(shells, os.killpg)
         time.sleep(2.2)
         self.cancel_batch()
         self.check_each(124, "saved.*", 1)
@@ -118,13 +111,13 @@ class Wrappers(Batch):
         shells = self.listed(1)
         for pid in shells:
             self.wait_for_child_of(pid, "sleep")
-        self.suspend(shells)
+        self.suspend_asleep(shells)
 
         # The test ends the step itself, so that a slow machine can't end it too soon.
-        steps = [int(read(f"/proc/{pid}/task/{pid}/children")) for pid in shells]
+        steps = [step for pid in shells for step in children_of(pid)]
         for pid in steps:
             os.kill(pid, signal.SIGKILL)
-        self.wait_for_state(steps, "Z")
+        self.wait_for_state("Z", *steps)
         self.cancel_batch()
         self.check_each(124, "step", 0)
 
@@ -144,7 +137,7 @@ class Wrappers(Batch):
     def test_a_running_wrapper_whose_step_is_suspended(self):
         write_program("writer", WRITER)
         self.start_batch(8, "--tree", "sh", "-c", "timeout 100 ../writer; echo next > step")
-        self.suspend(self.listed(1))
+        self.suspend_asleep(self.listed(1))
         self.cancel_batch()
         self.check_each(124, "saved.*", 1)
         self.assertEqual(glob.glob("*/step"), [])

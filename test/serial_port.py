@@ -8,7 +8,8 @@ import sys
 import threading
 import unittest
 
-from harness import TETHER, TREE, WriterCase, read, write
+from harness import TETHER, TREE, Case, collect_saves, read, write, write_program
+from jobs import WRITER
 
 FILTERED = "seq 200000 > >(sleep 0.2; gzip > out.gz)"
 
@@ -32,7 +33,7 @@ def terminal_of(pid):
     return int(read(f"/proc/{pid}/stat").rpartition(")")[2].split()[4])
 
 
-class SerialPort(WriterCase):
+class SerialPort(Case):
     def plug_in(self):
         """Makes the link `port`, which gets a line every 0.1 s. Returns a function that unplugs it."""
         instrument, port = os.openpty()
@@ -73,11 +74,12 @@ class SerialPort(WriterCase):
 
     def test_a_worker_saves_when_the_job_is_canceled(self):
         self.plug_in()
+        write_program("writer", WRITER)
         for options in ([], ["--tree"]) * 20:
             tether = self.start(*options, "sh", "-c", "exec 3< port; ./writer & wait")
-            self.writers(1)
+            self.pids_listed(1)
             tether.terminate()
-            self.assertEqual((self.finish_job(tether)[0], self.collect_saves()), (-signal.SIGTERM, 1))
+            self.assertEqual((self.finish_job(tether)[0], collect_saves()), (-signal.SIGTERM, 1))
 
     def test_unplugging_the_instrument(self):
         job = 'import time; f = open("port"); f.readline(); print(flush=True); time.sleep(1.5); print("saved")'

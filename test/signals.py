@@ -38,7 +38,7 @@ class Signals(Case):
             for again in STOP_SIGNALS:
                 tether.send_signal(again)
             time.sleep(0.05)
-            open("go", "w").close()
+            write("go", "")
             code, output, errors = self.finish(tether)
             self.assertEqual((code, output), (status_for(number), b"saved\n"))
             self.assertIn(b"the tether got " + number.name.replace("RTMAX", "RT30").encode(), errors)

@@ -7,7 +7,7 @@ import subprocess
 import time
 import unittest
 
-from harness import PROGRAM, Case, keeper_of, kill_exactly, read, status_field
+from harness import PROGRAM, Case, keeper_of, kill_exactly, read
 
 PLAN = b'{"pipe":0,"grace":0,"linger":0,"program":"echo","arguments":["ran"]}'
 
@@ -56,14 +56,10 @@ class SocketPeers(Case):
 
     def connect_first(self, tether):
         """Suspends the keeper, and connects. Returns False if the keeper got there first."""
-        children = ""
-        while not children:
-            children = read(f"/proc/{tether.pid}/task/{tether.pid}/children")
-        keeper = int(children)
+        keeper = keeper_of(tether)
         while not read(f"/proc/{keeper}/cmdline").startswith("tether-keeper"):
             self.assertIsNone(tether.poll())
-        os.kill(keeper, signal.SIGSTOP)
-        self.wait_until(lambda: status_field(keeper, "State") == "T")
+        self.suspend(keeper)
         name = read(f"/proc/{keeper}/environ").split("TETHER_KEEPER_SOCKET=")[1].split("\0")[0]
         with socket.socket(socket.AF_UNIX) as conn:
             try:

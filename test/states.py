@@ -3,11 +3,10 @@
 import glob
 import itertools
 import os
-import subprocess
 import time
 import unittest
 
-from harness import PATIENCE, TreeCase, kill_exactly, read, status_field, write
+from harness import PATIENCE, Case, build_c, is_alive, kill_exactly, read, write
 
 # It gets into the state that its argument names, once the file `go` is there.
 STUCK = r"""
@@ -46,10 +45,9 @@ PLACES = (
 )
 
 
-class States(TreeCase):
+class States(Case):
     def test_any_state_in_any_place(self):
-        write("stuck.c", STUCK)
-        subprocess.run(["cc", "-pthread", "-o", "stuck", "stuck.c"], check=True)
+        build_c("stuck", STUCK, "-pthread")
         write("worker", WORKER)
         runs = list(itertools.product(STATES, PLACES))
         tethers = [
@@ -67,9 +65,7 @@ class States(TreeCase):
         self.writer.close()
         start = time.monotonic()
         threads = lambda: [os.path.basename(path) for pid in stuck for path in glob.glob(f"/proc/{pid}/task/*")]
-        is_any_alive = lambda: any(status_field(thread, "State") not in (None, "Z", "X") for thread in threads())
-        self.wait_until(lambda: not (is_any_alive() or self.living("sh")) or time.monotonic() > start + 8)
-        self.assertEqual((is_any_alive(), self.living("sh")), (False, []))
+        self.check_gone_within(8, lambda: list(filter(is_alive, threads())) + self.living("sh"))
         self.assertGreaterEqual(time.monotonic() - start, 2)
         for n, (state, place) in enumerate(runs):
             with self.subTest(state=state, place=place):

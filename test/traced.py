@@ -2,11 +2,10 @@
 """A member asks its parent to trace it, as some programs do to detect a debugger."""
 import os
 import signal
-import subprocess
 import time
 import unittest
 
-from harness import TETHER, TREE, TreeCase, status_field, write
+from harness import TETHER, TREE, Case, build_c, status_field, write
 
 SOLVER = """
 #include <sys/ptrace.h>
@@ -18,11 +17,10 @@ JOB = """--grace 1s sh -c '(./solver &);
     (trap "" TERM; for i in $(seq 200); do echo >> results; sleep .1; done) & wait'"""
 
 
-class Traced(TreeCase):
+class Traced(Case):
     def setUp(self):
         super().setUp()
-        write("solver.c", SOLVER)
-        subprocess.run(["cc", "-o", "solver", "solver.c"], check=True)
+        build_c("solver", SOLVER)
 
     def traced_solver(self):
         solver = self.started("./solver")
@@ -31,10 +29,7 @@ class Traced(TreeCase):
 
     def check_cleaned_up(self, script):
         """Expects the job to be gone within 3 s, and returns the script's status."""
-        members = lambda: self.living("./solver") + self.living("sh")
-        deadline = time.monotonic() + 3
-        self.wait_until(lambda: not members() or time.monotonic() > deadline)
-        self.assertEqual(members(), [])
+        self.check_gone_within(3, lambda: self.living("./solver") + self.living("sh"))
         code, _, errors = self.finish(script)
         self.assertTrue(errors.splitlines()[-1].startswith(b"tether: cleanup finished"), errors)
         return code

@@ -2,11 +2,10 @@
 """With --tree, the job is the command and all its descendants."""
 import re
 import signal
-import subprocess
 import time
 import unittest
 
-from harness import PIPE, TETHER, TREE, TreeCase, is_alive, read, status_field, write
+from harness import PIPE, TETHER, TREE, Case, build_c, is_alive, read, write
 from jobs import appender
 from messages import JOB_EMPTY, LEFT_BEHIND, PIPE_CLOSED, TETHER_KILLED, job_stopped, said
 
@@ -37,7 +36,7 @@ int main(void) {
 """
 
 
-class Tree(TreeCase):
+class Tree(Case):
     def test_the_option_is_listed_and_takes_no_value(self):
         self.assertIn(b"--tree", self.tether("--help")[1])
         self.assertEqual(self.tether("--tree=false", "echo", "ran")[:2], (125, b""))
@@ -80,7 +79,7 @@ class Tree(TreeCase):
         write("saver", SUSPENDED_SAVER)
         tether = self.start("--tree", "--grace", "1h", "sh", "-c", "(setsid python3 saver &); exec sleep 100")
         pid = self.pid_in("pid")
-        self.wait_until(lambda: status_field(pid, "State") == "T")
+        self.wait_for_state("T", pid)
         self.writer.close()
         self.assertEqual(self.finish_job(tether), (124, b"1\n", job_stopped(PIPE_CLOSED)))
         self.assertEqual(read("out"), "saved\n")
@@ -103,8 +102,7 @@ class Tree(TreeCase):
         self.assertTrue(errors.endswith(said(JOB_EMPTY)), errors)
 
     def test_processes_that_are_gone_before_a_scan_ends(self):
-        write("hopper.c", HOPPER)
-        subprocess.run(["cc", "-o", "hopper", "hopper.c"], check=True)
+        build_c("hopper", HOPPER)
         job = "./hopper; ./hopper"
         for _ in range(3):
             tether = self.start("--tree", "--linger", "200ms", "--grace", "200ms", "sh", "-c", job)

@@ -2,27 +2,23 @@
 """With --tree, the keeper itself is killed."""
 import os
 import signal
-import time
 import unittest
 
-from harness import TREE, TreeCase, is_alive, keeper_of, read, write
-from jobs import NAME_KEEPER, TWO_SLEEPERS, slow_saver
+from harness import TREE, Case, is_alive, kill_starting_keeper, read, write
+from jobs import NAME_KEEPER, slow_saver
 from messages import (
     JOB_EMPTY, KEEPER_DIED, KEEPER_DIED_FIRST, ONLY_THE_GROUP, group_asked, job_stopped, outlasted, said,
 )
 
 
-class TreeKeeper(TreeCase):
-    def kill_keeper(self, launch):
-        """Returns the script's status, output and errors."""
-        write("job", TWO_SLEEPERS)
-        script = self.start_bash(launch)
-        self.started("sleep", "21"), self.started("sleep", "22")
-        os.kill(self.watching_keeper(), signal.SIGKILL)
+class TreeKeeper(Case):
+    def result_of_takeover(self, launch):
+        script = self.start_two_sleepers(launch)
+        self.kill_keeper()
         return self.finish(script)
 
     def test_the_whole_job_is_cleaned_up_and_the_script_s_other_job_is_not(self):
-        result = self.kill_keeper(f"sleep 20 > /dev/null 2>&1 & {TREE} sh job; exit $?")
+        result = self.result_of_takeover(f"sleep 20 > /dev/null 2>&1 & {TREE} sh job; exit $?")
         self.assertEqual(result, (125, b"", job_stopped(KEEPER_DIED)))
         self.assertEqual(self.living(), self.living("sleep", "20"))
         self.assertEqual(len(self.living()), 1)
@@ -30,22 +26,20 @@ class TreeKeeper(TreeCase):
     def test_a_child_that_had_already_exited_does_not_matter(self):
         leave_zombie = "import os, sys; os.waitid(os.P_PID, os.fork() or os._exit(0), os.WEXITED | os.WNOWAIT)"
         launch = f"exec python3 -c '{leave_zombie}; os.execv(sys.argv[1], sys.argv[1:])' {TREE} sh job"
-        self.assertEqual(self.kill_keeper(launch), (125, b"", job_stopped(KEEPER_DIED)))
+        self.assertEqual(self.result_of_takeover(launch), (125, b"", job_stopped(KEEPER_DIED)))
         self.assertEqual(self.living(), [])
 
     def test_with_a_living_child_only_the_group_is_stopped(self):
-        result = self.kill_keeper(f"sleep 20 > /dev/null 2>&1 & exec {TREE} sh job")
+        result = self.result_of_takeover(f"sleep 20 > /dev/null 2>&1 & exec {TREE} sh job")
         self.assertEqual(result, (123, b"", said(group_asked(KEEPER_DIED), ONLY_THE_GROUP)))
         self.assertEqual([len(self.living("sleep", n)) for n in ("20", "21", "22")], [1, 1, 0])
 
     def test_so_too_if_that_child_has_since_left_an_orphan(self):
         write("earlier", "echo $$ > parent; until [ -e keeper ]; do sleep 0.01; done; setsid sleep 20 &")
-        write("job", TWO_SLEEPERS)
-        script = self.start_bash(f"sh earlier > /dev/null 2>&1 & exec {TREE} sh job")
+        script = self.start_two_sleepers(f"sh earlier > /dev/null 2>&1 & exec {TREE} sh job")
         parent, stranger = self.pid_in("parent"), self.started("sleep", "20")
         self.wait_until(lambda: not is_alive(parent))
-        self.started("sleep", "21")
-        os.kill(self.watching_keeper(), signal.SIGKILL)
+        self.kill_keeper()
         self.assertEqual(self.finish(script), (123, b"", said(group_asked(KEEPER_DIED), ONLY_THE_GROUP)))
         self.assertTrue(is_alive(stranger))
 
@@ -53,7 +47,7 @@ class TreeKeeper(TreeCase):
         job = f'{NAME_KEEPER}; setsid sh -c "$0" & wait'
         tether = self.start("--tree", "--grace", "1h", "sh", "-c", job, slow_saver("saver"))
         self.wait_for_child_of(self.pid_in("saver"), "sleep")
-        os.kill(self.watching_keeper(), signal.SIGKILL)
+        self.kill_keeper()
         self.assertEqual(self.finish_job(tether), (125, b"", job_stopped(KEEPER_DIED)))
         self.assertEqual(read("result"), "saved\n")
 
@@ -71,9 +65,7 @@ class TreeKeeper(TreeCase):
     def test_at_any_moment_of_startup(self):
         for step in range(150):
             tether = self.start("--tree", "--grace", "1s", "sh", "-c", "setsid sleep 100 & exec sleep 100")
-            keeper = keeper_of(tether)
-            time.sleep(step * 0.00005)
-            os.kill(keeper, signal.SIGKILL)
+            kill_starting_keeper(tether, delay=step * 0.00005)
             code, _, errors = self.finish_job(tether)
 
             # One that starts or leaves the group just then may miss the request, but not the kill.
