@@ -8,9 +8,9 @@ import sys
 import time
 import unittest
 
-from harness import Case, is_alive, is_asleep_as, read, status_field
+from harness import CLOSE_ON_GO, TETHER, Case, is_alive, is_asleep_as, read, status_field, write
 from jobs import slow_saver, stubborn_sleeper
-from messages import GROUP_EMPTY, said
+from messages import GROUP_EMPTY, PIPE_CLOSED, group_asked, outlasted, said
 
 
 class Cleanup(Case):
@@ -55,6 +55,17 @@ class Cleanup(Case):
 
     def test_a_job_that_ignores_the_request(self):
         self.check_killed_after_grace("sh", "-c", stubborn_sleeper("pid"))
+
+    def test_the_grace_period_is_10_s_by_default(self):
+        job = """sh -c 'trap "" TERM; exec sleep 20'"""
+        script = self.start_bash(f"{TETHER} {job} & {CLOSE_ON_GO}; wait $!")
+        sleep = self.started("sleep", "20")
+        start = time.monotonic()
+        write("go", "")
+        self.wait_until(lambda: not is_alive(sleep))
+        self.assertGreaterEqual(time.monotonic() - start, 10)
+        report = said(group_asked(PIPE_CLOSED), outlasted(sleep, "sleep"), GROUP_EMPTY)
+        self.assertEqual(self.finish_job(script), (124, b"", report))
 
     def test_a_job_that_suspends_itself_again(self):
         job = "trap '' TERM; echo $$ > pid; while :; do kill -STOP $$; done"

@@ -5,7 +5,7 @@ import signal
 import subprocess
 import unittest
 
-from harness import TETHER, Case, is_alive, status_field, write
+from harness import TETHER, Case, is_alive, read, status_field, write
 from messages import GROUP_EMPTY, escaped, said
 
 DETACHED = "< /dev/null > /dev/null 2>&1"
@@ -45,6 +45,13 @@ class Escapees(Case):
             self.assertEqual(code, 0, errors)
             self.assertIn(b"tether: %d (sh) left the group" % pid, errors)
             os.kill(pid, signal.SIGKILL)
+
+    def test_setsid_as_the_command(self):
+        result = self.bash(f"{TETHER} setsid sh -c 'sleep 3; exit 3' > /dev/null 2> errors; exit $?")
+        self.assertEqual(result, (0, b"", b""))
+        shell = status_field(self.started("sleep", "3"), "PPid")
+        self.assertTrue(is_alive(shell))
+        self.assertRegex(read("errors"), rf"left the group, and is still running in group {shell}\n")
 
     def test_a_daemon_whose_own_leader_was_reaped(self):
         daemon = f"setsid sh -c 'sleep 100 & echo $! > pid; echo $$ > group' {DETACHED}"

@@ -23,6 +23,9 @@ TETHER = '"$PROGRAM" --fd 9 --script $$'
 TREE = f"{TETHER} --tree"
 LOGGED = f"{TETHER} --log jobs.log"
 
+# The script lets go of its pipe once the test has made the file `go`.
+CLOSE_ON_GO = "until [ -e go ]; do sleep 0.01; done; exec 8>&-"
+
 
 class Case(unittest.TestCase):
     """Runs each test in an empty folder, as a script that holds a pipe.

@@ -84,6 +84,10 @@ class Log(Case):
         self.assertEqual(first, "earlier")
         self.assertEqual(runs, {int(pid): ["started sleep", "ended"] for pid in read("pids").split()})
 
+    def test_the_lines_follow_a_log_that_is_renamed(self):
+        self.assertEqual(self.bash(f"{LOGGED} sh -c 'sleep 0.5; mv jobs.log old.log'; exit $?"), (0, b"", b""))
+        self.assertEqual((logged("old.log"), os.listdir()), (["started sh", "ended"], ["old.log"]))
+
     def test_odd_names(self):
         os.symlink("/bin/true", "a\nb")
         os.symlink("jobs.log", b"link\xff\n")

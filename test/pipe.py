@@ -81,6 +81,10 @@ class Pipe(Case):
             self.assertEqual(self.tether("echo", fd=fd), (125, b"", message))
         self.assertEqual(self.tether("echo", fd=-1)[:2], (125, b""))
 
+    def test_a_named_pipe_that_is_open_for_writing_too_is_refused(self):
+        result = self.bash('mkfifo fifo; exec 7<> fifo; "$PROGRAM" --fd 7 --script $$ echo ran; exit $?')
+        self.assertEqual(result, (125, b"", said("descriptor 7 isn't the read end of a pipe")))
+
     def test_output_cannot_be_the_write_end(self):
         message = b"tether: a standard stream can't be the pipe's write end\n"
         self.assertEqual(self.tether("echo", stdout=self.writer), (125, None, message))

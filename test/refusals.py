@@ -5,7 +5,8 @@ import os
 import subprocess
 import unittest
 
-from harness import TETHER, Case, write_program
+from harness import TETHER, Case, write, write_program
+from messages import said
 
 
 class Refusals(Case):
@@ -24,6 +25,13 @@ class Refusals(Case):
             code, _, errors = self.bash(f"{TETHER} --grace 1s {name}; exit $?")
             self.assertEqual(code, 126)
             self.assertIn(b"has no working #! line", errors)
+
+    def test_a_script_whose_interpreter_is_missing_or_may_not_be_run(self):
+        write("data", "hello\n")
+        write_program("a", "#!./absent\n")
+        write_program("b", "#!./data\n")
+        for name, status, why in (("./a", 127, "no such file or folder"), ("./b", 126, "access is denied")):
+            self.assertEqual(self.bash(f"{TETHER} {name}; exit $?"), (status, b"", said(f"can't run {name}: {why}")))
 
     def test_any_file_that_linux_finds_no_way_to_run(self):
         write_program("data", "hello\n")

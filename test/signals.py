@@ -7,8 +7,9 @@ import subprocess
 import time
 import unittest
 
-from harness import TETHER, Case, is_alive, keeper_of, read, status_field, status_for, write
+from harness import CLOSE_ON_GO, TETHER, Case, is_alive, keeper_of, read, status_field, status_for, write
 from jobs import NAME_KEEPER
+from messages import group_stopped
 
 STOP_SIGNALS = (signal.SIGTERM, signal.SIGINT, signal.SIGHUP, signal.SIGQUIT, signal.SIGXCPU, signal.SIGRTMAX)
 
@@ -91,15 +92,31 @@ class Signals(Case):
         time.sleep(0.2)
         self.assertEqual(self.finish(tether, b"on"), (0, b"on", b""))
 
+    def test_an_ignored_signal_counts_if_it_is_sent_to_the_keeper(self):
+        job = "sh -c 'echo $PPID > keeper; exec sleep 20' 2> errors"
+        script = self.start_bash(f"trap '' HUP; {TETHER} {job} & echo $! > front; wait $!")
+        front, keeper, sleep = self.pid_in("front"), self.pid_in("keeper"), self.started("sleep", "20")
+        os.kill(front, signal.SIGHUP)
+        time.sleep(0.5)
+        self.assertTrue(is_alive(sleep))
+        os.kill(keeper, signal.SIGHUP)
+        self.assertEqual(self.finish_job(script)[0], 129)
+        self.assertEqual(read("errors").encode(), group_stopped("the tether got SIGHUP"))
+
+    def test_the_command_does_not_inherit_an_ignored_sighup_or_sigpipe(self):
+        for name, status in (("HUP", 129), ("PIPE", 141)):
+            result = self.bash(f"trap '' HUP PIPE; {TETHER} sh -c 'kill -{name} $$; echo on'; exit $?")
+            self.assertEqual(result[:2], (status, b""))
+
     def test_env_lets_a_job_hear_a_sigterm_that_its_script_ignores(self):
         write("saver", "trap 'echo saved; exit' TERM; echo $$ > pid; sleep 100 & wait")
         job = f"{TETHER} --grace 1s env --default-signal=TERM sh saver"
-        script = self.start_bash(f"trap '' TERM; {job} & until [ -e go ]; do sleep 0.01; done; exec 8>&-; wait $!")
+        script = self.start_bash(f"trap '' TERM; {job} & {CLOSE_ON_GO}; wait $!")
         self.wait_for_child_of(self.pid_in("pid"), "sleep")
         write("go", "")
         self.assertEqual(self.finish(script)[:2], (124, b"saved\n"))
 
-    def test_user_signals_reach_the_command_alone(self):
+    def test_sigusr1_reaches_the_command_alone(self):
         job = "trap 'echo $$ > got' USR1; sleep 100 & echo $! > worker; wait; wait"
         tether = self.start("sh", "-c", job)
         worker = self.pid_in("worker")
@@ -108,6 +125,14 @@ class Signals(Case):
         self.assertTrue(is_alive(worker))
         self.writer.close()
         self.assertEqual(self.finish(tether)[0], 124)
+
+    def test_sigusr2_reaches_the_command_alone(self):
+        job = """sh -c 'trap "echo got" USR2; (sleep 1; echo worker) & wait; wait'"""
+        script = self.start_bash(f"{TETHER} {job} & echo $! > front; wait $!")
+        front = self.pid_in("front")
+        self.started("sleep", "1")
+        os.kill(front, signal.SIGUSR2)
+        self.assertEqual(self.finish_job(script), (0, b"got\nworker\n", b""))
 
     def test_a_user_signal_at_the_end_of_a_run_does_not_change_the_status(self):
         results = set()

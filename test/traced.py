@@ -5,7 +5,7 @@ import signal
 import time
 import unittest
 
-from harness import TETHER, TREE, Case, build_c, status_field, write
+from harness import CLOSE_ON_GO, TETHER, TREE, Case, build_c, status_field, write
 
 SOLVER = """
 #include <sys/ptrace.h>
@@ -43,7 +43,7 @@ class Traced(Case):
 
     def test_it_gets_a_signal_before_the_pipe_closes(self):
         for tether in (TETHER, TREE):
-            script = self.start_bash(f"{tether} {JOB} & until [ -e go ]; do sleep 0.01; done; exec 8>&-; wait $!")
+            script = self.start_bash(f"{tether} {JOB} & {CLOSE_ON_GO}; wait $!")
             os.kill(self.traced_solver(), signal.SIGWINCH)
             time.sleep(0.3)
             write("go", "")

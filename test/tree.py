@@ -71,6 +71,10 @@ class Tree(Case):
             script = self.start_bash(f"{TREE} sh -c 'setsid sleep 100 & exit {code}'; exit $?")
             self.assertEqual(self.finish_job(script), (status, b"", job_stopped(LEFT_BEHIND)))
 
+    def test_setsid_as_the_command(self):
+        script = self.start_bash(f"{TREE} setsid sh -c 'sleep 3; exit 3'; exit $?")
+        self.assertEqual(self.finish_job(script), (122, b"", job_stopped(LEFT_BEHIND)))
+
     def test_one_may_linger(self):
         job = 'setsid sh -c "sleep 2; echo late" & echo early'
         self.assertEqual(self.tether("--tree", "--linger", "1h", "sh", "-c", job), (0, b"early\nlate\n", b""))

@@ -1,9 +1,0 @@
-#!/bin/sh
-# Runs test/request_first.py four times with a grace period of 1 s, which takes about two minutes.
-# It needs a machine that's otherwise idle. PROGRAM is the built tether.
-test=$(realpath "$(dirname "$0")/../test/request_first.py")
-PROGRAM=$(realpath "$PROGRAM")
-folder=$(mktemp -d)
-trap 'rm -rf "$folder"' EXIT
-cd "$folder" || exit
-for _ in 1 2 3 4; do TIGHT_TIMES=1 PROGRAM=$PROGRAM "$test" || exit; done
