@@ -1,6 +1,4 @@
-fn entry(pid: Int, state: u8, group: Int = 10, parent: Int = 5) -> Entry {
-  Entry { pid, name: "job", state, parent, group, session: 5, threads: 1, start_time: 0 }
-}
+import ./helpers { keeper, process }
 
 fn is_clear(entries: [Entry], children: [Int] = []) -> Bool {
   Census { group: 10, entries, children }.is_clear()
@@ -8,38 +6,40 @@ fn is_clear(entries: [Entry], children: [Int] = []) -> Bool {
 
 test "zombies and strangers don't count" {
   expect is_clear([])
-  expect is_clear([entry(10, 'Z'), entry(11, 'Z'), entry(12, 'R', group: 12)], children: [11, 12])
+  expect is_clear([process(10, 'Z'), process(11, 'Z'), process(12, 'R', group: 12)], children: [
+    11, 12,
+  ])
 }
 
 test "a running, suspended or stuck member counts" {
-  expect not is_clear([entry(10, 'Z'), entry(11, each('R', 'S', 'T', 't', 'D'))])
+  expect not is_clear([process(10, 'Z'), process(11, each('R', 'S', 'T', 't', 'D'))])
 }
 
 test "the leader counts in any group" {
-  expect not is_clear([entry(10, 'S', group: 5)], children: [10])
+  expect not is_clear([process(10, 'S', group: 5)], children: [10])
 }
 
 test "a child that the scan missed leaves the question open" {
-  expect not is_clear([entry(10, 'Z')], children: [11])
+  expect not is_clear([process(10, 'Z')], children: [11])
 }
 
 test "a newcomer outside the group settles it, and one inside doesn't, even as a zombie" {
-  var seen = Census { group: 10, entries: [entry(10, 'Z')], children: [11] }
-  seen.add_newcomer(entry(11, each('S', 'Z'), group: 20))
+  var seen = Census { group: 10, entries: [process(10, 'Z')], children: [11] }
+  seen.add_newcomer(process(11, each('S', 'Z'), group: 20))
   expect seen.is_clear()
-  seen.add_newcomer(entry(12, each('S', 'Z'), parent: 11))
+  seen.add_newcomer(process(12, each('S', 'Z'), parent: 11))
   expect not seen.is_clear()
 }
 
 test "escapees are the living descendants in other groups, in any order of IDs" {
   entries = [
-    entry(7, 'S', group: 20, parent: 8),
-    entry(8, 'T', group: 20, parent: 20),
-    entry(10, 'Z'),
-    entry(20, 'S', group: 20),
-    entry(21, 'Z', group: 20, parent: 20),
-    entry(30, 'S', group: 30, parent: 1),
-    entry(31, 'S', group: 30, parent: 30),
+    process(7, 'S', parent: 8, group: 20),
+    process(8, 'T', parent: 20, group: 20),
+    process(10, 'Z'),
+    process(20, 'S', group: 20),
+    process(21, 'Z', parent: 20, group: 20),
+    process(30, 'S', parent: 1, group: 30),
+    process(31, 'S', parent: 30, group: 30),
   ]
 
   expect Census { group: 10, entries, children: [20] }.escapees().map(found => found.pid)
@@ -51,23 +51,23 @@ fn tree_of(entries: [Entry], children: [Int]) -> Census {
 }
 
 test "in a tree, a descendant counts in any group, and zombies and strangers still don't" {
-  others = [entry(10, 'Z'), entry(20, 'Z', group: 20), entry(30, 'S', group: 30, parent: 1)]
+  others = [process(10, 'Z'), process(20, 'Z', group: 20), process(30, 'S', parent: 1, group: 30)]
   expect tree_of(others, children: [20]).is_clear()
-  living = [entry(21, each('S', 'T'), group: 21), entry(22, 'S', group: 22, parent: 21)]
+  living = [process(21, each('S', 'T'), group: 21), process(22, 'S', parent: 21, group: 22)]
   expect tree_of(others[..] + living, children: [20, 21]).survivors() == living
 }
 
 test "in a tree, no new child settles it, in any group or state" {
-  var seen = tree_of([entry(10, 'Z')], children: [11])
-  seen.add_newcomer(entry(11, each('S', 'Z'), group: each(10, 20)))
+  var seen = tree_of([process(10, 'Z')], children: [11])
+  seen.add_newcomer(process(11, each('S', 'Z'), group: each(10, 20)))
   expect not seen.is_clear()
 }
 
 test "a family has parents before their children, in any order of IDs" (ids: List<u8>) {
   chain = Set.of(ids.map(id => 100 + Int(id))).keys()
-  var entries: List<Entry> = [entry(30, 'S', group: 30, parent: 1)]
+  var entries: List<Entry> = [process(30, 'S', parent: 1, group: 30)]
   for at, pid in chain {
-    entries.push(entry(pid, 'S', group: pid, parent: chain.get(at - 1) else 5))
+    entries.push(process(pid, 'S', parent: chain.get(at - 1) else keeper, group: pid))
   }
 
   seen = tree_of(entries.sorted_by(found => found.pid), children: chain.first_items(1))

@@ -1,5 +1,6 @@
 import sim
 import unix { FakeProcess }
+import ./helpers { job_group, keeper, process }
 
 // A member exits this long after it's asked to, if it's awake. One that's stuck survives SIGKILL.
 type Seconds = Int where 0 <= it <= 12
@@ -39,24 +40,12 @@ FakeGroup is Group {
       is_done = is_awake and @asked_at is some(at) and Clock.monotonic() >= at + member.needs * 1s
       is_dead = not member.is_stuck and (is_done or @killed_at is not none)
       state: u8 = if is_dead { 'Z' } else if is_awake { 'S' } else { 'T' }
-      entries.push(Entry {
-        pid,
-        name: "job",
-        state,
-        parent: 0,
-        group: 10,
-        session: 5,
-        threads: 1,
-        start_time: 0,
-      })
+      entries.push(process(pid, state, parent: 0))
     }
 
-    :taken(Census { group: 10, entries, children: [], scope })
+    :taken(Census { group: job_group, entries, children: [], scope })
   }
 }
-
-// The keeper leads its session, so this is the ID of both.
-const keeper = 5
 
 with Group = FakeGroup {}, Process = FakeProcess { own_pid: keeper }
 
@@ -133,18 +122,8 @@ test "a tree's orphans are killed even if no look succeeds" {
 }
 
 test "a look that fails, or lacks a parent, doesn't cost the rest their request" {
-  stray = Entry {
-    pid: 7,
-    name: "job",
-    state: 'S',
-    parent: 8,
-    group: 7,
-    session: 5,
-    threads: 1,
-    start_time: 0,
-  }
-
-  torn = Census { group: 10, entries: [stray], children: [], scope: :tree }
+  stray = process(7, parent: 8, group: 7)
+  torn = Census { group: job_group, entries: [stray], children: [], scope: :tree }
   Group.members = [Member { needs: 1 }, Member { needs: 1 }]
   Group.census.answer_next(each(:unreadable, :taken(torn)))
   expect stop(5s, :tree).is_finished()
@@ -152,20 +131,10 @@ test "a look that fails, or lacks a parent, doesn't cost the rest their request"
 }
 
 test "a step that a wrapper begins, if it has to be woken first, is asked too" {
-  leader = Entry {
-    pid: 6,
-    name: "sh",
-    state: 'S',
-    parent: 0,
-    group: 6,
-    session: 6,
-    threads: 1,
-    start_time: 0,
-  }
-
+  leader = process(6, parent: 0, group: 6, session: 6)
   wrapper = Entry { ..leader, pid: 7, state: 'T', parent: 6, group: 7 }
   step = Entry { ..wrapper, pid: 8, state: 'R', parent: 7 }
-  asleep = Census { group: 10, entries: [leader, wrapper], children: [6], scope: :tree }
+  asleep = Census { group: job_group, entries: [leader, wrapper], children: [6], scope: :tree }
   awake = Census { ..asleep, entries: [leader, Entry { ..wrapper, state: 'S' }, step] }
   Group.census.answer_next(:taken(asleep))
   Group.census.answer_next(:taken(awake))
@@ -199,17 +168,9 @@ fn job_from(forks: [Fork]) -> List<Simulated> {
     }
 
     handed_down.push(if fork.moves_last { born } else { (group, session) })
+    state: u8 = if fork.is_suspended { 'T' } else { 'S' }
     job.push(Simulated {
-      entry: Entry {
-        pid,
-        name: "job",
-        state: if fork.is_suspended { 'T' } else { 'S' },
-        parent: parent.map(index => 10 + index) else keeper,
-        group,
-        session,
-        threads: 1,
-        start_time: 0,
-      },
+      entry: process(pid, state, parent.map(index => 10 + index) else keeper, group, session),
       is_slow: fork.is_slow,
       is_elsewhere: session != keeper or (parent is some(index) and job[index].is_elsewhere),
     })
@@ -222,7 +183,7 @@ fn job_from(forks: [Fork]) -> List<Simulated> {
 shared type FakeLinux { tether: Entry, job: List<Simulated>, has_sent_hangup: Bool = false }
 
 fn living(tether: Entry, job: [Simulated]) -> List<Entry> {
-  job.map(process => process.entry).filter(entry => entry.is_living()) + [tether]
+  job.map(simulated => simulated.entry).filter(entry => entry.is_living()) + [tether]
 }
 
 fn is_orphaned(group: Int, entries: [Entry]) -> Bool {
@@ -256,13 +217,13 @@ fn FakeLinux.exit(edit self, at: Int) {
 
 // They all get the signal at once, and act on it before the tether's next step.
 fn FakeLinux.send(edit self, pids: [Int], kind: unix.SignalKind) {
-  for edit process in @job {
-    if not pids.has(process.entry.pid) { continue }
-    if kind is :term { process.requests += 1 }
-    if kind is :kill { process.entry.state = 'Z' }
-    if kind is :cont and process.entry.state == 'T' {
-      process.entry.state = 'S'
-      process.ran_unasked = process.requests == 0
+  for edit simulated in @job {
+    if not pids.has(simulated.entry.pid) { continue }
+    if kind is :term { simulated.requests += 1 }
+    if kind is :kill { simulated.entry.state = 'Z' }
+    if kind is :cont and simulated.entry.state == 'T' {
+      simulated.entry.state = 'S'
+      simulated.ran_unasked = simulated.requests == 0
     }
   }
 
@@ -273,7 +234,7 @@ fn FakeLinux.send(edit self, pids: [Int], kind: unix.SignalKind) {
 
 FakeLinux is Group {
   fn signal(edit self, kind: unix.SignalKind) {
-    members = living(@tether, @job).filter(entry => entry.group == 10)
+    members = living(@tether, @job).filter(entry => entry.group == job_group)
     @send(members.map(entry => entry.pid), kind)
   }
 
@@ -281,7 +242,7 @@ FakeLinux is Group {
 
   fn signal_rest(edit self, seen: Census, kind: unix.SignalKind) -> Group.signal_rest {
     for entry in seen.family() {
-      if entry.group != 10 { @send([entry.pid], kind) }
+      if entry.group != job_group { @send([entry.pid], kind) }
     }
 
     :ok
@@ -297,7 +258,7 @@ FakeLinux is Group {
   fn census(self, scope: Scope) -> Group.census {
     entries = living(@tether, @job)
     children = entries.filter(entry => entry.parent == @tether.pid).map(entry => entry.pid)
-    :taken(Census { group: 10, entries, children, scope })
+    :taken(Census { group: job_group, entries, children, scope })
   }
 }
 
@@ -305,31 +266,22 @@ FakeLinux is Group {
 fn check_stop(forks: [Fork], scope: Scope, tether: Int) {
   var job = job_from(forks)
   if edit job.first() is some(command) { command.entry.parent = tether }
-  own = Entry {
-    pid: tether,
-    name: "tether",
-    state: 'R',
-    parent: 0,
-    group: tether,
-    session: tether,
-    threads: 1,
-    start_time: 0,
-  }
-
+  own = process(tether, 'R', parent: 0, group: tether, session: tether)
   at_first = living(own, job)
   with Group = FakeLinux { tether: own, job }, Process = FakeProcess { own_pid: tether } {
     expect stop(10ms, scope).is_finished()
-    for process in Group.job {
-      is_member = scope is :tree or process.entry.group == 10
-      expect process.requests == if is_member { 1 } else { 0 }
-      if process.ran_unasked {
-        expect scope is :tree and (process.is_elsewhere or tether != keeper)
-        expect not is_orphaned(process.entry.group, at_first)
+    for simulated in Group.job {
+      is_member = scope is :tree or simulated.entry.group == job_group
+      expect simulated.requests == if is_member { 1 } else { 0 }
+      if simulated.ran_unasked {
+        expect scope is :tree and (simulated.is_elsewhere or tether != keeper)
+        expect not is_orphaned(simulated.entry.group, at_first)
       }
     }
 
     // Without `--tree`, nobody may be resumed first, so only the keeper's session is safe.
-    if scope is :tree or (tether == keeper and not Group.job.any(process => process.is_elsewhere)) {
+    if scope is :tree
+        or (tether == keeper and not Group.job.any(simulated => simulated.is_elsewhere)) {
       expect not Group.has_sent_hangup
     }
   }

@@ -1,9 +1,10 @@
 import exec { FakeExec, Orphan, Scripts }
 import system { FakeDisk }
 import unix { FakeProcess }
+import ./helpers { keeper, process, stat_of }
 
 with Exec, Scripts = FakeExec.new()
-with Process, ProcessControl = FakeProcess { own_pid: 5 }
+with Process, ProcessControl = FakeProcess { own_pid: keeper }
 with Fs, Disk, FileInfo, FileControl = FakeDisk.new()
 
 test "with no child, every orphan will be the job's" {
@@ -28,16 +29,13 @@ test "a container's first process can't tell whose an orphan is" {
   expect not will_own_every_orphan()
 }
 
-fn show(pid: Int, state: Str) {
-  Fs.files["/proc/{pid}/stat"] =
-    concat(["{pid} (job) {state} 5 10 0 0 0 0 0 0 0 0 0 0 0 0 0 0 1 0 99"])
-}
+fn show(pid: Int, state: u8) { Fs.files["/proc/{pid}/stat"] = stat_of(process(pid, state)) }
 
 test "of the orphans that seem to have exited, one that /proc shows alive is left alone" {
   adopt_orphans()
   Exec.orphans = [Orphan { pid: 41 }, Orphan { pid: 42 }, Orphan { pid: 43 }]
-  show(41, "t")
-  show(42, "Z")
+  show(41, 't')
+  show(42, 'Z')
   reap_orphans(exited_orphans())
   expect exited_orphans() == [41]
 }

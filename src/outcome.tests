@@ -1,15 +1,7 @@
 import ./census { Census }
+import ./helpers { process }
 
-const stuck = Entry {
-  pid: 11,
-  name: "fit",
-  state: 'D',
-  parent: 5,
-  group: 10,
-  session: 5,
-  threads: 1,
-  start_time: 0,
-}
+const stuck = process(11, 'D', name: "fit")
 
 fn after_success(evidence: Census?) -> Outcome {
   Outcome { cause: :job_ended, command: :exited(0), cleanup: Report { killed: [], evidence } }

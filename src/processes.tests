@@ -1,4 +1,5 @@
 import system { FakeDisk }
+import ./helpers { process }
 
 fn stat_line(name: [u8], state: Str = "S", threads: Int = 3) -> List<u8> {
   concat(["41 (", name, ") {state} 7 40 39 0 -1 4194304 1 0 0 0 5 6 0 0 20 0 {threads} 0 99 8\n"])
@@ -20,16 +21,8 @@ test is_living {
 }
 
 test "no name changes how the other fields are read" (name: List<u8>) {
-  expect parse_stat(stat_line(name)) == Entry {
-    pid: 41,
-    name: name.utf8_lossy(),
-    state: 'S',
-    parent: 7,
-    group: 40,
-    session: 39,
-    threads: 3,
-    start_time: 99,
-  }
+  expected = process(41, 'S', parent: 7, group: 40, session: 39, name: name.utf8_lossy())
+  expect parse_stat(stat_line(name)) == Entry { ..expected, threads: 3, start_time: 99 }
 }
 
 test "a name can't pose as a zombie in another group" {

@@ -1,25 +1,19 @@
 import system { FakeDisk }
 import unix { FakeProcess }
-
-const keeper = 5
-const job_group = 10
+import ./helpers { job_group, keeper, process, stat_of }
 
 with Fs, Disk, FileInfo, FileControl = FakeDisk.new()
 with Process, ProcessControl = FakeProcess { own_pid: keeper }
 
-fn entry(pid: Int, parent: Int) -> Entry {
-  Entry { pid, name: "job", state: 'S', parent, group: pid, session: 0, threads: 1, start_time: 99 }
-}
+// One that leads a group of its own.
+fn entry(pid: Int, parent: Int) -> Entry { process(pid, parent: parent, group: pid) }
 
 // Returns a census that found `scanned`, though /proc has since come to be `now`.
 fn census_before(scanned: [Entry], now: [Entry]) -> Census {
   for found in now {
     Process.live_pids.push(found.pid)
     Process.start_times[found.pid] = found.start_time
-    Fs.files["/proc/{found.pid}/stat"] = concat([
-      "{found.pid} (job) S {found.parent} {found.group} ",
-      "0 0 0 0 0 0 0 0 0 0 0 0 0 0 1 0 {found.start_time}",
-    ])
+    Fs.files["/proc/{found.pid}/stat"] = stat_of(found)
   }
 
   children = scanned.filter(found => found.parent == keeper).map(found => found.pid)
@@ -47,7 +41,7 @@ test "a helper that started after the scan isn't asked" {
 }
 
 test "one that has joined or left the group isn't asked twice, but is killed" {
-  (outside, inside) = (entry(20, keeper), Entry { ..entry(20, keeper), group: job_group })
+  (outside, inside) = (entry(20, keeper), process(20))
   (scanned, now) = each((outside, inside), (inside, outside))
   expect signaled([scanned], [now]) == []
   expect signaled([scanned], [now], :kill) == [20]
@@ -69,7 +63,7 @@ test "a stranger is spared if a member has taken its dead parent's ID" {
 }
 
 test "only the chosen are resumed, in the group or out of it, and never a stranger" {
-  scanned = [entry(20, keeper), entry(21, 20), Entry { ..entry(22, 20), group: job_group }]
+  scanned = [entry(20, keeper), entry(21, 20), process(22, parent: 20)]
   seen = census_before(scanned[..] + [entry(23, 20)], scanned[..] + [entry(23, 1)])
   resume(seen, seen.entries[1..])
   expect Process.sent_signals.map(sent => sent.pid) == [21, 22]
