@@ -1,56 +1,25 @@
 import sim
 import unix { FakeProcess }
+import ./fake_linux { FakeLinux, Simulated, is_orphaned, living }
 import ./helpers { job_group, keeper, process }
 
-// A member exits this long after it's asked to, if it's awake. One that's stuck survives SIGKILL.
+with Group = FakeLinux { tether: keeper }, Process = FakeProcess { own_pid: keeper }
+
 type Seconds = Int where 0 <= it <= 12
 data Member { needs: Seconds, is_suspended: Bool = false, is_stuck: Bool = false }
 
-shared type FakeGroup {
-  members: List<Member> = [],
-  is_readable: Bool = true,
-  asked_at: MonotonicTime? = none,
-  is_resumed: Bool = false,
-  killed_at: MonotonicTime? = none,
+// A job whose members are all in its group.
+fn group_of(members: [Member]) -> List<Simulated> {
+  List.filled_by(members.size, at => Simulated {
+    entry: process(job_group + at, if members[at].is_suspended { 'T' } else { 'S' }),
+    needs: members[at].needs * 1s,
+    is_stuck: members[at].is_stuck,
+  })
 }
-
-FakeGroup is Group {
-  fn signal(edit self, kind: unix.SignalKind) {
-    match kind {
-      :term => @asked_at = Clock.monotonic()
-      :cont => @is_resumed = true
-      :kill => @killed_at = Clock.monotonic()
-      else => panic("an unexpected signal")
-    }
-  }
-
-  fn signal_stray_leader(self, _kind: unix.SignalKind) -> Group.signal_stray_leader { :ok }
-
-  fn signal_rest(self, _seen: Census, _kind: unix.SignalKind) -> Group.signal_rest { :ok }
-
-  fn resume(self, _seen: Census, _chosen: [Entry]) -> Group.resume { :ok }
-
-  fn kill_orphans(self) -> Group.kill_orphans { :ok }
-
-  fn census(self, scope: Scope) -> Group.census {
-    if not @is_readable { return :unreadable }
-    var entries = List<Entry>()
-    for pid, member in @members {
-      is_awake = @is_resumed or not member.is_suspended
-      is_done = is_awake and @asked_at is some(at) and Clock.monotonic() >= at + member.needs * 1s
-      is_dead = not member.is_stuck and (is_done or @killed_at is not none)
-      state: u8 = if is_dead { 'Z' } else if is_awake { 'S' } else { 'T' }
-      entries.push(process(pid, state, parent: 0))
-    }
-
-    :taken(Census { group: job_group, entries, children: [], scope })
-  }
-}
-
-with Group = FakeGroup {}, Process = FakeProcess { own_pid: keeper }
 
 fn time_given() -> Duration {
-  (some(asked_at), some(killed_at)) = (Group.asked_at, Group.killed_at) else panic("both are sent")
+  (some(asked_at), some(killed_at)) =
+    (Group.group_asked_at, Group.group_killed_at) else panic("both are sent")
   killed_at - asked_at
 }
 
@@ -58,7 +27,7 @@ test "each member gets the time it needs, up to the grace period" (
   members: List<Member>,
   grace: Seconds,
 ) {
-  Group.members = members
+  Group.job = group_of(members)
   report = stop(grace * 1s + 500ms, each(Scope.all))
   too_slow = members.count(member => member.is_stuck or member.needs > grace)
   needed = (members.map(member => member.needs).max() else 0) * 1s
@@ -74,13 +43,13 @@ test "each member gets the time it needs, up to the grace period" (
 
 test "with no grace period, the kill comes at once" {
   sim.set_max_delay(0ms)
-  Group.members = [Member { needs: 1 }]
+  Group.job = group_of([Member { needs: 1 }])
   expect stop(0s, each(Scope.all)).is_finished()
   expect time_given() == 0s
 }
 
 test "a member that can't be killed is given up on after 30 s" {
-  Group.members = [Member { needs: 0, is_stuck: true }]
+  Group.job = group_of([Member { needs: 0, is_stuck: true }])
   start = Clock.monotonic()
   expect stop(1s, each(Scope.all)).evidence?.survivors().size == 1
   expect 31s <= Clock.monotonic() - start < 32s
@@ -101,14 +70,14 @@ test "a look that fails is tried again" {
 fn sent_to_rest() -> List<unix.SignalKind> { Group.signal_rest.calls.map(call => call.args.kind) }
 
 test "a group's cleanup signals nobody else" {
-  Group.members = [Member { needs: 0, is_stuck: true }]
+  Group.job = group_of([Member { needs: 0, is_stuck: true }])
   _ = stop(1s, :group)
   expect sent_to_rest() == []
   expect Group.kill_orphans never called
 }
 
 test "the rest of a tree are asked once, and killed for as long as any is alive" {
-  Group.members = [Member { needs: 0, is_stuck: true }]
+  Group.job = group_of([Member { needs: 0, is_stuck: true }])
   _ = stop(1s, :tree)
   sent = sent_to_rest()
   expect sent[..2] == [:term, :cont]
@@ -116,15 +85,25 @@ test "the rest of a tree are asked once, and killed for as long as any is alive"
 }
 
 test "a tree's orphans are killed even if no look succeeds" {
+  Group.job = [Simulated { entry: process(20, group: 20) }]
   Group.is_readable = false
   expect not stop(1s, :tree).is_finished()
   expect Group.kill_orphans.calls.size > 100
+  expect not Group.job[0].entry.is_living()
+}
+
+test "a leader that has left its group is asked once and killed, even if no look succeeds" {
+  Group.job = [Simulated { entry: process(job_group, 'T', group: keeper), needs: 1h }]
+  Group.is_readable = each(true, false)
+  _ = stop(1s, each(Scope.all))
+  [leader] = Group.job else panic("nobody forks")
+  expect leader.requests == 1 and not leader.ran_unasked and not leader.entry.is_living()
 }
 
 test "a look that fails, or lacks a parent, doesn't cost the rest their request" {
   stray = process(7, parent: 8, group: 7)
   torn = Census { group: job_group, entries: [stray], children: [], scope: :tree }
-  Group.members = [Member { needs: 1 }, Member { needs: 1 }]
+  Group.job = group_of([Member { needs: 1 }, Member { needs: 1 }])
   Group.census.answer_next(each(:unreadable, :taken(torn)))
   expect stop(5s, :tree).is_finished()
   expect Group.signal_rest.calls[0].args.seen.survivors().size == 2
@@ -146,19 +125,11 @@ test "a step that a wrapper begins, if it has to be woken first, is asked too" {
 type Move = stays | own_group | own_session
 data Fork { parent: u8, move: Move, moves_last: Bool, is_suspended: Bool, is_slow: Bool }
 
-data Simulated {
-  entry: Entry,
-  is_slow: Bool,       // Otherwise it exits the moment that it's awake and has been asked.
-  is_elsewhere: Bool,  // It or an ancestor is in a session that the job made.
-  requests: Int = 0,
-  ran_unasked: Bool = false,
-}
-
-// The command is process 10. Like any group's leader, it can't make a session.
+// The first is the command. Like any group's leader, it can't make a session.
 fn job_from(forks: [Fork]) -> List<Simulated> {
   var job = List<Simulated>(), handed_down = List<(Int, Int)>()
   for at, fork in forks {
-    pid = 10 + at
+    pid = job_group + at
     parent: Int? = if at == 0 { none } else { Int(fork.parent) % at }
     born = if parent is some(index) { handed_down[index] } else { (pid, keeper) }
     (group, session) = match fork.move {
@@ -170,8 +141,14 @@ fn job_from(forks: [Fork]) -> List<Simulated> {
     handed_down.push(if fork.moves_last { born } else { (group, session) })
     state: u8 = if fork.is_suspended { 'T' } else { 'S' }
     job.push(Simulated {
-      entry: process(pid, state, parent.map(index => 10 + index) else keeper, group, session),
-      is_slow: fork.is_slow,
+      entry: process(
+        pid,
+        state,
+        parent.map(index => job_group + index) else keeper,
+        group,
+        session,
+      ),
+      needs: if fork.is_slow { 1h } else { 0s },
       is_elsewhere: session != keeper or (parent is some(index) and job[index].is_elsewhere),
     })
   }
@@ -179,97 +156,14 @@ fn job_from(forks: [Fork]) -> List<Simulated> {
   job
 }
 
-// Follows Linux's rule for orphaned groups, as exit(2) gives it. The tether adopts every orphan.
-shared type FakeLinux { tether: Entry, job: List<Simulated>, has_sent_hangup: Bool = false }
-
-fn living(tether: Entry, job: [Simulated]) -> List<Entry> {
-  job.map(simulated => simulated.entry).filter(entry => entry.is_living()) + [tether]
-}
-
-fn is_orphaned(group: Int, entries: [Entry]) -> Bool {
-  not entries.any(
-    child => child.group == group
-      and entries.any(
-        parent => parent.pid == child.parent
-          and parent.session == child.session
-          and parent.group != group
-      )
-  )
-}
-
-fn FakeLinux.exit(edit self, at: Int) {
-  before = living(@tether, @job)
-  pid = @job[at].entry.pid
-  @job[at].entry.state = 'Z'
-  for edit child in @job {
-    if child.entry.parent == pid { child.entry.parent = @tether.pid }
-  }
-
-  after = living(@tether, @job)
-  for entry in after {
-    if entry.state == 'T'
-        and is_orphaned(entry.group, after)
-        and not is_orphaned(entry.group, before) {
-      @has_sent_hangup = true
-    }
-  }
-}
-
-// They all get the signal at once, and act on it before the tether's next step.
-fn FakeLinux.send(edit self, pids: [Int], kind: unix.SignalKind) {
-  for edit simulated in @job {
-    if not pids.has(simulated.entry.pid) { continue }
-    if kind is :term { simulated.requests += 1 }
-    if kind is :kill { simulated.entry.state = 'Z' }
-    if kind is :cont and simulated.entry.state == 'T' {
-      simulated.entry.state = 'S'
-      simulated.ran_unasked = simulated.requests == 0
-    }
-  }
-
-  for at in 0..@job.size {
-    if @job[at].entry.state == 'S' and @job[at].requests > 0 and not @job[at].is_slow { @exit(at) }
-  }
-}
-
-FakeLinux is Group {
-  fn signal(edit self, kind: unix.SignalKind) {
-    members = living(@tether, @job).filter(entry => entry.group == job_group)
-    @send(members.map(entry => entry.pid), kind)
-  }
-
-  fn signal_stray_leader(self, _kind: unix.SignalKind) -> Group.signal_stray_leader { :ok }
-
-  fn signal_rest(edit self, seen: Census, kind: unix.SignalKind) -> Group.signal_rest {
-    for entry in seen.family() {
-      if entry.group != job_group { @send([entry.pid], kind) }
-    }
-
-    :ok
-  }
-
-  fn resume(edit self, _seen: Census, chosen: [Entry]) -> Group.resume {
-    for entry in chosen { @send([entry.pid], :cont) }
-    :ok
-  }
-
-  fn kill_orphans(self) -> Group.kill_orphans { :ok }
-
-  fn census(self, scope: Scope) -> Group.census {
-    entries = living(@tether, @job)
-    children = entries.filter(entry => entry.parent == @tether.pid).map(entry => entry.pid)
-    :taken(Census { group: job_group, entries, children, scope })
-  }
-}
-
 // Stops a job as the process `tether` would, and checks what became of each of its processes.
 fn check_stop(forks: [Fork], scope: Scope, tether: Int) {
   var job = job_from(forks)
   if edit job.first() is some(command) { command.entry.parent = tether }
-  own = process(tether, 'R', parent: 0, group: tether, session: tether)
-  at_first = living(own, job)
-  with Group = FakeLinux { tether: own, job }, Process = FakeProcess { own_pid: tether } {
+  at_first = living(tether, job)
+  with Group = FakeLinux { tether, job }, Process = FakeProcess { own_pid: tether } {
     expect stop(10ms, scope).is_finished()
+    expect Group.orphans_killed == 0  // Nobody forks, so the first round of SIGKILL misses nobody.
     for simulated in Group.job {
       is_member = scope is :tree or simulated.entry.group == job_group
       expect simulated.requests == if is_member { 1 } else { 0 }
