@@ -1,34 +1,34 @@
 // Stops a job's members, and gathers the evidence that it has stopped.
 import tasks
 import unix
-import ./census { Census, Scope, is_dead, is_member, shows_nobody_alive }
+import ./scan { Scan, Scope, is_dead, is_member, shows_nobody_alive }
 import ./processes { Entry }
 
 // A killed process can take a while to free a large heap, or to return from a slow disk.
 pub const wait_after_kill = 30s
 
-// Most jobs stop at once, so the first looks come quickly.
+// Most jobs stop at once, so the first scans come quickly.
 const first_pause = 2ms
 const longest_pause = 200ms
 
-// If /proc hides other users' processes, no look shows every parent.
-const looks_before_asking = 3
+// If /proc hides other users' processes, no scan shows every parent.
+const scans_before_asking = 3
 
 // The job's process group, and the descendants that have left it.
 pub port Group {
   signal(kind: unix.SignalKind)
   signal_stray_leader(kind: unix.SignalKind) within forever
-  signal_rest(seen: Census, kind: unix.SignalKind) within forever
-  resume(seen: Census, chosen: [Entry]) within forever
+  signal_rest(seen: Scan, kind: unix.SignalKind) within forever
+  resume(seen: Scan, chosen: [Entry]) within forever
   kill_orphans() within forever
-  census(scope: Scope) within forever -> taken(Census) | unreadable
-    guarded claim if result is :taken(seen) { seen.scope == scope }
+  scan(reach: Scope) within forever -> taken(Scan) | unreadable
+    guarded claim if result is :taken(seen) { seen.reach == reach }
 }
 
 pub data Report {
-  killed: List<Entry>,  // The members that were seen to outlast the grace period.
-  evidence: Census?,    // The last look after the kill, or none if /proc couldn't be read.
-  scope: Scope = :group,
+  killed: List<Entry>,    // The members that were seen to outlast the grace period.
+  evidence: Scan?,        // The last scan after the kill, or none if /proc couldn't be read.
+  reach: Scope = :group,  // What was cleaned up, which may be less than the script asked for.
 }
 
 pub fn Report.is_finished(self) -> Bool {
@@ -44,19 +44,19 @@ fn sleep_through(time: Duration) -> Bool {
   tasks.sleep(time) is :woke
 }
 
-// Looks until no member is alive or `limit` has passed, and returns the last look. With
-// `kills_rest`, it kills the orphans before each look, and then the descendants that it finds.
-pub fn wait_until_clear(limit: Duration, scope: Scope, kills_rest: Bool = false) -> Census? {
+// Scans until no member is alive or `limit` has passed, and returns the last scan. With
+// `kills_rest`, it kills the orphans before each scan, and then the descendants that it finds.
+pub fn wait_until_clear(limit: Duration, reach: Scope, kills_rest: Bool = false) -> Scan? {
   claim before Group.signal_rest(seen, kind) {
-    kills_rest and kind is :kill and last Group.census returned :taken(taken) and taken == seen
+    kills_rest and kind is :kill and last Group.scan returned :taken(taken) and taken == seen
   }
 
   claim before Group.kill_orphans { kills_rest }
-  claim if result is some(seen) { seen.scope == scope }
-  claim if result is some(seen) { last Group.census returned :taken(taken) and taken == seen }
+  claim if result is some(seen) { seen.reach == reach }
+  claim if result is some(seen) { last Group.scan returned :taken(taken) and taken == seen }
 
-  claim if result is none { not last Group.census returned :taken(_) }
-  claim Group.census called
+  claim if result is none { not last Group.scan returned :taken(_) }
+  claim Group.scan called
 
   // It gives up early only if its task is canceled.
   claim (result is some(seen) and shows_nobody_alive(seen))
@@ -70,7 +70,7 @@ pub fn wait_until_clear(limit: Duration, scope: Scope, kills_rest: Bool = false)
   loop {
     if kills_rest { _ = Group.kill_orphans() }
     left = limit - (Clock.monotonic() - start)
-    seen: Census? = if Group.census(scope) is :taken(taken) { taken } else { none }
+    seen: Scan? = if Group.scan(reach) is :taken(taken) { taken } else { none }
     if left <= 0s or (seen is some(found) and found.is_clear()) { return seen }
     if kills_rest and seen is some(found) { _ = Group.signal_rest(found, :kill) }
     if not sleep_through(min(pause, left)) { return seen }
@@ -78,21 +78,21 @@ pub fn wait_until_clear(limit: Duration, scope: Scope, kills_rest: Bool = false)
   }
 }
 
-spec fn is_living_members(members: [Entry], look: Census?) -> Bool {
-  seen = look else return members.size == 0
+spec fn is_living_members(members: [Entry], latest: Scan?) -> Bool {
+  seen = latest else return members.size == 0
   members == seen.entries.filter(entry => is_member(entry, seen) and not is_dead(entry))
 }
 
-// Finds who is to be asked to stop. They get only one request, so a poor look is tried again.
-fn look_before_asking() -> Census? {
+// Finds who is to be asked to stop. They get only one request, so a poor scan is tried again.
+fn scan_before_asking() -> Scan? {
   claim match result {
-    some(seen) => Group.census(:tree) returned :taken(seen)
-    none => Group.census called and Group.census never returned :taken(_)
+    some(seen) => Group.scan(:tree) returned :taken(seen)
+    none => Group.scan called and Group.scan never returned :taken(_)
   }
 
-  var latest: Census? = none
-  for _ in 0..looks_before_asking {
-    :taken(seen) = Group.census(:tree) else continue
+  var latest: Scan? = none
+  for _ in 0..scans_before_asking {
+    :taken(seen) = Group.scan(:tree) else continue
     if seen.shows_every_parent() { return seen }
     latest = seen
   }
@@ -100,7 +100,7 @@ fn look_before_asking() -> Census? {
   latest
 }
 
-fn signal_members(kind: unix.SignalKind, rest: Census?) {
+fn signal_members(kind: unix.SignalKind, rest: Scan?) {
   claim before Group.signal_rest(seen, sent) {
     seen == rest and sent == kind and Group.signal(kind) returned _
   }
@@ -115,41 +115,41 @@ fn signal_members(kind: unix.SignalKind, rest: Census?) {
 
 // Resumes those who could get SIGHUP if a parent died of its request while they were suspended.
 // Returns who is to be asked to stop.
-fn wake_exposed() -> Census? {
-  look = try look_before_asking()
-  exposed = look.exposed_to_hangup(Process.identity().session)
-  if exposed.is_empty() { return look }
-  _ = Group.resume(look, exposed)
+fn wake_exposed() -> Scan? {
+  seen = try scan_before_asking()
+  exposed = seen.exposed_to_hangup(Process.identity().session)
+  if exposed.is_empty() { return seen }
+  _ = Group.resume(seen, exposed)
 
   // A wrapper that was suspended may now begin its next step, which has to be asked too.
-  if exposed.any(entry => entry.state == 'T') { look_before_asking() else look } else { look }
+  if exposed.any(entry => entry.state == 'T') { scan_before_asking() else seen } else { seen }
 }
 
-pub fn stop(grace: Duration, scope: Scope) -> Report {
-  claim result.scope == scope and if result.evidence is some(seen) { seen.scope == scope }
+pub fn stop(grace: Duration, reach: Scope) -> Report {
+  claim result.reach == reach and if result.evidence is some(seen) { seen.reach == reach }
 
   // Only a tree is signaled beyond its group and leader, and each signal goes to the group first.
   claim before Group.signal_rest(_, kind) {
-    scope is :tree and last Group.signal(sent) returned _ and sent == kind
+    reach is :tree and last Group.signal(sent) returned _ and sent == kind
   }
 
   claim before Group.signal_stray_leader(kind) {
     last Group.signal(sent) returned _ and sent == kind
   }
 
-  claim before Group.kill_orphans { scope is :tree and Group.signal(:kill) returned _ }
+  claim before Group.kill_orphans { reach is :tree and Group.signal(:kill) returned _ }
 
   // The rest are asked once, and are found first, so no helper that starts in answer is asked.
   claim Group.signal_rest(_, :term).calls.size <= 1
-  claim before look_before_asking { Group.signal(:term) never called }
+  claim before scan_before_asking { Group.signal(:term) never called }
   claim before Group.signal_rest(seen, kind) {
     kind is :kill
-      or (last look_before_asking returned look and look == seen)
-      or (last look_before_asking returned none and look_before_asking returned some(seen))
+      or (last scan_before_asking returned latest and latest == seen)
+      or (last scan_before_asking returned none and scan_before_asking returned some(seen))
   }
 
-  claim if scope is :tree { look_before_asking called }
-  claim look_before_asking never returned some(_)
+  claim if reach is :tree { scan_before_asking called }
+  claim scan_before_asking never returned some(_)
     or (Group.signal_rest(_, :term) called and Group.signal_rest(_, :cont).calls.size == 1)
 
   // The request is already waiting for a suspended member when it next runs.
@@ -167,17 +167,17 @@ pub fn stop(grace: Duration, scope: Scope) -> Report {
 
   // The exception is a tree's members that are exposed to SIGHUP, who are woken before any request.
   claim before Group.resume(seen, chosen) {
-    scope is :tree
+    reach is :tree
       and Group.signal never called
-      and last look_before_asking returned some(look)
-      and look == seen
+      and last scan_before_asking returned some(latest)
+      and latest == seen
       and last Process.identity returned own
-      and Census.exposed_to_hangup(seen, own.session) returned chosen
+      and Scan.exposed_to_hangup(seen, own.session) returned chosen
   }
 
   claim before Group.signal(_) {
-    if look_before_asking returned some(_) {
-      any Census.exposed_to_hangup returned exposed {
+    if scan_before_asking returned some(_) {
+      any Scan.exposed_to_hangup returned exposed {
         exposed.is_empty() or Group.resume(_, exposed) returned _
       }
     }
@@ -191,40 +191,40 @@ pub fn stop(grace: Duration, scope: Scope) -> Report {
 
   claim before wait_until_clear(_, _, _) { Group.signal(:cont) called }
 
-  // The evidence is a real look, the latest, and from after the kill.
+  // The evidence is a real scan, the latest, and from after the kill.
   claim after Group.signal(kind) returned _ {
-    if kind == :kill { Group.census called }
+    if kind == :kill { Group.scan called }
   }
 
   claim if result.evidence is some(seen) {
-    last Group.census returned :taken(taken) and taken == seen
+    last Group.scan returned :taken(taken) and taken == seen
   }
 
-  // The members that are reported as killed are the living ones in the last look before the kill.
+  // The members that are reported as killed are the living ones in the last scan before the kill.
   claim before Group.signal(kind) {
     if kind == :kill { wait_until_clear.calls.size == 1 }
   }
 
-  claim any wait_until_clear(limit) returned look {
-    limit == grace and is_living_members(result.killed, look)
+  claim any wait_until_clear(limit) returned latest {
+    limit == grace and is_living_members(result.killed, latest)
   }
 
   // The killed get 30 s to go, before the cleanup gives up on them.
   claim after Group.signal(kind) returned _ {
     if kind == :kill {
-      last wait_until_clear(30s) returned look and look == result.evidence
+      last wait_until_clear(30s) returned latest and latest == result.evidence
     }
   }
 
-  is_tree = scope is :tree
+  is_tree = reach is :tree
   to_ask = if is_tree { wake_exposed() } else { none }
   signal_members(:term, to_ask)
   signal_members(:cont, to_ask)  // A suspended member now finds the request waiting.
-  before_kill = wait_until_clear(grace, scope)
+  before_kill = wait_until_clear(grace, reach)
 
   // This is sent even if the group looks clear. It reaches the whole group in one step, which a
-  // scan can't, and nobody in it forks afterward. The rest may, so they're killed at every look.
+  // scan can't, and nobody in it forks afterward. The rest may, so they're killed at every scan.
   signal_members(:kill, rest: if is_tree { before_kill } else { none })
-  evidence = wait_until_clear(wait_after_kill, scope, kills_rest: is_tree)
-  Report { killed: before_kill?.survivors() else [], evidence, scope }
+  evidence = wait_until_clear(wait_after_kill, reach, kills_rest: is_tree)
+  Report { killed: before_kill?.survivors() else [], evidence, reach }
 }

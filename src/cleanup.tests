@@ -61,8 +61,8 @@ test "without /proc, the group gets its grace and is killed, and nothing is decl
   expect time_given() >= 5s
 }
 
-test "a look that fails is tried again" {
-  Group.census.answer_next(each(:unreadable, :malformed))
+test "a scan that fails is tried again" {
+  Group.scan.answer_next(each(:unreadable, :malformed))
   expect stop(5s, each(Scope.all)).is_finished()
   expect time_given() < 1s
 }
@@ -84,7 +84,7 @@ test "the rest of a tree are asked once, and killed for as long as any is alive"
   expect sent.size > 100 and sent[2..].all(kind => kind is :kill)
 }
 
-test "a tree's orphans are killed even if no look succeeds" {
+test "a tree's orphans are killed even if no scan succeeds" {
   Group.job = [Simulated { entry: process(20, group: 20) }]
   Group.is_readable = false
   expect not stop(1s, :tree).is_finished()
@@ -92,7 +92,7 @@ test "a tree's orphans are killed even if no look succeeds" {
   expect not Group.job[0].entry.is_living()
 }
 
-test "a leader that has left its group is asked once and killed, even if no look succeeds" {
+test "a leader that has left its group is asked once and killed, even if no scan succeeds" {
   Group.job = [Simulated { entry: process(job_group, 'T', group: keeper), needs: 1h }]
   Group.is_readable = each(true, false)
   _ = stop(1s, each(Scope.all))
@@ -100,11 +100,11 @@ test "a leader that has left its group is asked once and killed, even if no look
   expect leader.requests == 1 and not leader.ran_unasked and not leader.entry.is_living()
 }
 
-test "a look that fails, or lacks a parent, doesn't cost the rest their request" {
+test "a scan that fails, or lacks a parent, doesn't cost the rest their request" {
   stray = process(7, parent: 8, group: 7)
-  torn = Census { group: job_group, entries: [stray], children: [], scope: :tree }
+  torn = Scan { group: job_group, entries: [stray], children: [], reach: :tree }
   Group.job = group_of([Member { needs: 1 }, Member { needs: 1 }])
-  Group.census.answer_next(each(:unreadable, :taken(torn)))
+  Group.scan.answer_next(each(:unreadable, :taken(torn)))
   expect stop(5s, :tree).is_finished()
   expect Group.signal_rest.calls[0].args.seen.survivors().size == 2
 }
@@ -113,10 +113,10 @@ test "a step that a wrapper begins, if it has to be woken first, is asked too" {
   leader = process(6, parent: 0, group: 6, session: 6)
   wrapper = Entry { ..leader, pid: 7, state: 'T', parent: 6, group: 7 }
   step = Entry { ..wrapper, pid: 8, state: 'R', parent: 7 }
-  asleep = Census { group: job_group, entries: [leader, wrapper], children: [6], scope: :tree }
-  awake = Census { ..asleep, entries: [leader, Entry { ..wrapper, state: 'S' }, step] }
-  Group.census.answer_next(:taken(asleep))
-  Group.census.answer_next(:taken(awake))
+  asleep = Scan { group: job_group, entries: [leader, wrapper], children: [6], reach: :tree }
+  awake = Scan { ..asleep, entries: [leader, Entry { ..wrapper, state: 'S' }, step] }
+  Group.scan.answer_next(:taken(asleep))
+  Group.scan.answer_next(:taken(awake))
   _ = stop(5s, :tree)
   expect Group.signal_rest(awake, :term) called
 }
@@ -157,24 +157,24 @@ fn job_from(forks: [Fork]) -> List<Simulated> {
 }
 
 // Stops a job as the process `tether` would, and checks what became of each of its processes.
-fn check_stop(forks: [Fork], scope: Scope, tether: Int) {
+fn check_stop(forks: [Fork], reach: Scope, tether: Int) {
   var job = job_from(forks)
   if edit job.first() is some(command) { command.entry.parent = tether }
   at_first = living(tether, job)
   with Group = FakeLinux { tether, job }, Process = FakeProcess { own_pid: tether } {
-    expect stop(10ms, scope).is_finished()
+    expect stop(10ms, reach).is_finished()
     expect Group.orphans_killed == 0  // Nobody forks, so the first round of SIGKILL misses nobody.
     for simulated in Group.job {
-      is_member = scope is :tree or simulated.entry.group == job_group
+      is_member = reach is :tree or simulated.entry.group == job_group
       expect simulated.requests == if is_member { 1 } else { 0 }
       if simulated.ran_unasked {
-        expect scope is :tree and (simulated.is_elsewhere or tether != keeper)
+        expect reach is :tree and (simulated.is_elsewhere or tether != keeper)
         expect not is_orphaned(simulated.entry.group, at_first)
       }
     }
 
     // Without `--tree`, nobody may be resumed first, so only the keeper's session is safe.
-    if scope is :tree
+    if reach is :tree
         or (tether == keeper and not Group.job.any(simulated => simulated.is_elsewhere)) {
       expect not Group.has_sent_hangup
     }

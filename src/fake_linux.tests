@@ -1,6 +1,6 @@
 // A model of a job on Linux, which the cleanup is tested against.
 import unix
-import ./census { Census, Scope }
+import ./scan { Scan, Scope }
 import ./cleanup { Group }
 import ./helpers { job_group, process }
 import ./processes { Entry }
@@ -113,7 +113,7 @@ pub FakeLinux is Group {
     :ok
   }
 
-  fn signal_rest(edit self, seen: Census, kind: unix.SignalKind) -> Group.signal_rest {
+  fn signal_rest(edit self, seen: Scan, kind: unix.SignalKind) -> Group.signal_rest {
     for entry in seen.family() {
       if entry.group != job_group { @send([entry], kind) }
     }
@@ -121,7 +121,7 @@ pub FakeLinux is Group {
     :ok
   }
 
-  fn resume(edit self, _seen: Census, chosen: [Entry]) -> Group.resume {
+  fn resume(edit self, _seen: Scan, chosen: [Entry]) -> Group.resume {
     for entry in chosen { @send([entry], :cont) }
     :ok
   }
@@ -134,11 +134,11 @@ pub FakeLinux is Group {
     :ok
   }
 
-  fn census(edit self, scope: Scope) -> Group.census {
+  fn scan(edit self, reach: Scope) -> Group.scan {
     if not @is_readable { return :unreadable }
     @let_job_run()
     entries = all_entries(@tether, @job)
     children = entries.filter(entry => entry.parent == @tether).map(entry => entry.pid)
-    :taken(Census { group: job_group, entries, children, scope })
+    :taken(Scan { group: job_group, entries, children, reach })
   }
 }

@@ -5,7 +5,7 @@ import exec
 import sockets
 import tasks
 import unix
-import ./census { Scope }
+import ./scan { Scope }
 import ./cleanup { Group }
 import ./inbox { Inbox }
 import ./job { Job }
@@ -122,7 +122,7 @@ const lost_job = Ending {
 
 // A tree needs no leader, since all that's left of it descends from this process.
 fn clean_up_without_leader(grace: Duration, reach: Scope, edit log: Logbook) -> Ending {
-  claim before cleanup.stop(time, scope) { time == grace and scope is :tree and reach is :tree }
+  claim before cleanup.stop(time, covered) { time == grace and covered is :tree and reach is :tree }
   claim (cleanup.stop returned _) == (reach is :tree)
   claim result.status is :exited(123 | 125) and not result.messages.is_empty()
   claim if result.status == :exited(125) {
@@ -140,7 +140,7 @@ fn clean_up_without_leader(grace: Duration, reach: Scope, edit log: Logbook) -> 
 // Stops the members within `reach`, which may be less than the plan's scope.
 fn clean_up_for_keeper(leader_pid: Int, plan: Plan, reach: Scope, edit log: Logbook) -> Ending {
   claim before Job.take_over(pid) { pid == leader_pid }
-  claim before cleanup.stop(_, scope) { scope == reach }
+  claim before cleanup.stop(_, covered) { covered == reach }
   claim before Exec.signal(_, _, _) { Job.finish never called }
   claim after Job.take_over(_) returned some(_) { cleanup.stop(plan.grace) returned _ }
   claim result.status is :exited(123 | 125) and not result.messages.is_empty()
@@ -191,10 +191,10 @@ fn run_through_keeper(plan: Plan, is_script: Bool, edit signals: Inbox) -> Endin
     job.adopt_orphans returned _ and start_keeper never called
   }
 
-  claim before cleanup.stop(time, scope) {
+  claim before cleanup.stop(time, covered) {
     time == plan.grace
       and wait_for_keeper returned _
-      and (scope is :tree) == (plan.scope is :tree and job.will_own_every_orphan returned true)
+      and (covered is :tree) == (plan.scope is :tree and job.will_own_every_orphan returned true)
   }
 
   claim if succeeds { wait_for_keeper called }
@@ -219,8 +219,8 @@ fn run_through_keeper(plan: Plan, is_script: Bool, edit signals: Inbox) -> Endin
   // The log says `ended` only if the cleanup found nothing alive in all that the job includes.
   claim before Logbook.add(_, texts, _) {
     if texts.has("ended") {
-      any cleanup.stop(_, scope) returned report {
-        outcome.has_evidence(report) and (plan.scope is :group or scope is :tree)
+      any cleanup.stop(_, covered) returned report {
+        outcome.has_evidence(report) and (plan.scope is :group or covered is :tree)
       }
     }
   }

@@ -5,7 +5,7 @@
 import exec
 import tasks
 import unix
-import ./census { Census, Scope }
+import ./scan { Scan, Scope }
 import ./cleanup { Group }
 import ./outcome { Refusal, Status }
 import ./processes { Entry }
@@ -16,7 +16,7 @@ import ./tree
 // the group's, can't be given to an unrelated process meanwhile.
 pub type Job { leader: exec.Child, pub readonly group: Int }
 
-// A census relies on this.
+// A scan relies on this.
 pub fn adopt_orphans() {
   if Exec.adopt_orphans() is :failed(cause) { fail Refusal("can't adopt orphans: {cause}") }
 }
@@ -39,7 +39,7 @@ pub fn Job.start(program: Str, arguments: [Text], shares_input: Bool) -> Job {
 
   adopt_orphans()
 
-  // A census relies on /proc numbering processes as this one does.
+  // A scan relies on /proc numbering processes as this one does.
   if not processes.shows_this_process() { fail Refusal("/proc doesn't show this process") }
 
   options = exec.Start {
@@ -179,8 +179,8 @@ fn reap_or_kill(pids: [Int]) {
   }
 }
 
-// Another user's process could keep the chase going forever, so it breaks off for a look.
-const rounds_between_looks = 1000
+// Another user's process could keep the chase going forever, so it breaks off for a scan.
+const rounds_between_scans = 1000
 
 // Kills the adopted processes, and those that they leave in turn, for as long as more turn up. A
 // process that forks and exits at once is gone before a scan of /proc ends, but this is quicker.
@@ -190,7 +190,7 @@ pub fn kill_orphans() {
   }
 
   reap_or_kill(exited_orphans())
-  for _ in 0..rounds_between_looks {
+  for _ in 0..rounds_between_scans {
     :ok(running) = Exec.adopted() else return
     for pid in running { _ = Exec.signal_adopted(pid, :kill) }
     exited = exited_orphans()
@@ -199,13 +199,13 @@ pub fn kill_orphans() {
   }
 }
 
-// Once the command has ended, only a census reaps, so that no child vanishes before it's been read.
+// Once the command has ended, only a scan reaps, so that no child vanishes before it's been read.
 pub fn Job.reap_while_running(self) {
   if not @has_ended() { reap_orphans(exited_orphans()) }
 }
 
 pub Job is Group {
-  // A signal fails if every member has become another user. The census then finds them alive.
+  // A signal fails if every member has become another user. The scan then finds them alive.
   fn signal(self, kind: unix.SignalKind) {
     claim before Exec.signal(child, sent, group) {
       child.id() == @leader.id() and sent == kind and group
@@ -228,14 +228,14 @@ pub Job is Group {
     :ok
   }
 
-  fn signal_rest(self, seen: Census, kind: unix.SignalKind) -> Group.signal_rest {
+  fn signal_rest(self, seen: Scan, kind: unix.SignalKind) -> Group.signal_rest {
     claim before tree.signal_rest(given, sent) { given == seen and sent == kind }
 
     tree.signal_rest(seen, kind)
     :ok
   }
 
-  fn resume(self, seen: Census, chosen: [Entry]) -> Group.resume {
+  fn resume(self, seen: Scan, chosen: [Entry]) -> Group.resume {
     claim before tree.resume(given, woken) { given == seen and woken == chosen }
 
     tree.resume(seen, chosen)
@@ -247,12 +247,12 @@ pub Job is Group {
     :ok
   }
 
-  fn census(self, scope: Scope) -> Group.census {
-    claim any take_census(given, wanted) returned taken {
-      given?.group == @group and wanted == scope and taken == result
+  fn scan(self, reach: Scope) -> Group.scan {
+    claim any take_scan(given, wanted) returned taken {
+      given?.group == @group and wanted == reach and taken == result
     }
 
-    take_census(self, scope)
+    take_scan(self, reach)
   }
 }
 
@@ -264,14 +264,14 @@ pub Orphans is Group {
 
   fn signal_stray_leader(self, _kind: unix.SignalKind) -> Group.signal_stray_leader { :ok }
 
-  fn signal_rest(self, seen: Census, kind: unix.SignalKind) -> Group.signal_rest {
+  fn signal_rest(self, seen: Scan, kind: unix.SignalKind) -> Group.signal_rest {
     claim before tree.signal_rest(given, sent) { given == seen and sent == kind }
 
     tree.signal_rest(seen, kind)
     :ok
   }
 
-  fn resume(self, seen: Census, chosen: [Entry]) -> Group.resume {
+  fn resume(self, seen: Scan, chosen: [Entry]) -> Group.resume {
     claim before tree.resume(given, woken) { given == seen and woken == chosen }
 
     tree.resume(seen, chosen)
@@ -283,17 +283,17 @@ pub Orphans is Group {
     :ok
   }
 
-  fn census(self, scope: Scope) -> Group.census {
-    claim take_census(none, scope) returned result
+  fn scan(self, reach: Scope) -> Group.scan {
+    claim take_scan(none, reach) returned result
 
-    take_census(none, scope)
+    take_scan(none, reach)
   }
 }
 
-fn take_census(known_job: read Job?, scope: Scope) -> Group.census {
+fn take_scan(known_job: read Job?, reach: Scope) -> Group.scan {
   // Nothing that the scan found is left out, and nor is any child, or a leader that's running.
   claim if result is :taken(seen) {
-    (seen.group, seen.scope) == (known_job?.group, scope)
+    (seen.group, seen.reach) == (known_job?.group, reach)
       and (any processes.read_all(known) returned entries {
         known.is_empty() and entries.is_prefix_of(seen.entries)
       })
@@ -322,7 +322,7 @@ fn take_census(known_job: read Job?, scope: Scope) -> Group.census {
 
   :ok(running) = Exec.adopted() else return :unreadable
   :ok(exited) = Exec.unreaped() else return :unreadable
-  var seen = Census { group: known_job?.group, entries, children: leader + running + exited, scope }
+  var seen = Scan { group: known_job?.group, entries, children: leader + running + exited, reach }
 
   // Without children, the keeper has no descendants that the scan could have missed.
   if not seen.children.is_empty() {
@@ -332,11 +332,11 @@ fn take_census(known_job: read Job?, scope: Scope) -> Group.census {
   :taken(seen)
 }
 
-// Looks at the processes that started during the scan. The new children may all be an escapee's
+// Reads the processes that started during the scan. The new children may all be an escapee's
 // orphans, which mustn't count as members. And a process that was seen outside the group may have
 // forked a member just before it left, so /proc is listed again after those are read.
-fn add_newcomers(edit seen: Census) {
-  claim (seen.group, seen.scope) == (old seen.group, old seen.scope)
+fn add_newcomers(edit seen: Scan) {
+  claim (seen.group, seen.reach) == (old seen.group, old seen.reach)
     and (old seen.entries).is_prefix_of(seen.entries)
   claim every pid in old seen.children { seen.children.has(pid) }
 

@@ -3,7 +3,7 @@ import exec
 import sockets
 import tasks
 import unix
-import ./census { Scope, shows_nobody_alive }
+import ./scan { Scope, shows_nobody_alive }
 import ./cleanup { Group }
 import ./inbox { stop_signals }
 import ./job { Job }
@@ -175,7 +175,7 @@ pub fn run(
   }
 
   // A run counts as ordinary only if every member ended before it was asked to stop.
-  claim before cleanup.stop(_, scope) { watch returned _ and scope == plan.scope }
+  claim before cleanup.stop(_, reach) { watch returned _ and reach == plan.scope }
   claim if succeeds and result?.cause == :job_ended { wait_for_job returned :job_ended }
 
   // The job is started as planned unless the pipe had closed, and the outcome is what was found.

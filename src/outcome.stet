@@ -1,6 +1,6 @@
 // How a run ended, and how the tether passes that on to the script.
 import unix
-import ./census { Scope, shows_nobody_alive }
+import ./scan { Scope, shows_nobody_alive }
 import ./cleanup { Report }
 import ./processes { Entry }
 
@@ -39,7 +39,6 @@ pub type Cause =
   | told_to_stop(unix.SignalKind)
 
 // A command that was cut short has no status if it survived, or if a debugger still holds it.
-// `scope` is the one that the script asked for.
 pub data Outcome { cause: Cause, command: Status?, cleanup: Report, scope: Scope = :group }
 
 pub spec fn has_evidence(report: Report) -> Bool {
@@ -48,10 +47,10 @@ pub spec fn has_evidence(report: Report) -> Bool {
 
 // An empty group says nothing about the rest of a tree.
 pub spec fn has_full_evidence(ended: Outcome) -> Bool {
-  has_evidence(ended.cleanup) and (ended.scope is :group or ended.cleanup.scope is :tree)
+  has_evidence(ended.cleanup) and (ended.scope is :group or ended.cleanup.reach is :tree)
 }
 
-fn Outcome.is_partial(self) -> Bool { @scope is :tree and @cleanup.scope is :group }
+fn Outcome.is_partial(self) -> Bool { @scope is :tree and @cleanup.reach is :group }
 
 fn Outcome.is_finished(self) -> Bool { @cleanup.is_finished() and not @is_partial() }
 
@@ -109,17 +108,17 @@ type Finding =
   | unfinished(Text)
   | escaped(Entry)
 
-fn Finding.text(self, scope: Scope) -> Text {
+fn Finding.text(self, reach: Scope) -> Text {
   // No process can forge a verdict by the name that it takes.
   claim result.starts_with("cleanup finished") == (self is :finished)
   claim result.starts_with("cleanup NOT finished") == (self is :unfinished(_))
   claim result != "ended"
 
   match self {
-    :asked_to_stop(cause) if scope is :tree => "{explain(cause)}, so the job was asked to stop"
+    :asked_to_stop(cause) if reach is :tree => "{explain(cause)}, so the job was asked to stop"
     :asked_to_stop(cause) => "{explain(cause)}, so the group was asked to stop"
     :outlasted(entry) => "{label(entry)} outlasted the grace period"
-    :finished if scope is :tree => "cleanup finished: nothing is alive in the job"
+    :finished if reach is :tree => "cleanup finished: nothing is alive in the job"
     :finished => "cleanup finished: nothing is alive in the group"
     :unfinished(doubt) => "cleanup NOT finished: {doubt}"
     :escaped(entry) => "{label(entry)} left the group, and is still running in group {entry.group}"
@@ -188,14 +187,14 @@ pub fn Outcome.messages(self) -> List<Text> {
     if has_full_evidence(self) and seen.escapees().is_empty() { result.is_empty() }
   }
 
-  @findings().map(finding => finding.text(@cleanup.scope))
+  @findings().map(finding => finding.text(@cleanup.reach))
 }
 
 // The first of the messages, if it's one that's known as the cleanup begins.
-pub fn opening_messages(cause: Cause, scope: Scope) -> List<Text> {
+pub fn opening_messages(cause: Cause, reach: Scope) -> List<Text> {
   claim not result.has("ended")
 
-  if cause is :job_ended { [] } else { [Finding.asked_to_stop(cause).text(scope)] }
+  if cause is :job_ended { [] } else { [Finding.asked_to_stop(cause).text(reach)] }
 }
 
 // The rest of the messages, and then the word that the next run looks for.
@@ -204,7 +203,7 @@ fn Outcome.last_in_log(self) -> List<Text> {
 
   rest = @findings().filter(finding => finding is not :asked_to_stop(_))
   last: List<Text> = if @is_finished() { ["ended"] } else { [] }
-  rest.map(finding => finding.text(@cleanup.scope)) + last
+  rest.map(finding => finding.text(@cleanup.reach)) + last
 }
 
 pub fn Outcome.ending(self) -> Ending {

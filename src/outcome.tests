@@ -1,19 +1,19 @@
-import ./census { Census }
+import ./scan { Scan }
 import ./helpers { process }
 
 const stuck = process(11, 'D', name: "fit")
 
-fn after_success(evidence: Census?) -> Outcome {
+fn after_success(evidence: Scan?) -> Outcome {
   Outcome { cause: :job_ended, command: :exited(0), cleanup: Report { killed: [], evidence } }
 }
 
 test "an ordinary run is silent" {
-  ended = after_success(Census { group: 10, entries: [], children: [] })
+  ended = after_success(Scan { group: 10, entries: [], children: [] })
   expect ended.status() == :exited(0) and ended.messages().is_empty()
 }
 
 test "survivors and hidden processes are named, and override the command's status" {
-  ended = after_success(Census { group: 10, entries: [stuck], children: [11, 12] })
+  ended = after_success(Scan { group: 10, entries: [stuck], children: [11, 12] })
   expect ended.status() == :exited(123)
   expect ended.messages() == [
     "cleanup NOT finished: 11 (fit) is still alive, in state D",
@@ -30,7 +30,7 @@ test "without evidence, cleanup isn't finished" {
 test "a cut-short run says why, who was killed, how it ended and who escaped" {
   posing = Entry { ..stuck, name: "cleanup finished", state: 'S' }
   escapee = Entry { ..stuck, pid: 20, name: "daemon", group: 20 }
-  evidence = Census { group: 10, entries: [escapee], children: [20] }
+  evidence = Scan { group: 10, entries: [escapee], children: [20] }
   cleanup = Report { killed: [posing], evidence }
   expect Outcome { cause: :script_died, command: :killed(9), cleanup }.messages() == [
     "the script died, so the group was asked to stop",
@@ -42,8 +42,8 @@ test "a cut-short run says why, who was killed, how it ended and who escaped" {
 
 test "in a tree, a survivor outside the group is no escapee, and gives 123" {
   outsider = Entry { ..stuck, group: 11 }
-  evidence = Census { group: 10, entries: [outsider], children: [11], scope: :tree }
-  cleanup = Report { killed: [outsider], evidence, scope: :tree }
+  evidence = Scan { group: 10, entries: [outsider], children: [11], reach: :tree }
+  cleanup = Report { killed: [outsider], evidence, reach: :tree }
   ended = Outcome { cause: :left_behind, command: :exited(0), cleanup, scope: :tree }
   expect ended.status() == :exited(123)
   expect ended.messages() == [
@@ -54,7 +54,7 @@ test "in a tree, a survivor outside the group is no escapee, and gives 123" {
 }
 
 test "the log gets the same messages, and then `ended` if cleanup is finished" (ended: Outcome) {
-  opening = opening_messages(ended.cause, ended.cleanup.scope)
+  opening = opening_messages(ended.cause, ended.cleanup.reach)
   is_unfinished = ended.messages().any(line => line.starts_with("cleanup NOT finished"))
   last: List<Text> = if is_unfinished { [] } else { ["ended"] }
   expect opening + ended.last_in_log() == ended.messages() + last

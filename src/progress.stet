@@ -11,7 +11,7 @@ import json { Json }
 import net
 import sockets
 import time
-import ./census { Scope }
+import ./scan { Scope }
 import ./lifeline { Descriptor }
 import ./outcome { Refusal, Status }
 import ./watched { Pid }

@@ -1,6 +1,6 @@
 // Signals this process's descendants one by one, which `--tree` needs for those outside the group.
 import unix
-import ./census { Census }
+import ./scan { Scan }
 import ./processes { Entry }
 
 // Returns none if that very process is gone, or can't be read just now.
@@ -13,7 +13,7 @@ fn read_again(pid: Int, start_time: Int) -> Entry? {
   if now.pid == pid and now.start_time == start_time { now } else { none }
 }
 
-// The processes that have been shown to descend from this one. A census doesn't show that, since an
+// The processes that have been shown to descend from this one. A scan doesn't show that, since an
 // ID may pass to another process in the middle of a scan.
 type Kin { start_times: Map<Int, Int> = Map() }
 
@@ -60,7 +60,7 @@ fn Kin.admit(edit self, seen: Entry) -> Entry? {
   }
 }
 
-// This fails if it has gone, or has become another user. A census then finds it alive.
+// This fails if it has gone, or has become another user. A scan then finds it alive.
 fn send(admitted: Entry, kind: unix.SignalKind) {
   if admitted.pid <= 1 { panic("init is nobody's descendant") }
 
@@ -72,7 +72,7 @@ fn send(admitted: Entry, kind: unix.SignalKind) {
 
 // Follows a signal to the group, and takes it to the rest of the descendants that were `seen`.
 // Parents come first, or a wrapper could see one step end and begin its next.
-pub fn signal_rest(seen: Census, kind: unix.SignalKind) {
+pub fn signal_rest(seen: Scan, kind: unix.SignalKind) {
   claim before ProcessControl.signal_exact(pid, start_time, sent) {
     sent == kind
       and last Kin.admit(_, entry) returned some(now)
@@ -92,7 +92,7 @@ pub fn signal_rest(seen: Census, kind: unix.SignalKind) {
 }
 
 // Sends SIGCONT to just these of the descendants that were `seen`, whatever their group.
-pub fn resume(seen: Census, chosen: [Entry]) {
+pub fn resume(seen: Scan, chosen: [Entry]) {
   claim before ProcessControl.signal_exact(pid, start_time, sent) {
     sent is :cont
       and last Kin.admit returned some(now)

@@ -8,8 +8,8 @@ with Process, ProcessControl = FakeProcess { own_pid: keeper }
 // One that leads a group of its own.
 fn entry(pid: Int, parent: Int) -> Entry { process(pid, parent: parent, group: pid) }
 
-// Returns a census that found `scanned`, though /proc has since come to be `now`.
-fn census_before(scanned: [Entry], now: [Entry]) -> Census {
+// Returns a scan that found `scanned`, though /proc has since come to be `now`.
+fn scan_before(scanned: [Entry], now: [Entry]) -> Scan {
   for found in now {
     Process.live_pids.push(found.pid)
     Process.start_times[found.pid] = found.start_time
@@ -17,12 +17,12 @@ fn census_before(scanned: [Entry], now: [Entry]) -> Census {
   }
 
   children = scanned.filter(found => found.parent == keeper).map(found => found.pid)
-  Census { group: job_group, entries: scanned, children, scope: :tree }
+  Scan { group: job_group, entries: scanned, children, reach: :tree }
 }
 
 // Returns who is signaled, in order.
 fn signaled(scanned: [Entry], now: [Entry], kind: unix.SignalKind = :term) -> List<Int> {
-  signal_rest(census_before(scanned, now), kind)
+  signal_rest(scan_before(scanned, now), kind)
   Process.sent_signals.map(sent => sent.pid)
 }
 
@@ -64,7 +64,7 @@ test "a stranger is spared if a member has taken its dead parent's ID" {
 
 test "only the chosen are resumed, in the group or out of it, and never a stranger" {
   scanned = [entry(20, keeper), entry(21, 20), process(22, parent: 20)]
-  seen = census_before(scanned[..] + [entry(23, 20)], scanned[..] + [entry(23, 1)])
+  seen = scan_before(scanned[..] + [entry(23, 20)], scanned[..] + [entry(23, 1)])
   resume(seen, seen.entries[1..])
   expect Process.sent_signals.map(sent => sent.pid) == [21, 22]
 }

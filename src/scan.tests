@@ -1,7 +1,7 @@
 import ./helpers { keeper, process }
 
 fn is_clear(entries: [Entry], children: [Int] = []) -> Bool {
-  Census { group: 10, entries, children }.is_clear()
+  Scan { group: 10, entries, children }.is_clear()
 }
 
 test "zombies and strangers don't count" {
@@ -24,7 +24,7 @@ test "a child that the scan missed leaves the question open" {
 }
 
 test "a newcomer outside the group settles it, and one inside doesn't, even as a zombie" {
-  var seen = Census { group: 10, entries: [process(10, 'Z')], children: [11] }
+  var seen = Scan { group: 10, entries: [process(10, 'Z')], children: [11] }
   seen.add_newcomer(process(11, each('S', 'Z'), group: 20))
   expect seen.is_clear()
   seen.add_newcomer(process(12, each('S', 'Z'), parent: 11))
@@ -42,12 +42,12 @@ test "escapees are the living descendants in other groups, in any order of IDs" 
     process(31, 'S', parent: 30, group: 30),
   ]
 
-  expect Census { group: 10, entries, children: [20] }.escapees().map(found => found.pid)
+  expect Scan { group: 10, entries, children: [20] }.escapees().map(found => found.pid)
     == [7, 8, 20]
 }
 
-fn tree_of(entries: [Entry], children: [Int]) -> Census {
-  Census { group: 10, entries, children, scope: :tree }
+fn tree_of(entries: [Entry], children: [Int]) -> Scan {
+  Scan { group: 10, entries, children, reach: :tree }
 }
 
 test "in a tree, a descendant counts in any group, and zombies and strangers still don't" {

@@ -1,7 +1,9 @@
-// What one look through /proc shows about a job.
+// What one reading of the processes in /proc shows about a job. That is always called a scan.
 import ./processes { Entry }
 
-// Which processes are a job's members.
+// Which processes are a job's members. A `scope` is the one that the script asked for, and a
+// `reach` is the one that a scan or a cleanup covers. They differ only if the front has to take
+// over.
 pub type Scope =
   | group  // The command, and those in the process group that it was given.
   | tree   // The command and all its descendants.
@@ -11,54 +13,54 @@ pub type Scope =
 // descends from one of its `children`, which are listed after the scan. If the scan didn't see one
 // of those, it isn't evidence that the job is gone. Members that are found after the scan are
 // listed with them. There's no `group` if the keeper died without naming it.
-pub data Census { group: Int?, entries: List<Entry>, children: List<Int>, scope: Scope = :group }
+pub data Scan { group: Int?, entries: List<Entry>, children: List<Int>, reach: Scope = :group }
 
-pub fn Census.survivors(self) -> List<Entry> {
+pub fn Scan.survivors(self) -> List<Entry> {
   claim result == @entries.filter(entry => is_member(entry, self) and not is_dead(entry))
 
-  others = if @scope is :tree { @descendants() } else { Set<Int>() }
+  others = if @reach is :tree { @descendants() } else { Set<Int>() }
   @entries.filter(
     entry => (entry.group == @group or entry.pid == @group or others.has(entry.pid))
       and entry.is_living()
   )
 }
 
-fn Census.pids(self) -> Set<Int> { Set.of(@entries.map(entry => entry.pid)) }
+fn Scan.pids(self) -> Set<Int> { Set.of(@entries.map(entry => entry.pid)) }
 
-pub fn Census.unseen(self) -> List<Int> {
+pub fn Scan.unseen(self) -> List<Int> {
   pids = @pids()
   @children.filter(pid => not pids.has(pid))
 }
 
-// If a parent died during the scan, the census may not show whose descendant its child is.
-pub fn Census.shows_every_parent(self) -> Bool {
+// If a parent died during the scan, the scan may not show whose descendant its child is.
+pub fn Scan.shows_every_parent(self) -> Bool {
   pids = @pids()
   @entries.all(entry => entry.parent == 0 or pids.has(entry.parent))
 }
 
 // Adds a process that the scan missed. One in the group counts as unseen, even if it's a zombie by
 // now, since it may have forked in turn. In a tree, so does any child that's a zombie by now.
-pub fn Census.add_newcomer(edit self, take entry: Entry) {
-  claim if (entry.group == @group or (@scope is :tree and @children.has(entry.pid)))
+pub fn Scan.add_newcomer(edit self, take entry: Entry) {
+  claim if (entry.group == @group or (@reach is :tree and @children.has(entry.pid)))
       and not (old @entries).any(seen => seen.pid == entry.pid) {
     not @is_clear()
   }
 
   if entry.group == @group {
     @children.push_unique(entry.pid)
-  } else if @scope is :group or entry.is_living() {
+  } else if @reach is :group or entry.is_living() {
     @entries.push(entry)
   }
 }
 
 // True if `pids` has the children, and has every process whose parent it has.
-spec fn covers_descendants(pids: Set<Int>, census: Census) -> Bool {
-  (every pid in census.children { pids.has(pid) }) and every entry in census.entries {
+spec fn covers_descendants(pids: Set<Int>, scan: Scan) -> Bool {
+  (every pid in scan.children { pids.has(pid) }) and every entry in scan.entries {
     if pids.has(entry.parent) { pids.has(entry.pid) }
   }
 }
 
-fn Census.descendants(self) -> Set<Int> {
+fn Scan.descendants(self) -> Set<Int> {
   // It misses no descendant, and since it's the smallest such set, it has no stranger.
   claim covers_descendants(result, self)
   claim every other: Set<Int> {
@@ -89,7 +91,7 @@ fn Census.descendants(self) -> Set<Int> {
 }
 
 // The living descendants, with parents before their children.
-pub fn Census.family(self) -> List<Entry> {
+pub fn Scan.family(self) -> List<Entry> {
   by_pid = Map.of(@entries, entry => (entry.pid, entry))
 
   // The set is in the order that it was found in.
@@ -99,7 +101,7 @@ pub fn Census.family(self) -> List<Entry> {
 // The living descendants whose group could be orphaned while they're suspended, which makes Linux
 // send it SIGHUP. A group is orphaned once no member has a parent elsewhere in the same session.
 // The tether adopts orphans, so one whose ancestors are all in its session keeps such a parent.
-pub fn Census.exposed_to_hangup(self, own_session: Int) -> List<Entry> {
+pub fn Scan.exposed_to_hangup(self, own_session: Int) -> List<Entry> {
   claim if every entry in @family() { entry.session == own_session } { result.is_empty() }
 
   family = @family()
@@ -116,11 +118,11 @@ pub fn Census.exposed_to_hangup(self, own_session: Int) -> List<Entry> {
     }
   }
 
-  Census { ..self, children: elsewhere }.family().filter(entry => not_orphaned.has(entry.group))
+  Scan { ..self, children: elsewhere }.family().filter(entry => not_orphaned.has(entry.group))
 }
 
 // The living descendants that are outside the group.
-pub fn Census.escapees(self) -> List<Entry> {
+pub fn Scan.escapees(self) -> List<Entry> {
   claim every entry in result { entry.group != @group and @entries.has(entry) }
   claim every entry in @entries {
     result.has(entry)
@@ -136,23 +138,23 @@ pub fn Census.escapees(self) -> List<Entry> {
 // A zombie, unless its other threads still run.
 pub spec fn is_dead(entry: Entry) -> Bool { entry.state is 'Z' | 'X' and entry.threads <= 1 }
 
-pub spec fn is_member(entry: Entry, census: Census) -> Bool {
-  entry.group == census.group
-    or entry.pid == census.group
-    or (census.scope is :tree and census.descendants().has(entry.pid))
+pub spec fn is_member(entry: Entry, scan: Scan) -> Bool {
+  entry.group == scan.group
+    or entry.pid == scan.group
+    or (scan.reach is :tree and scan.descendants().has(entry.pid))
 }
 
 // The rule in the spec's words. Its only helper from the code is `descendants`.
-pub spec fn shows_nobody_alive(census: Census) -> Bool {
-  (every entry in census.entries {
-    if is_member(entry, census) { is_dead(entry) }
+pub spec fn shows_nobody_alive(scan: Scan) -> Bool {
+  (every entry in scan.entries {
+    if is_member(entry, scan) { is_dead(entry) }
   })
-    and every pid in census.children {
-      any entry in census.entries { entry.pid == pid }
+    and every pid in scan.children {
+      any entry in scan.entries { entry.pid == pid }
     }
 }
 
-pub fn Census.is_clear(self) -> Bool {
+pub fn Scan.is_clear(self) -> Bool {
   claim result == shows_nobody_alive(self)
 
   // A suspended member could be resumed, and write into the next run's results.
@@ -161,7 +163,7 @@ pub fn Census.is_clear(self) -> Bool {
   }
 
   // A living descendant has a living ancestor among the children, or is one of them.
-  claim if result and @scope is :tree {
+  claim if result and @reach is :tree {
     every pid in @children {
       any entry in @entries { entry.pid == pid and is_dead(entry) }
     }
