@@ -102,7 +102,7 @@ test "a leader that has left its group is asked once and killed, even if no scan
 
 test "a scan that fails, or lacks a parent, doesn't cost the rest their request" {
   stray = process(7, parent: 8, group: 7)
-  torn = Scan { group: job_group, entries: [stray], children: [], reach: :tree }
+  torn = Scan { group: job_group, entries: [stray], roots: [], reach: :tree }
   Group.job = group_of([Member { needs: 1 }, Member { needs: 1 }])
   Group.scan.answer_next(each(:unreadable, :taken(torn)))
   expect stop(5s, :tree).is_finished()
@@ -113,7 +113,7 @@ test "a step that a wrapper begins, if it has to be woken first, is asked too" {
   leader = process(6, parent: 0, group: 6, session: 6)
   wrapper = Entry { ..leader, pid: 7, state: 'T', parent: 6, group: 7 }
   step = Entry { ..wrapper, pid: 8, state: 'R', parent: 7 }
-  asleep = Scan { group: job_group, entries: [leader, wrapper], children: [6], reach: :tree }
+  asleep = Scan { group: job_group, entries: [leader, wrapper], roots: [6], reach: :tree }
   awake = Scan { ..asleep, entries: [leader, Entry { ..wrapper, state: 'S' }, step] }
   Group.scan.answer_next(:taken(asleep))
   Group.scan.answer_next(:taken(awake))

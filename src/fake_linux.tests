@@ -138,7 +138,7 @@ pub FakeLinux is Group {
     if not @is_readable { return :unreadable }
     @let_job_run()
     entries = all_entries(@tether, @job)
-    children = entries.filter(entry => entry.parent == @tether).map(entry => entry.pid)
-    :taken(Scan { group: job_group, entries, children, reach })
+    roots = entries.filter(entry => entry.parent == @tether).map(entry => entry.pid)
+    :taken(Scan { group: job_group, entries, roots, reach })
   }
 }

@@ -298,10 +298,10 @@ fn take_scan(known_job: read Job?, reach: Scope) -> Group.scan {
         known.is_empty() and entries.is_prefix_of(seen.entries)
       })
       and (any Exec.adopted returned :ok(pids) {
-        every pid in pids { seen.children.has(pid) }
+        every pid in pids { seen.roots.has(pid) }
       })
-      and (last Exec.unreaped returned :ok(pids) and every pid in pids { seen.children.has(pid) })
-      and if known_job is some(job) { seen.children.has(job.group) or Job.has_ended returned true }
+      and (last Exec.unreaped returned :ok(pids) and every pid in pids { seen.roots.has(pid) })
+      and if known_job is some(job) { seen.roots.has(job.group) or Job.has_ended returned true }
   }
 
   claim if result is :unreadable {
@@ -322,29 +322,29 @@ fn take_scan(known_job: read Job?, reach: Scope) -> Group.scan {
 
   :ok(running) = Exec.adopted() else return :unreadable
   :ok(exited) = Exec.unreaped() else return :unreadable
-  var seen = Scan { group: known_job?.group, entries, children: leader + running + exited, reach }
+  var seen = Scan { group: known_job?.group, entries, roots: leader + running + exited, reach }
 
-  // Without children, the keeper has no descendants that the scan could have missed.
-  if not seen.children.is_empty() {
+  // Without roots, the keeper has no descendants that the scan could have missed.
+  if not seen.roots.is_empty() {
     add_newcomers(edit seen) catch _ { return :unreadable }
   }
 
   :taken(seen)
 }
 
-// Reads the processes that started during the scan. The new children may all be an escapee's
+// Reads the processes that started during the scan. The new roots may all be an escapee's
 // orphans, which mustn't count as members. And a process that was seen outside the group may have
 // forked a member just before it left, so /proc is listed again after those are read.
 fn add_newcomers(edit seen: Scan) {
   claim (seen.group, seen.reach) == (old seen.group, old seen.reach)
     and (old seen.entries).is_prefix_of(seen.entries)
-  claim every pid in old seen.children { seen.children.has(pid) }
+  claim every pid in old seen.roots { seen.roots.has(pid) }
 
   for pid in seen.unseen() {
     if processes.read_entry(pid) is some(entry) { seen.add_newcomer(entry) }
   }
 
-  known = Set.of(seen.entries.map(entry => entry.pid) + seen.children)
+  known = Set.of(seen.entries.map(entry => entry.pid) + seen.roots)
   for entry in processes.read_all(known) { seen.add_newcomer(entry) }
 }
 

@@ -8,12 +8,12 @@ fn after_success(evidence: Scan?) -> Outcome {
 }
 
 test "an ordinary run is silent" {
-  ended = after_success(Scan { group: 10, entries: [], children: [] })
+  ended = after_success(Scan { group: 10, entries: [], roots: [] })
   expect ended.status() == :exited(0) and ended.messages().is_empty()
 }
 
 test "survivors and hidden processes are named, and override the command's status" {
-  ended = after_success(Scan { group: 10, entries: [stuck], children: [11, 12] })
+  ended = after_success(Scan { group: 10, entries: [stuck], roots: [11, 12] })
   expect ended.status() == :exited(123)
   expect ended.messages() == [
     "cleanup NOT finished: 11 (fit) is still alive, in state D",
@@ -30,7 +30,7 @@ test "without evidence, cleanup isn't finished" {
 test "a cut-short run says why, who was killed, how it ended and who escaped" {
   posing = Entry { ..stuck, name: "cleanup finished", state: 'S' }
   escapee = Entry { ..stuck, pid: 20, name: "daemon", group: 20 }
-  evidence = Scan { group: 10, entries: [escapee], children: [20] }
+  evidence = Scan { group: 10, entries: [escapee], roots: [20] }
   cleanup = Report { killed: [posing], evidence }
   expect Outcome { cause: :script_died, command: :killed(9), cleanup }.messages() == [
     "the script died, so the group was asked to stop",
@@ -42,7 +42,7 @@ test "a cut-short run says why, who was killed, how it ended and who escaped" {
 
 test "in a tree, a survivor outside the group is no escapee, and gives 123" {
   outsider = Entry { ..stuck, group: 11 }
-  evidence = Scan { group: 10, entries: [outsider], children: [11], reach: :tree }
+  evidence = Scan { group: 10, entries: [outsider], roots: [11], reach: :tree }
   cleanup = Report { killed: [outsider], evidence, reach: :tree }
   ended = Outcome { cause: :left_behind, command: :exited(0), cleanup, scope: :tree }
   expect ended.status() == :exited(123)

@@ -8,12 +8,16 @@ pub type Scope =
   | group  // The command, and those in the process group that it was given.
   | tree   // The command and all its descendants.
 
-// A scan of /proc can miss a member: one that's hidden from this user, or one that was forked after
-// the listing by a parent that then died. But the tether adopts its job's orphans, so every member
-// descends from one of its `children`, which are listed after the scan. If the scan didn't see one
-// of those, it isn't evidence that the job is gone. Members that are found after the scan are
-// listed with them. There's no `group` if the keeper died without naming it.
-pub data Scan { group: Int?, entries: List<Entry>, children: List<Int>, reach: Scope = :group }
+// Reading the entries can miss a member: one that's hidden from this user, or one that was forked
+// after the listing by a parent that then died. But the tether adopts its job's orphans, so every
+// member is one of the `roots`, or descends from one. Those are listed after the entries are read,
+// and if one has no entry, the scan isn't evidence that the job is gone.
+pub data Scan {
+  group: Int?,  // There's none if the keeper died without naming it.
+  entries: List<Entry>,
+  roots: List<Int>,  // The leader if it's running, the tether's orphans, and the group's newcomers.
+  reach: Scope = :group,
+}
 
 pub fn Scan.survivors(self) -> List<Entry> {
   claim result == @entries.filter(entry => is_member(entry, self) and not is_dead(entry))
@@ -29,7 +33,7 @@ fn Scan.pids(self) -> Set<Int> { Set.of(@entries.map(entry => entry.pid)) }
 
 pub fn Scan.unseen(self) -> List<Int> {
   pids = @pids()
-  @children.filter(pid => not pids.has(pid))
+  @roots.filter(pid => not pids.has(pid))
 }
 
 // If a parent died during the scan, the scan may not show whose descendant its child is.
@@ -38,41 +42,42 @@ pub fn Scan.shows_every_parent(self) -> Bool {
   @entries.all(entry => entry.parent == 0 or pids.has(entry.parent))
 }
 
-// Adds a process that the scan missed. One in the group counts as unseen, even if it's a zombie by
-// now, since it may have forked in turn. In a tree, so does any child that's a zombie by now.
+// Adds a process that the entries lack. One in the group counts as unseen, even if it's a zombie by
+// now, since it may have forked in turn. In a tree, so does any root that's a zombie by now.
 pub fn Scan.add_newcomer(edit self, take entry: Entry) {
-  claim if (entry.group == @group or (@reach is :tree and @children.has(entry.pid)))
+  claim if (entry.group == @group or (@reach is :tree and @roots.has(entry.pid)))
       and not (old @entries).any(seen => seen.pid == entry.pid) {
     not @is_clear()
   }
 
   if entry.group == @group {
-    @children.push_unique(entry.pid)
+    @roots.push_unique(entry.pid)
   } else if @reach is :group or entry.is_living() {
     @entries.push(entry)
   }
 }
 
-// True if `pids` has the children, and has every process whose parent it has.
-spec fn covers_descendants(pids: Set<Int>, scan: Scan) -> Bool {
-  (every pid in scan.children { pids.has(pid) }) and every entry in scan.entries {
+// True if `pids` has the roots, and has every process whose parent it has.
+spec fn covers_descendants(pids: Set<Int>, roots: [Int], entries: [Entry]) -> Bool {
+  (every pid in roots { pids.has(pid) }) and every entry in entries {
     if pids.has(entry.parent) { pids.has(entry.pid) }
   }
 }
 
-fn Scan.descendants(self) -> Set<Int> {
+// Includes the roots themselves.
+fn Scan.descendants_of(self, roots: [Int]) -> Set<Int> {
   // It misses no descendant, and since it's the smallest such set, it has no stranger.
-  claim covers_descendants(result, self)
+  claim covers_descendants(result, roots, @entries)
   claim every other: Set<Int> {
-    if covers_descendants(other, self) {
+    if covers_descendants(other, roots, @entries) {
       every pid in result { other.has(pid) }
     }
   }
 
   // A parent usually comes before its children, so this takes few passes.
-  var found = Set.of(@children)
+  var found = Set.of(roots)
   loop {
-    invariant every pid in @children { found.has(pid) }
+    invariant every pid in roots { found.has(pid) }
 
     known = found.size
     for at, entry in @entries {
@@ -89,6 +94,8 @@ fn Scan.descendants(self) -> Set<Int> {
     if found.size == known { return found }
   }
 }
+
+fn Scan.descendants(self) -> Set<Int> { @descendants_of(@roots) }
 
 // The living descendants, with parents before their children.
 pub fn Scan.family(self) -> List<Entry> {
@@ -118,7 +125,8 @@ pub fn Scan.exposed_to_hangup(self, own_session: Int) -> List<Entry> {
     }
   }
 
-  Scan { ..self, children: elsewhere }.family().filter(entry => not_orphaned.has(entry.group))
+  at_risk = @descendants_of(elsewhere)
+  family.filter(entry => at_risk.has(entry.pid) and not_orphaned.has(entry.group))
 }
 
 // The living descendants that are outside the group.
@@ -149,7 +157,7 @@ pub spec fn shows_nobody_alive(scan: Scan) -> Bool {
   (every entry in scan.entries {
     if is_member(entry, scan) { is_dead(entry) }
   })
-    and every pid in scan.children {
+    and every pid in scan.roots {
       any entry in scan.entries { entry.pid == pid }
     }
 }
@@ -162,9 +170,9 @@ pub fn Scan.is_clear(self) -> Bool {
     if entry.group == @group and entry.state is 'T' | 't' { not result }
   }
 
-  // A living descendant has a living ancestor among the children, or is one of them.
+  // A living descendant has a living ancestor among the roots, or is one of them.
   claim if result and @reach is :tree {
-    every pid in @children {
+    every pid in @roots {
       any entry in @entries { entry.pid == pid and is_dead(entry) }
     }
   }

@@ -16,8 +16,8 @@ fn scan_before(scanned: [Entry], now: [Entry]) -> Scan {
     Fs.files["/proc/{found.pid}/stat"] = stat_of(found)
   }
 
-  children = scanned.filter(found => found.parent == keeper).map(found => found.pid)
-  Scan { group: job_group, entries: scanned, children, reach: :tree }
+  roots = scanned.filter(found => found.parent == keeper).map(found => found.pid)
+  Scan { group: job_group, entries: scanned, roots, reach: :tree }
 }
 
 // Returns who is signaled, in order.
