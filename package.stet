@@ -11,7 +11,7 @@ limits src/main.stet
   only src/job, src/front may use exec.any_program
   only src/job, src/front may use Exec.signal
   only src/tree may use ProcessControl.signal
-  only src/job may use Exec.signal_adopted
+  only src/orphans may use Exec.signal_adopted
   nobody may use Exec.reap
   only src/lifeline may use system.any_setting
   only src/processes, src/lifeline, src/logbook may use files.read

@@ -11,6 +11,7 @@ import ./inbox { Inbox }
 import ./job { Job }
 import ./lifeline
 import ./logbook { Logbook }
+import ./orphans
 import ./outcome { Ending, Outcome, Refusal, Status }
 import ./processes
 import ./progress { Plan }
@@ -52,13 +53,13 @@ fn greet(child: exec.ChildId, take listener: progress.Listener, plan: Plan) -> p
 // A script that turns into the tether leaves it its children. Unless they're reaped, as a waiting
 // shell would, they seem to be still running to `kill -0` and `tail --pid`.
 fn reap_earlier_jobs(keeper: exec.ChildId, edit from_keeper: progress.Receiver) {
-  claim before progress.Receiver.latest(_) { job.exited_orphans returned _ }
-  claim before job.reap_orphans(pids) {
+  claim before progress.Receiver.latest(_) { orphans.seemingly_exited returned _ }
+  claim before orphans.reap_if_dead(pids) {
     last progress.Receiver.latest returned stage and every pid in pids { stage != :running(pid) }
   }
 
   // A leader that the keeper hasn't named is in the keeper's session, and isn't reaped either.
-  claim before job.reap_orphans(pids) {
+  claim before orphans.reap_if_dead(pids) {
     if last progress.Receiver.latest returned :in_transition {
       last Exec.pid(keeper) returned session
         and every pid in pids { processes.shows_in_session(pid, session) returned false }
@@ -67,7 +68,7 @@ fn reap_earlier_jobs(keeper: exec.ChildId, edit from_keeper: progress.Receiver) 
 
   // If the keeper has just died, the job's leader is among these. The keeper named it before that,
   // so the stage has to be read second.
-  exited = job.exited_orphans()
+  exited = orphans.seemingly_exited()
   stage = from_keeper.latest()
 
   // If it hadn't yet, the leader is the only sign that the command started. It can pass to this
@@ -80,7 +81,7 @@ fn reap_earlier_jobs(keeper: exec.ChildId, edit from_keeper: progress.Receiver) 
     }
   }
 
-  job.reap_orphans(exited.filter(pid => stage != :running(pid)))
+  orphans.reap_if_dead(exited.filter(pid => stage != :running(pid)))
 }
 
 fn relay(edit signals: Inbox, child: exec.ChildId, edit from_keeper: progress.Receiver) {
@@ -162,7 +163,7 @@ fn clean_up_for_keeper(leader_pid: Int, plan: Plan, reach: Scope, edit log: Logb
 // For a keeper that died as it was starting the command. If it got that far, the command has passed
 // to this process. If not, the run has no lines.
 fn log_unreported_start(plan: Plan, earlier_jobs: [Int], edit log: Logbook) {
-  if job.orphans().all(pid => earlier_jobs.has(pid)) {
+  if orphans.all().all(pid => earlier_jobs.has(pid)) {
     log = Logbook.unused()
   } else {
     log.add_start(plan.program)
@@ -187,14 +188,14 @@ fn run_through_keeper(plan: Plan, is_script: Bool, edit signals: Inbox) -> Endin
   }
 
   // It goes beyond that group only if no orphan can be another job's.
-  claim before job.will_own_every_orphan {
-    job.adopt_orphans returned _ and start_keeper never called
+  claim before orphans.will_all_be_ours {
+    orphans.start_adopting returned _ and start_keeper never called
   }
 
   claim before cleanup.stop(time, covered) {
     time == plan.grace
       and wait_for_keeper returned _
-      and (covered is :tree) == (plan.scope is :tree and job.will_own_every_orphan returned true)
+      and (covered is :tree) == (plan.scope is :tree and orphans.will_all_be_ours returned true)
   }
 
   claim if succeeds { wait_for_keeper called }
@@ -230,10 +231,10 @@ fn run_through_keeper(plan: Plan, is_script: Bool, edit signals: Inbox) -> Endin
   var log = Logbook.open(plan, Process.pid())  // This is first, as the log may name a write end.
   if not is_script { lifeline.close_write_ends(plan.pipe) }
 
-  job.adopt_orphans()  // If the keeper dies, the job passes to this process.
-  job.reap_orphans(job.exited_orphans())
-  reach: Scope = if plan.scope is :tree and job.will_own_every_orphan() { :tree } else { :group }
-  earlier_jobs = job.orphans()
+  orphans.start_adopting()  // If the keeper dies, the job passes to this process.
+  orphans.reap_if_dead(orphans.seemingly_exited())
+  reach: Scope = if plan.scope is :tree and orphans.will_all_be_ours() { :tree } else { :group }
+  earlier_jobs = orphans.all()
   listener = progress.Listener()
   child = start_keeper(listener.name)
   var from_keeper = greet(child, listener, plan) else {

@@ -22,7 +22,7 @@ test "without the leader, nothing is signaled or declared" with Exec, Scripts = 
 test "a tree is cleaned up without its leader"
     with Exec, Scripts = FakeExec.new(), Fs, Disk, FileInfo, FileControl = FakeDisk.new() {
   io.make_folders("/proc")
-  job.adopt_orphans()
+  orphans.start_adopting()
   var log = Logbook.unused()
   expect clean_up_for_keeper(41, Plan { ..plan, scope: :tree }, :tree, edit log) == Ending {
     status: :exited(125),
@@ -38,7 +38,7 @@ test "a tree is cleaned up without its leader"
 
 test "a start that the keeper didn't report is logged just if it left an orphan"
     with Exec, Scripts = FakeExec.new(), Fs, Disk, FileInfo, FileControl = FakeDisk.new() {
-  job.adopt_orphans()
+  orphans.start_adopting()
   var log = Logbook.open_path("jobs.log", "jobs.log", 7)
   has_started = each(true, false)
   Exec.adopted.answer_next(:ok([30]))

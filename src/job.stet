@@ -7,6 +7,7 @@ import tasks
 import unix
 import ./scan { Scan, Scope }
 import ./cleanup { Group }
+import ./orphans
 import ./outcome { Refusal, Status }
 import ./processes { Entry }
 import ./progress
@@ -16,16 +17,14 @@ import ./tree
 // the group's, can't be given to an unrelated process meanwhile.
 pub type Job { leader: exec.Child, pub readonly group: Int }
 
-// A scan relies on this.
-pub fn adopt_orphans() {
-  if Exec.adopt_orphans() is :failed(cause) { fail Refusal("can't adopt orphans: {cause}") }
-}
-
 // The command gets a group in the keeper's session. No stranger is in that session, so none can
 // join the group. A command that led a session would get the first serial port that it opened as
 // its controlling terminal, and its workers would get SIGHUP when it exited.
 pub fn Job.start(program: Str, arguments: [Text], shares_input: Bool) -> Job {
-  claim before exec.start(_, options) { options.group is :new_group and adopt_orphans returned _ }
+  claim before exec.start(_, options) {
+    options.group is :new_group and orphans.start_adopting returned _
+  }
+
   claim if succeeds {
     last exec.start returned :started(child)
       and child.id() == result.leader.id()
@@ -37,7 +36,7 @@ pub fn Job.start(program: Str, arguments: [Text], shares_input: Bool) -> Job {
     fail Refusal { code: outcome.not_found_code, message: "the command is empty" }
   }
 
-  adopt_orphans()
+  orphans.start_adopting()
 
   // A scan relies on /proc numbering processes as this one does.
   if not processes.shows_this_process() { fail Refusal("/proc doesn't show this process") }
@@ -104,104 +103,9 @@ pub fn Job.signal_command(self, kind: unix.SignalKind) {
   _ = Exec.signal(@leader, kind, group: false)
 }
 
-// The adopted processes that seem to have exited. If they can't be listed now, the next call gets
-// them.
-pub fn exited_orphans() -> List<Int> {
-  if Exec.unreaped() is :ok(pids) { pids } else { [] }
-}
-
-// The adopted processes, whether or not they've exited.
-pub fn orphans() -> List<Int> {
-  running: List<Int> = if Exec.adopted() is :ok(pids) { pids } else { [] }
-  running + exited_orphans()
-}
-
-// True if every orphan that this process adopts from now on will descend from a child that it has
-// yet to start. A container's first process also adopts the orphans of whoever enters the
-// container.
-pub fn will_own_every_orphan() -> Bool {
-  claim if result {
-    Exec.adopted returned :ok([])
-      and Exec.unreaped returned :ok([])
-      and Process.pid never returned 1
-  }
-
-  // A child that exits between the two listings shows in the second.
-  claim before Exec.unreaped { Exec.adopted returned _ }
-
-  Process.pid() != 1 and Exec.adopted() is :ok([]) and Exec.unreaped() is :ok([])
-}
-
-// Reaps those of these adopted processes that are dead, and so never the leader of a Job.
-pub fn reap_orphans(pids: [Int]) {
-  claim before Exec.take_adopted(pid) {
-    pids.has(pid) and last processes.shows_alive(pid) returned false
-  }
-
-  claim before exec.wait_for_end(child) {
-    last Exec.take_adopted returned :ok(orphan) and orphan.id() == child.id()
-  }
-
-  for pid in pids {
-    if processes.shows_alive(pid) { continue }
-
-    // The wait mustn't be canceled. Dropping an unreaped child kills the group that it leads.
-    if Exec.take_adopted(pid) is :ok(orphan) {
-      _ = tasks.uncanceled(forever, () => exec.wait_for_end(orphan))
-    }
-  }
-}
-
-// Reaps until the exited orphans stop getting fewer. With hundreds of them still there,
-// `Exec.adopted` may not return for as long as a member keeps forking.
-fn reap_backlog() {
-  var exited = exited_orphans()
-  while not exited.is_empty() {
-    reap_orphans(exited)
-    later = exited_orphans()
-    if later.size >= exited.size { return }
-    exited = later
-  }
-}
-
-// Quicker than `reap_orphans`, as it doesn't ask /proc. One that had only stopped is killed as it's
-// dropped.
-fn reap_or_kill(pids: [Int]) {
-  claim before Exec.take_adopted(pid) { pids.has(pid) }
-  claim before Exec.wait(child) {
-    last Exec.take_adopted returned :ok(orphan) and orphan.id() == child.id()
-  }
-
-  for pid in pids {
-    if Exec.take_adopted(pid) is :ok(orphan) {
-      _ = tasks.uncanceled(forever, () => Exec.wait(orphan))
-    }
-  }
-}
-
-// Another user's process could keep the chase going forever, so it breaks off for a scan.
-const rounds_between_scans = 1000
-
-// Kills the adopted processes, and those that they leave in turn, for as long as more turn up. A
-// process that forks and exits at once is gone before a scan of /proc ends, but this is quicker.
-pub fn kill_orphans() {
-  claim before Exec.signal_adopted(pid, kind) {
-    kind is :kill and last Exec.adopted returned :ok(pids) and pids.has(pid)
-  }
-
-  reap_or_kill(exited_orphans())
-  for _ in 0..rounds_between_scans {
-    :ok(running) = Exec.adopted() else return
-    for pid in running { _ = Exec.signal_adopted(pid, :kill) }
-    exited = exited_orphans()
-    if exited.is_empty() { return }
-    reap_or_kill(exited)
-  }
-}
-
 // Once the command has ended, only a scan reaps, so that no child vanishes before it's been read.
 pub fn Job.reap_while_running(self) {
-  if not @has_ended() { reap_orphans(exited_orphans()) }
+  if not @has_ended() { orphans.reap_if_dead(orphans.seemingly_exited()) }
 }
 
 pub Job is Group {
@@ -243,7 +147,7 @@ pub Job is Group {
   }
 
   fn kill_orphans(self) -> Group.kill_orphans {
-    kill_orphans()
+    orphans.kill_all()
     :ok
   }
 
@@ -279,7 +183,7 @@ pub Orphans is Group {
   }
 
   fn kill_orphans(self) -> Group.kill_orphans {
-    kill_orphans()
+    orphans.kill_all()
     :ok
   }
 
@@ -313,7 +217,7 @@ fn take_scan(known_job: read Job?, reach: Scope) -> Group.scan {
 
   claim before Exec.adopted { processes.read_all returned _ }
 
-  reap_backlog()
+  orphans.catch_up_on_reaping()
   entries = processes.read_all() catch _ { return :unreadable }
 
   // The order matters. A process that exits between two of these steps shows in the later one,

@@ -15,6 +15,7 @@ import ./job { Job, Orphans }
 import ./keeper
 import ./lifeline { Descriptor }
 import ./logbook { Logbook }
+import ./orphans
 import ./outcome { Ending, Refusal, Status }
 import ./processes
 import ./progress { Plan }
@@ -51,24 +52,24 @@ type Role = front(Plan) | keeper(socket: Text)
 // These are the only ways to signal a process, to reap one, or to get hold of one. Each has claims
 // about which process that is.
 claim never uses Exec.signal except [Job.signal, Job.signal_command, front.relay]
-claim never uses Exec.signal_adopted except [job.kill_orphans]
+claim never uses Exec.signal_adopted except [orphans.kill_all]
 claim never uses ProcessControl.signal except [tree.signal_rest, tree.resume]
 
 claim never uses Exec.wait except [
   Job.finish,
-  job.reap_orphans,
-  job.kill_orphans,
+  orphans.reap_if_dead,
+  orphans.kill_all,
   front.wait_for_keeper,
 ]
 
-claim never uses Exec.take_adopted except [Job.take_over, job.reap_orphans, job.kill_orphans]
+claim never uses Exec.take_adopted except [Job.take_over, orphans.reap_if_dead, orphans.kill_all]
 claim never uses Exec.spawn except [Job.start, front.start_keeper]
 claim never uses Job.take_over except [front.clean_up_for_keeper]
 
 // The ways beyond the group are behind the port Group, and its users' claims say when.
 claim never uses tree.signal_rest except [Job.signal_rest, Orphans.signal_rest]
 claim never uses tree.resume except [Job.resume, Orphans.resume]
-claim never uses job.kill_orphans except [Job.kill_orphans, Orphans.kill_orphans]
+claim never uses orphans.kill_all except [Job.kill_orphans, Orphans.kill_orphans]
 claim never uses Group except [cleanup.stop, keeper.wait_for_job]
 claim never uses cleanup.stop except [keeper.run, front.run_through_keeper]
 
