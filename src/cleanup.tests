@@ -3,7 +3,7 @@ import unix { FakeProcess }
 import ./fake_linux { FakeLinux, Simulated, is_orphaned, living }
 import ./helpers { job_group, keeper, process }
 
-with Group = FakeLinux { tether: keeper }, Process = FakeProcess { own_pid: keeper }
+with Members = FakeLinux { tether: keeper }, Process = FakeProcess { own_pid: keeper }
 
 type Seconds = Int where 0 <= it <= 12
 data Member { needs: Seconds, is_suspended: Bool = false, is_stuck: Bool = false }
@@ -19,7 +19,7 @@ fn group_of(members: [Member]) -> List<Simulated> {
 
 fn time_given() -> Duration {
   (some(asked_at), some(killed_at)) =
-    (Group.group_asked_at, Group.group_killed_at) else panic("both are sent")
+    (Members.group_asked_at, Members.group_killed_at) else panic("both are sent")
   killed_at - asked_at
 }
 
@@ -27,7 +27,7 @@ test "each member gets the time it needs, up to the grace period" (
   members: List<Member>,
   grace: Seconds,
 ) {
-  Group.job = group_of(members)
+  Members.job = group_of(members)
   report = stop(grace * 1s + 500ms, each(Scope.all))
   too_slow = members.count(member => member.is_stuck or member.needs > grace)
   needed = (members.map(member => member.needs).max() else 0) * 1s
@@ -43,41 +43,41 @@ test "each member gets the time it needs, up to the grace period" (
 
 test "with no grace period, the kill comes at once" {
   sim.set_max_delay(0ms)
-  Group.job = group_of([Member { needs: 1 }])
+  Members.job = group_of([Member { needs: 1 }])
   expect stop(0s, each(Scope.all)).is_finished()
   expect time_given() == 0s
 }
 
 test "a member that can't be killed is given up on after 30 s" {
-  Group.job = group_of([Member { needs: 0, is_stuck: true }])
+  Members.job = group_of([Member { needs: 0, is_stuck: true }])
   start = Clock.monotonic()
   expect stop(1s, each(Scope.all)).evidence?.survivors().size == 1
   expect 31s <= Clock.monotonic() - start < 32s
 }
 
 test "without /proc, the group gets its grace and is killed, and nothing is declared" {
-  Group.is_readable = false
+  Members.is_readable = false
   expect not stop(5s, each(Scope.all)).is_finished()
   expect time_given() >= 5s
 }
 
 test "a scan that fails is tried again" {
-  Group.scan.answer_next(each(:unreadable, :malformed))
+  Members.scan.answer_next(each(:unreadable, :malformed))
   expect stop(5s, each(Scope.all)).is_finished()
   expect time_given() < 1s
 }
 
-fn sent_to_rest() -> List<unix.SignalKind> { Group.signal_rest.calls.map(call => call.args.kind) }
+fn sent_to_rest() -> List<unix.SignalKind> { Members.signal_rest.calls.map(call => call.args.kind) }
 
 test "a group's cleanup signals nobody else" {
-  Group.job = group_of([Member { needs: 0, is_stuck: true }])
+  Members.job = group_of([Member { needs: 0, is_stuck: true }])
   _ = stop(1s, :group)
   expect sent_to_rest() == []
-  expect Group.kill_orphans never called
+  expect Members.kill_orphans never called
 }
 
 test "the rest of a tree are asked once, and killed for as long as any is alive" {
-  Group.job = group_of([Member { needs: 0, is_stuck: true }])
+  Members.job = group_of([Member { needs: 0, is_stuck: true }])
   _ = stop(1s, :tree)
   sent = sent_to_rest()
   expect sent[..2] == [:term, :cont]
@@ -85,28 +85,28 @@ test "the rest of a tree are asked once, and killed for as long as any is alive"
 }
 
 test "a tree's orphans are killed even if no scan succeeds" {
-  Group.job = [Simulated { entry: process(20, group: 20) }]
-  Group.is_readable = false
+  Members.job = [Simulated { entry: process(20, group: 20) }]
+  Members.is_readable = false
   expect not stop(1s, :tree).is_finished()
-  expect Group.kill_orphans.calls.size > 100
-  expect not Group.job[0].entry.is_living()
+  expect Members.kill_orphans.calls.size > 100
+  expect not Members.job[0].entry.is_living()
 }
 
 test "a leader that has left its group is asked once and killed, even if no scan succeeds" {
-  Group.job = [Simulated { entry: process(job_group, 'T', group: keeper), needs: 1h }]
-  Group.is_readable = each(true, false)
+  Members.job = [Simulated { entry: process(job_group, 'T', group: keeper), needs: 1h }]
+  Members.is_readable = each(true, false)
   _ = stop(1s, each(Scope.all))
-  [leader] = Group.job else panic("nobody forks")
+  [leader] = Members.job else panic("nobody forks")
   expect leader.requests == 1 and not leader.ran_unasked and not leader.entry.is_living()
 }
 
 test "a scan that fails, or lacks a parent, doesn't cost the rest their request" {
   stray = process(7, parent: 8, group: 7)
   torn = Scan { group: job_group, entries: [stray], roots: [], reach: :tree }
-  Group.job = group_of([Member { needs: 1 }, Member { needs: 1 }])
-  Group.scan.answer_next(each(:unreadable, :taken(torn)))
+  Members.job = group_of([Member { needs: 1 }, Member { needs: 1 }])
+  Members.scan.answer_next(each(:unreadable, :taken(torn)))
   expect stop(5s, :tree).is_finished()
-  expect Group.signal_rest.calls[0].args.seen.survivors().size == 2
+  expect Members.signal_rest.calls[0].args.seen.survivors().size == 2
 }
 
 test "a step that a wrapper begins, if it has to be woken first, is asked too" {
@@ -115,10 +115,10 @@ test "a step that a wrapper begins, if it has to be woken first, is asked too" {
   step = Entry { ..wrapper, pid: 8, state: 'R', parent: 7 }
   asleep = Scan { group: job_group, entries: [leader, wrapper], roots: [6], reach: :tree }
   awake = Scan { ..asleep, entries: [leader, Entry { ..wrapper, state: 'S' }, step] }
-  Group.scan.answer_next(:taken(asleep))
-  Group.scan.answer_next(:taken(awake))
+  Members.scan.answer_next(:taken(asleep))
+  Members.scan.answer_next(:taken(awake))
   _ = stop(5s, :tree)
-  expect Group.signal_rest(awake, :term) called
+  expect Members.signal_rest(awake, :term) called
 }
 
 // A process forks its children, and makes a group or a session either before or after that.
@@ -161,10 +161,12 @@ fn check_stop(forks: [Fork], reach: Scope, tether: Int) {
   var job = job_from(forks)
   if edit job.first() is some(command) { command.entry.parent = tether }
   at_first = living(tether, job)
-  with Group = FakeLinux { tether, job }, Process = FakeProcess { own_pid: tether } {
+  with Members = FakeLinux { tether, job }, Process = FakeProcess { own_pid: tether } {
     expect stop(10ms, reach).is_finished()
-    expect Group.orphans_killed == 0  // Nobody forks, so the first round of SIGKILL misses nobody.
-    for simulated in Group.job {
+
+    // Nobody forks, so the first round of SIGKILL misses nobody.
+    expect Members.orphans_killed == 0
+    for simulated in Members.job {
       is_member = reach is :tree or simulated.entry.group == job_group
       expect simulated.requests == if is_member { 1 } else { 0 }
       if simulated.ran_unasked {
@@ -175,8 +177,8 @@ fn check_stop(forks: [Fork], reach: Scope, tether: Int) {
 
     // Without `--tree`, nobody may be resumed first, so only the keeper's session is safe.
     if reach is :tree
-        or (tether == keeper and not Group.job.any(simulated => simulated.is_elsewhere)) {
-      expect not Group.has_sent_hangup
+        or (tether == keeper and not Members.job.any(simulated => simulated.is_elsewhere)) {
+      expect not Members.has_sent_hangup
     }
   }
 }

@@ -1,9 +1,9 @@
 // A model of a job on Linux, which the cleanup is tested against.
 import unix
-import ./scan { Scan, Scope }
-import ./cleanup { Group }
 import ./helpers { job_group, process }
+import ./members { Members }
 import ./processes { Entry }
+import ./scan { Scan, Scope }
 
 pub data Simulated {
   entry: Entry,
@@ -100,20 +100,20 @@ fn FakeLinux.send(edit self, targets: [Entry], kind: unix.SignalKind) {
   @let_job_run()
 }
 
-pub FakeLinux is Group {
-  fn signal(edit self, kind: unix.SignalKind) {
+pub FakeLinux is Members {
+  fn signal_group(edit self, kind: unix.SignalKind) {
     if kind is :term { @group_asked_at = Clock.monotonic() }
     if kind is :kill { @group_killed_at = Clock.monotonic() }
     @send(living(@tether, @job).filter(entry => entry.group == job_group), kind)
   }
 
-  fn signal_stray_leader(edit self, kind: unix.SignalKind) -> Group.signal_stray_leader {
+  fn signal_stray_leader(edit self, kind: unix.SignalKind) -> Members.signal_stray_leader {
     leader = living(@tether, @job).filter(entry => entry.pid == job_group)
     @send(leader.filter(entry => entry.group != job_group), kind)
     :ok
   }
 
-  fn signal_rest(edit self, seen: Scan, kind: unix.SignalKind) -> Group.signal_rest {
+  fn signal_rest(edit self, seen: Scan, kind: unix.SignalKind) -> Members.signal_rest {
     for entry in seen.family() {
       if entry.group != job_group { @send([entry], kind) }
     }
@@ -121,12 +121,12 @@ pub FakeLinux is Group {
     :ok
   }
 
-  fn resume(edit self, _seen: Scan, chosen: [Entry]) -> Group.resume {
+  fn resume(edit self, _seen: Scan, chosen: [Entry]) -> Members.resume {
     for entry in chosen { @send([entry], :cont) }
     :ok
   }
 
-  fn kill_orphans(edit self) -> Group.kill_orphans {
+  fn kill_orphans(edit self) -> Members.kill_orphans {
     orphans =
       living(@tether, @job).filter(entry => entry.parent == @tether and entry.pid != job_group)
     @orphans_killed += orphans.size
@@ -134,7 +134,7 @@ pub FakeLinux is Group {
     :ok
   }
 
-  fn scan(edit self, reach: Scope) -> Group.scan {
+  fn scan(edit self, reach: Scope) -> Members.scan {
     if not @is_readable { return :unreadable }
     @let_job_run()
     entries = all_entries(@tether, @job)

@@ -5,16 +5,17 @@ import exec
 import sockets
 import tasks
 import unix
-import ./scan { Scope }
-import ./cleanup { Group }
+import ./cleanup
 import ./inbox { Inbox }
 import ./job { Job }
 import ./lifeline
 import ./logbook { Logbook }
+import ./members { Members, RealMembers }
 import ./orphans
 import ./outcome { Ending, Outcome, Refusal, Status }
 import ./processes
 import ./progress { Plan }
+import ./scan { Scope }
 
 fn start_keeper(socket: Str) -> exec.ChildId {
   // The keeper's command line is just its name, so `pkill -f` can't take it for a part of the job.
@@ -134,7 +135,7 @@ fn clean_up_without_leader(grace: Duration, reach: Scope, edit log: Logbook) -> 
 
   if reach is :group { return lost_job }
   log.add(outcome.opening_messages(:keeper_died, :tree))
-  report = with Group = job.Orphans {} { cleanup.stop(grace, :tree) }
+  report = with Members = RealMembers { job: none } { cleanup.stop(grace, :tree) }
   Outcome { cause: :keeper_died, command: none, cleanup: report, scope: :tree }.ending()
 }
 
@@ -155,7 +156,7 @@ fn clean_up_for_keeper(leader_pid: Int, plan: Plan, reach: Scope, edit log: Logb
   running =
     Job.take_over(leader_pid) else return clean_up_without_leader(plan.grace, reach, edit log)
   log.add(outcome.opening_messages(:keeper_died, reach))
-  report = with Group = running { cleanup.stop(plan.grace, reach) }
+  report = with Members = RealMembers { job: running } { cleanup.stop(plan.grace, reach) }
   command = running.finish()
   Outcome { cause: :keeper_died, command, cleanup: report, scope: plan.scope }.ending()
 }

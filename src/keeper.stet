@@ -3,14 +3,15 @@ import exec
 import sockets
 import tasks
 import unix
-import ./scan { Scope, shows_nobody_alive }
-import ./cleanup { Group }
+import ./cleanup
 import ./inbox { stop_signals }
 import ./job { Job }
 import ./lifeline { Descriptor, Lifeline }
 import ./logbook { Logbook }
+import ./members { Members, RealMembers }
 import ./outcome { Cause, Outcome }
 import ./progress { Plan }
+import ./scan { Scope, shows_nobody_alive }
 import ./watched { Pid, Watched }
 
 // The job may run only while all of these last.
@@ -82,14 +83,14 @@ fn wait_for_job(running: Job, linger: Duration, scope: Scope) -> Cause {
   claim before cleanup.wait_until_clear(_) { Job.wait_for_command returned _ }
 
   // Lingering harms nobody.
-  claim Group.signal never called
-    and Group.signal_stray_leader never called
-    and Group.signal_rest never called
-    and Group.resume never called
-    and Group.kill_orphans never called
+  claim Members.signal_group never called
+    and Members.signal_stray_leader never called
+    and Members.signal_rest never called
+    and Members.resume never called
+    and Members.kill_orphans never called
 
   running.wait_for_command()
-  with Group = running {
+  with Members = RealMembers { job: running } {
     is_clear = cleanup.wait_until_clear(linger, scope) is some(seen) and seen.is_clear()
     if is_clear { :job_ended } else { :left_behind }
   }
@@ -211,7 +212,7 @@ pub fn run(
   log.add_start(plan.program)
   cause = watch(running, ties, signals, plan.linger, plan.scope)
   log.add(outcome.opening_messages(cause, plan.scope))
-  report = with Group = running { cleanup.stop(plan.grace, plan.scope) }
+  report = with Members = RealMembers { job: running } { cleanup.stop(plan.grace, plan.scope) }
   to_front.send(:in_transition)
   Outcome { cause, command: running.finish(), cleanup: report, scope: plan.scope }
 }

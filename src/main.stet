@@ -8,13 +8,14 @@ import sockets
 import system
 import tasks
 import unix
-import ./cleanup { Group }
+import ./cleanup
 import ./front
 import ./inbox { Inbox }
-import ./job { Job, Orphans }
+import ./job { Job }
 import ./keeper
 import ./lifeline { Descriptor }
 import ./logbook { Logbook }
+import ./members { Members, RealMembers }
 import ./orphans
 import ./outcome { Ending, Refusal, Status }
 import ./processes
@@ -51,7 +52,7 @@ type Role = front(Plan) | keeper(socket: Text)
 
 // These are the only ways to signal a process, to reap one, or to get hold of one. Each has claims
 // about which process that is.
-claim never uses Exec.signal except [Job.signal, Job.signal_command, front.relay]
+claim never uses Exec.signal except [Job.signal_group, Job.signal_command, front.relay]
 claim never uses Exec.signal_adopted except [orphans.kill_all]
 claim never uses ProcessControl.signal except [tree.signal_rest, tree.resume]
 
@@ -66,11 +67,13 @@ claim never uses Exec.take_adopted except [Job.take_over, orphans.reap_if_dead, 
 claim never uses Exec.spawn except [Job.start, front.start_keeper]
 claim never uses Job.take_over except [front.clean_up_for_keeper]
 
-// The ways beyond the group are behind the port Group, and its users' claims say when.
-claim never uses tree.signal_rest except [Job.signal_rest, Orphans.signal_rest]
-claim never uses tree.resume except [Job.resume, Orphans.resume]
-claim never uses orphans.kill_all except [Job.kill_orphans, Orphans.kill_orphans]
-claim never uses Group except [cleanup.stop, keeper.wait_for_job]
+// The signals of a cleanup are behind the port Members, and its users' claims say when.
+claim never uses Job.signal_group except [RealMembers.signal_group]
+claim never uses Job.signal_stray_leader except [RealMembers.signal_stray_leader]
+claim never uses tree.signal_rest except [RealMembers.signal_rest]
+claim never uses tree.resume except [RealMembers.resume]
+claim never uses orphans.kill_all except [RealMembers.kill_orphans]
+claim never uses Members except [cleanup.stop, keeper.wait_for_job]
 claim never uses cleanup.stop except [keeper.run, front.run_through_keeper]
 
 claim never uses Signals.received except [Inbox.next, keeper.wait_for_stop_signal]

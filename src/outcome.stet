@@ -1,8 +1,8 @@
 // How a run ended, and how the tether passes that on to the script.
 import unix
-import ./scan { Scope, shows_nobody_alive }
 import ./cleanup { Report }
 import ./processes { Entry }
+import ./scan { Scope, shows_nobody_alive }
 
 // The tether's own exit codes. They follow timeout(1) and the shells.
 pub const left_behind_code: u8 = 122

@@ -1,5 +1,5 @@
-import ./scan { Scan }
 import ./helpers { process }
+import ./scan { Scan }
 
 const stuck = process(11, 'D', name: "fit")
 

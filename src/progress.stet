@@ -11,9 +11,9 @@ import json { Json }
 import net
 import sockets
 import time
-import ./scan { Scope }
 import ./lifeline { Descriptor }
 import ./outcome { Refusal, Status }
+import ./scan { Scope }
 import ./watched { Pid }
 
 // This variable gives the keeper the socket's name.

@@ -1,7 +1,7 @@
 // Signals this process's descendants one by one, which `--tree` needs for those outside the group.
 import unix
-import ./scan { Scan }
 import ./processes { Entry }
+import ./scan { Scan }
 
 // Returns none if that very process is gone, or can't be read just now.
 fn read_again(pid: Int, start_time: Int) -> Entry? {
