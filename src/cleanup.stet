@@ -1,7 +1,7 @@
 // Stops a job's members, and gathers the evidence that it has stopped.
 import tasks
 import unix
-import ./members { Members }
+import ./members { Members, Outsiders }
 import ./processes { Entry }
 import ./scan { Scan, Scope, is_dead, is_member, shows_nobody_alive }
 
@@ -35,13 +35,17 @@ fn sleep_through(time: Duration) -> Bool {
 }
 
 // Scans until no member is alive or `limit` has passed, and returns the last scan. With
-// `kills_rest`, it kills the orphans before each scan, and then the descendants that it finds.
-pub fn wait_until_clear(limit: Duration, reach: Scope, kills_rest: Bool = false) -> Scan? {
-  claim before Members.signal_rest(seen, kind) {
-    kills_rest and kind is :kill and last Members.scan returned :taken(taken) and taken == seen
+// `keeps_killing`, it kills the orphans before each scan, and then the descendants that it finds.
+pub fn wait_until_clear(limit: Duration, reach: Scope, keeps_killing: Bool = false) -> Scan? {
+  claim never uses Members except [Members.scan, Members.signal_outsiders, Members.kill_orphans]
+  claim before Members.kill_orphans { keeps_killing }
+  claim before Members.signal_outsiders(outsiders, kind) {
+    keeps_killing
+      and kind is :kill
+      and last Members.scan returned :taken(seen)
+      and outsiders == :descendants(seen)
   }
 
-  claim before Members.kill_orphans { kills_rest }
   claim if result is some(seen) { seen.reach == reach }
   claim if result is some(seen) { last Members.scan returned :taken(taken) and taken == seen }
 
@@ -58,22 +62,20 @@ pub fn wait_until_clear(limit: Duration, reach: Scope, kills_rest: Bool = false)
   start = Clock.monotonic()
   var pause = first_pause
   loop {
-    if kills_rest { _ = Members.kill_orphans() }
+    if keeps_killing { _ = Members.kill_orphans() }
     left = limit - (Clock.monotonic() - start)
     seen: Scan? = if Members.scan(reach) is :taken(taken) { taken } else { none }
     if left <= 0s or (seen is some(found) and found.is_clear()) { return seen }
-    if kills_rest and seen is some(found) { _ = Members.signal_rest(found, :kill) }
+    if keeps_killing and seen is some(found) {
+      _ = Members.signal_outsiders(:descendants(found), :kill)
+    }
+
     if not sleep_through(min(pause, left)) { return seen }
     pause = min(pause * 2, longest_pause)
   }
 }
 
-spec fn is_living_members(members: [Entry], latest: Scan?) -> Bool {
-  seen = latest else return members.size == 0
-  members == seen.entries.filter(entry => is_member(entry, seen) and not is_dead(entry))
-}
-
-// Finds who is to be asked to stop. They get only one request, so a poor scan is tried again.
+// A tree's members get only one request, so a poor scan is tried again.
 fn scan_before_asking() -> Scan? {
   claim match result {
     some(seen) => Members.scan(:tree) returned :taken(seen)
@@ -90,131 +92,154 @@ fn scan_before_asking() -> Scan? {
   latest
 }
 
-fn signal_members(kind: unix.SignalKind, rest: Scan?) {
-  claim before Members.signal_rest(seen, sent) {
-    seen == rest and sent == kind and Members.signal_group(kind) returned _
-  }
-
-  Members.signal_group(kind)
-  if rest is some(seen) {
-    _ = Members.signal_rest(seen, kind)
-  } else {
-    _ = Members.signal_stray_leader(kind)
-  }
-}
-
 // Resumes those who could get SIGHUP if a parent died of its request while they were suspended.
-// Returns who is to be asked to stop.
-fn wake_exposed() -> Scan? {
-  seen = try scan_before_asking()
-  exposed = seen.exposed_to_hangup(Process.identity().session)
-  if exposed.is_empty() { return seen }
-  _ = Members.resume(seen, exposed)
-
-  // A wrapper that was suspended may now begin its next step, which has to be asked too.
-  if exposed.any(entry => entry.state == 'T') { scan_before_asking() else seen } else { seen }
-}
-
-pub fn stop(grace: Duration, reach: Scope) -> Report {
-  claim result.reach == reach and if result.evidence is some(seen) { seen.reach == reach }
-
-  // Only a tree is signaled beyond its group and leader, and each signal goes to the group first.
-  claim before Members.signal_rest(_, kind) {
-    reach is :tree and last Members.signal_group(sent) returned _ and sent == kind
-  }
-
-  claim before Members.signal_stray_leader(kind) {
-    last Members.signal_group(sent) returned _ and sent == kind
-  }
-
-  claim before Members.kill_orphans { reach is :tree and Members.signal_group(:kill) returned _ }
-
-  // The rest are asked once, and are found first, so no helper that starts in answer is asked.
-  claim Members.signal_rest(_, :term).calls.size <= 1
-  claim before scan_before_asking { Members.signal_group(:term) never called }
-  claim before Members.signal_rest(seen, kind) {
-    kind is :kill
-      or (last scan_before_asking returned latest and latest == seen)
-      or (last scan_before_asking returned none and scan_before_asking returned some(seen))
-  }
-
-  claim if reach is :tree { scan_before_asking called }
-  claim scan_before_asking never returned some(_)
-    or (Members.signal_rest(_, :term) called and Members.signal_rest(_, :cont).calls.size == 1)
-
-  // The request is already waiting for a suspended member when it next runs.
-  claim before Members.signal_group(kind) {
-    if kind == :cont { Members.signal_group(:term) returned _ }
-  }
-
-  claim before Members.signal_stray_leader(kind) {
-    if kind == :cont { Members.signal_stray_leader(:term) returned _ }
-  }
-
-  claim before Members.signal_rest(seen, kind) {
-    if kind == :cont { Members.signal_rest(seen, :term) returned _ }
-  }
-
-  // The exception is a tree's members that are exposed to SIGHUP, who are woken before any request.
-  claim before Members.resume(seen, chosen) {
-    reach is :tree
-      and Members.signal_group never called
-      and last scan_before_asking returned some(latest)
-      and latest == seen
+// Returns true if any of them was seen to be suspended.
+fn wake_exposed(seen: Scan) -> Bool {
+  claim before Members.resume(given, chosen) {
+    given == seen
       and last Process.identity returned own
       and Scan.exposed_to_hangup(seen, own.session) returned chosen
   }
 
-  claim before Members.signal_group(_) {
-    if scan_before_asking returned some(_) {
-      any Scan.exposed_to_hangup returned exposed {
-        exposed.is_empty() or Members.resume(_, exposed) returned _
-      }
+  claim any Scan.exposed_to_hangup returned exposed {
+    exposed.is_empty() or Members.resume(_, exposed) returned _
+  }
+
+  exposed = seen.exposed_to_hangup(Process.identity().session)
+  if not exposed.is_empty() { _ = Members.resume(seen, exposed) }
+  exposed.any(entry => entry.state == 'T')
+}
+
+fn signal_members(outsiders: Outsiders, kind: unix.SignalKind) {
+  claim before Members.signal_outsiders(given, sent) {
+    given == outsiders and sent == kind and Members.signal_group(kind) returned _
+  }
+
+  Members.signal_group(kind)
+  _ = Members.signal_outsiders(outsiders, kind)
+}
+
+// Everyone gets one SIGTERM and then one SIGCONT, so a suspended member finds the request waiting.
+fn send_request(outsiders: Outsiders) {
+  claim Members.signal_outsiders(_, :term).calls.size == 1
+  claim Members.signal_outsiders(_, :cont).calls.size == 1
+  claim before Members.signal_group(kind) {
+    kind is :term or (kind is :cont and Members.signal_group(:term) returned _)
+  }
+
+  claim before Members.signal_outsiders(given, kind) {
+    given == outsiders
+      and (kind is :term or (kind is :cont and Members.signal_outsiders(given, :term) returned _))
+  }
+
+  signal_members(outsiders, :term)
+  signal_members(outsiders, :cont)
+}
+
+// Chooses who is asked to stop, and asks them.
+fn ask_to_stop(reach: Scope) {
+  claim never uses Members except [scan_before_asking, wake_exposed, send_request]
+  claim send_request.calls.size == 1
+
+  // A tree's members are found first, so no helper that starts in answer is asked.
+  claim if reach is :tree { scan_before_asking called }
+  claim before scan_before_asking { send_request never called }
+  claim before send_request(outsiders) {
+    match outsiders {
+      :stray_leader => scan_before_asking never returned some(_)
+      :descendants(seen) => scan_before_asking returned some(seen)
+        and last scan_before_asking returned latest
+        and (latest is none or latest == seen)
     }
   }
 
+  // Only those that are exposed to SIGHUP are woken before the request.
+  claim before wake_exposed(seen) {
+    send_request never called and last scan_before_asking returned latest and latest == seen
+  }
+
+  claim before send_request(outsiders) { outsiders is :stray_leader or wake_exposed returned _ }
+
+  if reach is :group { return send_request(:stray_leader) }
+
+  // If no scan succeeds, the leader is the only outsider that can be found.
+  first = scan_before_asking() else return send_request(:stray_leader)
+  was_any_suspended = wake_exposed(first)
+
+  // A wrapper that was suspended may now begin its next step, which has to be asked too.
+  second = if was_any_suspended { scan_before_asking() } else { none }
+  send_request(:descendants(second else first))
+}
+
+// Kills whoever is left, and returns the evidence of what became of them.
+fn kill(reach: Scope, before_kill: Scan?) -> Scan? {
+  claim Members.resume never called
+  claim before Members.signal_outsiders(_, kind) { kind is :kill }
+  claim before Members.kill_orphans { Members.signal_group(:kill) returned _ }
+
+  // The killed get 30 s to go, before the cleanup gives up on them.
+  claim after Members.signal_group(_) returned _ {
+    Members.scan called and last wait_until_clear(30s) returned evidence and evidence == result
+  }
+
+  // This is sent even if the group looks clear. It reaches the whole group in one step, which a
+  // scan can't, and nobody in it forks afterward. The rest may, so they're killed at every scan.
+  outsiders: Outsiders = match (reach, before_kill) {
+    (:group, _) => :stray_leader
+    (:tree, some(seen)) => :descendants(seen)
+    (:tree, none) => :stray_leader  // The scan failed, so the rest have to wait for the next.
+  }
+
+  signal_members(outsiders, :kill)
+  wait_until_clear(wait_after_kill, reach, keeps_killing: reach is :tree)
+}
+
+spec fn is_living_members(members: [Entry], latest: Scan?) -> Bool {
+  seen = latest else return members.size == 0
+  members == seen.entries.filter(entry => is_member(entry, seen) and not is_dead(entry))
+}
+
+pub fn stop(grace: Duration, reach: Scope) -> Report {
   // The group is always asked, woken and killed, in that order, whatever /proc shows.
   claim Members.signal_group.calls.map(call => call.args.kind) == [:term, :cont, :kill]
+
+  // Each signal goes to the group first, and only a tree is signaled beyond its group and leader.
+  claim before Members.signal_outsiders(outsiders, kind) {
+    last Members.signal_group(sent) returned _
+      and sent == kind
+      and (reach is :tree or outsiders is :stray_leader)
+  }
+
+  claim if reach is :group {
+    Members.resume never called and Members.kill_orphans never called
+  }
+
+  // There are just three steps: the request, a grace period with no signals, and the kill.
+  claim never uses Members except [ask_to_stop, wait_until_clear, kill]
+  claim ask_to_stop.calls.size == 1 and ask_to_stop(reach) called
+  claim before wait_until_clear(_, _, keeps_killing) {
+    ask_to_stop returned _ and (not keeps_killing or Members.signal_group(:kill) returned _)
+  }
+
   claim before Members.signal_group(kind) {
-    if kind == :kill { wait_until_clear(grace) returned _ }
+    if kind == :kill {
+      wait_until_clear(grace) returned _ and wait_until_clear.calls.size == 1
+    }
   }
 
-  claim before wait_until_clear(_, _, _) { Members.signal_group(:cont) called }
-
-  // The evidence is a real scan, the latest, and from after the kill.
-  claim after Members.signal_group(kind) returned _ {
-    if kind == :kill { Members.scan called }
-  }
-
-  claim if result.evidence is some(seen) {
-    last Members.scan returned :taken(taken) and taken == seen
-  }
-
-  // The members that are reported as killed are the living ones in the last scan before the kill.
-  claim before Members.signal_group(kind) {
-    if kind == :kill { wait_until_clear.calls.size == 1 }
-  }
-
+  // Those that are reported as killed are the living members in the last scan before the kill.
   claim any wait_until_clear(limit) returned latest {
     limit == grace and is_living_members(result.killed, latest)
   }
 
-  // The killed get 30 s to go, before the cleanup gives up on them.
-  claim after Members.signal_group(kind) returned _ {
-    if kind == :kill {
-      last wait_until_clear(30s) returned latest and latest == result.evidence
-    }
+  // The evidence is the latest scan, which is from after the kill.
+  claim result.reach == reach and last kill returned evidence and evidence == result.evidence
+  claim if result.evidence is some(seen) {
+    seen.reach == reach and last Members.scan returned :taken(taken) and taken == seen
   }
 
-  is_tree = reach is :tree
-  to_ask = if is_tree { wake_exposed() } else { none }
-  signal_members(:term, to_ask)
-  signal_members(:cont, to_ask)  // A suspended member now finds the request waiting.
+  ask_to_stop(reach)
   before_kill = wait_until_clear(grace, reach)
-
-  // This is sent even if the group looks clear. It reaches the whole group in one step, which a
-  // scan can't, and nobody in it forks afterward. The rest may, so they're killed at every scan.
-  signal_members(:kill, rest: if is_tree { before_kill } else { none })
-  evidence = wait_until_clear(wait_after_kill, reach, kills_rest: is_tree)
+  evidence = kill(reach, before_kill)
   Report { killed: before_kill?.survivors() else [], evidence, reach }
 }

@@ -67,19 +67,22 @@ test "a scan that fails is tried again" {
   expect time_given() < 1s
 }
 
-fn sent_to_rest() -> List<unix.SignalKind> { Members.signal_rest.calls.map(call => call.args.kind) }
+fn sent_to_descendants() -> List<unix.SignalKind> {
+  calls = Members.signal_outsiders.calls.filter(call => call.args.outsiders is :descendants(_))
+  calls.map(call => call.args.kind)
+}
 
 test "a group's cleanup signals nobody else" {
   Members.job = group_of([Member { needs: 0, is_stuck: true }])
   _ = stop(1s, :group)
-  expect sent_to_rest() == []
+  expect sent_to_descendants() == []
   expect Members.kill_orphans never called
 }
 
 test "the rest of a tree are asked once, and killed for as long as any is alive" {
   Members.job = group_of([Member { needs: 0, is_stuck: true }])
   _ = stop(1s, :tree)
-  sent = sent_to_rest()
+  sent = sent_to_descendants()
   expect sent[..2] == [:term, :cont]
   expect sent.size > 100 and sent[2..].all(kind => kind is :kill)
 }
@@ -106,7 +109,8 @@ test "a scan that fails, or lacks a parent, doesn't cost the rest their request"
   Members.job = group_of([Member { needs: 1 }, Member { needs: 1 }])
   Members.scan.answer_next(each(:unreadable, :taken(torn)))
   expect stop(5s, :tree).is_finished()
-  expect Members.signal_rest.calls[0].args.seen.survivors().size == 2
+  expect Members.signal_outsiders.calls[0].args.outsiders is :descendants(seen)
+    and seen.survivors().size == 2
 }
 
 test "a step that a wrapper begins, if it has to be woken first, is asked too" {
@@ -118,7 +122,7 @@ test "a step that a wrapper begins, if it has to be woken first, is asked too" {
   Members.scan.answer_next(:taken(asleep))
   Members.scan.answer_next(:taken(awake))
   _ = stop(5s, :tree)
-  expect Members.signal_rest(awake, :term) called
+  expect Members.signal_outsiders(:descendants(awake), :term) called
 }
 
 // A process forks its children, and makes a group or a session either before or after that.

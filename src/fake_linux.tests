@@ -1,7 +1,7 @@
 // A model of a job on Linux, which the cleanup is tested against.
 import unix
 import ./helpers { job_group, process }
-import ./members { Members }
+import ./members { Members, Outsiders }
 import ./processes { Entry }
 import ./scan { Scan, Scope }
 
@@ -107,14 +107,17 @@ pub FakeLinux is Members {
     @send(living(@tether, @job).filter(entry => entry.group == job_group), kind)
   }
 
-  fn signal_stray_leader(edit self, kind: unix.SignalKind) -> Members.signal_stray_leader {
-    leader = living(@tether, @job).filter(entry => entry.pid == job_group)
-    @send(leader.filter(entry => entry.group != job_group), kind)
-    :ok
-  }
+  fn signal_outsiders(
+    edit self,
+    outsiders: Outsiders,
+    kind: unix.SignalKind,
+  ) -> Members.signal_outsiders {
+    found = match outsiders {
+      :stray_leader => living(@tether, @job).filter(entry => entry.pid == job_group)
+      :descendants(seen) => seen.family()
+    }
 
-  fn signal_rest(edit self, seen: Scan, kind: unix.SignalKind) -> Members.signal_rest {
-    for entry in seen.family() {
+    for entry in found {
       if entry.group != job_group { @send([entry], kind) }
     }
 

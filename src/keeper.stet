@@ -84,8 +84,7 @@ fn wait_for_job(running: Job, linger: Duration, scope: Scope) -> Cause {
 
   // Lingering harms nobody.
   claim Members.signal_group never called
-    and Members.signal_stray_leader never called
-    and Members.signal_rest never called
+    and Members.signal_outsiders never called
     and Members.resume never called
     and Members.kill_orphans never called
 

@@ -54,7 +54,7 @@ type Role = front(Plan) | keeper(socket: Text)
 // about which process that is.
 claim never uses Exec.signal except [Job.signal_group, Job.signal_command, front.relay]
 claim never uses Exec.signal_adopted except [orphans.kill_all]
-claim never uses ProcessControl.signal except [tree.signal_rest, tree.resume]
+claim never uses ProcessControl.signal except [tree.signal_outsiders, tree.resume]
 
 claim never uses Exec.wait except [
   Job.finish,
@@ -69,8 +69,8 @@ claim never uses Job.take_over except [front.clean_up_for_keeper]
 
 // The signals of a cleanup are behind the port Members, and its users' claims say when.
 claim never uses Job.signal_group except [RealMembers.signal_group]
-claim never uses Job.signal_stray_leader except [RealMembers.signal_stray_leader]
-claim never uses tree.signal_rest except [RealMembers.signal_rest]
+claim never uses Job.signal_stray_leader except [RealMembers.signal_outsiders]
+claim never uses tree.signal_outsiders except [RealMembers.signal_outsiders]
 claim never uses tree.resume except [RealMembers.resume]
 claim never uses orphans.kill_all except [RealMembers.kill_orphans]
 claim never uses Members except [cleanup.stop, keeper.wait_for_job]

@@ -7,10 +7,14 @@ import ./scan { Scan, Scope }
 import ./scanner
 import ./tree
 
+// Who gets a signal after the group has had it.
+pub type Outsiders =
+  | stray_leader       // Just the command, if it has moved to another group.
+  | descendants(Scan)  // All that this scan shows outside the group, including a stray leader.
+
 pub port Members {
   signal_group(kind: unix.SignalKind)
-  signal_stray_leader(kind: unix.SignalKind) within forever
-  signal_rest(seen: Scan, kind: unix.SignalKind) within forever
+  signal_outsiders(outsiders: Outsiders, kind: unix.SignalKind) within forever
   resume(seen: Scan, chosen: [Entry]) within forever
   kill_orphans() within forever
   scan(reach: Scope) within forever -> taken(Scan) | unreadable
@@ -28,17 +32,21 @@ pub RealMembers is Members {
     if @job is some(known) { known.signal_group(kind) }
   }
 
-  fn signal_stray_leader(self, kind: unix.SignalKind) -> Members.signal_stray_leader {
-    claim before Job.signal_stray_leader(_, sent) { sent == kind }
+  fn signal_outsiders(
+    self,
+    outsiders: Outsiders,
+    kind: unix.SignalKind,
+  ) -> Members.signal_outsiders {
+    claim before Job.signal_stray_leader(_, sent) { outsiders is :stray_leader and sent == kind }
+    claim before tree.signal_outsiders(seen, sent) {
+      outsiders == :descendants(seen) and sent == kind
+    }
 
-    if @job is some(known) { known.signal_stray_leader(kind) }
-    :ok
-  }
+    match outsiders {
+      :stray_leader => if @job is some(known) { known.signal_stray_leader(kind) }
+      :descendants(seen) => tree.signal_outsiders(seen, kind)
+    }
 
-  fn signal_rest(self, seen: Scan, kind: unix.SignalKind) -> Members.signal_rest {
-    claim before tree.signal_rest(given, sent) { given == seen and sent == kind }
-
-    tree.signal_rest(seen, kind)
     :ok
   }
 

@@ -72,7 +72,7 @@ fn send(admitted: Entry, kind: unix.SignalKind) {
 
 // Follows a signal to the group, and takes it to the rest of the descendants that were `seen`.
 // Parents come first, or a wrapper could see one step end and begin its next.
-pub fn signal_rest(seen: Scan, kind: unix.SignalKind) {
+pub fn signal_outsiders(seen: Scan, kind: unix.SignalKind) {
   claim before ProcessControl.signal_exact(pid, start_time, sent) {
     sent == kind
       and last Kin.admit(_, entry) returned some(now)

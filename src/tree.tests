@@ -22,7 +22,7 @@ fn scan_before(scanned: [Entry], now: [Entry]) -> Scan {
 
 // Returns who is signaled, in order.
 fn signaled(scanned: [Entry], now: [Entry], kind: unix.SignalKind = :term) -> List<Int> {
-  signal_rest(scan_before(scanned, now), kind)
+  signal_outsiders(scan_before(scanned, now), kind)
   Process.sent_signals.map(sent => sent.pid)
 }
 
