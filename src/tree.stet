@@ -70,8 +70,17 @@ fn send(admitted: Entry, kind: unix.SignalKind) {
   }
 }
 
+// Signals each descendant that was `seen`, is still one, and is wanted, given how it was then and
+// how it is now. Parents come first, or a wrapper could see one step end and begin its next.
+fn signal_where(seen: Scan, kind: unix.SignalKind, is_wanted: fn(Entry, Entry) -> Bool) {
+  var kin = Kin {}
+  for entry in seen.family() {
+    now = kin.admit(entry) else continue
+    if is_wanted(entry, now) { send(now, kind) }
+  }
+}
+
 // Follows a signal to the group, and takes it to the rest of the descendants that were `seen`.
-// Parents come first, or a wrapper could see one step end and begin its next.
 pub fn signal_outsiders(seen: Scan, kind: unix.SignalKind) {
   claim before ProcessControl.signal_exact(pid, start_time, sent) {
     sent == kind
@@ -80,15 +89,11 @@ pub fn signal_outsiders(seen: Scan, kind: unix.SignalKind) {
       and (kind is :kill or (entry.group != seen.group and now.group != seen.group))
   }
 
-  var kin = Kin {}
-  for entry in seen.family() {
-    now = kin.admit(entry) else continue
-
+  signal_where(seen, kind, (then, now) => {
     // A second SIGTERM could make it abandon its save, but a second SIGKILL does no harm.
-    may_have_had_it = entry.group == seen.group or now.group == seen.group
-    if may_have_had_it and kind is not :kill { continue }
-    send(now, kind)
-  }
+    may_have_had_it = then.group == seen.group or now.group == seen.group
+    kind is :kill or not may_have_had_it
+  })
 }
 
 // Sends SIGCONT to just these of the descendants that were `seen`, whatever their group.
@@ -101,9 +106,5 @@ pub fn resume(seen: Scan, chosen: [Entry]) {
   }
 
   pids = Set.of(chosen.map(entry => entry.pid))
-  var kin = Kin {}
-  for entry in seen.family() {
-    now = kin.admit(entry) else continue
-    if pids.has(now.pid) { send(now, :cont) }
-  }
+  signal_where(seen, :cont, (_, now) => pids.has(now.pid))
 }
