@@ -9,16 +9,16 @@ import ./job { Job }
 import ./lifeline { Descriptor, Lifeline }
 import ./logbook { Logbook }
 import ./members { Members, RealMembers }
-import ./outcome { Cause, Outcome }
+import ./outcome { Cause, Ending, Outcome, is_refusal, or_refusal }
 import ./progress { Plan }
 import ./scan { Scope, shows_nobody_alive }
 import ./watched { Pid, Watched }
 
 // The job may run only while all of these last.
-pub type Ties { pipe: Lifeline, front: Watched, script: Watched? }
+type Ties { pipe: Lifeline, front: Watched, script: Watched? }
 
 // Returns none if the front or the script has died already.
-pub fn Ties.find(pipe: Descriptor, front_pid: Pid, script_pid: Pid?) -> Ties? {
+fn Ties.find(pipe: Descriptor, front_pid: Pid, script_pid: Pid?) -> Ties? {
   claim if succeeds and result is some(ties) {
     ties.front.pid == front_pid and ties.script?.pid == script_pid
   }
@@ -144,7 +144,7 @@ fn watch(
 }
 
 // Returns none if the pipe had closed already, and then nothing is started.
-pub fn run(
+fn run_job(
   plan: Plan,
   ties: Ties,
   to_front: progress.Sender,
@@ -214,4 +214,91 @@ pub fn run(
   report = with Members = RealMembers { job: running } { cleanup.stop(plan.grace, plan.scope) }
   to_front.send(:in_transition)
   Outcome { cause, command: running.finish(), cleanup: report, scope: plan.scope }
+}
+
+const too_late = Ending {
+  status: :exited(outcome.cut_short_code),
+  messages: ["the launcher was gone, so the command wasn't started"],
+}
+
+// Starts nothing if the script or the front is already gone.
+fn keep_job(
+  plan: Plan,
+  front_pid: Pid,
+  to_front: progress.Sender,
+  signals: sockets.SignalQueue,
+  edit log: Logbook,
+) -> Ending {
+  // Whatever the front holds, neither the keeper nor the command keeps the pipe open.
+  claim before run_job(_, _, _, _) { lifeline.close_write_ends(plan.pipe) returned _ }
+
+  claim before Ties.find(pipe, front, script) {
+    pipe == plan.pipe and front == front_pid and script == plan.script
+  }
+
+  claim before run_job(planned, _, _, _) { planned == plan }
+  claim if succeeds {
+    if last run_job returned some(ended) {
+      result.status == ended.status() and result.messages == ended.messages()
+    } else {
+      result.status == :exited(124) and (Ties.find returned none or run_job returned none)
+    }
+  }
+
+  claim before Logbook.add(_, texts, _) { not texts.has("ended") }
+  claim if succeeds {
+    result.last_in_log.has("ended")
+      == (last run_job returned some(ended) and outcome.has_full_evidence(ended))
+  }
+
+  ties = Ties.find(plan.pipe, front_pid, plan.script) else return too_late
+  run_job(plan, ties, to_front, signals, edit log)?.ending() else too_late
+}
+
+spec fn found_no_front() -> Bool {
+  progress.Sender.connect returned none or (last Process.identity returned own and own.parent <= 0)
+}
+
+// Gets the plan from the front, carries it out, and tells the front the status.
+pub fn run(socket: Str, signals: sockets.SignalQueue) -> Ending {
+  claim before keep_job(plan, front_pid, _, _) {
+    last Process.identity returned own
+      and own.parent == front_pid
+      and any progress.Sender.connect(_, peer) returned some(sender) {
+        peer == front_pid and sender.plan == plan
+      }
+  }
+
+  // The front is sent the very status that was chosen.
+  claim if succeeds {
+    (found_no_front() and result.status == :exited(124))
+      or (last progress.Sender.send(_, :ended(result.status)) returned _
+        and (keep_job returned result
+          or ((keep_job failed _ or Logbook.open failed _ or lifeline.check_passed_on failed _)
+            and is_refusal(result))))
+  }
+
+  // The log says `ended` only if the cleanup found nothing alive in all that the job includes.
+  claim before Logbook.add(_, texts, _) {
+    if texts.has("ended") {
+      any run_job returned some(ended) { outcome.has_full_evidence(ended) }
+    }
+  }
+
+  claim if succeeds and not found_no_front() { Logbook.finish(_, result.last_in_log) called }
+
+  // If the front has died, this is some other process, which isn't at the socket.
+  parent = Pid.of(Process.identity().parent) else return too_late
+  to_front = progress.Sender.connect(socket, parent) else return too_late
+  var log = Logbook.unused()
+  ending = or_refusal(() => {
+    lifeline.check_passed_on(to_front.plan.pipe)
+    log = Logbook.open(to_front.plan, parent)
+    keep_job(to_front.plan, parent, to_front, signals, edit log)
+  })
+
+  // Once the front has the status, it won't take over and add lines after these.
+  to_front.send(:ended(ending.status))
+  log.finish(ending.last_in_log)
+  ending
 }

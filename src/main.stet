@@ -3,7 +3,6 @@ must only panic explicitly
 
 import cli
 import exec
-import io
 import sockets
 import system
 import tasks
@@ -17,8 +16,7 @@ import ./lifeline { Descriptor }
 import ./logbook { Logbook }
 import ./members { Members, RealMembers }
 import ./orphans
-import ./outcome { Ending, Refusal, Status }
-import ./processes
+import ./outcome { Ending, Status, is_refusal, or_refusal }
 import ./progress { Plan }
 import ./tree
 import ./watched { Pid }
@@ -74,7 +72,7 @@ claim never uses tree.signal_outsiders except [RealMembers.signal_outsiders]
 claim never uses tree.resume except [RealMembers.resume]
 claim never uses orphans.kill_all except [RealMembers.kill_orphans]
 claim never uses Members except [cleanup.stop, keeper.wait_for_job]
-claim never uses cleanup.stop except [keeper.run, front.run_through_keeper]
+claim never uses cleanup.stop except [keeper.run_job, front.run_through_keeper]
 
 claim never uses Signals.received except [Inbox.next, keeper.wait_for_stop_signal]
 claim never uses Signals.exit_with_signal except [end_with]
@@ -89,7 +87,7 @@ claim never uses files except [
 ]
 
 claim never uses FileControl.append except [Logbook.add]
-claim never uses Logbook.add except [run_keeper, front.run_through_keeper]
+claim never uses Logbook.add except [keeper.run, front.run_through_keeper]
 
 // The tether reaches no network. It opens only Unix sockets, and gives them only local names.
 claim never uses network except [
@@ -151,105 +149,6 @@ fn end_with(status: Status) -> u8 {
   }
 }
 
-const too_late = Ending {
-  status: :exited(outcome.cut_short_code),
-  messages: ["the launcher was gone, so the command wasn't started"],
-}
-
-fn keep_job(
-  plan: Plan,
-  front_pid: Pid,
-  to_front: progress.Sender,
-  signals: sockets.SignalQueue,
-  edit log: Logbook,
-) -> Ending {
-  // Whatever the front holds, neither the keeper nor the command keeps the pipe open.
-  claim before keeper.run(_, _, _, _) { lifeline.close_write_ends(plan.pipe) returned _ }
-
-  claim before keeper.Ties.find(pipe, front, script) {
-    pipe == plan.pipe and front == front_pid and script == plan.script
-  }
-
-  claim before keeper.run(planned, _, _, _) { planned == plan }
-  claim if succeeds {
-    if last keeper.run returned some(ended) {
-      result.status == ended.status() and result.messages == ended.messages()
-    } else {
-      result.status == :exited(124) and (keeper.Ties.find returned none or keeper.run returned none)
-    }
-  }
-
-  claim before Logbook.add(_, texts, _) { not texts.has("ended") }
-  claim if succeeds {
-    result.last_in_log.has("ended")
-      == (last keeper.run returned some(ended) and outcome.has_full_evidence(ended))
-  }
-
-  ties = keeper.Ties.find(plan.pipe, front_pid, plan.script) else return too_late
-  keeper.run(plan, ties, to_front, signals, edit log)?.ending() else too_late
-}
-
-spec fn is_refusal(ending: Ending) -> Bool {
-  ending.status is :exited(125..=127) and ending.messages.size == 1
-}
-
-spec fn found_no_front() -> Bool {
-  progress.Sender.connect returned none or (last Process.identity returned own and own.parent <= 0)
-}
-
-fn run_keeper(socket: Str, signals: sockets.SignalQueue) -> Ending {
-  claim before keep_job(plan, front_pid, _, _) {
-    last Process.identity returned own
-      and own.parent == front_pid
-      and any progress.Sender.connect(_, peer) returned some(sender) {
-        peer == front_pid and sender.plan == plan
-      }
-  }
-
-  // The front is sent the very status that was chosen.
-  claim if succeeds {
-    (found_no_front() and result.status == :exited(124))
-      or (last progress.Sender.send(_, :ended(result.status)) returned _
-        and (keep_job returned result
-          or ((keep_job failed _ or Logbook.open failed _ or lifeline.check_passed_on failed _)
-            and is_refusal(result))))
-  }
-
-  // The log says `ended` only if the cleanup found nothing alive in all that the job includes.
-  claim before Logbook.add(_, texts, _) {
-    if texts.has("ended") {
-      any keeper.run returned some(ended) { outcome.has_full_evidence(ended) }
-    }
-  }
-
-  claim if succeeds and not found_no_front() { Logbook.finish(_, result.last_in_log) called }
-
-  // If the front has died, this is some other process, which isn't at the socket.
-  parent = Pid.of(Process.identity().parent) else return too_late
-  to_front = progress.Sender.connect(socket, parent) else return too_late
-  var log = Logbook.unused()
-  ending = or_refusal(() => {
-    lifeline.check_passed_on(to_front.plan.pipe)
-    log = Logbook.open(to_front.plan, parent)
-    keep_job(to_front.plan, parent, to_front, signals, edit log)
-  })
-
-  // Once the front has the status, it won't take over and add lines after these.
-  to_front.send(:ended(ending.status))
-  log.finish(ending.last_in_log)
-  ending
-}
-
-fn or_refusal(work: fn() -> Ending fails Refusal | io.Error | processes.Malformed) -> Ending {
-  work() catch e {
-    match e {
-      Refusal(refusal) => refusal.ending()
-      io.Error(error) => Refusal("can't read /proc: {error}").ending()
-      processes.Malformed(_) => Refusal("can't make sense of /proc").ending()
-    }
-  }
-}
-
 fn run(role: Role, signals: sockets.SignalQueue) -> Ending {
   // The front takes the script's place just if `--script` names it.
   claim before front.run(given, as_script, _) {
@@ -259,12 +158,12 @@ fn run(role: Role, signals: sockets.SignalQueue) -> Ending {
   claim if role is :front(_) {
     front.run returned result or (front.run failed _ and is_refusal(result))
   } else {
-    run_keeper returned result or (run_keeper failed _ and is_refusal(result))
+    keeper.run returned result or (keeper.run failed _ and is_refusal(result))
   }
 
   or_refusal(() => match role {
     :front(plan) => front.run(plan, is_script: plan.script == Process.pid(), signals)
-    :keeper(socket) => run_keeper(socket, signals)
+    :keeper(socket) => keeper.run(socket, signals)
   })
 }
 

@@ -1,4 +1,5 @@
 // How a run ended, and how the tether passes that on to the script.
+import io
 import unix
 import ./cleanup { Report }
 import ./processes { Entry }
@@ -27,6 +28,20 @@ pub type RefusalCode = u8 where 125 <= it <= 127
 pub fn Refusal.new(take message: Text) -> Refusal { Refusal { code: own_failure_code, message } }
 
 pub fn Refusal.ending(self) -> Ending { Ending { status: :exited(@code), messages: [@message] } }
+
+pub spec fn is_refusal(ending: Ending) -> Bool {
+  ending.status is :exited(125..=127) and ending.messages.size == 1
+}
+
+pub fn or_refusal(work: fn() -> Ending fails Refusal | io.Error | processes.Malformed) -> Ending {
+  work() catch e {
+    match e {
+      Refusal(refusal) => refusal.ending()
+      io.Error(error) => Refusal("can't read /proc: {error}").ending()
+      processes.Malformed(_) => Refusal("can't make sense of /proc").ending()
+    }
+  }
+}
 
 // Why the cleanup began.
 pub type Cause =
