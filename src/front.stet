@@ -7,15 +7,13 @@ import tasks
 import unix
 import ./cleanup
 import ./inbox { Inbox }
-import ./job { Job }
 import ./lifeline
 import ./logbook { Logbook }
-import ./members { Members, RealMembers }
 import ./orphans
-import ./outcome { Ending, Outcome, Refusal, Status }
+import ./outcome { Ending, Refusal }
 import ./processes
 import ./progress { Plan }
-import ./scan { Scope }
+import ./takeover { Takeover }
 
 fn start_keeper(socket: Str) -> exec.ChildId {
   // The keeper's command line is just its name, so `pkill -f` can't take it for a part of the job.
@@ -114,63 +112,6 @@ fn wait_for_keeper(child: exec.ChildId) { _ = exec.wait_for_end(child) }
 
 const never_started = Refusal("the keeper died, so the command wasn't started").ending()
 
-const no_group = "cleanup NOT finished: the keeper died, and the job's group can't be found"
-
-const lost_job = Ending {
-  status: :exited(outcome.unfinished_code),
-  messages: [no_group],
-  last_in_log: [no_group],
-}
-
-// A tree needs no leader, since all that's left of it descends from this process.
-fn clean_up_without_leader(grace: Duration, reach: Scope, edit log: Logbook) -> Ending {
-  claim before cleanup.stop(time, covered) { time == grace and covered is :tree and reach is :tree }
-  claim (cleanup.stop returned _) == (reach is :tree)
-  claim result.status is :exited(123 | 125) and not result.messages.is_empty()
-  claim if result.status == :exited(125) {
-    any cleanup.stop returned report { outcome.has_evidence(report) }
-  }
-
-  claim result.last_in_log.has("ended") == (result.status == :exited(125))
-
-  if reach is :group { return lost_job }
-  log.add(outcome.opening_messages(:keeper_died, :tree))
-  report = with Members = RealMembers { job: none } { cleanup.stop(grace, :tree) }
-  Outcome { cause: :keeper_died, command: none, cleanup: report, scope: :tree }.ending()
-}
-
-// Stops the members within `reach`, which may be less than the plan's scope.
-fn clean_up_for_keeper(leader_pid: Int, plan: Plan, reach: Scope, edit log: Logbook) -> Ending {
-  claim before Job.take_over(pid) { pid == leader_pid }
-  claim before cleanup.stop(_, covered) { covered == reach }
-  claim before Exec.signal(_, _, _) { Job.finish never called }
-  claim after Job.take_over(_) returned some(_) { cleanup.stop(plan.grace) returned _ }
-  claim result.status is :exited(123 | 125) and not result.messages.is_empty()
-  claim if result.status == :exited(125) {
-    (plan.scope is :group or reach is :tree)
-      and any cleanup.stop returned report { outcome.has_evidence(report) }
-  }
-
-  claim result.last_in_log.has("ended") == (result.status == :exited(125))
-
-  running =
-    Job.take_over(leader_pid) else return clean_up_without_leader(plan.grace, reach, edit log)
-  log.add(outcome.opening_messages(:keeper_died, reach))
-  report = with Members = RealMembers { job: running } { cleanup.stop(plan.grace, reach) }
-  command = running.finish()
-  Outcome { cause: :keeper_died, command, cleanup: report, scope: plan.scope }.ending()
-}
-
-// For a keeper that died as it was starting the command. If it got that far, the command has passed
-// to this process. If not, the run has no lines.
-fn log_unreported_start(plan: Plan, earlier_jobs: [Int], edit log: Logbook) {
-  if orphans.all().all(pid => earlier_jobs.has(pid)) {
-    log = Logbook.unused()
-  } else {
-    log.add_start(plan.program)
-  }
-}
-
 // If the script has turned into this process, as by `exec`, this process holds the script's end of
 // the pipe until it ends.
 fn run_through_keeper(plan: Plan, is_script: Bool, edit signals: Inbox) -> Ending {
@@ -181,18 +122,15 @@ fn run_through_keeper(plan: Plan, is_script: Bool, edit signals: Inbox) -> Endin
   // The front signals no process but its keeper, and no group but the one that the keeper named.
   claim before relay(_, target, _) { start_keeper returned target }
   claim before wait_for_keeper(target) { start_keeper returned target }
-  claim before clean_up_for_keeper(pid, given, _) {
+  claim before Takeover.clean_up(_, leader_pid, given, _) {
     given == plan
       and wait_for_keeper returned _
-      and last progress.Receiver.latest returned :running(named)
-      and named == pid
+      and last progress.Receiver.latest returned stage
+      and if leader_pid is some(pid) { stage == :running(pid) } else { stage is :in_transition }
   }
 
   // It goes beyond that group only if no orphan can be another job's.
-  claim before orphans.will_all_be_ours {
-    orphans.start_adopting returned _ and start_keeper never called
-  }
-
+  claim before orphans.will_all_be_ours { start_keeper never called }
   claim before cleanup.stop(time, covered) {
     time == plan.grace
       and wait_for_keeper returned _
@@ -211,10 +149,10 @@ fn run_through_keeper(plan: Plan, is_script: Bool, edit signals: Inbox) -> Endin
   }
 
   claim if succeeds {
-    clean_up_for_keeper returned result or not last progress.Receiver.latest returned :running(_)
+    Takeover.clean_up returned result or not last progress.Receiver.latest returned :running(_)
   }
 
-  claim if succeeds and result == never_started and clean_up_for_keeper never called {
+  claim if succeeds and result == never_started and Takeover.clean_up never called {
     greet returned none or last progress.Receiver.latest returned :not_started
   }
 
@@ -232,10 +170,7 @@ fn run_through_keeper(plan: Plan, is_script: Bool, edit signals: Inbox) -> Endin
   var log = Logbook.open(plan, Process.pid())  // This is first, as the log may name a write end.
   if not is_script { lifeline.close_write_ends(plan.pipe) }
 
-  orphans.start_adopting()  // If the keeper dies, the job passes to this process.
-  orphans.reap_if_dead(orphans.seemingly_exited())
-  reach: Scope = if plan.scope is :tree and orphans.will_all_be_ours() { :tree } else { :group }
-  earlier_jobs = orphans.all()
+  takeover = Takeover.prepare(plan.scope)
   listener = progress.Listener()
   child = start_keeper(listener.name)
   var from_keeper = greet(child, listener, plan) else {
@@ -248,10 +183,10 @@ fn run_through_keeper(plan: Plan, is_script: Bool, edit signals: Inbox) -> Endin
     :ended(status) => Ending { status, messages: [] }
     :not_started => never_started
     :in_transition => {
-      if not from_keeper.has_named_leader() { log_unreported_start(plan, earlier_jobs, edit log) }
-      clean_up_without_leader(plan.grace, reach, edit log)
+      if not from_keeper.has_named_leader() { takeover.log_unreported_start(plan, edit log) }
+      takeover.clean_up(none, plan, edit log)
     }
-    :running(leader_pid) => clean_up_for_keeper(leader_pid, plan, reach, edit log)
+    :running(leader_pid) => takeover.clean_up(leader_pid, plan, edit log)
   }
 
   log.finish(ending.last_in_log)

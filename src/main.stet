@@ -18,6 +18,7 @@ import ./members { Members, RealMembers }
 import ./orphans
 import ./outcome { Ending, Status, is_refusal, or_refusal }
 import ./progress { Plan }
+import ./takeover { Takeover }
 import ./tree
 import ./watched { Pid }
 
@@ -63,7 +64,7 @@ claim never uses Exec.wait except [
 
 claim never uses Exec.take_adopted except [Job.take_over, orphans.reap_if_dead, orphans.kill_all]
 claim never uses Exec.spawn except [Job.start, front.start_keeper]
-claim never uses Job.take_over except [front.clean_up_for_keeper]
+claim never uses Job.take_over except [Takeover.clean_up]
 
 // The signals of a cleanup are behind the port Members, and its users' claims say when.
 claim never uses Job.signal_group except [RealMembers.signal_group]
@@ -72,7 +73,7 @@ claim never uses tree.signal_outsiders except [RealMembers.signal_outsiders]
 claim never uses tree.resume except [RealMembers.resume]
 claim never uses orphans.kill_all except [RealMembers.kill_orphans]
 claim never uses Members except [cleanup.stop, keeper.wait_for_job]
-claim never uses cleanup.stop except [keeper.run_job, front.run_through_keeper]
+claim never uses cleanup.stop except [keeper.run_job, Takeover.clean_up]
 
 claim never uses Signals.received except [Inbox.next, keeper.wait_for_stop_signal]
 claim never uses Signals.exit_with_signal except [end_with]
