@@ -110,76 +110,52 @@ fn relay(edit signals: Inbox, child: exec.ChildId, edit from_keeper: progress.Re
 
 fn wait_for_keeper(child: exec.ChildId) { _ = exec.wait_for_end(child) }
 
-const never_started = Refusal("the keeper died, so the command wasn't started").ending()
-
-// If the script has turned into this process, as by `exec`, this process holds the script's end of
-// the pipe until it ends.
-fn run_through_keeper(plan: Plan, is_script: Bool, edit signals: Inbox) -> Ending {
-  claim if is_script { lifeline.close_write_ends never called }
-  claim before start_keeper(_) { is_script or lifeline.close_write_ends(plan.pipe) returned _ }
+// Starts the keeper, and relays signals to it until it ends. Returns the stages that it sent, or
+// none if it died before it called.
+fn follow_keeper(plan: Plan, edit signals: Inbox) -> progress.Receiver? {
   claim before progress.Listener.accept(_, _, sent) { sent == plan }
 
-  // The front signals no process but its keeper, and no group but the one that the keeper named.
+  // It signals no process but its keeper.
   claim before relay(_, target, _) { start_keeper returned target }
   claim before wait_for_keeper(target) { start_keeper returned target }
-  claim before Takeover.clean_up(_, leader_pid, given, _) {
-    given == plan
-      and wait_for_keeper returned _
-      and last progress.Receiver.latest returned stage
-      and if leader_pid is some(pid) { stage == :running(pid) } else { stage is :in_transition }
-  }
-
-  // It goes beyond that group only if no orphan can be another job's.
-  claim before orphans.will_all_be_ours { start_keeper never called }
-  claim before cleanup.stop(time, covered) {
-    time == plan.grace
-      and wait_for_keeper returned _
-      and (covered is :tree) == (plan.scope is :tree and orphans.will_all_be_ours returned true)
-  }
-
-  claim if succeeds { wait_for_keeper called }
-
-  // The keeper's status is passed on, and a keeper that died never passes for the command.
   claim if succeeds {
-    if last progress.Receiver.latest returned :ended(status) {
-      result.status == status and result.messages.is_empty()
-    } else {
-      result.status is :exited(123 | 125) and not result.messages.is_empty()
-    }
+    wait_for_keeper returned _ and (result is not none or greet returned none)
   }
 
-  claim if succeeds {
-    Takeover.clean_up returned result or not last progress.Receiver.latest returned :running(_)
-  }
-
-  claim if succeeds and result == never_started and Takeover.clean_up never called {
-    greet returned none or last progress.Receiver.latest returned :not_started
-  }
-
-  // The log says `ended` only if the cleanup found nothing alive in all that the job includes.
-  claim before Logbook.add(_, texts, _) {
-    if texts.has("ended") {
-      any cleanup.stop(_, covered) returned report {
-        outcome.has_evidence(report) and (plan.scope is :group or covered is :tree)
-      }
-    }
-  }
-
-  claim before start_keeper(_) { Logbook.open(plan, _) returned _ }
-
-  var log = Logbook.open(plan, Process.pid())  // This is first, as the log may name a write end.
-  if not is_script { lifeline.close_write_ends(plan.pipe) }
-
-  takeover = Takeover.prepare(plan.scope)
   listener = progress.Listener()
   child = start_keeper(listener.name)
   var from_keeper = greet(child, listener, plan) else {
     wait_for_keeper(child)
-    return never_started
+    return none
   }
 
   _ = tasks.race(() => relay(edit signals, child, edit from_keeper), () => wait_for_keeper(child))
-  ending = match from_keeper.latest() {
+  from_keeper
+}
+
+const never_started = Refusal("the keeper died, so the command wasn't started").ending()
+
+// Passes on the keeper's status, or takes over if it died without sending one.
+fn conclude(
+  plan: Plan,
+  take from_keeper: progress.Receiver,
+  takeover: Takeover,
+  edit log: Logbook,
+) -> Ending {
+  // It signals no group but the one that the keeper last named.
+  claim before Takeover.clean_up(_, leader_pid, given, _) {
+    given == plan
+      and last progress.Receiver.latest returned stage
+      and if leader_pid is some(pid) { stage == :running(pid) } else { stage is :in_transition }
+  }
+
+  claim last progress.Receiver.latest returned stage and match stage {
+    :ended(status) => result.status == status and result.messages.is_empty()
+    :not_started => result == never_started
+    :in_transition | :running(_) => Takeover.clean_up returned result
+  }
+
+  match from_keeper.latest() {
     :ended(status) => Ending { status, messages: [] }
     :not_started => never_started
     :in_transition => {
@@ -188,7 +164,48 @@ fn run_through_keeper(plan: Plan, is_script: Bool, edit signals: Inbox) -> Endin
     }
     :running(leader_pid) => takeover.clean_up(leader_pid, plan, edit log)
   }
+}
 
+// If the script has turned into this process, as by `exec`, this process holds the script's end of
+// the pipe until it ends.
+fn run_through_keeper(plan: Plan, is_script: Bool, edit signals: Inbox) -> Ending {
+  claim if is_script { lifeline.close_write_ends never called }
+  claim before follow_keeper(given, _) {
+    given == plan
+      and Logbook.open(plan, _) returned _
+      and (is_script or lifeline.close_write_ends(plan.pipe) returned _)
+  }
+
+  // It takes over only once the keeper has ended, and as far as it found safe before starting that.
+  claim before Takeover.prepare(_) { start_keeper never called }
+  claim before conclude(given, _, _, _) { given == plan and wait_for_keeper returned _ }
+  claim before cleanup.stop(_, reach) {
+    (reach is :tree) == (plan.scope is :tree and orphans.will_all_be_ours returned true)
+  }
+
+  // A keeper that died never passes for the command.
+  claim if succeeds {
+    conclude returned result or (follow_keeper returned none and result == never_started)
+  }
+
+  claim if succeeds and not last progress.Receiver.latest returned :ended(_) {
+    result.status is :exited(123 | 125) and not result.messages.is_empty()
+  }
+
+  // The log says `ended` only if the cleanup found nothing alive in all that the job includes.
+  claim before Logbook.add(_, texts, _) {
+    if texts.has("ended") {
+      any cleanup.stop(_, reach) returned report {
+        outcome.has_evidence(report) and (plan.scope is :group or reach is :tree)
+      }
+    }
+  }
+
+  var log = Logbook.open(plan, Process.pid())  // This is first, as the log may name a write end.
+  if not is_script { lifeline.close_write_ends(plan.pipe) }
+  takeover = Takeover.prepare(plan.scope)
+  from_keeper = follow_keeper(plan, edit signals) else return never_started
+  ending = conclude(plan, from_keeper, takeover, edit log)
   log.finish(ending.last_in_log)
   ending
 }

@@ -74,6 +74,8 @@ claim never uses tree.resume except [RealMembers.resume]
 claim never uses orphans.kill_all except [RealMembers.kill_orphans]
 claim never uses Members except [cleanup.stop, keeper.wait_for_job]
 claim never uses cleanup.stop except [keeper.run_job, Takeover.clean_up]
+claim never uses Takeover.clean_up except [front.conclude]
+claim never uses front.start_keeper except [front.follow_keeper]
 
 claim never uses Signals.received except [Inbox.next, keeper.wait_for_stop_signal]
 claim never uses Signals.exit_with_signal except [end_with]
