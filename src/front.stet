@@ -12,7 +12,7 @@ import ./logbook { Logbook }
 import ./orphans
 import ./outcome { Ending, Refusal }
 import ./processes
-import ./progress { Plan }
+import ./progress { Plan, Stage }
 import ./takeover { Takeover }
 
 fn start_keeper(socket: Str) -> exec.ChildId {
@@ -49,38 +49,36 @@ fn greet(child: exec.ChildId, take listener: progress.Listener, plan: Plan) -> p
   from_keeper
 }
 
+// The job's leader passes to this process if the keeper dies, and that can be before the keeper's
+// end shows. Until the keeper has named it, it's known only by being in the keeper's session.
+fn may_be_leader(pid: Int, stage: Stage, keeper: exec.ChildId) -> Bool {
+  claim if stage == :running(pid) { result }
+  claim if stage is :in_transition and not result {
+    last Exec.pid(keeper) returned session
+      and processes.shows_in_session(pid, session) returned false
+  }
+
+  match stage {
+    :running(leader_pid) => pid == leader_pid
+    :in_transition => Exec.has_ended(keeper) or processes.shows_in_session(pid, Exec.pid(keeper))
+    :not_started | :ended(_) => false
+  }
+}
+
 // A script that turns into the tether leaves it its children. Unless they're reaped, as a waiting
-// shell would, they seem to be still running to `kill -0` and `tail --pid`.
+// shell would, they seem to be still running to `kill -0` and `tail --pid`. The job's leader is
+// spared, since it holds the group's ID, and may be the only sign that the command started.
 fn reap_earlier_jobs(keeper: exec.ChildId, edit from_keeper: progress.Receiver) {
   claim before progress.Receiver.latest(_) { orphans.seemingly_exited returned _ }
   claim before orphans.reap_if_dead(pids) {
-    last progress.Receiver.latest returned stage and every pid in pids { stage != :running(pid) }
+    last progress.Receiver.latest returned stage
+      and every pid in pids { may_be_leader(pid, stage, keeper) returned false }
   }
 
-  // A leader that the keeper hasn't named is in the keeper's session, and isn't reaped either.
-  claim before orphans.reap_if_dead(pids) {
-    if last progress.Receiver.latest returned :in_transition {
-      last Exec.pid(keeper) returned session
-        and every pid in pids { processes.shows_in_session(pid, session) returned false }
-    }
-  }
-
-  // If the keeper has just died, the job's leader is among these. The keeper named it before that,
-  // so the stage has to be read second.
+  // The keeper sends its last stage before the leader passes on, so the stage is read second.
   exited = orphans.seemingly_exited()
   stage = from_keeper.latest()
-
-  // If it hadn't yet, the leader is the only sign that the command started. It can pass to this
-  // process before the keeper's end shows.
-  if stage is :in_transition {
-    if Exec.has_ended(keeper) { return }
-    session = Exec.pid(keeper)
-    for pid in exited {
-      if processes.shows_in_session(pid, session) { return }
-    }
-  }
-
-  orphans.reap_if_dead(exited.filter(pid => stage != :running(pid)))
+  orphans.reap_if_dead(exited.filter(pid => not may_be_leader(pid, stage, keeper)))
 }
 
 fn relay(edit signals: Inbox, child: exec.ChildId, edit from_keeper: progress.Receiver) {
