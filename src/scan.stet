@@ -95,7 +95,11 @@ fn Scan.descendants_of(self, roots: [Int]) -> Set<Int> {
   }
 }
 
-fn Scan.descendants(self) -> Set<Int> { @descendants_of(@roots) }
+fn Scan.descendants(self) -> Set<Int> {
+  claim identical(result, @descendants_of(@roots))
+
+  @descendants_of(@roots)
+}
 
 // The living descendants, with parents before their children.
 pub fn Scan.family(self) -> List<Entry> {
