@@ -5,7 +5,7 @@ A job's members are the command and the processes in the group that it was given
 
 1. However my script dies, even while the job is starting, no member keeps running. The same goes if I kill the job by its command's name or arguments. Whatever state a member is in, the cleanup begins then, and SIGKILL comes when the grace period is over.
 2. Each member is asked to stop, and gets its grace period to finish writing, before it's killed. So does one that's suspended, which does no more work until it has been asked. With `--tree`, each gets one SIGTERM from this tether, the group first and then parents before their children, so a running wrapper doesn't begin its next step. Where this rule and rule 1 clash, rule 1 comes first.
-3. I'm told that cleanup finished, the log says `ended`, or I get status 0, only when /proc shows no living member. A suspended process is living, and so is one that's in the middle of an `exec`. A zombie isn't.
+3. I'm told that cleanup finished, the log says `ended`, or I get status 0, only when no member is alive, and /proc shows that. A suspended process is living, and so is one that's in the middle of an `exec`. A zombie isn't.
 4. No process is ever signaled unless it's a member of my job.
 5. The job never holds the end of the pipe that keeps it alive.
 6. My command gets exactly the arguments that I gave, and on an ordinary run I get its own output and exit status. The same ending always gives me the same status, and 0 means that my command succeeded and that the tether had to stop no member. Where this rule and rule 4 clash, as over /dev/tty, rule 4 comes first.
@@ -23,7 +23,7 @@ A job's members are the command and the processes in the group that it was given
 - A script isn't run if it has no #! line, or one that names a file that isn't a program. It gives 126, and is told that it "has no working #! line". If that file is missing or may not be run, the message says that instead, with 127 or 126.
 
 **Signals**
-- The job can read and write an inherited terminal, but Ctrl-Z doesn't suspend it. A SIGTSTP that's sent to it does.
+- The job has no controlling terminal. It can read and write an inherited one, but Ctrl-Z doesn't suspend it. A SIGTSTP that's sent to it does.
 - SIGUSR1 and SIGUSR2 are passed to the command alone, and not to its group.
 - A signal that was ignored when the tether started, as under `nohup` or a script's `&`, doesn't cancel the job, unless it's sent straight to the keeper.
 - The command doesn't inherit the ignoring of SIGHUP, SIGINT, SIGQUIT, SIGPIPE, SIGXFSZ, SIGTSTP or SIGTTOU.

@@ -1,4 +1,4 @@
-// What one reading of the processes in /proc shows about a job. That is always called a scan.
+// A scan is one reading of the processes in /proc. This says what it shows about a job.
 import ./processes { Entry }
 
 // Which processes are a job's members. A `scope` is the one that the script asked for, and a
@@ -36,7 +36,7 @@ pub fn Scan.unseen(self) -> List<Int> {
   @roots.filter(pid => not pids.has(pid))
 }
 
-// If a parent died during the scan, the scan may not show whose descendant its child is.
+// If a parent died during the scan, it may not be clear whose descendant its child is.
 pub fn Scan.shows_every_parent(self) -> Bool {
   pids = @pids()
   @entries.all(entry => entry.parent == 0 or pids.has(entry.parent))

@@ -53,17 +53,26 @@ def python_script(launch):
 def bash_script(launch):
     if "./tethered" in launch:
         write_program("tethered", "\n".join(recipe("exec tether", '"$@"')))
-    return "\n".join([recipe("exec 9<")[0], launch, "exit $?"])
+    return "\n".join([recipe("# 9 is the read end")[0], launch, "exit $?"])
 
 
 class Recipes(Case):
+    def setUp(self):
+        super().setUp()
+        os.mkdir("bin")
+        os.symlink(PROGRAM, "bin/tether")
+        self.environment = {**os.environ, "PATH": f"{self.folder}/bin:{os.environ['PATH']}"}
+
+    def test_the_first_example(self):
+        write("example", "\n".join(recipe("kill -9")))
+        pipes = {"stdout": subprocess.PIPE, "stderr": subprocess.STDOUT}
+        code, output, _ = self.finish_job(subprocess.Popen(["bash", "example"], env=self.environment, **pipes))
+        lines = [line for line in output.decode().splitlines() if not re.search("Killed +bash experiment.sh", line)]
+        self.assertEqual((code, lines), (0, recipe("saving\ntether:")))
+
     def check_jobs_stop(self, interpreter, text, count=1):
-        os.makedirs("bin", exist_ok=True)
-        if not os.path.exists("bin/tether"):
-            os.symlink(PROGRAM, "bin/tether")
         write("script", text)
-        environment = {**os.environ, "PATH": f"{self.folder}/bin:{os.environ['PATH']}"}
-        with subprocess.Popen([interpreter, "script"], env=environment, stderr=subprocess.DEVNULL) as script:
+        with subprocess.Popen([interpreter, "script"], env=self.environment, stderr=subprocess.DEVNULL) as script:
             try:
                 self.wait_until(lambda: len(self.living("sleep", "20")) == count)
                 script.kill()
@@ -83,7 +92,7 @@ class Recipes(Case):
         for launch in PYTHON_LAUNCHES:
             with self.subTest(launch):
                 self.check_jobs_stop(sys.executable, python_script(launch))
-        tether = recipe("exec 9<")[1].partition(" sh ")[0]
+        tether = recipe("# 9 is the read end")[1].partition(" sh ")[0]
         for launch, start in itertools.product(SHELL_LAUNCHES, (tether, "./tethered")):
             with self.subTest(launch, start=start):
                 setup = recipe("export")[0] if start == "./tethered" else ""
